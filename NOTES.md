@@ -1,0 +1,15 @@
+# Notes
+
+## Open questions
+SPEC.md is a brief, so the protocol is this project's own. These choices are the likeliest to need the owner's word.
+
+- **Who may connect?** The spec names no accounts, so there's no sign-in. Anyone who can reach the port may watch, or claim cells that have no owner. Listen on a trusted network.
+- **May a view go out before the whole grid has reported its step?** No. A step is complete when every cell's owner has reported it, so which steps exist doesn't depend on where the borders fall. A worker that stops reporting therefore stops all views, though never another worker.
+- **Does a broker serve several grids or fields?** It serves one grid, whose cells are opaque and of one size. Several fields go side by side in a cell.
+
+## Rules that must always hold
+1. Every cell that I'm shown comes from the worker that owns it, never from a neighbor's copy, and no cell has two owners.
+2. A view never mixes time steps or runs, and within a run my steps never go backward.
+3. I get exactly the cells that I asked for, in my axis order, however the grid is divided among workers.
+4. If I watch slowly, I miss whole steps, and the simulation never waits for me.
+5. My worker is told that a cell isn't needed exactly when nobody is subscribed to it. If it leaves out a cell that somebody does need, they miss that step, and never see a made-up value.
