@@ -1,0 +1,44 @@
+// A client for scenes. It writes and reads the protocol by itself, and uses none of the broker's
+// code.
+import server/scenarios { write_bytes }
+
+pub data Frame { letter: u8, body: List<u8> }
+
+pub fn ok() -> Frame { Frame { letter: 'O', body: [] } }
+
+pub fn numbers(values: [Int]) -> List<u8> {
+  var bytes = List<u8>()
+  for value in values { bytes.put_le32(u32.wrap(value)) }
+  bytes
+}
+
+pub fn frame(letter: u8, body: [u8]) -> List<u8> { concat([[letter], numbers([body.size]), body]) }
+
+// `block` has the first coordinate and the count for x, y and z.
+pub fn join(block: [Int], run: Int = 1) -> List<u8> {
+  frame('J', numbers([run, 0]) + numbers(block))
+}
+
+pub fn split_frames(bytes: [u8]) -> List<Frame> {
+  var frames = List<Frame>(), at = 0
+  while at < bytes.size {
+    end = at + 5 + Int(bytes.le32(at + 1) else panic("half a header"))
+    frames.push(Frame { letter: bytes[at], body: copy bytes[at + 5..end] })
+    at = end
+  }
+
+  frames
+}
+
+// Sends bytes on the named connection, and returns the frames that arrive, without the greeting.
+pub fn send(connection: Str, bytes: [u8]) -> List<Frame> {
+  split_frames(write_bytes(connection, bytes, 200ms).bytes()).filter(each => each.letter != 'G')
+}
+
+// Sends bytes that should end the connection, and returns the error's code.
+pub fn refusal_code(connection: Str, bytes: [u8]) -> Int? {
+  reply = write_bytes(connection, bytes, 1s)
+  frames = split_frames(reply.bytes())
+  last = try frames.last()
+  if reply.is_closed() and last.letter == 'E' { Int(last.body[0]) } else { none }
+}

@@ -1,0 +1,52 @@
+// The grid, and the blocks that it's divided into.
+
+pub const max_side = 1_000_000
+pub const max_cell_size = 1024
+
+pub type Side = Int where 1 <= it <= max_side
+pub type CellSize = Int where 1 <= it <= max_cell_size
+
+// A cell is `cell_size` bytes, which the broker copies and never interprets.
+pub data Grid { x: Side, y: Side, z: Side, cell_size: CellSize }
+
+// The coordinates along one axis from `first` up to, but not including, `end`.
+pub data Extent { first: Int, end: Int } where 0 <= first < end <= max_side
+
+// A solid box of cells, such as a worker owns.
+pub data Block { x: Extent, y: Extent, z: Extent }
+
+pub spec fn Extent.has(self, coordinate: Int) -> Bool { @first <= coordinate < @end }
+
+pub spec fn Block.has(self, x: Int, y: Int, z: Int) -> Bool {
+  @x.has(x) and @y.has(y) and @z.has(z)
+}
+
+fn Extent.overlaps(self, other: Extent) -> Bool { @first < other.end and other.first < @end }
+
+pub fn Block.overlaps(self, other: Block) -> Bool {
+  claim result == any x: Int, y: Int, z: Int { @has(x, y, z) and other.has(x, y, z) }
+
+  is_shared = @x.overlaps(other.x) and @y.overlaps(other.y) and @z.overlaps(other.z)
+
+  // If they share any cell, they share this corner.
+  spec low_x = max(@x.first, other.x.first)
+  spec low_y = max(@y.first, other.y.first)
+  spec low_z = max(@z.first, other.z.first)
+  prove if is_shared { @has(low_x, low_y, low_z) and other.has(low_x, low_y, low_z) }
+  is_shared
+}
+
+pub fn Grid.has_block(self, block: Block) -> Bool {
+  block.x.end <= @x and block.y.end <= @y and block.z.end <= @z
+}
+
+// Reads a size such as "100x80x20".
+pub fn parse(size: Str, cell_size: CellSize) -> Grid? {
+  [x, y, z] = size.split('x').list() else return none
+  Grid { x: try parse_side(x), y: try parse_side(y), z: try parse_side(z), cell_size }
+}
+
+fn parse_side(text: Str) -> Side? { Side.of(try text.parse_digits(10)) }
+
+expect parse("100x80x20", 8) == Grid { x: 100, y: 80, z: 20, cell_size: 8 }
+expect parse(each("", "4x4", "4x4x4x4", "4x0x4", "4x-1x4", "4x4x1000001"), 8) is none

@@ -1,0 +1,33 @@
+// A broker that takes a simulation's grid in blocks from its workers, and sends each viewer the
+// slices that it asked for.
+import cli
+import net
+import tasks
+import server/listener
+import ./broker { Broker, Hub }
+import ./grid { CellSize }
+import ./talk
+
+data Options is cli.Cli {
+  listen: net.Address,      // where workers and viewers connect
+  grid: Text,               // the number of cells along each axis, such as 100x80x20
+  cell_size: CellSize = 8,  // the number of bytes in a cell
+}
+
+fn main() {
+  options = cli.read<Options>("slices")
+  served_grid = grid.parse(options.grid, options.cell_size)
+    else fail cli.invalid("slices", "--grid needs three sides of 1 to 1000000, as in 100x80x20")
+
+  with Hub = Broker.new(served_grid) {
+    has_listened = listener.serve(
+      options.listen.host,
+      options.listen.port,
+      talk.options,
+      port => Console.line("listening on {options.listen.line_with_port(port)}"),
+      connection => talk.handle_connection(edit connection, served_grid),
+      talk.send_goodbye,
+    )
+    if not has_listened { tasks.quit(1) }
+  }
+}

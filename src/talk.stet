@@ -1,0 +1,33 @@
+// Greets each connection, and hands it on by its first frame.
+import net
+import server/listener { Connection }
+import ./frames
+import ./grid { Grid }
+import ./refusal { Refusal }
+import ./wire
+import ./worker
+
+pub const options: listener.Options = listener.Options {
+  shutdown_timeout: 4s,
+  files_per_connection: 0,
+}
+
+pub fn handle_connection(edit connection: Connection, grid: Grid) fails listener.EndReason {
+  connection.send(wire.grid_frame(grid))
+  serve(edit connection) catch Refusal(refusal) { connection.send(wire.error_frame(refusal)) }
+}
+
+fn serve(edit connection: Connection) {
+  connection.mark_idle()
+  header = frames.read_header(edit connection)
+  match header.kind {
+    :join => worker.serve(edit connection, header)
+  }
+}
+
+pub fn send_goodbye(socket: net.Conn, reason: listener.EndReason) {
+  match reason {
+    :full | :too_long => _ = Net.write(socket, wire.error_frame(:full))
+    :draining | :idle | :stopped(_) | :closed | :aborted => {}
+  }
+}

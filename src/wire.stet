@@ -1,0 +1,74 @@
+// The protocol's frames. Each is a letter for its kind, the size of its body as a u32, and then the
+// body. All numbers are little-endian.
+import cursor { Cursor }
+import ./grid { Block, Extent, Grid, max_side }
+import ./refusal { Refusal }
+
+const protocol_version = 1
+pub const header_size = 5
+pub const join_size = 32
+
+// The frames that a client may send.
+pub table Kind | letter: u8 {
+  join         | 'J'
+}
+
+pub data Header { kind: Kind, body_size: Int }
+pub data Join { run: u64, block: Block }
+
+pub fn parse_header(bytes: [u8]) -> Header fails Refusal {
+  parse_all(bytes, (edit input) => {
+    letter = input.u8()
+    kind = Kind.all.first_where(each => each.letter == letter) else fail Refusal.malformed
+    Header { kind, body_size: input.le32() }
+  })
+}
+
+pub fn parse_join(body: [u8]) -> Join fails Refusal {
+  parse_all(body, (edit input) => {
+    run = input.le64()
+    x = read_extent(edit input)
+    y = read_extent(edit input)
+    z = read_extent(edit input)
+    Join { run, block: Block { x, y, z } }
+  })
+}
+
+// Runs a reader that has to use up exactly `bytes`.
+fn parse_all<T: Owned>(bytes: [u8], reader: fn(edit Cursor) -> T fails Refusal | cursor.Error) -> T
+    fails Refusal {
+  var input = cursor.new(bytes)
+  value = reader(edit input) catch cursor.Error(_) { fail Refusal.malformed }
+  if not input.is_at_end() { fail Refusal.malformed }
+  value
+}
+
+fn read_extent(edit input: Cursor) -> Extent {
+  first = Int(input.le32())
+  count = Int(input.le32())
+  if count == 0 { fail Refusal.malformed }
+  if first + count > max_side { fail Refusal.outside_grid }
+  Extent { first, end: first + count }
+}
+
+pub fn grid_frame(grid: Grid) -> List<u8> {
+  var body = List<u8>()
+  for number in [protocol_version, grid.x, grid.y, grid.z, grid.cell_size] {
+    body.put_le32(u32(number))
+  }
+
+  frame('G', body)
+}
+
+pub fn ok_frame() -> List<u8> { frame('O', []) }
+
+pub fn error_frame(refusal: Refusal) -> List<u8> {
+  frame('E', concat([[refusal.code], refusal.message]))
+}
+
+fn frame(letter: u8, body: [u8]) -> List<u8> {
+  var bytes: List<u8> = [letter]
+  bytes.put_le32(u32(body.size))
+  bytes.extend(body)
+  bytes
+}
