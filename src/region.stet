@@ -1,0 +1,82 @@
+// Evenly spaced cells: what a viewer asks for, what a worker sends, and what it's told is needed.
+import ./grid { Block, Extent, Grid }
+
+// This is more than a grid's longest side, to leave room for a border around it.
+const reach = 1 << 20
+
+pub type Coordinate = Int where -reach <= it <= reach
+pub type Count = Int where 1 <= it <= reach
+pub type Spacing = Int where 1 <= it <= reach
+
+// The `count` coordinates `first`, `first + spacing` and so on, along one axis.
+pub data Span { first: Coordinate, count: Count, spacing: Spacing = 1 }
+
+// A box of cells. A plane is a region that has a count of 1 along one axis.
+pub data Region { x: Span, y: Span, z: Span }
+
+pub spec fn Span.has(self, coordinate: Int) -> Bool {
+  @first <= coordinate <= @first + (@count - 1) * @spacing and (coordinate - @first) % @spacing == 0
+}
+
+pub spec fn Region.has(self, x: Int, y: Int, z: Int) -> Bool {
+  @x.has(x) and @y.has(y) and @z.has(z)
+}
+
+fn Span.last(self) -> Int { @first + (@count - 1) * @spacing }
+
+// Returns how many of the span's coordinates are below `limit`.
+fn Span.count_below(self, limit: Coordinate) -> Int {
+  if limit <= @first { 0 } else { min((limit - @first - 1) / @spacing + 1, @count) }
+}
+
+fn Span.clip(self, extent: Extent) -> Span? {
+  claim every at: Int {
+    (result is some(part) and part.has(at)) == (@has(at) and extent.has(at))
+  }
+
+  skipped = @count_below(extent.first)
+  count = @count_below(extent.end) - skipped
+  if count == 0 { return none }
+  Span { first: @first + skipped * @spacing, count, spacing: @spacing }
+}
+
+// Returns the region's cells that are in `block`, or none if there aren't any.
+pub fn Region.clip(self, block: Block) -> Region? {
+  claim every x: Int, y: Int, z: Int {
+    (result is some(part) and part.has(x, y, z)) == (@has(x, y, z) and block.has(x, y, z))
+  }
+
+  Region { x: try @x.clip(block.x), y: try @y.clip(block.y), z: try @z.clip(block.z) }
+}
+
+fn Span.includes(self, other: Span) -> Bool {
+  claim if result {
+    every at: Int {
+      if other.has(at) { @has(at) }
+    }
+  }
+
+  @first <= other.first
+    and other.last() <= @last()
+    and (other.first - @first) % @spacing == 0
+    and (other.count == 1 or other.spacing % @spacing == 0)
+}
+
+// Returns whether every cell of `other` is one of this region's.
+pub fn Region.includes(self, other: Region) -> Bool {
+  claim if result {
+    every x: Int, y: Int, z: Int {
+      if other.has(x, y, z) { @has(x, y, z) }
+    }
+  }
+
+  @x.includes(other.x) and @y.includes(other.y) and @z.includes(other.z)
+}
+
+pub fn Region.cell_count(self) -> Int { @x.count * @y.count * @z.count }
+
+pub fn Region.is_inside(self, grid: Grid) -> Bool {
+  @x.is_below(grid.x) and @y.is_below(grid.y) and @z.is_below(grid.z)
+}
+
+fn Span.is_below(self, side: Int) -> Bool { 0 <= @first and @last() < side }
