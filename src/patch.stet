@@ -1,0 +1,133 @@
+// The values of a region's cells, and copying them between any two spacings and axis orders.
+import ./grid { Block, CellSize }
+import ./region { Region, Span }
+
+// The most bytes of cells that a patch may hold.
+pub const max_patch_size = 1 << 30
+
+pub type Axis = x | y | z
+
+// An order's name begins with the axis that varies fastest, so Fortran's a(x, y, z) is `xyz`, and
+// C's a[x][y][z] is `zyx`.
+pub table Order | fast: Axis | middle: Axis | slow: Axis {
+  xyz           | :x         | :y           | :z
+  xzy           | :x         | :z           | :y
+  yxz           | :y         | :x           | :z
+  yzx           | :y         | :z           | :x
+  zxy           | :z         | :x           | :y
+  zyx           | :z         | :y           | :x
+}
+
+// Which cells a list of values is for, and in what order.
+pub data Layout { region: Region, order: Order }
+
+pub data Patch { layout: Layout, cell_size: CellSize, bytes: List<u8> }
+  where size_of(layout, cell_size) == bytes.size
+
+// Returns the number of bytes that a layout's cells take, or none if that's too many for a patch.
+pub fn size_of(layout: Layout, cell_size: CellSize) -> Size? {
+  cell_count = layout.region.cell_count()
+  if cell_count > max_patch_size or cell_count * cell_size > max_patch_size { return none }
+  cell_count * cell_size
+}
+
+pub fn Patch.zeroed(layout: Layout, cell_size: CellSize) -> Patch {
+  size = size_of(layout, cell_size) else panic("a layout's size is checked as it's read")
+  Patch { layout, cell_size, bytes: List.filled(size, u8(0)) }
+}
+
+// Returns the patch without the cells that are outside `block`, or none if that leaves nothing.
+pub fn Patch.crop(self, block: Block) -> Patch? {
+  claim (result is none) == (@layout.region.clip(block) is none)
+  claim if result is some(cropped) { cropped.layout.region == @layout.region.clip(block) }
+
+  region = try @layout.region.clip(block)
+  var cropped = Patch.zeroed(Layout { region, order: @layout.order }, @cell_size)
+  cropped.copy_cells(self, region)
+  cropped
+}
+
+// Overwrites the cells of `part` with the values that `source` has for them.
+pub fn Patch.copy_cells(edit self, source: Patch, part: Region) {
+  require @layout.region.includes(part), source.layout.region.includes(part)
+  require @cell_size == source.cell_size
+
+  order = @layout.order  // Going in the target's order keeps the writes sequential.
+  from = source.walk(part, order)
+  to = @walk(part, order)
+  row_count = along(part, order.fast).count
+  for slow in 0..along(part, order.slow).count {
+    for middle in 0..along(part, order.middle).count {
+      copy_row(
+        edit @bytes[to.row_start(middle, slow)..],
+        to.fast,
+        source.bytes[from.row_start(middle, slow)..],
+        from.fast,
+        row_count,
+        @cell_size,
+      )
+    }
+  }
+}
+
+// Where a region's first cell is in a patch, and how far it is to its next cell along each axis of
+// some order. All are in bytes.
+data Walk { start: Int, fast: Int, middle: Int, slow: Int }
+
+fn Walk.row_start(self, middle: Int, slow: Int) -> Int { @start + middle * @middle + slow * @slow }
+
+fn Patch.walk(self, part: Region, order: Order) -> Walk {
+  (fast_start, fast) = @walk_along(part, order.fast)
+  (middle_start, middle) = @walk_along(part, order.middle)
+  (slow_start, slow) = @walk_along(part, order.slow)
+  Walk { start: fast_start + middle_start + slow_start, fast, middle, slow }
+}
+
+fn Patch.walk_along(self, part: Region, axis: Axis) -> (Int, Int) {
+  held = along(@layout.region, axis)
+  wanted = along(part, axis)
+  stride = @layout.stride(axis) * @cell_size
+  ((wanted.first - held.first) / held.spacing * stride, wanted.spacing / held.spacing * stride)
+}
+
+// Returns how many places apart two cells are stored, if they're next to each other along `axis`.
+fn Layout.stride(self, axis: Axis) -> Int {
+  if axis == @order.fast { return 1 }
+  row = along(@region, @order.fast).count
+  if axis == @order.middle { row } else { row * along(@region, @order.middle).count }
+}
+
+fn along(region: Region, axis: Axis) -> Span {
+  match axis {
+    :x => region.x
+    :y => region.y
+    :z => region.z
+  }
+}
+
+fn copy_row(edit to: [u8], to_step: Int, from: [u8], from_step: Int, count: Int, size: CellSize) {
+  if to_step == size and from_step == size {
+    to[..count * size].copy_from(from[..count * size])
+    return
+  }
+
+  // With a literal size, each cell is one load and one store. These are the sizes of floats.
+  match size {
+    4 => copy_one_by_one(edit to, to_step, from, from_step, count, 4)
+    8 => copy_one_by_one(edit to, to_step, from, from_step, count, 8)
+    else => copy_one_by_one(edit to, to_step, from, from_step, count, size)
+  }
+}
+
+inline fn copy_one_by_one(
+  edit to: [u8],
+  to_step: Int,
+  from: [u8],
+  from_step: Int,
+  count: Int,
+  size: CellSize,
+) {
+  for i in 0..count {
+    to[i * to_step..i * to_step + size].copy_from(from[i * from_step..i * from_step + size])
+  }
+}
