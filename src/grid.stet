@@ -1,4 +1,5 @@
 // The grid, and the blocks that it's divided into.
+must only panic explicitly
 
 pub const max_side = 1_000_000
 pub const max_cell_size = 1024
@@ -35,6 +36,12 @@ pub fn Block.overlaps(self, other: Block) -> Bool {
   prove if is_shared { @has(low_x, low_y, low_z) and other.has(low_x, low_y, low_z) }
   is_shared
 }
+
+pub fn Block.cell_count(self) -> Int { @x.size() * @y.size() * @z.size() }
+
+fn Extent.size(self) -> Side { @end - @first }
+
+pub fn Grid.cell_count(self) -> Int { @x * @y * @z }
 
 pub fn Grid.has_block(self, block: Block) -> Bool {
   block.x.end <= @x and block.y.end <= @y and block.z.end <= @z

@@ -63,3 +63,27 @@ pub fn block_of(extents: [Int]) -> Block {
     extents.chunks(2).map(e => Extent { first: e[0], end: e[0] + e[1] }) else panic("three extents")
   Block { x, y, z }
 }
+
+// What a worker sends for its block, with a border all around that's full of wrong values.
+pub fn bordered_patch(
+  block: Block,
+  border: Int,
+  order: Order,
+  step: Int,
+  cell_size: CellSize,
+) -> Patch {
+  spans = [block.x, block.y, block.z].flat_map(extent => {
+    [extent.first - border, extent.end - extent.first + 2 * border, 1]
+  })
+
+  layout = layout_of(spans, order)
+  bytes = cells_of(layout).flat_map(cell => {
+    if is_in(cell, block) {
+      value_of(cell, step, cell_size)
+    } else {
+      List.filled(cell_size, u8(255))
+    }
+  })
+
+  Patch { layout, cell_size, bytes }
+}
