@@ -1,0 +1,74 @@
+// Gathers the pieces of a run's steps, from workers that each go at their own pace.
+must only panic explicitly
+
+import ./grid { Grid }
+import ./piece { Piece }
+import ./snapshot { Snapshot }
+
+// One place is for the newest step, and at least one is for the slowest worker to catch up with.
+pub type OpenStepLimit = Int where 2 <= it <= 1024
+
+// `open` has the steps that are waiting for a worker, oldest first. `newest_step` is the highest
+// that was ever opened, and `latest` is the last that was completed.
+pub type Timeline {
+  grid: Grid,
+  max_open: OpenStepLimit,
+  open: List<Snapshot> = [],
+  newest_step: u64? = none,
+  pub readonly latest: Frozen<Snapshot>? = none,
+}
+  // However far one worker gets ahead, only so many steps are held.
+  claim @open.size <= @max_open
+  claim if @latest is some(done) { done.is_complete() }
+  claim if @latest is some(done) { @newest_step is some(newest) and done.step <= newest }
+  claim if @latest is some(done) {
+    every waiting in @open { done.step < waiting.step }
+  }
+
+pub fn Timeline.new(grid: Grid, max_open: OpenStepLimit) -> Timeline { Timeline { grid, max_open } }
+
+// Takes a worker's piece, and returns whether that completed its step. `previous_step` is what the
+// same worker reported last. A piece for a step that's over, or was given up, is dropped.
+pub fn Timeline.report(edit self, take piece: Piece, previous_step: u64?) -> Bool {
+  claim if result {
+    @latest is some(done) and done.step == old piece.step
+  } else {
+    identical(@latest, old @latest)
+  }
+
+  // Time never goes backward.
+  claim if result and old @latest is some(before) { before.step < old piece.step }
+
+  step = piece.step
+  block = piece.block
+  @open_if_new(step)
+  if @open.find_where(waiting => waiting.step == step) is some(at) {
+    @open[at].add(piece)
+    if @open[at].is_complete() {
+      @latest = Frozen.of(@open.remove(at))
+      @open.retain(waiting => waiting.step > step)
+      return true
+    }
+  }
+
+  // The worker won't come back to a step that it has passed without a piece. Such a step would
+  // wait forever, in a place that a later one needs.
+  @open.retain(
+    waiting => not is_passed(waiting.step, previous_step, step) or waiting.has_block(block)
+  )
+  false
+}
+
+// When there's no room, the newest open step makes way. Dropping the oldest would show nothing for
+// as long as a worker lagged, and refusing the new one could lose the end of the run.
+fn Timeline.open_if_new(edit self, step: u64) {
+  if @newest_step is some(newest) and step <= newest { return }
+  if @open.size == @max_open { _ = @open.pop() }
+  @open.push(Snapshot.new(step, @grid))
+  @newest_step = step
+}
+
+// Returns whether a worker that goes from `previous` to `current` reaches or jumps over `step`.
+fn is_passed(step: u64, previous: u64?, current: u64) -> Bool {
+  step <= current and (previous is not some(before) or before < step)
+}

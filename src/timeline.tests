@@ -1,0 +1,96 @@
+import ./model { block_of }
+
+// Three workers that each own one cell, and the steps that they have completed between them.
+data Run {
+  timeline: Timeline,
+  last_steps: List<u64?> = [none, none, none],
+  completed: List<Int> = [],
+}
+
+fn new_run(max_open: OpenStepLimit) -> Run {
+  Run { timeline: Timeline.new(Grid { x: 3, y: 1, z: 1, cell_size: 1 }, max_open) }
+}
+
+// `width` is for a worker that has taken over its neighbors' cells.
+fn Run.report(edit self, worker: Int, step: Int, width: Int = 1) {
+  piece = Piece.without_cells(u64(step), block_of([worker, width, 0, 1, 0, 1]))
+  if @timeline.report(piece, @last_steps[worker]) { @completed.push(step) }
+  @last_steps[worker] = u64(step)
+}
+
+type WorkerNumber = Int where 0 <= it < 3
+data Turn { worker: WorkerNumber, skips_a_step: Bool }
+
+test "steps complete in order, once every worker has reported them" (
+  turns: List<Turn>,
+  is_cramped: Bool,
+) {
+  var run = new_run(if is_cramped { 2 } else { 1024 })
+  var reported: List<List<Int>> = [[], [], []]
+  for turn in turns {
+    step = (reported[turn.worker].last() else -1) + if turn.skips_a_step { 2 } else { 1 }
+    reported[turn.worker].push(step)
+    run.report(turn.worker, step)
+  }
+
+  by_all = reported[0].filter(step => reported[1].has(step) and reported[2].has(step))
+  if is_cramped {
+    expect run.completed == by_all.filter(step => run.completed.has(step))
+  } else {
+    expect run.completed == by_all
+  }
+
+  // Whatever came before, the run's last step isn't lost.
+  for worker in 0..3 { run.report(worker, 1 << 40) }
+  expect run.completed.last() == 1 << 40
+}
+
+test "steps keep completing while workers lag by more than the broker holds" {
+  var run = new_run(2)
+  for now in 0..100 {
+    for worker, lag in [0, 7, 20] {
+      if now >= lag { run.report(worker, now - lag) }
+    }
+  }
+
+  expect run.completed == [0, 20, 40, 60]
+}
+
+test "steps that a late worker never reports don't use up the room" {
+  var run = new_run(4)
+  for step in 0..50 {
+    run.report(0, step)
+    run.report(1, step)
+  }
+
+  for step in 50..60 {
+    run.report(0, step)
+    run.report(1, step)
+    run.report(2, step - 2)
+  }
+
+  expect run.completed == [50, 51, 52, 53, 54, 55, 56, 57]
+}
+
+test "a step that's reported twice for one block counts once" {
+  var run = new_run(4)
+  run.report(0, 5)
+  run.report(1, 5)
+  run.last_steps[1] = none  // It reconnects, and goes back to a checkpoint.
+  run.report(1, 4)
+  run.report(1, 5)
+  expect run.completed == []
+  run.report(2, 5)
+  expect run.completed == [5]
+}
+
+test "a step that was begun under another division of the grid is given up" {
+  var run = new_run(4)
+  run.report(1, 5)
+  for step in [5, 6] {
+    run.report(0, step, width: 2)
+    run.report(2, step)
+  }
+
+  expect run.completed == [6]
+}
