@@ -2,35 +2,48 @@
 must only panic explicitly
 
 import ./grid { Block, Grid }
+import ./piece { Piece }
 import ./refusal { Refusal }
+import ./timeline { OpenStepLimit, Timeline }
 
 pub const max_workers = 16_384
 
-pub shared port Hub = Broker { join, leave }
+pub shared port Hub = Broker { join, leave, report }
 
-// `blocks` has the block of each connected worker, and they all belong to `run`.
-pub type Broker { grid: Grid, run: u64 = 0, blocks: List<Block> = [] }
+// `blocks` has the block of each connected worker. They all belong to `run`, as `timeline` does.
+pub type Broker { grid: Grid, timeline: Timeline, run: u64 = 0, blocks: List<Block> = [] }
   claim @blocks.size <= max_workers
   claim every block in @blocks { @grid.has_block(block) }
   // No cell has two owners.
   claim every i in 0..@blocks.size, j in 0..i { not @blocks[i].overlaps(@blocks[j]) }
 
-pub fn Broker.new(grid: Grid) -> Broker { Broker { grid } }
+pub fn Broker.new(grid: Grid, max_open_steps: OpenStepLimit) -> Broker {
+  Broker { grid, timeline: Timeline.new(grid, max_open_steps) }
+}
 
 // A worker's hold on its block, which is released however its connection ends.
 pub unique type Ownership { pub readonly block: Block } cleanup Hub.leave(block)
 
 pub fn Broker.join(edit self, run: u64, block: Block) -> Ownership fails Refusal {
+  // Nothing of one run is carried into the next.
+  claim if @run != old @run { (old @blocks).is_empty() and @timeline.is_empty() }
+
   if not @grid.has_block(block) { fail Refusal.outside_grid }
   if run != @run and not @blocks.is_empty() { fail Refusal.other_run }
   if @blocks.any(owned => owned.overlaps(block)) { fail Refusal.already_owned }
   if @blocks.size >= max_workers { fail Refusal.full }
 
+  if run != @run { @timeline.clear() }
   @run = run
   @blocks.push(block)
   Ownership { block }
 }
 
+// The worker's pieces stay, since slower workers may yet complete their steps.
 pub fn Broker.leave(edit self, block: Block) {
   if @blocks.find(block) is some(at) { _ = @blocks.swap_remove(at) }
+}
+
+pub fn Broker.report(edit self, take piece: Piece, previous_step: u64?) {
+  _ = @timeline.report(piece, previous_step)
 }

@@ -19,6 +19,13 @@ pub fn join(block: [Int], run: Int = 1) -> List<u8> {
   frame('J', numbers([run, 0]) + numbers(block))
 }
 
+// `spans` has the first coordinate, the count and the spacing for x, y and z.
+pub fn layout(spans: [Int], order: Str = "xyz") -> List<u8> { concat([numbers(spans), order]) }
+
+pub fn publish(step: Int, sent: [u8] = [], cells: [u8] = []) -> List<u8> {
+  frame('P', concat([numbers([step, 0]), sent, cells]))
+}
+
 pub fn split_frames(bytes: [u8]) -> List<Frame> {
   var frames = List<Frame>(), at = 0
   while at < bytes.size {

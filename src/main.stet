@@ -7,11 +7,13 @@ import server/listener
 import ./broker { Broker, Hub }
 import ./grid { CellSize }
 import ./talk
+import ./timeline { OpenStepLimit }
 
 data Options is cli.Cli {
-  listen: net.Address,      // where workers and viewers connect
-  grid: Text,               // the number of cells along each axis, such as 100x80x20
-  cell_size: CellSize = 8,  // the number of bytes in a cell
+  listen: net.Address,             // where workers and viewers connect
+  grid: Text,                      // the number of cells along each axis, such as 100x80x20
+  cell_size: CellSize = 8,         // the number of bytes in a cell
+  open_steps: OpenStepLimit = 16,  // how many steps to hold while they wait for a slower worker
 }
 
 fn main() {
@@ -19,7 +21,7 @@ fn main() {
   served_grid = grid.parse(options.grid, options.cell_size)
     else fail cli.invalid("slices", "--grid needs three sides of 1 to 1000000, as in 100x80x20")
 
-  with Hub = Broker.new(served_grid) {
+  with Hub = Broker.new(served_grid, options.open_steps) {
     has_listened = listener.serve(
       options.listen.host,
       options.listen.port,

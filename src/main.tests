@@ -1,7 +1,7 @@
 // These tests run the real main on a simulated network and clock.
 import tasks
 import server/scenarios { checkpoint, close, send_sigterm, wait, write_bytes }
-import ./client { frame, join, numbers, ok, refusal_code, send }
+import ./client { frame, join, layout, numbers, ok, publish, refusal_code, send }
 
 with scenarios
 
@@ -65,6 +65,34 @@ test "a bad join is refused" {
     expect refusal_code("huge", concat(["J", numbers([-1])])) == 1
     expect refusal_code("unknown", frame('?', [])) == 1
     expect refusal_code("twice", join(left) + join(right)) == 1
+  })
+}
+
+test "a worker's steps have to increase" {
+  with_broker(() => {
+    cell = layout([0, 1, 1, 0, 1, 1, 0, 1, 1])
+    expect send("worker", join(whole) + publish(0, cell, [7]) + publish(10)) == [ok()]
+    expect refusal_code("worker", publish(each(9, 10))) == 6
+  })
+}
+
+test "a bad publish is refused" {
+  with_broker(() => {
+    pair = [0, 2, 1, 0, 1, 1, 0, 1, 1]
+    expect refusal_code("stranger", publish(0)) == 1
+    cases = [
+      (publish(0, layout(pair), [1]), 1),
+      (publish(0, layout(pair), [1, 2, 3]), 1),
+      (publish(0, layout(pair, "xxz"), [1, 2]), 1),
+      (publish(0, numbers(pair)), 1),
+      (publish(0, layout([0, 2, 0, 0, 1, 1, 0, 1, 1]), [1, 2]), 1),
+      (publish(0, layout([0, 0, 1, 0, 1, 1, 0, 1, 1])), 1),
+      (frame('P', [1, 2, 3]), 1),
+      (publish(0, layout([0, 1 << 20, 1, 0, 1 << 20, 1, 0, 1 << 20, 1])), 7),
+    ]
+    for i, (bytes, code) in cases {
+      expect refusal_code("worker-{i}", join(whole) + bytes) == code
+    }
   })
 }
 

@@ -14,14 +14,15 @@ pub const options: listener.Options = listener.Options {
 
 pub fn handle_connection(edit connection: Connection, grid: Grid) fails listener.EndReason {
   connection.send(wire.grid_frame(grid))
-  serve(edit connection) catch Refusal(refusal) { connection.send(wire.error_frame(refusal)) }
+  serve(edit connection, grid) catch Refusal(refusal) { connection.send(wire.error_frame(refusal)) }
 }
 
-fn serve(edit connection: Connection) {
+fn serve(edit connection: Connection, grid: Grid) {
   connection.mark_idle()
   header = frames.read_header(edit connection)
   match header.kind {
-    :join => worker.serve(edit connection, header)
+    :join => worker.serve(edit connection, grid, header)
+    :publish => fail Refusal.malformed
   }
 }
 

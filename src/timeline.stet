@@ -27,6 +27,10 @@ pub type Timeline {
 
 pub fn Timeline.new(grid: Grid, max_open: OpenStepLimit) -> Timeline { Timeline { grid, max_open } }
 
+pub fn Timeline.clear(edit self) { self = Timeline.new(@grid, @max_open) }
+
+pub spec fn Timeline.is_empty(self) -> Bool { @open.size == 0 and @latest is none }
+
 // Takes a worker's piece, and returns whether that completed its step. `previous_step` is what the
 // same worker reported last. A piece for a step that's over, or was given up, is dropped.
 pub fn Timeline.report(edit self, take piece: Piece, previous_step: u64?) -> Bool {

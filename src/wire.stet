@@ -2,19 +2,27 @@
 // body. All numbers are little-endian.
 import cursor { Cursor }
 import ./grid { Block, Extent, Grid, max_side }
+import ./patch { Layout, Order }
 import ./refusal { Refusal }
+import ./region { Coordinate, Count, Region, Spacing, Span }
 
 const protocol_version = 1
 pub const header_size = 5
 pub const join_size = 32
+const layout_size = 39
+pub const publish_head_size = 8 + layout_size
 
 // The frames that a client may send.
 pub table Kind | letter: u8 {
   join         | 'J'
+  publish      | 'P'
 }
 
 pub data Header { kind: Kind, body_size: Int }
 pub data Join { run: u64, block: Block }
+
+// The start of a publish frame. The layout's cells follow it, if there is one.
+pub data Publish { step: u64, layout: Layout? }
 
 pub fn parse_header(bytes: [u8]) -> Header fails Refusal {
   parse_all(bytes, (edit input) => {
@@ -34,6 +42,13 @@ pub fn parse_join(body: [u8]) -> Join fails Refusal {
   })
 }
 
+pub fn parse_publish(head: [u8]) -> Publish fails Refusal {
+  parse_all(head, (edit input) => {
+    step = input.le64()
+    Publish { step, layout: if input.is_at_end() { none } else { read_layout(edit input) } }
+  })
+}
+
 // Runs a reader that has to use up exactly `bytes`.
 fn parse_all<T: Owned>(bytes: [u8], reader: fn(edit Cursor) -> T fails Refusal | cursor.Error) -> T
     fails Refusal {
@@ -49,6 +64,21 @@ fn read_extent(edit input: Cursor) -> Extent {
   if count == 0 { fail Refusal.malformed }
   if first + count > max_side { fail Refusal.outside_grid }
   Extent { first, end: first + count }
+}
+
+fn read_layout(edit input: Cursor) -> Layout {
+  x = read_span(edit input)
+  y = read_span(edit input)
+  z = read_span(edit input)
+  name = input.bytes(3).utf8() else fail Refusal.malformed
+  Layout { region: Region { x, y, z }, order: Order.from_name(name) else fail Refusal.malformed }
+}
+
+fn read_span(edit input: Cursor) -> Span {
+  first = Coordinate.of(i32.wrap(input.le32())) else fail Refusal.malformed
+  count = Count.of(input.le32()) else fail Refusal.malformed
+  spacing = Spacing.of(input.le32()) else fail Refusal.malformed
+  Span { first, count, spacing }
 }
 
 pub fn grid_frame(grid: Grid) -> List<u8> {
