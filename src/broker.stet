@@ -1,17 +1,26 @@
 // The state that all connections share. It's edited in place, where a panic would end the process.
 must only panic explicitly
 
+import tasks
 import ./grid { Block, Grid }
 import ./piece { Piece }
 import ./refusal { Refusal }
+import ./snapshot { Snapshot }
 import ./timeline { OpenStepLimit, Timeline }
 
 pub const max_workers = 16_384
+pub const step_completed = tasks.Notify.new()
 
-pub shared port Hub = Broker { join, leave, report }
+pub shared port Hub = Broker { join, leave, report, serial, latest }
 
 // `blocks` has the block of each connected worker. They all belong to `run`, as `timeline` does.
-pub type Broker { grid: Grid, timeline: Timeline, run: u64 = 0, blocks: List<Block> = [] }
+pub type Broker {
+  grid: Grid,
+  timeline: Timeline,
+  run: u64 = 0,
+  blocks: List<Block> = [],
+  completed_steps: Int = 0,
+}
   claim @blocks.size <= max_workers
   claim every block in @blocks { @grid.has_block(block) }
   // No cell has two owners.
@@ -45,5 +54,15 @@ pub fn Broker.leave(edit self, block: Block) {
 }
 
 pub fn Broker.report(edit self, take piece: Piece, previous_step: u64?) {
-  _ = @timeline.report(piece, previous_step)
+  if @timeline.report(piece, previous_step) {
+    @completed_steps += 1
+    step_completed.wake_all()
+  }
 }
+
+// Changes whenever a step completes. A step's own number wouldn't do, since the next run repeats
+// it.
+pub fn Broker.serial(self) -> Int { @completed_steps }
+
+// Returns the current run and its latest complete step.
+pub fn Broker.latest(self) -> (u64, Frozen<Snapshot>)? { (@run, try @timeline.latest) }

@@ -26,6 +26,16 @@ pub fn publish(step: Int, sent: [u8] = [], cells: [u8] = []) -> List<u8> {
   frame('P', concat([numbers([step, 0]), sent, cells]))
 }
 
+pub fn subscribe(layouts: [u8]) -> List<u8> { frame('S', layouts) }
+
+pub fn ready(step_count: Int) -> List<u8> { frame('R', numbers([step_count])) }
+
+pub fn views(step: Int, cells: [u8], run: Int = 1) -> Frame {
+  Frame { letter: 'V', body: concat([numbers([run, 0, step, 0]), cells]) }
+}
+
+pub fn receive(connection: Str) -> List<Frame> { send(connection, []) }
+
 pub fn split_frames(bytes: [u8]) -> List<Frame> {
   var frames = List<Frame>(), at = 0
   while at < bytes.size {

@@ -1,7 +1,9 @@
 // These tests run the real main on a simulated network and clock.
 import tasks
 import server/scenarios { checkpoint, close, send_sigterm, wait, write_bytes }
-import ./client { frame, join, layout, numbers, ok, publish, refusal_code, send }
+import ./client {
+  frame, join, layout, numbers, ok, publish, ready, receive, subscribe, views, refusal_code, send,
+}
 
 with scenarios
 
@@ -10,12 +12,45 @@ const whole: List<Int> = [0, 4, 0, 3, 0, 2]
 const left: List<Int> = [0, 2, 0, 3, 0, 2]
 const right: List<Int> = [2, 2, 0, 3, 0, 2]
 
-fn with_broker(scenario: fn()) {
+fn with_broker(grid: Str = "4x3x2", scenario: fn()) {
   scenarios.run(
     main,
-    settings: ["--listen", "127.0.0.1:8090", "--grid", "4x3x2", "--cell-size", "1"],
+    settings: ["--listen", "127.0.0.1:8090", "--grid", grid, "--cell-size", "1"],
     scenario,
   )
+}
+
+// The cell (x, y, z) holds 24 * step + 12 * z + 4 * y + x, and a border's copies all hold 255.
+fn publish_half(half: [Int], step: Int) -> List<u8> {
+  var cells = List<u8>()
+  for z in 0..2 {
+    for y in 0..3 {
+      for x in half[0] - 1..half[0] + 3 {
+        cells.push(
+          if half[0] <= x < half[0] + 2 { u8(24 * step + 12 * z + 4 * y + x) } else { 255 }
+        )
+      }
+    }
+  }
+
+  publish(step, layout([half[0] - 1, 4, 1, 0, 3, 1, 0, 2, 1]), cells)
+}
+
+fn publish_both(step: Int) {
+  _ = send("left", publish_half(left, step))
+  _ = send("right", publish_half(right, step))
+}
+
+fn join_both(run: Int = 1) {
+  expect send("left", join(left, run)).first() == ok()
+  expect send("right", join(right, run)).first() == ok()
+}
+
+// The line along x where y and z are 0, which crosses both halves.
+fn line() -> List<u8> { layout([0, 4, 1, 0, 1, 1, 0, 1, 1]) }
+
+fn line_at(step: Int, run: Int = 1) -> client.Frame {
+  views(step, List.filled_by(4, x => u8(24 * step + x)), run)
 }
 
 test "every client is greeted with the grid's size" {
@@ -96,9 +131,130 @@ test "a bad publish is refused" {
   })
 }
 
+test "a viewer gets its planes and boxes in its own spacing and order" {
+  with_broker(() => {
+    plane = layout([0, 4, 1, 1, 1, 1, 0, 2, 1], "zxy")
+    box = layout([1, 2, 2, 0, 2, 2, 0, 2, 1], "yxz")
+    expect send("viewer", subscribe(plane + box) + ready(1)) == [ok()]
+    join_both()
+    publish_both(0)
+    expect receive("viewer")
+      == [views(0, [4, 16, 5, 17, 6, 18, 7, 19, 1, 9, 3, 11, 13, 21, 15, 23])]
+  })
+}
+
+test "a step goes out once its slowest worker has reported it, even if another has left" {
+  with_broker(() => {
+    _ = send("viewer", subscribe(line()) + ready(10))
+    join_both()
+    _ = send("left", publish_half(left, 0) + publish_half(left, 1) + publish_half(left, 2))
+    close("left")
+    expect receive("viewer") == []
+    _ = send("right", publish_half(right, 0) + publish_half(right, 1) + publish_half(right, 2))
+    expect receive("viewer") == [line_at(0), line_at(1), line_at(2)]
+  })
+}
+
+test "a viewer that isn't ready skips to the latest step" {
+  with_broker(() => {
+    _ = send("viewer", subscribe(line()) + ready(1))
+    join_both()
+    for step in 0..4 { publish_both(step) }
+    expect receive("viewer") == [line_at(0)]
+    wait(2h)
+    expect send("viewer", ready(1)) == [line_at(3)]
+    expect send("viewer", ready(5)) == []
+    expect send("viewer", ready(0)) == []
+    publish_both(4)
+    expect receive("viewer") == []
+  })
+}
+
+test "a viewer that stops reading holds up nobody, and then sees only whole steps" {
+  with_broker("100x100x10", () => {
+    everything = layout([0, 100, 1, 0, 100, 1, 0, 10, 1])
+    _ = send("stalled", subscribe(everything) + ready(100))
+    _ = send("quick", subscribe(line()) + ready(100))
+    _ = send("worker", join([0, 100, 0, 100, 0, 10]))
+    for step in 0..6 {
+      _ = send("worker", publish(step, everything, List.filled(100_000, u8(step))))
+      expect receive("quick") == [views(step, List.filled(4, u8(step)))]
+    }
+
+    expect receive("stalled") == [0, 5].map(step => views(step, List.filled(100_000, u8(step))))
+  })
+}
+
+test "workers and viewers that act at once never see steps mixed or out of order" {
+  with_broker(() => {
+    seen = simulate(only: [], () => tasks.map_index(4, i => {
+      name = "client-{i}"
+      if i >= 2 {
+        return send(name, subscribe(line()) + ready(10)) + receive(name)
+      }
+
+      half = if i == 0 { left } else { right }
+      send(name, join(half) + [0, 1, 2, 3].flat_map(step => publish_half(half, step)))
+    }))
+
+    for frames in seen[2..] {
+      in_order = [0, 1, 2].map(step => line_at(step)).filter(each => frames.has(each))
+      expect frames == [ok()] + in_order + [line_at(3)]
+    }
+  })
+}
+
+test "a new subscription replaces the old one, and starts from the latest step" {
+  with_broker(() => {
+    join_both()
+    publish_both(1)
+    expect send("viewer", subscribe(line()) + ready(10)) == [ok(), line_at(1)]
+    expect send("viewer", subscribe(layout([3, 1, 1, 2, 1, 1, 1, 1, 1]))) == [ok(), views(1, [47])]
+    expect send("viewer", subscribe([])) == [ok()]
+    publish_both(2)
+    expect receive("viewer") == []
+  })
+}
+
+test "a new run starts afresh, with nothing of the old one" {
+  with_broker(() => {
+    _ = send("viewer", subscribe(line()) + ready(10))
+    join_both()
+    publish_both(1)
+    _ = send("left", publish_half(left, 2))
+    close("left")
+    close("right")
+    expect receive("viewer") == [line_at(1)]
+
+    join_both(run: 2)
+    publish_both(1)
+    _ = send("right", publish_half(right, 2))
+    expect receive("viewer") == [line_at(1, run: 2)]
+  })
+}
+
+test "a bad subscription is refused" {
+  with_broker("1000x1000x2000", () => {
+    half = layout([0, 1000, 1, 0, 1000, 1, 0, 1000, 1])
+    cases = [
+      (subscribe(layout([0, 501, 2, 0, 1, 1, 0, 1, 1])), 2),
+      (subscribe(layout([0, 1, 1, -1, 1, 1, 0, 1, 1])), 2),
+      (subscribe(layout([0, 1000, 1, 0, 1000, 1, 0, 2000, 1])), 7),
+      (subscribe(half + half), 7),
+      (subscribe(line()[1..]), 1),
+      (subscribe(List.filled(17, line()).flatten()), 1),
+      (frame('R', [1]), 1),
+      (subscribe(line()) + publish(0), 1),
+      (join(whole) + subscribe(line()), 1),
+    ]
+    for i, (bytes, code) in cases { expect refusal_code("client-{i}", bytes) == code }
+  })
+}
+
 test "a shutdown doesn't wait for an idle client" {
   with_broker(() => {
     expect send("worker", join(whole)) == [ok()]
+    expect send("viewer", subscribe(line()) + ready(1)) == [ok()]
     since = checkpoint()
     send_sigterm()
     expect since.exit_codes() == [0]

@@ -4,6 +4,7 @@ import server/listener { Connection }
 import ./frames
 import ./grid { Grid }
 import ./refusal { Refusal }
+import ./viewer
 import ./wire
 import ./worker
 
@@ -22,6 +23,7 @@ fn serve(edit connection: Connection, grid: Grid) {
   header = frames.read_header(edit connection)
   match header.kind {
     :join => worker.serve(edit connection, grid, header)
+    :subscribe | :ready => viewer.serve(edit connection, grid, header)
     :publish => fail Refusal.malformed
   }
 }

@@ -11,11 +11,16 @@ pub const header_size = 5
 pub const join_size = 32
 const layout_size = 39
 pub const publish_head_size = 8 + layout_size
+const max_views_per_viewer = 16
+pub const max_subscribe_size = max_views_per_viewer * layout_size
+pub const ready_size = 4
 
 // The frames that a client may send.
 pub table Kind | letter: u8 {
   join         | 'J'
   publish      | 'P'
+  subscribe    | 'S'
+  ready        | 'R'
 }
 
 pub data Header { kind: Kind, body_size: Int }
@@ -47,6 +52,18 @@ pub fn parse_publish(head: [u8]) -> Publish fails Refusal {
     step = input.le64()
     Publish { step, layout: if input.is_at_end() { none } else { read_layout(edit input) } }
   })
+}
+
+pub fn parse_subscribe(body: [u8]) -> List<Layout> fails Refusal {
+  parse_all(body, (edit input) => {
+    var views = List<Layout>()
+    while not input.is_at_end() { views.push(read_layout(edit input)) }
+    views
+  })
+}
+
+pub fn parse_ready(body: [u8]) -> u32 fails Refusal {
+  parse_all(body, (edit input) => input.le32())
 }
 
 // Runs a reader that has to use up exactly `bytes`.
@@ -96,9 +113,11 @@ pub fn error_frame(refusal: Refusal) -> List<u8> {
   frame('E', concat([[refusal.code], refusal.message]))
 }
 
-fn frame(letter: u8, body: [u8]) -> List<u8> {
-  var bytes: List<u8> = [letter]
-  bytes.put_le32(u32(body.size))
-  bytes.extend(body)
-  bytes
+// The start of a views frame, which `cells_size` bytes of cells have to follow.
+pub fn views_head(run: u64, step: u64, cells_size: Int) -> List<u8> {
+  concat([header('V', 16 + cells_size), run.le_bytes(), step.le_bytes()])
 }
+
+fn frame(letter: u8, body: [u8]) -> List<u8> { concat([header(letter, body.size), body]) }
+
+fn header(letter: u8, body_size: Int) -> List<u8> { concat([[letter], u32(body_size).le_bytes()]) }

@@ -25,7 +25,7 @@ pub fn serve(edit connection: Connection, grid: Grid, join_header: Header) {
     header = frames.read_header(edit connection)
     match header.kind {
       :publish => worker.publish(edit connection, header)
-      :join => fail Refusal.malformed
+      :join | :subscribe | :ready => fail Refusal.malformed
     }
 
     // Frames may have piled up. Taking turns keeps the workers in step, and lets a waiting viewer
