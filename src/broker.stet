@@ -2,16 +2,30 @@
 must only panic explicitly
 
 import tasks
+import ./demand { Demand, ViewerId }
 import ./grid { Block, Grid }
 import ./piece { Piece }
 import ./refusal { Refusal }
+import ./region { Region }
 import ./snapshot { Snapshot }
 import ./timeline { OpenStepLimit, Timeline }
 
 pub const max_workers = 16_384
 pub const step_completed = tasks.Notify.new()
+pub const demand_changed = tasks.Notify.new()
 
-pub shared port Hub = Broker { join, leave, report, serial, latest }
+pub shared port Hub = Broker {
+  join,
+  leave,
+  report,
+  serial,
+  latest,
+  add_viewer,
+  subscribe,
+  unsubscribe,
+  demand_version,
+  needs,
+}
 
 // `blocks` has the block of each connected worker. They all belong to `run`, as `timeline` does.
 pub type Broker {
@@ -20,6 +34,8 @@ pub type Broker {
   run: u64 = 0,
   blocks: List<Block> = [],
   completed_steps: Int = 0,
+  demand: Demand = Demand.new(),
+  viewers_added: Int = 0,
 }
   claim @blocks.size <= max_workers
   claim every block in @blocks { @grid.has_block(block) }
@@ -66,3 +82,25 @@ pub fn Broker.serial(self) -> Int { @completed_steps }
 
 // Returns the current run and its latest complete step.
 pub fn Broker.latest(self) -> (u64, Frozen<Snapshot>)? { (@run, try @timeline.latest) }
+
+// A viewer's place in the demand, which is given up however its connection ends.
+pub unique type Subscriber { pub readonly id: ViewerId } cleanup Hub.unsubscribe(id)
+
+pub fn Broker.add_viewer(edit self) -> Subscriber {
+  @viewers_added += 1
+  Subscriber { id: ViewerId(@viewers_added) }
+}
+
+pub fn Broker.subscribe(edit self, viewer: ViewerId, regions: [Region]) fails Refusal {
+  @demand.subscribe(viewer, regions)
+  demand_changed.wake_all()
+}
+
+pub fn Broker.unsubscribe(edit self, viewer: ViewerId) {
+  @demand.unsubscribe(viewer)
+  demand_changed.wake_all()
+}
+
+pub fn Broker.demand_version(self) -> Int { @demand.version }
+
+pub fn Broker.needs(self, block: Block) -> List<Region> { @demand.needs(block) }

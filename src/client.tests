@@ -26,6 +26,10 @@ pub fn publish(step: Int, sent: [u8] = [], cells: [u8] = []) -> List<u8> {
   frame('P', concat([numbers([step, 0]), sent, cells]))
 }
 
+pub fn acknowledge() -> List<u8> { frame('A', []) }
+
+pub fn needs(spans: [Int]) -> Frame { Frame { letter: 'N', body: numbers(spans) } }
+
 pub fn subscribe(layouts: [u8]) -> List<u8> { frame('S', layouts) }
 
 pub fn ready(step_count: Int) -> List<u8> { frame('R', numbers([step_count])) }

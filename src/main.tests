@@ -2,7 +2,8 @@
 import tasks
 import server/scenarios { checkpoint, close, send_sigterm, wait, write_bytes }
 import ./client {
-  frame, join, layout, numbers, ok, publish, ready, receive, subscribe, views, refusal_code, send,
+  acknowledge, needs, frame, join, layout, numbers, ok, publish, ready, receive, subscribe, views,
+  refusal_code, send,
 }
 
 with scenarios
@@ -61,13 +62,13 @@ test "every client is greeted with the grid's size" {
 
 test "a block belongs to one worker until it disconnects" {
   with_broker(() => {
-    expect send("left", join(left)) == [ok()]
-    expect send("right", join(right)) == [ok()]
+    expect send("left", join(left)) == [ok(), needs([])]
+    expect send("right", join(right)) == [ok(), needs([])]
     wait(2h)
     expect refusal_code("corner", join([1, 1, 2, 1, 1, 1])) == 3
     close("left")
     wait(1s)
-    expect send("heir", join([1, 1, 2, 1, 1, 1])) == [ok()]
+    expect send("heir", join([1, 1, 2, 1, 1, 1])) == [ok(), needs([])]
   })
 }
 
@@ -77,17 +78,17 @@ test "of workers that claim a cell at once, exactly one gets it" {
       send("worker-{i}", join([0, i + 1, 0, 1, 0, 1]))
     }))
 
-    expect replies.count(reply => reply == [ok()]) == 1
+    expect replies.count(reply => reply == [ok(), needs([])]) == 1
   })
 }
 
 test "a new run waits until the old one's workers have left" {
   with_broker(() => {
-    expect send("old", join(left, run: 1)) == [ok()]
+    expect send("old", join(left, run: 1)) == [ok(), needs([])]
     expect refusal_code("early", join(right, run: 2)) == 4
     close("old")
     wait(1s)
-    expect send("new", join(right, run: 2)) == [ok()]
+    expect send("new", join(right, run: 2)) == [ok(), needs([])]
   })
 }
 
@@ -106,7 +107,7 @@ test "a bad join is refused" {
 test "a worker's steps have to increase" {
   with_broker(() => {
     cell = layout([0, 1, 1, 0, 1, 1, 0, 1, 1])
-    expect send("worker", join(whole) + publish(0, cell, [7]) + publish(10)) == [ok()]
+    expect send("worker", join(whole) + publish(0, cell, [7]) + publish(10)) == [ok(), needs([])]
     expect refusal_code("worker", publish(each(9, 10))) == 6
   })
 }
@@ -233,6 +234,54 @@ test "a new run starts afresh, with nothing of the old one" {
   })
 }
 
+test "a worker is told its needs as viewers come, change and go" {
+  with_broker(() => {
+    _ = send("early", subscribe(line()))
+    expect send("left", join(left)) == [ok(), needs([0, 2, 1, 0, 1, 1, 0, 1, 1])]
+    expect send("right", join(right)) == [ok(), needs([2, 2, 1, 0, 1, 1, 0, 1, 1])]
+    expect send("left", acknowledge()) + send("right", acknowledge()) == []
+
+    _ = send("late", subscribe(layout([3, 1, 1, 0, 2, 2, 0, 2, 1])))
+    expect receive("left") == []
+    expect receive("right") == [needs([2, 2, 1, 0, 1, 1, 0, 1, 1, 3, 1, 1, 0, 2, 2, 0, 2, 1])]
+
+    close("early")
+    expect receive("left") == [needs([])]
+    expect send("right", acknowledge()) == [needs([3, 1, 1, 0, 2, 2, 0, 2, 1])]
+    _ = send("late", subscribe([]))
+    expect send("right", acknowledge()) == [needs([])]
+  })
+}
+
+test "needs don't pile up for a worker that hasn't acknowledged the last ones" {
+  with_broker(() => {
+    expect send("worker", join(whole)) == [ok(), needs([])]
+    for x in 0..4 {
+      _ = send("viewer", subscribe(layout([x, 1, 1, 0, 3, 1, 0, 2, 1])))
+    }
+
+    expect receive("worker") == []
+    expect send("worker", acknowledge()) == [needs([3, 1, 1, 0, 3, 1, 0, 2, 1])]
+    expect refusal_code("worker", acknowledge() + acknowledge()) == 1
+  })
+}
+
+test "workers may send only what's needed, and a new viewer waits for a step that has its cells" {
+  with_broker(() => {
+    column = layout([1, 1, 1, 0, 2, 2, 0, 1, 1])
+    _ = send("early", subscribe(column) + ready(10))
+    join_both()
+    _ = send("left", publish(0, column, [1, 9]))
+    _ = send("right", publish(0))
+    expect receive("early") == [views(0, [1, 9])]
+
+    expect send("late", subscribe(line()) + ready(1)) == [ok()]
+    publish_both(1)
+    expect receive("early") == [views(1, [25, 33])]
+    expect receive("late") == [line_at(1)]
+  })
+}
+
 test "a bad subscription is refused" {
   with_broker("1000x1000x2000", () => {
     half = layout([0, 1000, 1, 0, 1000, 1, 0, 1000, 1])
@@ -253,7 +302,7 @@ test "a bad subscription is refused" {
 
 test "a shutdown doesn't wait for an idle client" {
   with_broker(() => {
-    expect send("worker", join(whole)) == [ok()]
+    expect send("worker", join(whole)) == [ok(), needs([])]
     expect send("viewer", subscribe(line()) + ready(1)) == [ok()]
     since = checkpoint()
     send_sigterm()

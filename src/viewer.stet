@@ -2,7 +2,7 @@
 // So a slow viewer misses the steps in between, and only its own task ever waits for it.
 import tasks
 import server/listener { Connection }
-import ./broker { Hub, step_completed }
+import ./broker { Hub, Subscriber, step_completed }
 import ./frames
 import ./grid { Grid }
 import ./patch { Layout, Patch }
@@ -11,7 +11,8 @@ import ./view
 import ./wire { Header }
 import ./work
 
-data Viewer {
+unique type Viewer {
+  subscriber: Subscriber,
   grid: Grid,
   views: List<Layout> = [],
   views_size: Int = 0,  // how many bytes the views' cells take together
@@ -23,7 +24,7 @@ data Viewer {
 data Delivery { run: u64, step: u64, views: Frozen<List<Patch>> }
 
 pub fn serve(edit connection: Connection, grid: Grid, first_header: Header) {
-  var viewer = Viewer { grid }
+  var viewer = Viewer { subscriber: Hub.add_viewer(), grid }
   viewer.handle(edit connection, first_header)
   loop {
     connection.mark_idle()
@@ -48,7 +49,7 @@ fn Viewer.handle(edit self, edit connection: Connection, header: Header) {
     }
     :ready =>
       @steps_wanted = wire.parse_ready(frames.read_body(edit connection, header, wire.ready_size))
-    :join | :publish => fail Refusal.malformed
+    :join | :publish | :acknowledge => fail Refusal.malformed
   }
 }
 
@@ -57,6 +58,7 @@ fn Viewer.subscribe(edit self, take views: List<Layout>) {
   sizes = views.map(each => patch.size_of(each, @grid.cell_size) else fail Refusal.too_large)
   if sizes.sum() > patch.max_patch_size { fail Refusal.too_large }
 
+  Hub.subscribe(@subscriber.id, views.map(each => each.region))
   @views = views
   @views_size = sizes.sum()
   @last_serial = none  // New views needn't wait for a new step.

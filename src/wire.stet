@@ -19,6 +19,7 @@ pub const ready_size = 4
 pub table Kind | letter: u8 {
   join         | 'J'
   publish      | 'P'
+  acknowledge  | 'A'
   subscribe    | 'S'
   ready        | 'R'
 }
@@ -111,6 +112,17 @@ pub fn ok_frame() -> List<u8> { frame('O', []) }
 
 pub fn error_frame(refusal: Refusal) -> List<u8> {
   frame('E', concat([[refusal.code], refusal.message]))
+}
+
+pub fn needs_frame(regions: [Region]) -> List<u8> {
+  var body = List<u8>()
+  for region in regions {
+    for span in [region.x, region.y, region.z] {
+      for number in [span.first, span.count, span.spacing] { body.put_le32(u32(number)) }
+    }
+  }
+
+  frame('N', body)
 }
 
 // The start of a views frame, which `cells_size` bytes of cells have to follow.

@@ -2,36 +2,72 @@
 import tasks
 import server/config
 import server/listener { Connection }
-import ./broker { Hub }
+import ./broker { Hub, Ownership, demand_changed }
 import ./frames
-import ./grid { Block, Grid }
+import ./grid { Grid }
 import ./patch { Patch }
 import ./piece { Piece }
 import ./refusal { Refusal }
+import ./region { Region }
 import ./wire { Header }
 import ./work
 
-data Worker { grid: Grid, block: Block, last_step: u64? = none, is_short_of_memory: Bool = false }
+unique type Worker {
+  ownership: Ownership,
+  grid: Grid,
+  last_step: u64? = none,
+  is_short_of_memory: Bool = false,
+  told_needs: List<Region>? = none,
+  has_acknowledged: Bool = true,
+  demand_version: Int? = none,  // the demand that `told_needs` is known to be right for
+}
 
 pub fn serve(edit connection: Connection, grid: Grid, join_header: Header) {
   join = wire.parse_join(frames.read_body(edit connection, join_header, wire.join_size))
-  ownership = Hub.join(join.run, join.block)
+  var worker = Worker { ownership: Hub.join(join.run, join.block), grid }
   connection.send(wire.ok_frame())
-  connection.idle_timeout = forever  // A step may take hours. TCP keepalive finds a dead worker.
-
-  var worker = Worker { grid, block: ownership.block }
   loop {
+    if worker.should_check_needs() { worker.tell_needs(edit connection) }
     connection.mark_idle()
-    header = frames.read_header(edit connection)
-    match header.kind {
-      :publish => worker.publish(edit connection, header)
-      :join | :subscribe | :ready => fail Refusal.malformed
+    if listener.is_draining() { fail listener.EndReason.draining }
+
+    // A step may take hours, and TCP keepalive finds a dead worker.
+    event = connection.wait_for_input_or(demand_changed, forever, () => worker.should_check_needs())
+    if event is :input {
+      worker.handle(edit connection, frames.read_header(edit connection))
     }
 
     // Frames may have piled up. Taking turns keeps the workers in step, and lets a waiting viewer
     // take each step before the next replaces it.
     _ = tasks.sleep(0s)
   }
+}
+
+fn Worker.handle(edit self, edit connection: Connection, header: Header) {
+  match header.kind {
+    :publish => @publish(edit connection, header)
+    :acknowledge => {
+      if header.body_size != 0 or @has_acknowledged { fail Refusal.malformed }
+      @has_acknowledged = true
+    }
+    :join | :subscribe | :ready => fail Refusal.malformed
+  }
+}
+
+// Only one list of needs is ever on its way. Otherwise restless viewers could fill the socket of a
+// worker that isn't reading, and this task would stop taking its steps.
+fn Worker.should_check_needs(self) -> Bool {
+  @has_acknowledged and Hub.demand_version() != @demand_version
+}
+
+fn Worker.tell_needs(edit self, edit connection: Connection) {
+  @demand_version = Hub.demand_version()
+  needs = Hub.needs(@ownership.block)
+  if needs == @told_needs { return }
+
+  connection.send(wire.needs_frame(needs))
+  @told_needs = needs
+  @has_acknowledged = false
 }
 
 fn Worker.publish(edit self, edit connection: Connection, header: Header) {
@@ -48,7 +84,7 @@ fn Worker.publish(edit self, edit connection: Connection, header: Header) {
       bytes: connection.read_exact(size),
     })
   } else {
-    Piece.without_cells(step, @block)
+    Piece.without_cells(step, @ownership.block)
   }
 
   Hub.report(piece, @last_step)
@@ -63,9 +99,9 @@ fn Worker.keep(edit self, step: u64, sent: Patch) -> Piece {
       Log.line("short of memory, so a block's cells are dropped from step {step}")
     }
 
-    return Piece.without_cells(step, @block)
+    return Piece.without_cells(step, @ownership.block)
   }
 
-  block = @block
+  block = @ownership.block
   work.run(sent.bytes.size, () => Piece.new(step, block, sent))
 }
