@@ -1,0 +1,53 @@
+# The protocol
+
+A frame is one ASCII letter for its kind, the size of its body as a u32, and then the body. Numbers are little-endian. The broker greets each connection with `G`. A connection whose first frame is `J` is a worker, and one that begins with `S` or `R` is a viewer. python/slices.py is a complete client.
+
+## Regions and layouts
+A **region** (36 bytes) is `first: i32, count: u32, spacing: u32` for x, then for y, then for z. Along each axis it has the coordinates `first`, `first + spacing` and so on, `count` of them. The grid's coordinates start at 0. A plane is a region with a count of 1 along one axis. A count or a spacing is from 1 to 2^20, and `first` is from -2^20 to 2^20.
+
+A **layout** (39 bytes) is a region and then its axis order, as three letters with the fastest axis first. Fortran's `a(x, y, z)` is `xyz`, and C's `a[x][y][z]` is `zyx`. A layout's cells are packed in that order, with no padding. The broker never looks inside a cell.
+
+## From the broker
+| Kind | Body | Meaning |
+|-|-|-|
+| `G` | `version, x, y, z, cell_size`, each a u32 | The grid's size. The version is 1. |
+| `O` | Empty | A `J` or an `S` was accepted. |
+| `N` | Any number of regions | These are the worker's cells that somebody needs. **Nobody needs its other cells.** Regions may overlap. |
+| `V` | `run: u64, step: u64`, then each view's cells, in the order that they were subscribed | One whole step. |
+| `E` | `code: u8`, then a message in UTF-8 | The broker is closing the connection. |
+
+## From a worker
+| Kind | Body | Meaning |
+|-|-|-|
+| `J` | `run: u64`, then `first: u32, count: u32` for x, y and z | Join a run, and own this block until the connection ends. The answer is `O` and then `N`. |
+| `P` | `step: u64`, then a layout and its cells, or nothing more | Report a step. There's no answer. |
+| `A` | Empty | Acknowledge an `N`. The next is sent only after this, once the needs differ. |
+
+- A connection owns one block, so a process with several blocks opens one for each.
+- All of a simulation's workers give the same run number. Give each start of it a new one, because a step that's already over in a run is ignored. A new run can begin once the old one's workers have all left.
+- A worker's steps have to increase, and may have gaps. A step is complete when every cell's owner has reported it, so **report each step even if none of your cells are needed**, with a `P` that has only the step.
+- The layout may reach outside the block, and outside the grid. Those border cells are dropped.
+- The layout may also cover less than the block. With one region in `N`, send that region. With several, send a box around them, or the whole block. A worker may ignore `N`, and always send everything.
+- To finish, shut down the sending side and read until the broker closes. A plain close with input unread makes TCP discard what's still on its way.
+
+## From a viewer
+| Kind | Body | Meaning |
+|-|-|-|
+| `S` | 0 to 16 layouts, each inside the grid | Replace all of my views. The answer is `O`, and every `V` after that has the new views. |
+| `R` | `count: u32` | From now, send me up to this many steps. It replaces the last count, which starts at 0. |
+
+- Whenever a viewer may be sent a step, it gets the latest complete one, unless it already has that step for these views. Send `R` with 1 after drawing each step to stay current. A large count saves the round trips, but lets steps queue in the network's buffers.
+- If a worker left out a cell of any of the views, the viewer misses that whole step, and its count isn't used. That can happen just after an `S`, until the workers have seen their new needs.
+
+## Errors
+| Code | Meaning |
+|-|-|
+| 1 | The frame is malformed, or isn't allowed here |
+| 2 | The block or the view is outside the grid |
+| 3 | Another worker owns some of the block |
+| 4 | Workers of another run are still connected |
+| 5 | There's no room: the limits are 16,384 workers, 1,024 views in all, and the machine's memory |
+| 6 | The worker's step didn't increase |
+| 7 | A `P` or a `V` would hold more than 1 GiB of cells |
+
+A client may be silent between frames for as long as it likes, once it has sent its first. It's disconnected after 60 s of silence before that or inside a frame, or if it leaves a frame stuck for 60 s by not reading.

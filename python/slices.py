@@ -1,0 +1,108 @@
+"""A client for the broker. PROTOCOL.md describes what it sends.
+
+A block is three (first, count) pairs, for x, y and z. A region is three (first, count, spacing).
+"""
+import select
+import socket
+import struct
+
+
+class Refused(Exception):
+    def __init__(self, code, message):
+        super().__init__(message)
+        self.code = code
+
+
+def cell_count(region):
+    return region[0][1] * region[1][1] * region[2][1]
+
+
+def _layout(region, order):
+    return b"".join(struct.pack("<iII", *span) for span in region) + order.encode()
+
+
+class _Client:
+    def __init__(self, address):
+        host, port = address.rsplit(":", 1)
+        self.socket = socket.create_connection((host, int(port)))
+        self.socket.setsockopt(socket.IPPROTO_TCP, socket.TCP_NODELAY, 1)
+        _, greeting = self._receive()
+        _, *self.grid, self.cell_size = struct.unpack("<5I", greeting)
+
+    def _send(self, kind, body=b"", cells=b""):
+        cells = memoryview(cells).cast("B")
+        self.socket.sendall(kind + struct.pack("<I", len(body) + len(cells)) + body)
+        if cells:
+            self.socket.sendall(cells)
+
+    def _receive(self):
+        kind, size = struct.unpack("<cI", self._read(5))
+        body = self._read(size)
+        if kind == b"E":
+            raise Refused(body[0], bytes(body[1:]).decode())
+        return kind, body
+
+    def _read(self, size):
+        whole = rest = memoryview(bytearray(size))
+        while rest:
+            count = self.socket.recv_into(rest)
+            if count == 0:
+                raise EOFError("the broker closed the connection")
+            rest = rest[count:]
+        return whole
+
+
+class Worker(_Client):
+    def __init__(self, address, run, block):
+        super().__init__(address)
+        self._send(b"J", struct.pack("<Q6I", run, *block[0], *block[1], *block[2]))
+        self._receive()
+        self._read_needs()
+
+    def _read_needs(self):
+        _, body = self._receive()
+        self._needs = [(n[0:3], n[3:6], n[6:9]) for n in struct.iter_unpack("<9I", body)]
+        self._send(b"A")
+
+    def needs(self):
+        """Returns the regions of the block that somebody needs. It doesn't wait for a change."""
+        poller = select.poll()
+        poller.register(self.socket, select.POLLIN)
+        if poller.poll(0):
+            self._read_needs()
+        return self._needs
+
+    def publish(self, step, region=None, cells=b"", order="xyz"):
+        """Reports a step. The region may include a border, or be left out if nothing is needed."""
+        self._send(b"P", struct.pack("<Q", step) + (_layout(region, order) if region else b""), cells)
+
+    def finish(self):
+        """Returns once the broker has taken every step and released the block."""
+        with self.socket:
+            self.socket.shutdown(socket.SHUT_WR)
+            try:
+                while True:
+                    self._receive()
+            except EOFError:
+                pass
+
+
+class Viewer(_Client):
+    def subscribe(self, views):
+        """Replaces the viewer's views, each of which is a (region, order)."""
+        self._send(b"S", b"".join(_layout(*view) for view in views))
+        while self._receive()[0] != b"O":
+            pass  # These steps were for the old views.
+        self._sizes = [cell_count(region) * self.cell_size for region, _ in views]
+
+    def ready(self, step_count=1):
+        self._send(b"R", struct.pack("<I", step_count))
+
+    def receive(self):
+        """Waits for a step that ready() asked for, and returns (run, step, each view's bytes)."""
+        _, body = self._receive()
+        views, at = [], 16
+        for size in self._sizes:
+            views.append(body[at:at + size])
+            at += size
+        return (*struct.unpack("<QQ", body[:16]), views)
