@@ -46,7 +46,7 @@ A **layout** (39 bytes) is a region and then its axis order, as three letters wi
 | 2 | The block or the view is outside the grid |
 | 3 | Another worker owns some of the block |
 | 4 | Workers of another run are still connected |
-| 5 | There's no room: the limits are 16,384 workers, 1,024 views in all, and the machine's memory |
+| 5 | There's no room: the limits are 16,384 workers, 1,024 views in all, and an eighth of the broker's memory for all views' cells |
 | 6 | The worker's step didn't increase |
 | 7 | A `P` or a `V` would hold more than 1 GiB of cells |
 

@@ -2,7 +2,7 @@
 must only panic explicitly
 
 import tasks
-import ./demand { Demand, ViewerId }
+import ./demand { Demand, ViewerId, Wanted }
 import ./grid { Block, Grid }
 import ./piece { Piece }
 import ./refusal { Refusal }
@@ -91,8 +91,9 @@ pub fn Broker.add_viewer(edit self) -> Subscriber {
   Subscriber { id: ViewerId(@viewers_added) }
 }
 
-pub fn Broker.subscribe(edit self, viewer: ViewerId, regions: [Region]) fails Refusal {
-  @demand.subscribe(viewer, regions)
+pub fn Broker.subscribe(edit self, viewer: ViewerId, views: [Wanted], max_total_size: Int)
+    fails Refusal {
+  @demand.subscribe(viewer, views, max_total_size)
   demand_changed.wake_all()
 }
 

@@ -2,6 +2,7 @@
 must only panic explicitly
 
 import ./grid { Block }
+import ./patch { PatchSize }
 import ./refusal { Refusal }
 import ./region { Region }
 
@@ -10,7 +11,10 @@ const max_views = 1024
 
 pub type ViewerId = distinct Int
 
-data Interest { viewer: ViewerId, region: Region }
+// A view's cells, and how many bytes they take.
+pub data Wanted { region: Region, size: PatchSize }
+
+data Interest { viewer: ViewerId, wanted: Wanted }
 
 // `version` goes up at every change.
 pub type Demand { interests: List<Interest> = [], pub readonly version: Int = 0 }
@@ -18,47 +22,55 @@ pub type Demand { interests: List<Interest> = [], pub readonly version: Int = 0 
 
 pub fn Demand.new() -> Demand { Demand {} }
 
-pub fn Demand.subscribe(edit self, viewer: ViewerId, regions: [Region]) fails Refusal {
-  // The viewer's old regions are replaced, and everyone else's stay.
+// Fails if everyone's views together would take more than `max_total_size` bytes.
+pub fn Demand.subscribe(edit self, viewer: ViewerId, views: [Wanted], max_total_size: Int)
+    fails Refusal {
+  // The viewer's old views are replaced, and everyone else's stay.
   claim if succeeds {
-    every other: ViewerId, region: Region {
-      @has(other, region)
-        == if other == viewer { regions.has(region) } else { (old self).has(other, region) }
+    every other: ViewerId, wanted: Wanted {
+      @has(other, wanted)
+        == if other == viewer { views.has(wanted) } else { (old self).has(other, wanted) }
     }
   }
 
+  claim if succeeds {
+    @interests.sum(interest => Int(interest.wanted.size)) <= max_total_size
+  }
+
   var interests = @interests.filter(interest => interest.viewer != viewer)
-  if interests.size + regions.size > max_views { fail Refusal.full }
-  interests.append(regions.map(region => Interest { viewer, region }))
+  if interests.size + views.size > max_views { fail Refusal.full }
+  interests.append(views.map(wanted => Interest { viewer, wanted }))
+  if interests.sum(interest => Int(interest.wanted.size)) > max_total_size { fail Refusal.full }
+
   @interests = interests
   @version += 1
 }
 
 pub fn Demand.unsubscribe(edit self, viewer: ViewerId) {
-  claim every other: ViewerId, region: Region {
-    @has(other, region) == (other != viewer and (old self).has(other, region))
+  claim every other: ViewerId, wanted: Wanted {
+    @has(other, wanted) == (other != viewer and (old self).has(other, wanted))
   }
 
   @interests.retain(interest => interest.viewer != viewer)
   @version += 1
 }
 
-spec fn Demand.has(self, viewer: ViewerId, region: Region) -> Bool {
-  any interest in @interests { interest.viewer == viewer and interest.region == region }
+spec fn Demand.has(self, viewer: ViewerId, wanted: Wanted) -> Bool {
+  any interest in @interests { interest.viewer == viewer and interest.wanted == wanted }
 }
 
 // Returns the parts of `block` that somebody is subscribed to. Nobody needs its other cells.
 pub fn Demand.needs(self, block: Block) -> List<Region> {
   claim every x: Int, y: Int, z: Int {
     (any part in result { part.has(x, y, z) })
-      == (block.has(x, y, z) and any interest in @interests { interest.region.has(x, y, z) })
+      == (block.has(x, y, z) and any interest in @interests { interest.wanted.region.has(x, y, z) })
   }
 
-  parts = @interests.filter_map(interest => interest.region.clip(block))
+  parts = @interests.filter_map(interest => interest.wanted.region.clip(block))
   distinct_parts = Set.of(parts).keys()
   prove every part in parts { distinct_parts.has(part) }
   prove every interest in @interests {
-    if interest.region.clip(block) is some(part) { distinct_parts.has(part) }
+    if interest.wanted.region.clip(block) is some(part) { distinct_parts.has(part) }
   }
 
   distinct_parts

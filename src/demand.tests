@@ -1,11 +1,17 @@
 import ./model { block_of, layout_of }
 
-fn plane_at(x: Int) -> Region { layout_of([x, 1, 1, 0, 8, 1, 0, 8, 1]).region }
+fn view_of(spans: [Int]) -> Wanted {
+  Wanted { region: layout_of(spans).region, size: spans[1] * spans[4] * spans[7] }
+}
+
+fn plane_at(x: Int) -> Wanted { view_of([x, 1, 1, 0, 8, 1, 0, 8, 1]) }
+
+const plenty = 1 << 40
 
 test "a block's needs are its share of each view, with no repeats" {
   var demand = Demand.new()
-  demand.subscribe(ViewerId(1), [plane_at(1), plane_at(6)])
-  demand.subscribe(ViewerId(2), [plane_at(1), layout_of([1, 3, 3, 0, 4, 2, 5, 1, 1]).region])
+  demand.subscribe(ViewerId(1), [plane_at(1), plane_at(6)], plenty)
+  demand.subscribe(ViewerId(2), [plane_at(1), view_of([1, 3, 3, 0, 4, 2, 5, 1, 1])], plenty)
 
   expect demand.needs(block_of([0, 5, 3, 5, 4, 4])) == [
     layout_of([1, 1, 1, 3, 5, 1, 4, 4, 1]).region,
@@ -17,10 +23,18 @@ test "a block's needs are its share of each view, with no repeats" {
 test "a viewer may replace its views when there's no room for more" {
   var demand = Demand.new()
   for viewer in 0..64 {
-    demand.subscribe(ViewerId(viewer), List.filled(16, plane_at(0)))
+    demand.subscribe(ViewerId(viewer), List.filled(16, plane_at(0)), plenty)
   }
 
-  expect demand.subscribe(ViewerId(64), [plane_at(1)]) fails :full
-  demand.subscribe(ViewerId(63), List.filled(16, plane_at(2)))
-  expect demand.needs(block_of([0, 8, 0, 8, 0, 8])) == [plane_at(0), plane_at(2)]
+  expect demand.subscribe(ViewerId(64), [plane_at(1)], plenty) fails :full
+  demand.subscribe(ViewerId(63), List.filled(16, plane_at(2)), plenty)
+  expect demand.needs(block_of([0, 8, 0, 8, 0, 8])) == [plane_at(0).region, plane_at(2).region]
+}
+
+test "all viewers share one allowance of memory" {
+  var demand = Demand.new()
+  for viewer in [1, 2, 2] { demand.subscribe(ViewerId(viewer), [plane_at(0)], 128) }
+  expect demand.subscribe(ViewerId(3), [plane_at(0)], 128) fails :full
+  demand.unsubscribe(ViewerId(1))
+  demand.subscribe(ViewerId(3), [plane_at(0)], 128)
 }

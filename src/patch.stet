@@ -5,6 +5,8 @@ import ./region { Region, Span }
 // The most bytes of cells that a patch may hold.
 pub const max_patch_size = 1 << 30
 
+pub type PatchSize = Int where 0 <= it <= max_patch_size
+
 pub type Axis = x | y | z
 
 // An order's name begins with the axis that varies fastest, so Fortran's a(x, y, z) is `xyz`, and
@@ -25,7 +27,7 @@ pub data Patch { layout: Layout, cell_size: CellSize, bytes: List<u8> }
   where size_of(layout, cell_size) == bytes.size
 
 // Returns the number of bytes that a layout's cells take, or none if that's too many for a patch.
-pub fn size_of(layout: Layout, cell_size: CellSize) -> Size? {
+pub fn size_of(layout: Layout, cell_size: CellSize) -> PatchSize? {
   cell_count = layout.region.cell_count()
   if cell_count > max_patch_size or cell_count * cell_size > max_patch_size { return none }
   cell_count * cell_size

@@ -1,8 +1,10 @@
 // Serves a viewer. Nothing is queued for it: whenever it's ready, it gets the latest complete step.
 // So a slow viewer misses the steps in between, and only its own task ever waits for it.
+import runtime
 import tasks
 import server/listener { Connection }
 import ./broker { Hub, Subscriber, step_completed }
+import ./demand { Wanted }
 import ./frames
 import ./grid { Grid }
 import ./patch { Layout, Patch }
@@ -55,22 +57,30 @@ fn Viewer.handle(edit self, edit connection: Connection, header: Header) {
 
 fn Viewer.subscribe(edit self, take views: List<Layout>) {
   if not views.all(each => each.region.is_inside(@grid)) { fail Refusal.outside_grid }
-  sizes = views.map(each => patch.size_of(each, @grid.cell_size) else fail Refusal.too_large)
-  if sizes.sum() > patch.max_patch_size { fail Refusal.too_large }
+  wanted = views.map(each => {
+    size = patch.size_of(each, @grid.cell_size) else fail Refusal.too_large
+    Wanted { region: each.region, size }
+  })
 
-  Hub.subscribe(@subscriber.id, views.map(each => each.region))
+  views_size = wanted.sum(each => Int(each.size))
+  if views_size > patch.max_patch_size { fail Refusal.too_large }
+
+  Hub.subscribe(@subscriber.id, wanted, memory_for_views())
   @views = views
-  @views_size = sizes.sum()
+  @views_size = views_size
   @last_serial = none  // New views needn't wait for a new step.
 }
+
+// Every viewer could stall with a copy of its views in memory. They get a fixed share between them,
+// so that they can't take what the workers need.
+fn memory_for_views() -> Int { (runtime.read(:memory_limit) else Int.max_value()) / 8 }
 
 fn Viewer.is_due(self) -> Bool {
   @steps_wanted > 0 and not @views.is_empty() and Hub.serial() != @last_serial
 }
 
 fn Viewer.deliver(edit self, edit connection: Connection) {
-  connection.reserve_memory(@views_size)
-  delivery = @assemble_latest() else return
+  delivery = work.in_turn(@views_size, () => @assemble_latest()) else return
   @steps_wanted -= 1
   connection.send(wire.views_head(delivery.run, delivery.step, @views_size))
   for assembled in delivery.views.value { connection.send(assembled.bytes) }

@@ -1,9 +1,13 @@
 // Keeps one client's large copy from holding up the others.
 import cores
 import server/listener
+import server/slots
 
 // Up to this many bytes, copying takes less time than handing the work over.
 const max_small_size = 64 << 10
+
+// Views up to this size, such as planes, don't wait behind larger ones, which may take seconds.
+const max_medium_size = 8 << 20
 
 // Runs `f`, which copies about `size` bytes. Other connections may be served meanwhile.
 pub fn run<R: Copy + Owned>(size: Int, f: pure fn() -> R) -> R {
@@ -11,4 +15,13 @@ pub fn run<R: Copy + Owned>(size: Int, f: pure fn() -> R) -> R {
 
   // A connection has no deadline, so only a shutdown cancels this.
   cores.compute(f) else fail listener.EndReason.draining
+}
+
+// Runs `f`, which assembles `size` bytes of views. Unless they're small, it waits in line, since
+// each assembly keeps a step in memory and a helper thread busy, and workers need both.
+pub fn in_turn<R: Owned>(size: Int, f: fn() -> R fails listener.EndReason) -> R {
+  if size <= max_small_size { return f() }
+
+  line = if size <= max_medium_size { "medium views" } else { "large views" }
+  slots.run_when_free(line, () => 1, forever, () => f()) else fail listener.EndReason.draining
 }

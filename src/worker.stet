@@ -93,7 +93,9 @@ fn Worker.publish(edit self, edit connection: Connection, header: Header) {
 
 // Without the memory to keep the cells, viewers miss the step and the simulation goes on.
 fn Worker.keep(edit self, step: u64, sent: Patch) -> Piece {
-  was_short = replace(edit @is_short_of_memory, not config.has_memory_for_growth(sent.bytes.size))
+  // Besides the piece, there has to be room to crop it and to read the next frame.
+  has_room = config.has_memory_for_growth(3 * sent.bytes.size)
+  was_short = replace(edit @is_short_of_memory, not has_room)
   if @is_short_of_memory {
     if not was_short {
       Log.line("short of memory, so a block's cells are dropped from step {step}")

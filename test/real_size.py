@@ -12,7 +12,7 @@ import time
 from array import array
 
 sys.path.insert(0, str(pathlib.Path(__file__).resolve().parent.parent / "python"))
-from slices import Viewer, Worker
+from slices import Refused, Viewer, Worker
 
 ADDRESS = f"127.0.0.1:{os.environ['PORT']}"
 
@@ -78,13 +78,20 @@ def test_many_workers(parts=(16, 16, 4)):
 
 
 def test_stalled_viewers(step_count=100):
-    """Twenty viewers never read their 8 MB steps. The worker and a quick viewer carry on."""
+    """As many viewers as fit never read their 8 MB steps. The worker and a quick viewer go on."""
     block = [(0, 100)] * 3
     with broker("100x100x100", STET_MEMORY="1G"):
-        stalled = [Viewer(ADDRESS) for _ in range(20)]
-        for viewer in stalled:
-            viewer.subscribe([(solid(block), "zyx")])
-            viewer.ready(step_count)
+        stalled = []
+        for _ in range(200):
+            viewer = Viewer(ADDRESS)
+            try:
+                viewer.subscribe([(solid(block), "zyx")])
+                viewer.ready(step_count)
+                stalled.append(viewer)
+            except Refused as refusal:
+                assert refusal.code == 5
+                viewer.socket.close()
+        assert len(stalled) == 16  # An eighth of the memory.
         quick = Viewer(ADDRESS)
         quick.subscribe([([(0, 100, 1), (0, 100, 1), (50, 1, 1)], "xyz")])
         worker = Worker(ADDRESS, 1, block)
@@ -103,12 +110,37 @@ def test_stalled_viewers(step_count=100):
             viewer.socket.close()
 
 
+def test_short_of_memory(step_count=40):
+    """One worker runs further ahead than memory allows. Steps are lost, and no worker is."""
+    ahead, behind = [(0, 100), (0, 100), (0, 200)], [(0, 100), (0, 100), (200, 1)]
+    with broker("100x100x201", STET_MEMORY="200M"):
+        viewer = Viewer(ADDRESS)
+        viewer.subscribe([([(0, 1, 1), (0, 1, 1), (0, 2, 200)], "xyz")])
+        viewer.ready(step_count + 1)
+        workers = [(Worker(ADDRESS, 1, block), block) for block in (ahead, behind)]
+
+        def publish(steps):
+            for worker, block in workers:
+                for step in steps:
+                    worker.publish(step, solid(block), bytes([step]) * (80_000 * block[2][1]))
+
+        publish(range(step_count))
+        time.sleep(1)  # The open steps complete, which frees their memory.
+        publish([step_count])
+        steps = []
+        while step_count not in steps:
+            _, step, views = viewer.receive()
+            assert views == [bytes([step]) * 16]
+            steps.append(step)
+        assert steps[0] == 0 and len(steps) < 16, steps
+
+
 def test_largest_frames():
     """A gibibyte goes in as one frame, and comes out as one in the opposite axis order."""
     block = [(0, 512)] * 3
     rng = random.Random(1)
     sent = rng.randbytes(1_000_003) * 1074
-    with broker("512x512x512"):
+    with broker("512x512x512", STET_MEMORY="8G"):
         viewer = Viewer(ADDRESS)
         viewer.subscribe([(solid(block), "zyx")])
         viewer.ready()
@@ -123,7 +155,7 @@ if __name__ == "__main__":
     _, most_files = resource.getrlimit(resource.RLIMIT_NOFILE)
     resource.setrlimit(resource.RLIMIT_NOFILE, (most_files, most_files))
     socket.setdefaulttimeout(50)
-    for test in [test_many_workers, test_stalled_viewers, test_largest_frames]:
+    for test in [test_many_workers, test_stalled_viewers, test_short_of_memory, test_largest_frames]:
         start = time.monotonic()
         test()
         print(f"{test.__name__}: {time.monotonic() - start:.1f} s", flush=True)
