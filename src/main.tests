@@ -300,6 +300,47 @@ test "a bad subscription is refused" {
   })
 }
 
+test "a frame may arrive a byte at a time" {
+  with_broker(() => {
+    _ = send("viewer", subscribe(line()) + ready(1))
+    for byte in join(whole) + publish(0, line(), [0, 1, 2, 3]) { _ = send("worker", [byte]) }
+    expect receive("viewer") == [line_at(0)]
+  })
+}
+
+test "half a frame is never shown, and another worker can take over the step" {
+  with_broker(() => {
+    _ = send("viewer", subscribe(line()) + ready(10))
+    join_both()
+    _ = send("left", publish_half(left, 0))
+    _ = send("right", publish_half(right, 0)[..60])
+    if each(true, false) { close("right") } else { wait(61s) }
+    expect receive("viewer") == []
+
+    expect send("heir", join(right) + publish_half(right, 0)).first() == ok()
+    expect receive("viewer") == [line_at(0)]
+  })
+}
+
+test "a damaged frame harms only its own connection" (at: u8, byte: u8, is_worker: Bool) {
+  with_broker(() => {
+    var bytes = if is_worker {
+      join(right) + acknowledge() + publish_half(right, 0)
+    } else {
+      subscribe(line() + line()) + ready(1)
+    }
+
+    bytes[Int(at) % bytes.size] = byte
+    _ = send("vandal", bytes)
+    close("vandal")
+
+    _ = send("viewer", subscribe(line()))
+    join_both(run: 1000)
+    publish_both(1)
+    expect send("viewer", ready(1)) == [line_at(1, run: 1000)]
+  })
+}
+
 test "a shutdown doesn't wait for an idle client" {
   with_broker(() => {
     expect send("worker", join(whole)) == [ok(), needs([])]
