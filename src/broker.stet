@@ -50,6 +50,8 @@ pub fn Broker.new(grid: Grid, max_open_steps: OpenStepLimit) -> Broker {
 pub unique type Ownership { pub readonly block: Block } cleanup Hub.leave(block)
 
 pub fn Broker.join(edit self, run: u64, block: Block) -> Ownership fails Refusal {
+  claim @blocks == if succeeds { old @blocks + [block] } else { old @blocks }
+
   // Nothing of one run is carried into the next.
   claim if @run != old @run { (old @blocks).is_empty() and @timeline.is_empty() }
 
@@ -66,6 +68,9 @@ pub fn Broker.join(edit self, run: u64, block: Block) -> Ownership fails Refusal
 
 // The worker's pieces stay, since slower workers may yet complete their steps.
 pub fn Broker.leave(edit self, block: Block) {
+  // Nobody else's cells come free.
+  claim every other in old @blocks { other == block or @blocks.has(other) }
+
   if @blocks.find(block) is some(at) { _ = @blocks.swap_remove(at) }
 }
 
