@@ -54,6 +54,8 @@ pub fn Broker.join(edit self, run: u64, block: Block) -> Ownership fails Refusal
 
   // Nothing of one run is carried into the next.
   claim if @run != old @run { (old @blocks).is_empty() and @timeline.is_empty() }
+  claim if @run == old @run { identical(@timeline, old @timeline) }
+  claim if succeeds { @run == run }
 
   if not @grid.has_block(block) { fail Refusal.outside_grid }
   if run != @run and not @blocks.is_empty() { fail Refusal.other_run }
