@@ -13,3 +13,12 @@ SPEC.md is a brief, so the protocol is this project's own. These choices are the
 3. I get exactly the cells that I asked for, in my axis order, however the grid is divided among workers.
 4. If I watch slowly, I miss whole steps, and the simulation never waits for me.
 5. My worker is told that a cell isn't needed exactly when nobody is subscribed to it. If it leaves out a cell that somebody does need, they miss that step, and never see a made-up value.
+
+## Other rules
+- When the open steps are at their limit, a new step replaces the newest of them. So the oldest ones and the run's last step still complete, and viewers miss some in between.
+- A step is given up once any worker goes past it without reporting it.
+- What a worker published stays after it disconnects. Another may take over its block in the same run, and if both report a step, the first report counts. A step that was begun under a different division of the same cells may be given up.
+- The latest complete step can still be viewed after its workers have left, until a new run begins. Nothing is saved across a restart.
+- A subscribed viewer needs its cells even while it isn't ready for a step.
+- A viewer that closes its sending side is disconnected.
+- When memory is short, a worker's cells are dropped, the log says so, and the viewers that need them miss the step. A worker is disconnected only if there's no room even to read its frame.
