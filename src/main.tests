@@ -13,22 +13,21 @@ const whole: List<Int> = [0, 4, 0, 3, 0, 2]
 const left: List<Int> = [0, 2, 0, 3, 0, 2]
 const right: List<Int> = [2, 2, 0, 3, 0, 2]
 
-fn with_broker(grid: Str = "4x3x2", scenario: fn()) {
-  scenarios.run(
-    main,
-    settings: ["--listen", "127.0.0.1:8090", "--grid", grid, "--cell-size", "1"],
-    scenario,
-  )
+fn with_broker(grid: Str = "4x3x2", open_steps: Int? = none, scenario: fn()) {
+  var settings: List<Text> = ["--listen", "127.0.0.1:8090", "--grid", grid, "--cell-size", "1"]
+  if open_steps is some(limit) { settings.append(["--open-steps", "{limit}"]) }
+  scenarios.run(main, settings: settings, scenario)
 }
 
-// The cell (x, y, z) holds 24 * step + 12 * z + 4 * y + x, and a border's copies all hold 255.
+// The cell (x, y, z) holds 24 * step + 12 * z + 4 * y + x, wrapped to a byte, and a border's copies
+// all hold 255.
 fn publish_half(half: [Int], step: Int) -> List<u8> {
   var cells = List<u8>()
   for z in 0..2 {
     for y in 0..3 {
       for x in half[0] - 1..half[0] + 3 {
         cells.push(
-          if half[0] <= x < half[0] + 2 { u8(24 * step + 12 * z + 4 * y + x) } else { 255 }
+          if half[0] <= x < half[0] + 2 { u8.wrap(24 * step + 12 * z + 4 * y + x) } else { 255 }
         )
       }
     }
@@ -51,7 +50,7 @@ fn join_both(run: Int = 1) {
 fn line() -> List<u8> { layout([0, 4, 1, 0, 1, 1, 0, 1, 1]) }
 
 fn line_at(step: Int, run: Int = 1) -> client.Frame {
-  views(step, List.filled_by(4, x => u8(24 * step + x)), run)
+  views(step, List.filled_by(4, x => u8.wrap(24 * step + x)), run)
 }
 
 test "every client is greeted with the grid's size" {
@@ -156,6 +155,48 @@ test "a step goes out once its slowest worker has reported it, even if another h
   })
 }
 
+test "a lagging worker completes the oldest open steps and the newest, as many as were set" {
+  setting = each<Int?>(2, 3, 17, none)
+  with_broker(open_steps: setting, () => {
+    _ = send("viewer", subscribe(line()) + ready(100))
+    join_both()
+    steps = List.filled_by(20, step => step)
+    _ = send("left", steps.flat_map(step => publish_half(left, step)))
+    _ = send("right", steps.flat_map(step => publish_half(right, step)))
+
+    limit = setting else 16
+    expect receive("viewer") == (steps[..limit - 1] + [19]).map(step => line_at(step))
+  })
+}
+
+test "a step that a worker went past is given up, even if its heir reports it" {
+  with_broker(() => {
+    _ = send("viewer", subscribe(line()) + ready(10))
+    join_both()
+    publish_both(0)
+    _ = send("left", publish_half(left, 1))
+    _ = send("right", publish_half(right, 2))
+    close("right")
+    wait(1s)
+    expect send("heir", join(right) + publish_half(right, 1)).first() == ok()
+    expect receive("viewer") == [line_at(0)]
+
+    _ = send("left", publish_half(left, 2))
+    expect receive("viewer") == [line_at(2)]
+  })
+}
+
+test "a step that a worker went past leaves its place to a later one" {
+  with_broker(open_steps: 2, () => {
+    _ = send("viewer", subscribe(line()) + ready(10))
+    join_both()
+    _ = send("left", publish_half(left, 0))
+    _ = send("right", publish_half(right, 1) + publish_half(right, 2))
+    _ = send("left", publish_half(left, 1) + publish_half(left, 2))
+    expect receive("viewer") == [line_at(1), line_at(2)]
+  })
+}
+
 test "a viewer that isn't ready skips to the latest step" {
   with_broker(() => {
     _ = send("viewer", subscribe(line()) + ready(1))
@@ -234,6 +275,20 @@ test "a new run starts afresh, with nothing of the old one" {
   })
 }
 
+test "the latest step can be viewed after its workers have left, until a new run begins" {
+  with_broker(() => {
+    join_both()
+    publish_both(1)
+    close("left")
+    close("right")
+    wait(2h)
+    expect send("late", subscribe(line()) + ready(1)) == [ok(), line_at(1)]
+
+    expect send("left", join(left, run: 2)).first() == ok()
+    expect send("too-late", subscribe(line()) + ready(1)) == [ok()]
+  })
+}
+
 test "a worker is told its needs as viewers come, change and go" {
   with_broker(() => {
     _ = send("early", subscribe(line()))
@@ -279,6 +334,23 @@ test "workers may send only what's needed, and a new viewer waits for a step tha
     publish_both(1)
     expect receive("early") == [views(1, [25, 33])]
     expect receive("late") == [line_at(1)]
+  })
+}
+
+test "a viewer may have 16 views, and all viewers together 1,024" {
+  with_broker(() => {
+    join_both()
+    publish_both(0)
+    sixteen = List.filled_by(16, i => layout([i % 4, 1, 1, i / 4 % 3, 1, 1, i / 12, 1, 1]))
+    for i in 0..64 {
+      expect send("viewer-{i}", subscribe(sixteen.flatten()) + ready(1))
+        == [ok(), views(0, List.filled_by(16, cell => u8(cell)))]
+    }
+
+    expect refusal_code("one-more", subscribe(line())) == 5
+    close("viewer-0")
+    wait(1s)
+    expect send("heir", subscribe(line()) + ready(1)) == [ok(), line_at(0)]
   })
 }
 
