@@ -41,6 +41,30 @@ pub type Broker {
   claim every block in @blocks { @grid.has_block(block) }
   // No cell has two owners.
   claim every i in 0..@blocks.size, j in 0..i { not @blocks[i].overlaps(@blocks[j]) }
+  // Connections watch these two numbers, so no change may go by without raising its own.
+  claim every method {
+    identical(@demand, old @demand) or @demand.version > old @demand.version
+  }
+  claim every method {
+    @timeline.latest is none
+      or identical(@timeline.latest, old @timeline.latest)
+      or @completed_steps > old @completed_steps
+  }
+  claim every method {
+    @demand.version >= old @demand.version
+      and @completed_steps >= old @completed_steps
+      and @viewers_added >= old @viewers_added
+  }
+  // Within a run, the latest step is never lost, and is only replaced by a later one.
+  claim every method {
+    if @run == old @run and old @timeline.latest is some(before) {
+      @timeline.latest is some(now) and (identical(now, before) or now.step > before.step)
+    }
+  }
+  // Nothing of one run is carried into the next.
+  claim every method {
+    if @run != old @run { (old @blocks).is_empty() and @timeline.is_empty() }
+  }
 
 pub fn Broker.new(grid: Grid, max_open_steps: OpenStepLimit) -> Broker {
   Broker { grid, timeline: Timeline.new(grid, max_open_steps) }
@@ -52,10 +76,17 @@ pub unique type Ownership { pub readonly block: Block } cleanup Hub.leave(block)
 pub fn Broker.join(edit self, run: u64, block: Block) -> Ownership fails Refusal {
   claim @blocks == if succeeds { old @blocks + [block] } else { old @blocks }
 
-  // Nothing of one run is carried into the next.
-  claim if @run != old @run { (old @blocks).is_empty() and @timeline.is_empty() }
   claim if @run == old @run { identical(@timeline, old @timeline) }
-  claim if succeeds { @run == run }
+  claim if succeeds { @run == run and result.block == block }
+  claim if fails { identical(self, old self) }
+  claim identical(@demand, old @demand)
+
+  // A worker is only refused for cause.
+  claim succeeds
+    == (@grid.has_block(block)
+      and (run == old @run or (old @blocks).is_empty())
+      and (every owned in old @blocks { not owned.overlaps(block) })
+      and (old @blocks).size < 16_384)
 
   if not @grid.has_block(block) { fail Refusal.outside_grid }
   if run != @run and not @blocks.is_empty() { fail Refusal.other_run }
@@ -70,13 +101,30 @@ pub fn Broker.join(edit self, run: u64, block: Block) -> Ownership fails Refusal
 
 // The worker's pieces stay, since slower workers may yet complete their steps.
 pub fn Broker.leave(edit self, block: Block) {
-  // Nobody else's cells come free.
-  claim every other in old @blocks { other == block or @blocks.has(other) }
+  // Its cells come free, and nobody else's do.
+  claim every other: Block {
+    @blocks.has(other) == (other != block and (old @blocks).has(other))
+  }
+
+  claim identical(self, Broker { ..old self, blocks: @blocks })
 
   if @blocks.find(block) is some(at) { _ = @blocks.swap_remove(at) }
 }
 
 pub fn Broker.report(edit self, take piece: Piece, previous_step: u64?) {
+  claim identical(self, Broker {
+    ..old self,
+    timeline: @timeline,
+    completed_steps: @completed_steps,
+  })
+
+  // The serial changes just when the piece completes its own step.
+  claim if @completed_steps == old @completed_steps {
+    identical(@timeline.latest, old @timeline.latest)
+  } else {
+    @timeline.latest is some(done) and done.step == old piece.step
+  }
+
   if @timeline.report(piece, previous_step) {
     @completed_steps += 1
     step_completed.wake_all()
@@ -88,27 +136,59 @@ pub fn Broker.report(edit self, take piece: Piece, previous_step: u64?) {
 pub fn Broker.serial(self) -> Int { @completed_steps }
 
 // Returns the current run and its latest complete step.
-pub fn Broker.latest(self) -> (u64, Frozen<Snapshot>)? { (@run, try @timeline.latest) }
+pub fn Broker.latest(self) -> (u64, Frozen<Snapshot>)? {
+  claim (result is none) == (@timeline.latest is none)
+  claim if result is some((run, snapshot)) {
+    run == @run and snapshot.is_complete() and snapshot == @timeline.latest
+  }
+
+  (@run, try @timeline.latest)
+}
 
 // A viewer's place in the demand, which is given up however its connection ends.
 pub unique type Subscriber { pub readonly id: ViewerId } cleanup Hub.unsubscribe(id)
 
 pub fn Broker.add_viewer(edit self) -> Subscriber {
+  // Nobody has had this id.
+  claim old @viewers_added < Int(result.id) <= @viewers_added
+  claim identical(self, Broker { ..old self, viewers_added: @viewers_added })
+
   @viewers_added += 1
   Subscriber { id: ViewerId(@viewers_added) }
 }
 
 pub fn Broker.subscribe(edit self, viewer: ViewerId, views: [Wanted], max_total_size: Int)
     fails Refusal {
+  claim succeeds == (old @demand).has_room(viewer, views, max_total_size)
+  claim if fails { identical(self, old self) }
+  claim identical(self, Broker { ..old self, demand: @demand })
+  claim if succeeds {
+    every other: ViewerId, wanted: Wanted {
+      @demand.has(other, wanted)
+        == if other == viewer { views.has(wanted) } else { (old @demand).has(other, wanted) }
+    }
+  }
+
   @demand.subscribe(viewer, views, max_total_size)
   demand_changed.wake_all()
 }
 
 pub fn Broker.unsubscribe(edit self, viewer: ViewerId) {
+  claim identical(self, Broker { ..old self, demand: @demand })
+  claim every other: ViewerId, wanted: Wanted {
+    @demand.has(other, wanted) == (other != viewer and (old @demand).has(other, wanted))
+  }
+
   @demand.unsubscribe(viewer)
   demand_changed.wake_all()
 }
 
 pub fn Broker.demand_version(self) -> Int { @demand.version }
 
-pub fn Broker.needs(self, block: Block) -> List<Region> { @demand.needs(block) }
+pub fn Broker.needs(self, block: Block) -> List<Region> {
+  claim every x: Int, y: Int, z: Int {
+    (any part in result { part.has(x, y, z) }) == (block.has(x, y, z) and @demand.wants(x, y, z))
+  }
+
+  @demand.needs(block)
+}

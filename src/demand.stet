@@ -22,7 +22,7 @@ pub type Demand { interests: List<Interest> = [], pub readonly version: Int = 0 
 
 pub fn Demand.new() -> Demand { Demand {} }
 
-// Fails if everyone's views together would take more than `max_total_size` bytes.
+// Fails if everyone's views together would be too many, or take more than `max_total_size` bytes.
 pub fn Demand.subscribe(edit self, viewer: ViewerId, views: [Wanted], max_total_size: Int)
     fails Refusal {
   // The viewer's old views are replaced, and everyone else's stay.
@@ -33,9 +33,9 @@ pub fn Demand.subscribe(edit self, viewer: ViewerId, views: [Wanted], max_total_
     }
   }
 
-  claim if succeeds {
-    @interests.sum(interest => Int(interest.wanted.size)) <= max_total_size
-  }
+  claim if succeeds { @total_size() <= max_total_size and @version > old @version }
+  claim succeeds == (old self).has_room(viewer, views, max_total_size)
+  claim if fails { identical(self, old self) }
 
   var interests = @interests.filter(interest => interest.viewer != viewer)
   if interests.size + views.size > max_views { fail Refusal.full }
@@ -51,19 +51,34 @@ pub fn Demand.unsubscribe(edit self, viewer: ViewerId) {
     @has(other, wanted) == (other != viewer and (old self).has(other, wanted))
   }
 
+  claim @version > old @version
+
   @interests.retain(interest => interest.viewer != viewer)
   @version += 1
 }
 
-spec fn Demand.has(self, viewer: ViewerId, wanted: Wanted) -> Bool {
+pub spec fn Demand.has(self, viewer: ViewerId, wanted: Wanted) -> Bool {
   any interest in @interests { interest.viewer == viewer and interest.wanted == wanted }
+}
+
+pub spec fn Demand.wants(self, x: Int, y: Int, z: Int) -> Bool {
+  any interest in @interests { interest.wanted.region.has(x, y, z) }
+}
+
+pub spec fn Demand.total_size(self) -> Int { @interests.sum(interest => Int(interest.wanted.size)) }
+
+// The viewer's old views don't count against its new ones.
+pub spec fn Demand.has_room(self, viewer: ViewerId, views: [Wanted], max_total_size: Int) -> Bool {
+  others = @interests.filter(interest => interest.viewer != viewer)
+  others_size = others.sum(interest => Int(interest.wanted.size))
+  others.size + views.size <= 1024
+    and others_size + views.sum(wanted => Int(wanted.size)) <= max_total_size
 }
 
 // Returns the parts of `block` that somebody is subscribed to. Nobody needs its other cells.
 pub fn Demand.needs(self, block: Block) -> List<Region> {
   claim every x: Int, y: Int, z: Int {
-    (any part in result { part.has(x, y, z) })
-      == (block.has(x, y, z) and any interest in @interests { interest.wanted.region.has(x, y, z) })
+    (any part in result { part.has(x, y, z) }) == (block.has(x, y, z) and @wants(x, y, z))
   }
 
   parts = @interests.filter_map(interest => interest.wanted.region.clip(block))
