@@ -37,6 +37,7 @@ pub type Broker {
   demand: Demand = Demand.new(),
   viewers_added: Int = 0,
 }
+  claim @timeline.grid == @grid
   claim @blocks.size <= max_workers
   claim every block in @blocks { @grid.has_block(block) }
   // No cell has two owners.
@@ -139,7 +140,7 @@ pub fn Broker.serial(self) -> Int { @completed_steps }
 pub fn Broker.latest(self) -> (u64, Frozen<Snapshot>)? {
   claim (result is none) == (@timeline.latest is none)
   claim if result is some((run, snapshot)) {
-    run == @run and snapshot.is_complete() and snapshot == @timeline.latest
+    run == @run and snapshot == @timeline.latest and snapshot.covers(@grid)
   }
 
   (@run, try @timeline.latest)

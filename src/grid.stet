@@ -41,6 +41,10 @@ pub fn Block.cell_count(self) -> Int { @x.size() * @y.size() * @z.size() }
 
 fn Extent.size(self) -> Side { @end - @first }
 
+pub spec fn Grid.has(self, x: Int, y: Int, z: Int) -> Bool {
+  0 <= x < @x and 0 <= y < @y and 0 <= z < @z
+}
+
 pub fn Grid.cell_count(self) -> Int { @x * @y * @z }
 
 pub fn Grid.has_block(self, block: Block) -> Bool {

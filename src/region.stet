@@ -1,4 +1,6 @@
 // Evenly spaced cells: what a viewer asks for, what a worker sends, and what it's told is needed.
+part proofs/region
+
 import ./grid { Block, Extent, Grid }
 
 // This is more than a grid's longest side, to leave room for a border around it.
@@ -22,6 +24,19 @@ pub spec fn Region.has(self, x: Int, y: Int, z: Int) -> Bool {
   @x.has(x) and @y.has(y) and @z.has(z)
 }
 
+pub spec fn Span.coordinates(self) -> [Int] {
+  range_list(0, @count).map(i => @first + i * @spacing)
+}
+
+pub spec fn Span.count_in(self, extent: Extent) -> Int {
+  @coordinates().count(at => extent.has(at))
+}
+
+// How many of the region's cells are in `block`.
+pub spec fn Region.count_in(self, block: Block) -> Int {
+  @x.count_in(block.x) * @y.count_in(block.y) * @z.count_in(block.z)
+}
+
 fn Span.last(self) -> Int { @first + (@count - 1) * @spacing }
 
 // Returns how many of the span's coordinates are below `limit`.
@@ -34,8 +49,11 @@ fn Span.clip(self, extent: Extent) -> Span? {
     (result is some(part) and part.has(at)) == (@has(at) and extent.has(at))
   }
 
+  claim @count_in(extent) == if result is some(part) { part.count } else { 0 }
+
   skipped = @count_below(extent.first)
   count = @count_below(extent.end) - skipped
+  proof counts_between(self, extent, @count)
   if count == 0 { return none }
   Span { first: @first + skipped * @spacing, count, spacing: @spacing }
 }
@@ -45,6 +63,8 @@ pub fn Region.clip(self, block: Block) -> Region? {
   claim every x: Int, y: Int, z: Int {
     (result is some(part) and part.has(x, y, z)) == (@has(x, y, z) and block.has(x, y, z))
   }
+
+  claim @count_in(block) == if result is some(part) { part.cell_count() } else { 0 }
 
   Region { x: try @x.clip(block.x), y: try @y.clip(block.y), z: try @z.clip(block.z) }
 }

@@ -1,11 +1,16 @@
 // The grid at one step, as the pieces that its workers have reported.
 must only panic explicitly
 
+part proofs/snapshot
+
+import ./cover
 import ./grid { Block, Grid }
 import ./piece { Piece }
+import ./region { Region, Span }
 
 pub type Snapshot {
   pub readonly step: u64,
+  pub readonly grid: Grid,
   pub readonly pieces: List<Piece> = [],
   unreported_cells: Int,
 }
@@ -13,20 +18,30 @@ pub type Snapshot {
   claim every piece in @pieces { piece.step == @step }
   // No cell is in two pieces.
   claim every i in 0..@pieces.size, j in 0..i { not @pieces[i].block.overlaps(@pieces[j].block) }
+  claim every piece in @pieces { @grid.has_block(piece.block) }
+  claim @unreported_cells == @grid.cell_count() - @pieces.sum(piece => piece.block.cell_count())
 
 pub fn Snapshot.new(step: u64, grid: Grid) -> Snapshot {
-  Snapshot { step, unreported_cells: grid.cell_count() }
+  Snapshot { step, grid, unreported_cells: grid.cell_count() }
 }
 
 // Adds a piece, unless one of its cells has already been reported.
 pub fn Snapshot.add(edit self, take piece: Piece) {
   proved require piece.step == @step
-  claim @step == old @step
+  claim @step == old @step and @grid == old @grid
 
+  // The first report of a cell counts.
+  claim @pieces
+    == if (old @pieces).any(other => (old piece.block).overlaps(other.block)) {
+      old @pieces
+    } else {
+      old @pieces + [old piece]
+    }
+
+  if not @grid.has_block(piece.block) { panic("a worker's block is checked as it joins") }
   if @pieces.any(other => piece.block.overlaps(other.block)) { return }
-  cell_count = piece.block.cell_count()
-  if cell_count > @unreported_cells { panic("blocks that don't overlap have to fit in the grid") }
-  @unreported_cells -= cell_count
+  proof fit_in_grid(@pieces + [piece], @grid)
+  @unreported_cells -= piece.block.cell_count()
   @pieces.push(piece)
 }
 
@@ -34,5 +49,18 @@ pub fn Snapshot.has_block(self, block: Block) -> Bool {
   @pieces.find_last_where(piece => piece.block == block) is not none
 }
 
+pub spec fn Snapshot.covers(self, grid: Grid) -> Bool {
+  every x: Int, y: Int, z: Int {
+    if grid.has(x, y, z) {
+      any piece in @pieces { piece.block.has(x, y, z) }
+    }
+  }
+}
+
 // The blocks are inside the grid and don't overlap, so they cover it once their sizes add up.
-pub fn Snapshot.is_complete(self) -> Bool { @unreported_cells == 0 }
+pub fn Snapshot.is_complete(self) -> Bool {
+  claim result == @covers(@grid)
+
+  proof fit_in_grid(@pieces, @grid)
+  @unreported_cells == 0
+}

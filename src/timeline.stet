@@ -11,7 +11,7 @@ pub type OpenStepLimit = Int where 2 <= it <= 1024
 // `open` has the steps that are waiting for a worker, oldest first. `newest_step` is the highest
 // that was ever opened, and `latest` is the last that was completed.
 pub type Timeline {
-  grid: Grid,
+  pub readonly grid: Grid,
   max_open: OpenStepLimit,
   open: List<Snapshot> = [],
   newest_step: u64? = none,
@@ -19,7 +19,9 @@ pub type Timeline {
 }
   // However far one worker gets ahead, only so many steps are held.
   claim @open.size <= @max_open
-  claim if @latest is some(done) { done.is_complete() }
+  // A step waits just until its last piece has come.
+  claim every waiting in @open { waiting.grid == @grid and not waiting.is_complete() }
+  claim if @latest is some(done) { done.grid == @grid and done.is_complete() }
   claim if @latest is some(done) { @newest_step is some(newest) and done.step <= newest }
   claim if @latest is some(done) {
     every waiting in @open { done.step < waiting.step }
