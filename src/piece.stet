@@ -15,8 +15,16 @@ pub type Piece {
     }
   }
 
+// Whether the piece has a value for this cell.
+pub spec fn Piece.has(self, x: Int, y: Int, z: Int) -> Bool {
+  @patch is some(kept) and kept.layout.region.has(x, y, z)
+}
+
 pub fn Piece.new(step: u64, block: Block, sent: Patch) -> Piece {
   claim result.step == step and result.block == block
+  claim every x: Int, y: Int, z: Int {
+    result.has(x, y, z) == (block.has(x, y, z) and sent.layout.region.has(x, y, z))
+  }
 
   owned = sent.crop(block) else return Piece.without_cells(step, block)
   Piece { step, block, patch: Frozen.of(owned) }

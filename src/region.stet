@@ -70,12 +70,13 @@ pub fn Region.clip(self, block: Block) -> Region? {
 }
 
 fn Span.includes(self, other: Span) -> Bool {
-  claim if result {
-    every at: Int {
-      if other.has(at) { @has(at) }
-    }
+  claim result == every at: Int {
+    if other.has(at) { @has(at) }
   }
 
+  // If it lacks any of them, it lacks one of these.
+  prove other.has(other.first) and other.has(other.last())
+  prove other.count == 1 or other.has(other.first + other.spacing)
   @first <= other.first
     and other.last() <= @last()
     and (other.first - @first) % @spacing == 0
@@ -84,10 +85,20 @@ fn Span.includes(self, other: Span) -> Bool {
 
 // Returns whether every cell of `other` is one of this region's.
 pub fn Region.includes(self, other: Region) -> Bool {
-  claim if result {
-    every x: Int, y: Int, z: Int {
-      if other.has(x, y, z) { @has(x, y, z) }
-    }
+  claim result == every x: Int, y: Int, z: Int {
+    if other.has(x, y, z) { @has(x, y, z) }
+  }
+
+  prove every at: Int {
+    if other.x.has(at) { other.has(at, other.y.first, other.z.first) }
+  }
+
+  prove every at: Int {
+    if other.y.has(at) { other.has(other.x.first, at, other.z.first) }
+  }
+
+  prove every at: Int {
+    if other.z.has(at) { other.has(other.x.first, other.y.first, at) }
   }
 
   @x.includes(other.x) and @y.includes(other.y) and @z.includes(other.z)
@@ -96,6 +107,11 @@ pub fn Region.includes(self, other: Region) -> Bool {
 pub fn Region.cell_count(self) -> Int { @x.count * @y.count * @z.count }
 
 pub fn Region.is_inside(self, grid: Grid) -> Bool {
+  claim result == every x: Int, y: Int, z: Int {
+    if @has(x, y, z) { grid.has(x, y, z) }
+  }
+
+  prove @has(@x.first, @y.first, @z.first) and @has(@x.last(), @y.last(), @z.last())
   @x.is_below(grid.x) and @y.is_below(grid.y) and @z.is_below(grid.z)
 }
 
