@@ -1,4 +1,6 @@
 // The values of a region's cells, and copying them between any two spacings and axis orders.
+part proofs/walk, proofs/row, proofs/copying
+
 import ./grid { Block, CellSize }
 import ./region { Region, Span }
 
@@ -25,6 +27,30 @@ pub data Layout { region: Region, order: Order }
 
 pub data Patch { layout: Layout, cell_size: CellSize, bytes: List<u8> }
   where size_of(layout, cell_size) == bytes.size
+
+// How many cells are packed before this one, as PROTOCOL.md has it. It doesn't use Order's columns,
+// so that it checks them too.
+pub spec fn Layout.index_of(self, x: Int, y: Int, z: Int) -> Int {
+  (i, j, k) = (@region.x.position(x), @region.y.position(y), @region.z.position(z))
+  (width, depth, height) = (@region.x.count, @region.y.count, @region.z.count)
+  match @order {
+    :xyz => i + width * (j + depth * k)
+    :xzy => i + width * (k + height * j)
+    :yxz => j + depth * (i + width * k)
+    :yzx => j + depth * (k + height * i)
+    :zxy => k + height * (i + width * j)
+    :zyx => k + height * (j + depth * i)
+  }
+}
+
+// The bytes that the patch has for one of its region's cells.
+pub spec fn Patch.value(self, x: Int, y: Int, z: Int) -> [u8] {
+  bytes_at(@bytes, @layout.index_of(x, y, z) * @cell_size, @cell_size)
+}
+
+pub spec fn bytes_at(bytes: [u8], at: Int, size: Int) -> [u8] {
+  if 0 <= at <= at + size <= bytes.size { bytes[at..at + size] } else { [] }
+}
 
 // Returns the number of bytes that a layout's cells take, or none if that's too many for a patch.
 pub fn size_of(layout: Layout, cell_size: CellSize) -> PatchSize? {
@@ -53,13 +79,27 @@ pub fn Patch.crop(self, block: Block) -> Patch? {
 pub fn Patch.copy_cells(edit self, source: Patch, part: Region) {
   require @layout.region.includes(part), source.layout.region.includes(part)
   require @cell_size == source.cell_size
+  claim @layout == old @layout and @cell_size == old @cell_size
+  claim every x: Int, y: Int, z: Int {
+    if @layout.region.has(x, y, z) {
+      @value(x, y, z)
+        == if part.has(x, y, z) { source.value(x, y, z) } else { (old self).value(x, y, z) }
+    }
+  }
 
   order = @layout.order  // Going in the target's order keeps the writes sequential.
   from = source.walk(part, order)
   to = @walk(part, order)
   row_count = along(part, order.fast).count
+  proof rows_cover(part, order)
   for slow in 0..along(part, order.slow).count {
+    invariant is_copied_before(Row { part, order, middle: 0, slow }, self, old self, source)
+
     for middle in 0..along(part, order.middle).count {
+      invariant is_copied_before(Row { part, order, middle, slow }, self, old self, source)
+
+      spec row = Row { part, order, middle, slow }
+      spec before = self
       copy_row(
         edit @bytes[to.row_start(middle, slow)..],
         to.fast,
@@ -68,6 +108,7 @@ pub fn Patch.copy_cells(edit self, source: Patch, part: Region) {
         row_count,
         @cell_size,
       )
+      proof one_more_row(Pass { row, now: self, before, to, source, from }, old self)
     }
   }
 }
@@ -79,16 +120,25 @@ data Walk { start: Int, fast: Int, middle: Int, slow: Int }
 fn Walk.row_start(self, middle: Int, slow: Int) -> Int { @start + middle * @middle + slow * @slow }
 
 fn Patch.walk(self, part: Region, order: Order) -> Walk {
+  proved require @layout.region.includes(part)
+  claim is_walk(result, self, part, order)
+
   (fast_start, fast) = @walk_along(part, order.fast)
   (middle_start, middle) = @walk_along(part, order.middle)
   (slow_start, slow) = @walk_along(part, order.slow)
-  Walk { start: fast_start + middle_start + slow_start, fast, middle, slow }
+  walk = Walk { start: fast_start + middle_start + slow_start, fast, middle, slow }
+  proof walks_combine(walk, self, part, order, fast_start, middle_start, slow_start)
+  walk
 }
 
 fn Patch.walk_along(self, part: Region, axis: Axis) -> (Int, Int) {
+  proved require @layout.region.includes(part)
+  claim is_walk_along(result.0, result.1, self, part, axis)
+
   held = along(@layout.region, axis)
   wanted = along(part, axis)
   stride = @layout.stride(axis) * @cell_size
+  proof positions_within(held, wanted, stride)
   ((wanted.first - held.first) / held.spacing * stride, wanted.spacing / held.spacing * stride)
 }
 
@@ -108,8 +158,12 @@ fn along(region: Region, axis: Axis) -> Span {
 }
 
 fn copy_row(edit to: [u8], to_step: Int, from: [u8], from_step: Int, count: Int, size: CellSize) {
+  proved require count == 1 or to_step >= size
+  claim is_row_copied(to, old to, to_step, from, from_step, count, size)
+
   if to_step == size and from_step == size {
     to[..count * size].copy_from(from[..count * size])
+    proof whole_row(to, old to, from, count, size)
     return
   }
 
@@ -129,7 +183,14 @@ inline fn copy_one_by_one(
   count: Int,
   size: CellSize,
 ) {
+  proved require count == 1 or to_step >= size
+  claim is_row_copied(to, old to, to_step, from, from_step, count, size)
+
   for i in 0..count {
+    invariant is_row_copied(to, old to, to_step, from, from_step, i, size)
+
+    spec before = to
     to[i * to_step..i * to_step + size].copy_from(from[i * from_step..i * from_step + size])
+    proof one_more_cell(to, before, old to, to_step, from, from_step, i, size)
   }
 }

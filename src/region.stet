@@ -24,6 +24,9 @@ pub spec fn Region.has(self, x: Int, y: Int, z: Int) -> Bool {
   @x.has(x) and @y.has(y) and @z.has(z)
 }
 
+// How many of the span's coordinates come before this one.
+pub spec fn Span.position(self, coordinate: Int) -> Int { (coordinate - @first) / @spacing }
+
 pub spec fn Span.coordinates(self) -> [Int] {
   range_list(0, @count).map(i => @first + i * @spacing)
 }
@@ -69,7 +72,7 @@ pub fn Region.clip(self, block: Block) -> Region? {
   Region { x: try @x.clip(block.x), y: try @y.clip(block.y), z: try @z.clip(block.z) }
 }
 
-fn Span.includes(self, other: Span) -> Bool {
+pub fn Span.includes(self, other: Span) -> Bool {
   claim result == every at: Int {
     if other.has(at) { @has(at) }
   }
