@@ -1,5 +1,5 @@
 // The values of a region's cells, and copying them between any two spacings and axis orders.
-part proofs/walk, proofs/row, proofs/copying
+part proofs/packing, proofs/walk, proofs/row, proofs/copying
 
 import ./grid { Block, CellSize }
 import ./region { Region, Span }
@@ -68,6 +68,11 @@ pub fn Patch.zeroed(layout: Layout, cell_size: CellSize) -> Patch {
 pub fn Patch.crop(self, block: Block) -> Patch? {
   claim (result is none) == (@layout.region.clip(block) is none)
   claim if result is some(cropped) { cropped.layout.region == @layout.region.clip(block) }
+  claim if result is some(cropped) {
+    cropped.cell_size == @cell_size and every x: Int, y: Int, z: Int {
+      if cropped.layout.region.has(x, y, z) { cropped.value(x, y, z) == @value(x, y, z) }
+    }
+  }
 
   region = try @layout.region.clip(block)
   var cropped = Patch.zeroed(Layout { region, order: @layout.order }, @cell_size)

@@ -20,11 +20,21 @@ pub spec fn Piece.has(self, x: Int, y: Int, z: Int) -> Bool {
   @patch is some(kept) and kept.layout.region.has(x, y, z)
 }
 
+pub spec fn Piece.value(self, x: Int, y: Int, z: Int) -> [u8] {
+  if @patch is some(kept) { kept.value(x, y, z) } else { [] }
+}
+
+// Whether the piece has just the block's cells of what was sent, with the values that were sent.
+pub spec fn Piece.is_cropped_from(self, sent: Patch) -> Bool {
+  every x: Int, y: Int, z: Int {
+    @has(x, y, z) == (@block.has(x, y, z) and sent.layout.region.has(x, y, z))
+      and (not @has(x, y, z) or @value(x, y, z) == sent.value(x, y, z))
+  }
+}
+
 pub fn Piece.new(step: u64, block: Block, sent: Patch) -> Piece {
   claim result.step == step and result.block == block
-  claim every x: Int, y: Int, z: Int {
-    result.has(x, y, z) == (block.has(x, y, z) and sent.layout.region.has(x, y, z))
-  }
+  claim result.is_cropped_from(sent)
 
   owned = sent.crop(block) else return Piece.without_cells(step, block)
   Piece { step, block, patch: Frozen.of(owned) }
