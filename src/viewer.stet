@@ -22,6 +22,8 @@ unique type Viewer {
   // the last step that was sent, or found to lack a cell, for these views
   last_serial: Int? = none,
 }
+  claim every each in @views { each.region.is_inside(@grid) }
+  claim @views_size == @views.sum(each => each.region.cell_count() * @grid.cell_size)
 
 data Delivery { run: u64, step: u64, views: Frozen<List<Patch>> }
 
@@ -56,6 +58,15 @@ fn Viewer.handle(edit self, edit connection: Connection, header: Header) {
 }
 
 fn Viewer.subscribe(edit self, take views: List<Layout>) {
+  // The workers are asked for just the cells that this viewer will be sent.
+  claim before Hub.subscribe(id, wanted, _) {
+    id == old @subscriber.id and wanted.map(each => each.region) == views.map(each => each.region)
+  }
+
+  claim if succeeds {
+    Hub.subscribe returned _ and @views == old views and @last_serial is none
+  }
+
   if not views.all(each => each.region.is_inside(@grid)) { fail Refusal.outside_grid }
   wanted = views.map(each => {
     size = patch.size_of(each, @grid.cell_size) else fail Refusal.too_large
@@ -80,19 +91,77 @@ fn Viewer.is_due(self) -> Bool {
 }
 
 fn Viewer.deliver(edit self, edit connection: Connection) {
+  // The frame is labeled with its own run and step, and nothing but its views follows.
+  claim Viewer.assemble_latest.calls.size <= 1
+  claim before wire.views_head(run, step, size) {
+    size == old @views_size
+      and any Viewer.assemble_latest(_) returned some(sent) {
+        run == sent.run and step == sent.step
+      }
+  }
+
+  claim before Connection.send(_, bytes) {
+    count = Connection.send.calls.size
+    if count == 0 {
+      last wire.views_head returned head and bytes == head
+    } else {
+      any Viewer.assemble_latest(_) returned some(sent) {
+        count <= sent.views.size and bytes == sent.views[count - 1].bytes
+      }
+    }
+  }
+
+  claim if succeeds {
+    every Viewer.assemble_latest(_) returned delivery {
+      Connection.send.calls.size == if delivery is some(sent) { 1 + sent.views.size } else { 0 }
+    }
+  }
+
   delivery = work.in_turn(@views_size, () => @assemble_latest()) else return
   @steps_wanted -= 1
   connection.send(wire.views_head(delivery.run, delivery.step, @views_size))
-  for assembled in delivery.views.value { connection.send(assembled.bytes) }
+  for at, assembled in delivery.views.value {
+    invariant Connection.send.calls.size == 1 + at
+
+    connection.send(assembled.bytes)
+  }
 }
 
 // The snapshot is let go before anything is sent, so a stalled viewer holds only its own views.
 fn Viewer.assemble_latest(edit self) -> Delivery? {
+  // Steps and runs may complete during the work. So the run, the step and the values all come from
+  // one look at the broker, and the serial that counts as seen is from before it.
+  claim Hub.latest.calls.size <= 1
+  claim before Hub.serial() { Hub.latest never called }
+  claim last Hub.serial returned serial and @last_serial == serial
+  claim if succeeds and result is some(sent) {
+    any Hub.latest() returned some((run, snapshot)) {
+      sent.run == run
+        and sent.step == snapshot.step
+        and view.are_views(sent.views, snapshot, @views, @grid.cell_size)
+    }
+  }
+
+  // A step is only withheld if one of its cells wasn't sent.
+  claim if succeeds and result is none {
+    Hub.latest returned none
+      or any Hub.latest() returned some((_, snapshot)) {
+        any each in @views { not view.was_sent(snapshot, each.region) }
+      }
+  }
+
+  claim @views == old @views and @grid == old @grid
+
   @last_serial = Hub.serial()
   (run, snapshot) = try Hub.latest()
   views = work.run(@views_size, () => {
     view.assemble_all(snapshot, @views, @grid.cell_size).map(patches => Frozen.of(patches))
   })
+
+  prove if views is some(patches) { view.are_views(patches, snapshot, @views, @grid.cell_size) }
+  prove if views is none {
+    any each in @views { not view.was_sent(snapshot, each.region) }
+  }
 
   Delivery { run, step: snapshot.step, views: try views }
 }
