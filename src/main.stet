@@ -6,8 +6,19 @@ import tasks
 import server/listener
 import ./broker { Broker, Hub }
 import ./grid { CellSize }
+import ./piece
 import ./talk
 import ./timeline { OpenStepLimit }
+import ./viewer
+import ./worker
+
+// Each kind of change to the shared state has one way in, and the claims there cover it.
+claim never uses Hub.report except [worker.Worker.publish]
+claim never uses Hub.subscribe except [viewer.Viewer.subscribe]
+
+// Every piece comes from a worker's frame, so nothing can fill a gap with another step's cells.
+claim never uses piece.Piece.new except [worker.Worker.publish]
+claim never uses piece.Piece.without_cells except [worker.Worker.publish]
 
 data Options is cli.Cli {
   listen: net.Address,             // where workers and viewers connect

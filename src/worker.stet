@@ -23,6 +23,18 @@ unique type Worker {
 }
 
 pub fn serve(edit connection: Connection, grid: Grid, join_header: Header) {
+  // A worker only ever reports the block that it asked for, and was granted.
+  claim before Hub.join(run, block) {
+    last wire.parse_join returned asked and run == asked.run and block == asked.block
+  }
+
+  claim before Hub.report(piece, _) {
+    any Hub.join(_, _) returned ownership { piece.block == ownership.block }
+  }
+
+  // It never stands in the line where viewers wait for each other.
+  claim never uses work.in_turn
+
   join = wire.parse_join(frames.read_body(edit connection, join_header, wire.join_size))
   var worker = Worker { ownership: Hub.join(join.run, join.block), grid }
   connection.send(wire.ok_frame())
@@ -61,6 +73,17 @@ fn Worker.should_check_needs(self) -> Bool {
 }
 
 fn Worker.tell_needs(edit self, edit connection: Connection) {
+  // The version is read first, so a change during the send isn't taken for one that was told.
+  claim before Hub.demand_version() { Hub.needs never called }
+  claim last Hub.demand_version returned version and @demand_version == version
+
+  // The worker ends up with the needs of its own block.
+  claim before Hub.needs(block) { block == old @ownership.block }
+  claim before wire.needs_frame(regions) { last Hub.needs returned needs and regions == needs }
+  claim before Connection.send(_, bytes) { last wire.needs_frame returned frame and bytes == frame }
+  claim if succeeds { last Hub.needs returned needs and @told_needs == needs }
+  claim if succeeds { @told_needs == old @told_needs or Connection.send returned _ }
+
   @demand_version = Hub.demand_version()
   needs = Hub.needs(@ownership.block)
   if needs == @told_needs { return }
@@ -71,6 +94,33 @@ fn Worker.tell_needs(edit self, edit connection: Connection) {
 }
 
 fn Worker.publish(edit self, edit connection: Connection, header: Header) {
+  // The piece is filed under the frame's step, along with the step that this worker came from.
+  claim before Hub.report(piece, previous) {
+    previous == old @last_step
+      and (previous is not some(before) or before < piece.step)
+      and last wire.parse_publish returned frame
+      and piece.step == frame.step
+  }
+
+  // Any values that it has are the frame's own, for cells that this worker owns.
+  claim before Hub.report(piece, _) {
+    last wire.parse_publish returned frame
+      and if frame.layout is some(layout) {
+        last Connection.read_exact returned bytes
+          and any Worker.keep(_, _, sent) returned kept {
+            sent.layout == layout and sent.bytes == bytes and piece == kept
+          }
+      } else {
+        piece.patch is none
+      }
+  }
+
+  claim if succeeds {
+    Hub.report.calls.size == 1
+      and last wire.parse_publish returned frame
+      and @last_step == frame.step
+  }
+
   head = connection.read_exact(min(header.body_size, wire.publish_head_size))
   wire.Publish { step, layout } = wire.parse_publish(head)
   if @last_step is some(last) and step <= last { fail Refusal.old_step }
@@ -93,6 +143,15 @@ fn Worker.publish(edit self, edit connection: Connection, header: Header) {
 
 // Without the memory to keep the cells, viewers miss the step and the simulation goes on.
 fn Worker.keep(edit self, step: u64, sent: Patch) -> Piece {
+  claim if succeeds { result.step == step and result.block == @ownership.block }
+  claim if succeeds {
+    if config.has_memory_for_growth returned true {
+      result.is_cropped_from(sent)
+    } else {
+      result.patch is none
+    }
+  }
+
   // Besides the piece, there has to be room to crop it and to read the next frame.
   has_room = config.has_memory_for_growth(3 * sent.bytes.size)
   was_short = replace(edit @is_short_of_memory, not has_room)
