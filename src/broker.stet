@@ -119,6 +119,8 @@ pub fn Broker.report(edit self, take piece: Piece, previous_step: u64?) {
     completed_steps: @completed_steps,
   })
 
+  claim if (old @timeline).awaits(old piece) { @timeline.holds(old piece) }
+
   // The serial changes just when the piece completes its own step.
   claim if @completed_steps == old @completed_steps {
     identical(@timeline.latest, old @timeline.latest)

@@ -19,6 +19,8 @@ pub type Timeline {
 }
   // However far one worker gets ahead, only so many steps are held.
   claim @open.size <= @max_open
+  claim every i in 0..@open.size, j in 0..i { @open[j].step < @open[i].step }
+  claim every waiting in @open { @newest_step is some(newest) and waiting.step <= newest }
   // A step waits just until its last piece has come.
   claim every waiting in @open { waiting.grid == @grid and not waiting.is_complete() }
   claim if @latest is some(done) { done.grid == @grid and done.is_complete() }
@@ -33,6 +35,19 @@ pub fn Timeline.clear(edit self) { self = Timeline.new(@grid, @max_open) }
 
 pub spec fn Timeline.is_empty(self) -> Bool { @open.size == 0 and @latest is none }
 
+// Whether the piece's step is a new one, or is open and has none of its cells yet.
+pub spec fn Timeline.awaits(self, piece: Piece) -> Bool {
+  @newest_step is not some(newest) or newest < piece.step or any waiting in @open {
+    waiting.step == piece.step
+      and every other in waiting.pieces { not piece.block.overlaps(other.block) }
+  }
+}
+
+pub spec fn Timeline.holds(self, piece: Piece) -> Bool {
+  (@latest is some(done) and done.pieces.has(piece))
+    or any waiting in @open { waiting.pieces.has(piece) }
+}
+
 // Takes a worker's piece, and returns whether that completed its step. `previous_step` is what the
 // same worker reported last. A piece for a step that's over, or was given up, is dropped.
 pub fn Timeline.report(edit self, take piece: Piece, previous_step: u64?) -> Bool {
@@ -44,6 +59,18 @@ pub fn Timeline.report(edit self, take piece: Piece, previous_step: u64?) -> Boo
 
   // Time never goes backward.
   claim if result and old @latest is some(before) { before.step < old piece.step }
+
+  // A piece that's due isn't lost, and no report harms a later step.
+  claim if (old self).awaits(old piece) { @holds(old piece) }
+  claim every waiting in old @open { waiting.step <= old piece.step or @open.has(waiting) }
+
+  // No step is left waiting for a worker that has gone past it.
+  claim every waiting in @open {
+    if waiting.step <= old piece.step
+        and (previous_step is not some(before) or before < waiting.step) {
+      any other in waiting.pieces { other.block == old piece.block }
+    }
+  }
 
   step = piece.step
   block = piece.block
