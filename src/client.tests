@@ -12,18 +12,19 @@ pub fn numbers(values: [Int]) -> List<u8> {
   bytes
 }
 
+// A run or a step. A negative number stands for one in the upper half of a u64.
+fn wide(value: Int) -> List<u8> { numbers([value, value >> 32]) }
+
 pub fn frame(letter: u8, body: [u8]) -> List<u8> { concat([[letter], numbers([body.size]), body]) }
 
 // `block` has the first coordinate and the count for x, y and z.
-pub fn join(block: [Int], run: Int = 1) -> List<u8> {
-  frame('J', numbers([run, 0]) + numbers(block))
-}
+pub fn join(block: [Int], run: Int = 1) -> List<u8> { frame('J', wide(run) + numbers(block)) }
 
 // `spans` has the first coordinate, the count and the spacing for x, y and z.
 pub fn layout(spans: [Int], order: Str = "xyz") -> List<u8> { concat([numbers(spans), order]) }
 
 pub fn publish(step: Int, sent: [u8] = [], cells: [u8] = []) -> List<u8> {
-  frame('P', concat([numbers([step, 0]), sent, cells]))
+  frame('P', concat([wide(step), sent, cells]))
 }
 
 pub fn acknowledge() -> List<u8> { frame('A', []) }
@@ -35,7 +36,7 @@ pub fn subscribe(layouts: [u8]) -> List<u8> { frame('S', layouts) }
 pub fn ready(step_count: Int) -> List<u8> { frame('R', numbers([step_count])) }
 
 pub fn views(step: Int, cells: [u8], run: Int = 1) -> Frame {
-  Frame { letter: 'V', body: concat([numbers([run, 0, step, 0]), cells]) }
+  Frame { letter: 'V', body: concat([wide(run), wide(step), cells]) }
 }
 
 pub fn receive(connection: Str) -> List<Frame> { send(connection, []) }

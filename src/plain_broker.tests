@@ -1,0 +1,73 @@
+// A slow, plain broker that keeps each cell by itself. It follows PROTOCOL.md and NOTES.md, and
+// calls none of the real one's functions.
+import ./grid { Block }
+import ./model { Cell, cells_of, is_in, layout_of }
+import ./patch { Layout }
+
+pub data Step { number: Int, blocks: List<Block> = [], values: Map<Cell, List<u8>> = Map() }
+
+pub data PlainBroker {
+  cells: List<Cell>,
+  max_open: Int,
+  run: Int = 0,
+  owners: Map<Text, Block> = Map(),
+  open: List<Step> = [],
+  newest: Int = -1,
+  latest: Step? = none,
+  completed_count: Int = 0,
+}
+
+pub fn PlainBroker.new(x: Int, y: Int, z: Int, max_open: Int) -> PlainBroker {
+  PlainBroker { cells: cells_of(layout_of([0, x, 1, 0, y, 1, 0, z, 1])), max_open }
+}
+
+fn PlainBroker.is_taken(self, block: Block, taken: [Block]) -> Bool {
+  @cells.any(cell => is_in(cell, block) and taken.any(other => is_in(cell, other)))
+}
+
+// Returns the error's code, if the worker is refused.
+pub fn PlainBroker.join(edit self, name: Str, run: Int, block: Block) -> Int? {
+  if run != @run and not @owners.is_empty() { return 4 }
+  if @is_taken(block, @owners.values()) { return 3 }
+  if run != @run {
+    (@run, @newest) = (run, -1)
+    @open.clear()
+    @latest = none
+  }
+
+  @owners[name] = block
+  none
+}
+
+pub fn PlainBroker.publish(edit self, name: Str, number: Int, sent: [(Cell, List<u8>)]) {
+  block = @owners[name]
+  if number > @newest {
+    @open.truncate(@max_open - 1)
+    @open.push(Step { number })
+    @newest = number
+  }
+
+  if @open.find_where(step => step.number == number) is some(at)
+      and not @is_taken(block, @open[at].blocks) {
+    @open[at].blocks.push(block)
+    for (cell, value) in sent {
+      if is_in(cell, block) { @open[at].values[cell] = value }
+    }
+
+    if @cells.all(cell => @open[at].blocks.any(each => is_in(cell, each))) {
+      @latest = @open[at]
+      @completed_count += 1
+      @open.retain(step => step.number > number)
+    }
+  }
+
+  @open.retain(step => step.number > number or step.blocks.has(block))
+}
+
+// Returns the latest step's number and the views' bytes, if it has all of their cells.
+pub fn PlainBroker.view(self, views: [Layout]) -> (Int, List<u8>)? {
+  step = try @latest
+  var bytes = List<u8>()
+  for cell in views.flat_map(view => cells_of(view)) { bytes.extend(try step.values.get(cell)) }
+  (step.number, bytes)
+}
