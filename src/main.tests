@@ -59,6 +59,27 @@ test "every client is greeted with the grid's size" {
   })
 }
 
+test "a cell is a double unless that's set, and settings may reach their limits" {
+  (flags, cell_size) =
+    each<(List<Text>, Int)>(([], 8), (["--cell-size", "1024", "--open-steps", "1024"], 1024))
+  scenarios.run(main, settings: flags + ["--listen", "127.0.0.1:8090", "--grid", "4x3x2"], () => {
+    expect write_bytes("client", [], 1s).bytes() == frame('G', numbers([1, 4, 3, 2, cell_size]))
+  })
+}
+
+test "a setting that's out of range is refused, and not adjusted" {
+  flags = each(
+    "--grid 4x3",
+    "--grid 4x3x2 --cell-size 0",
+    "--grid 4x3x2 --cell-size 1025",
+    "--grid 4x3x2 --open-steps 1",
+    "--grid 4x3x2 --open-steps 1025",
+  )
+  scenarios.run(main, autostart: false, () => {
+    expect scenarios.run_command("--listen 127.0.0.1:8090 {flags}").exit_code == 2
+  })
+}
+
 test "a block belongs to one worker until it disconnects" {
   with_broker(() => {
     expect send("left", join(left)) == [ok(), needs([])]
@@ -227,6 +248,22 @@ test "a viewer that stops reading holds up nobody, and then sees only whole step
   })
 }
 
+test "a stalled viewer doesn't hold up other large views, and is dropped after a minute" {
+  with_broker("100x100x10", () => {
+    box = [0, 100, 1, 0, 100, 1, 0, 10, 1]
+    cells = List.filled(100_000, u8(7))
+    _ = send("stalled", subscribe(layout(box)) + ready(100))
+    _ = send("worker", join([0, 100, 0, 100, 0, 10]) + publish(0, layout(box), cells))
+    expect send("quick", subscribe(layout(box)) + ready(1)) == [ok(), views(0, cells)]
+    close("quick")
+
+    wait(55s)
+    expect send("worker", acknowledge()) == []
+    wait(20s)
+    expect receive("worker") == [needs([])]
+  })
+}
+
 test "workers and viewers that act at once never see steps mixed or out of order" {
   with_broker(() => {
     seen = simulate(only: [], () => tasks.map_index(4, i => {
@@ -317,7 +354,30 @@ test "needs don't pile up for a worker that hasn't acknowledged the last ones" {
 
     expect receive("worker") == []
     expect send("worker", acknowledge()) == [needs([3, 1, 1, 0, 3, 1, 0, 2, 1])]
-    expect refusal_code("worker", acknowledge() + acknowledge()) == 1
+    expect refusal_code("worker", each(acknowledge() + acknowledge(), frame('A', [0]))) == 1
+  })
+}
+
+test "a worker ends up with the right needs when it joins as viewers come, change and go" {
+  with_broker(() => {
+    cells: List<List<Int>> = List.filled_by(4, x => [x, 1, 1, 0, 1, 1, 0, 1, 1])
+    _ = send("leaving", subscribe(layout(cells[0])))
+    _ = send("changing", subscribe(layout(cells[1])))
+    (first, _, _, _) = simulate(
+      only: [],
+      () => tasks.all(
+        () => send("worker", join(whole) + acknowledge()),
+        () => close("leaving"),
+        () => send("changing", subscribe(layout(cells[2]))),
+        () => send("coming", subscribe(layout(cells[3]))),
+      ),
+    )
+
+    // A second list of needs is still to be acknowledged, if there was one.
+    var frames = first + receive("worker")
+    if frames.size == 3 { frames.append(send("worker", acknowledge())) }
+    expect frames.last() == needs(cells[2] + cells[3])
+      or frames.last() == needs(cells[3] + cells[2])
   })
 }
 
@@ -369,6 +429,52 @@ test "a bad subscription is refused" {
       (join(whole) + subscribe(line()), 1),
     ]
     for i, (bytes, code) in cases { expect refusal_code("client-{i}", bytes) == code }
+  })
+}
+
+test "runs, steps and counts of steps use all of their bits" {
+  with_broker(() => {
+    run = -1
+    _ = send("viewer", subscribe(line()) + ready(each(1 << 16, 1 << 31)))
+    _ = send("worker", join(whole, run))
+    for step in [1 << 32, Int.max_value(), Int.min_value(), -1] {
+      expect send("worker", publish(step, line(), [1, 2, 3, 4])) == []
+      expect receive("viewer") == [views(step, [1, 2, 3, 4], run)]
+    }
+
+    expect refusal_code("worker", publish(0)) == 6
+  })
+}
+
+test "blocks, views and borders may reach their limits, and no further" {
+  with_broker("1000000x1x1", () => {
+    ends = [0, 2, 999_999, 0, 1, 1, 0, 1, 1]
+    _ = send("viewer", subscribe(layout(ends)) + ready(1))
+    expect send("worker", join([0, 1_000_000, 0, 1, 0, 1])) == [ok(), needs(ends)]
+
+    reach = 1 << 20
+    sent = layout([0, 2, 999_999, -reach, 3, reach, 0, 1, reach])
+    _ = send("worker", publish(0, sent, [9, 9, 1, 2, 9, 9]))
+    expect receive("viewer") == [views(0, [1, 2])]
+
+    span = each<List<Int>>([reach + 1, 1, 1], [-reach - 1, 1, 1], [0, 1, reach + 1])
+    expect refusal_code("worker", publish(1, layout(span + [0, 1, 1, 0, 1, 1]), [9])) == 1
+    expect refusal_code("beyond", join([1, 1_000_000, 0, 1, 0, 1])) == 2
+  })
+}
+
+test "clients may be silent for days, once they have sent a frame" {
+  with_broker(() => {
+    _ = send("viewer", subscribe(line()) + ready(1))
+    join_both()
+    _ = receive("mute")
+    wait(55s)
+    expect not write_bytes("mute", [], 1s).is_closed()
+    expect write_bytes("mute", [], 10s).is_closed()
+
+    wait(72h, jumps: 10)
+    publish_both(0)
+    expect receive("viewer") == [line_at(0)]
   })
 }
 
