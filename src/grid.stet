@@ -48,6 +48,12 @@ pub spec fn Grid.has(self, x: Int, y: Int, z: Int) -> Bool {
 pub fn Grid.cell_count(self) -> Int { @x * @y * @z }
 
 pub fn Grid.has_block(self, block: Block) -> Bool {
+  claim result == every x: Int, y: Int, z: Int {
+    if block.has(x, y, z) { @has(x, y, z) }
+  }
+
+  // If any cell is outside, this corner is.
+  prove block.has(block.x.end - 1, block.y.end - 1, block.z.end - 1)
   block.x.end <= @x and block.y.end <= @y and block.z.end <= @z
 }
 

@@ -60,7 +60,11 @@ fn Viewer.handle(edit self, edit connection: Connection, header: Header) {
 fn Viewer.subscribe(edit self, take views: List<Layout>) {
   // The workers are asked for just the cells that this viewer will be sent.
   claim before Hub.subscribe(id, wanted, _) {
-    id == old @subscriber.id and wanted.map(each => each.region) == views.map(each => each.region)
+    id == old @subscriber.id
+      and wanted.map(each => each.region) == views.map(each => each.region)
+      and every each in wanted {
+        each.size == each.region.cell_count() * (old @grid).cell_size
+      }
   }
 
   claim if succeeds {
