@@ -58,8 +58,6 @@ proof fn by_halves(blocks: [Block], xs: [Int], ys: [Int], zs: [Int]) {
 
     prove total(blocks, xs, ys, zs)
       == total(blocks, xs[..1], ys, zs) + total(blocks, xs[1..], ys, zs)
-    prove covers(blocks, xs, ys, zs)
-      == (covers(blocks, xs[..1], ys, zs) and covers(blocks, xs[1..], ys, zs))
   } else if ys.size > 1 {
     by_halves(blocks, xs, ys[..1], zs)
     by_halves(blocks, xs, ys[1..], zs)
@@ -67,10 +65,9 @@ proof fn by_halves(blocks: [Block], xs: [Int], ys: [Int], zs: [Int]) {
       share(block, xs, ys, zs) == share(block, xs, ys[..1], zs) + share(block, xs, ys[1..], zs)
     }
 
+    // Each block's share splits in two, so their total does.
     prove total(blocks, xs, ys, zs)
       == total(blocks, xs, ys[..1], zs) + total(blocks, xs, ys[1..], zs)
-    prove covers(blocks, xs, ys, zs)
-      == (covers(blocks, xs, ys[..1], zs) and covers(blocks, xs, ys[1..], zs))
   } else if zs.size > 1 {
     by_halves(blocks, xs, ys, zs[..1])
     by_halves(blocks, xs, ys, zs[1..])
@@ -80,11 +77,8 @@ proof fn by_halves(blocks: [Block], xs: [Int], ys: [Int], zs: [Int]) {
 
     prove total(blocks, xs, ys, zs)
       == total(blocks, xs, ys, zs[..1]) + total(blocks, xs, ys, zs[1..])
-    prove covers(blocks, xs, ys, zs)
-      == (covers(blocks, xs, ys, zs[..1]) and covers(blocks, xs, ys, zs[1..]))
   } else {
     one_cell(blocks, xs[0], ys[0], zs[0])
-    prove xs == [xs[0]] and ys == [ys[0]] and zs == [zs[0]]
   }
 }
 

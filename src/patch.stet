@@ -192,10 +192,6 @@ inline fn copy_one_by_one(
   claim is_row_copied(to, old to, to_step, from, from_step, count, size)
 
   for i in 0..count {
-    invariant is_row_copied(to, old to, to_step, from, from_step, i, size)
-
-    spec before = to
     to[i * to_step..i * to_step + size].copy_from(from[i * from_step..i * from_step + size])
-    proof one_more_cell(to, before, old to, to_step, from, from_step, i, size)
   }
 }

@@ -92,16 +92,11 @@ pub fn Region.includes(self, other: Region) -> Bool {
     if other.has(x, y, z) { @has(x, y, z) }
   }
 
+  // A coordinate that's missing along any one axis makes a cell that's missing.
   prove every at: Int {
-    if other.x.has(at) { other.has(at, other.y.first, other.z.first) }
-  }
-
-  prove every at: Int {
-    if other.y.has(at) { other.has(other.x.first, at, other.z.first) }
-  }
-
-  prove every at: Int {
-    if other.z.has(at) { other.has(other.x.first, other.y.first, at) }
+    (not other.x.has(at) or other.has(at, other.y.first, other.z.first))
+      and (not other.y.has(at) or other.has(other.x.first, at, other.z.first))
+      and (not other.z.has(at) or other.has(other.x.first, other.y.first, at))
   }
 
   @x.includes(other.x) and @y.includes(other.y) and @z.includes(other.z)

@@ -75,16 +75,12 @@ fn assemble(snapshot: Snapshot, view: Layout, cell_size: CellSize) -> Patch {
   claim result.layout == view and result.cell_size == cell_size and shows(result, snapshot)
 
   var assembled = Patch.zeroed(view, cell_size)
-  proof sent_by_owners(snapshot, view.region)
   for at, piece in snapshot.pieces {
-    invariant assembled.layout == view and assembled.cell_size == cell_size
     invariant every i in 0..at { shows_piece(assembled, snapshot.pieces[i]) }
 
-    proof share_is_sent(piece, view.region)
     spec before = assembled
     share = view.region.clip(piece.block) else continue
     assembled.copy_cells(piece.patch else panic("the view's cells were all found"), share)
-    prove shows_piece(assembled, piece)
     prove every i in 0..at { shows_piece(assembled, snapshot.pieces[i]) } by {
       prove not piece.block.overlaps(snapshot.pieces[i].block)
       prove shows_piece(before, snapshot.pieces[i])

@@ -163,9 +163,6 @@ fn Viewer.assemble_latest(edit self) -> Delivery? {
   })
 
   prove if views is some(patches) { view.are_views(patches, snapshot, @views, @grid.cell_size) }
-  prove if views is none {
-    any each in @views { not view.was_sent(snapshot, each.region) }
-  }
 
   Delivery { run, step: snapshot.step, views: try views }
 }

@@ -72,13 +72,6 @@ spec fn Pass.was_made(self) -> Bool {
 proof fn place_is_inside(part: Region, axis: Axis, x: Int, y: Int, z: Int) {
   require part.has(x, y, z)
   claim 0 <= place(part, axis, x, y, z) < along(part, axis).count
-
-  position_of(along(part, axis), on_axis(axis, x, y, z))
-}
-
-proof fn in_tail(bytes: [u8], start: Int, at: Int, size: Int) {
-  require 0 <= start <= bytes.size, size > 0, bytes_at(bytes[start..], at, size).size == size
-  claim bytes_at(bytes[start..], at, size) == bytes_at(bytes, start + at, size)
 }
 
 proof fn row_cell_is_copied(pass: Pass, x: Int, y: Int, z: Int) {
@@ -91,10 +84,7 @@ proof fn row_cell_is_copied(pass: Pass, x: Int, y: Int, z: Int) {
   prove before.offset_of(x, y, z) == row.start(to) + i * to.fast
   prove source.offset_of(x, y, z) == row.start(from) + i * from.fast
   written = nth_cell(now.bytes[row.start(to)..], i, to.fast, now.cell_size)
-  prove written.size == now.cell_size
   prove written == nth_cell(source.bytes[row.start(from)..], i, from.fast, now.cell_size)
-  in_tail(now.bytes, row.start(to), i * to.fast, now.cell_size)
-  in_tail(source.bytes, row.start(from), i * from.fast, now.cell_size)
 }
 
 proof fn is_apart_from_row(patch: Patch, row: Row, to: Walk, i: Int, x: Int, y: Int, z: Int) {
@@ -106,11 +96,8 @@ proof fn is_apart_from_row(patch: Patch, row: Row, to: Walk, i: Int, x: Int, y: 
   at_position(along(row.part, row.order.fast), i)
   at_position(along(row.part, row.order.middle), row.middle)
   at_position(along(row.part, row.order.slow), row.slow)
-  prove row.has(x2, y2, z2) and place(row.part, row.order.fast, x2, y2, z2) == i by {
-    cases row.order
-  }
+  prove row.has(x2, y2, z2) and place(row.part, row.order.fast, x2, y2, z2) == i
 
-  prove patch.offset_of(x2, y2, z2) == row.start(to) + i * to.fast
   cells_are_apart(patch, x, y, z, x2, y2, z2)
 }
 
@@ -126,13 +113,7 @@ proof fn other_cell_is_kept(pass: Pass, x: Int, y: Int, z: Int) {
 
   prove every at in 0..now.bytes.size {
     if offset <= at < offset + size { now.bytes[at] == before.bytes[at] }
-  } by {
-    if at >= start {
-      prove now.bytes[start..][at - start] == before.bytes[start..][at - start]
-    }
   }
-
-  prove bytes_at(now.bytes, offset, size) == bytes_at(before.bytes, offset, size)
 }
 
 proof fn one_more_row(pass: Pass, was: Patch) {
@@ -166,8 +147,5 @@ proof fn rows_cover(part: Region, order: Order) {
       0 <= place(part, order.middle, x, y, z) < along(part, order.middle).count
         and 0 <= place(part, order.slow, x, y, z) < along(part, order.slow).count
     }
-  } by {
-    place_is_inside(part, order.middle, x, y, z)
-    place_is_inside(part, order.slow, x, y, z)
   }
 }

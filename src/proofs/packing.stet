@@ -8,27 +8,14 @@ pub proof fn every_cell_has_a_value(patch: Patch, x: Int, y: Int, z: Int) {
   Layout { region, order } = patch.layout
   place_is_inside(region, order.fast, x, y, z)
   place_is_inside(region, order.middle, x, y, z)
-  place_is_inside(region, order.slow, x, y, z)
   (width, depth, height) = (
     along(region, order.fast).count,
     along(region, order.middle).count,
     along(region, order.slow).count,
   )
   rest = place(region, order.middle, x, y, z) + depth * place(region, order.slow, x, y, z)
-  digits_fit(
-    place(region, order.middle, x, y, z),
-    depth,
-    place(region, order.slow, x, y, z),
-    height,
-  )
   digits_fit(place(region, order.fast, x, y, z), width, rest, depth * height)
-  prove 0 <= patch.layout.index_of(x, y, z) < region.cell_count() by { cases order }
-  digits_fit(
-    patch.cell_size - 1,
-    patch.cell_size,
-    patch.layout.index_of(x, y, z),
-    region.cell_count(),
-  )
+  prove 0 <= patch.layout.index_of(x, y, z) < region.cell_count()
 }
 
 proof fn digits_fit(low: Int, base: Int, high: Int, limit: Int) {
@@ -52,11 +39,9 @@ pub proof fn values_decide_bytes(a: Patch, b: Patch) {
 
   prove every at in 0..a.bytes.size { a.bytes[at] == b.bytes[at] } by {
     size = a.cell_size
-    digits_of(at, size, a.layout.region.cell_count())
     (x, y, z) = cell_at(a.layout, at / size)
     is_packed_at(a.layout, at / size)
     every_cell_has_a_value(a, x, y, z)
-    prove a.value(x, y, z)[at % size] == a.bytes[at]
     prove b.value(x, y, z)[at % size] == b.bytes[at]
   }
 }
@@ -93,8 +78,4 @@ proof fn is_packed_at(layout: Layout, index: Int) {
   at_position(along(region, order.fast), index % width)
   at_position(along(region, order.middle), index / width % depth)
   at_position(along(region, order.slow), index / width / depth)
-  prove layout.region.has(cell.0, cell.1, cell.2)
-      and layout.index_of(cell.0, cell.1, cell.2) == index by {
-    cases order
-  }
 }

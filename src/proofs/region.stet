@@ -1,3 +1,4 @@
+// Counting a span's coordinates.
 part of region
 
 pub proof fn lists_its_coordinates(span: Span) {
@@ -8,7 +9,6 @@ pub proof fn lists_its_coordinates(span: Span) {
     if span.has(at) { span.coordinates().has(at) }
   } by {
     i = (at - span.first) / span.spacing
-    prove 0 <= i < span.count and at == span.first + i * span.spacing
     prove span.coordinates()[i] == at
   }
 }
@@ -26,11 +26,5 @@ proof fn counts_between(span: Span, extent: Extent, n: Int) {
   claim span.coordinates()[..n].count(at => extent.has(at))
     == min(n, span.count_below(extent.end)) - min(n, span.count_below(extent.first))
 
-  if n > 0 {
-    counts_between(span, extent, n - 1)
-    at = span.first + (n - 1) * span.spacing
-    prove span.coordinates()[n - 1] == at
-    prove (at < extent.end) == (n <= span.count_below(extent.end))
-    prove (at < extent.first) == (n <= span.count_below(extent.first))
-  }
+  if n > 0 { counts_between(span, extent, n - 1) }
 }

@@ -34,40 +34,9 @@ proof fn whole_row(to: [u8], was: [u8], from: [u8], count: Int, size: CellSize) 
   require to[..count * size] == from[..count * size], to[count * size..] == was[count * size..]
   claim is_row_copied(to, was, size, from, size, count, size)
 
-  prove every i in 0..count {
-    nth_cell(to, i, size, size).size == size
-      and nth_cell(to, i, size, size) == nth_cell(from, i, size, size)
-  } by {
-    prove 0 <= i * size and i * size + size <= count * size
-  }
-
   prove every at in 0..count * size {
     any i in 0..count { is_in_cell(at, i, size, size) }
   } by {
     prove 0 <= at / size < count and is_in_cell(at, at / size, size, size)
-  }
-}
-
-proof fn one_more_cell(
-  to: [u8],
-  before: [u8],
-  was: [u8],
-  to_step: Int,
-  from: [u8],
-  from_step: Int,
-  done: Int,
-  size: CellSize,
-) {
-  require done >= 0, done == 0 or to_step >= size, to.size == before.size
-  require is_row_copied(before, was, to_step, from, from_step, done, size)
-  require nth_cell(to, done, to_step, size).size == size,
-    nth_cell(to, done, to_step, size) == nth_cell(from, done, from_step, size)
-  require every at in 0..to.size { to[at] == before[at] or is_in_cell(at, done, to_step, size) }
-  claim is_row_copied(to, was, to_step, from, from_step, done + 1, size)
-
-  prove every i in 0..done {
-    nth_cell(to, i, to_step, size) == nth_cell(before, i, to_step, size)
-  } by {
-    prove i * to_step + size <= done * to_step
   }
 }

@@ -21,11 +21,11 @@ proof fn fit_in_grid(pieces: [Piece], grid: Grid) {
   blocks = pieces.map(piece => piece.block)
   cover.shares_add_up(blocks, whole)
   prove every x: Int, y: Int, z: Int { whole.has(x, y, z) == grid.has(x, y, z) }
+
+  // A block's share of the whole grid is all of it, along each axis.
   prove every piece in pieces { whole.count_in(piece.block) == piece.block.cell_count() } by {
     region.counts_whole_extent(whole.x, piece.block.x)
     region.counts_whole_extent(whole.y, piece.block.y)
     region.counts_whole_extent(whole.z, piece.block.z)
   }
-
-  prove blocks.sum(block => whole.count_in(block)) == pieces.sum(piece => piece.block.cell_count())
 }

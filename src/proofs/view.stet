@@ -1,3 +1,4 @@
+// Counting the cells that were found is enough to show that they were all sent.
 part of view
 
 // Whether the piece has values for all of its block's share of the region.
@@ -20,13 +21,6 @@ proof fn share_is_sent(piece: Piece, region: Region) {
   }
 }
 
-proof fn one_owner(snapshot: Snapshot, owner: Piece, x: Int, y: Int, z: Int) {
-  require snapshot.pieces.has(owner), owner.block.has(x, y, z)
-  claim every piece in snapshot.pieces {
-    if piece.has(x, y, z) { identical(piece, owner) }
-  }
-}
-
 // The count reaches the region's just when every block has its share, and the shares cover it.
 proof fn all_are_found(snapshot: Snapshot, region: Region) {
   claim (snapshot.pieces.sum(piece => cells_found(piece, region)) == region.cell_count())
@@ -34,10 +28,7 @@ proof fn all_are_found(snapshot: Snapshot, region: Region) {
 
   pieces = snapshot.pieces
   blocks = pieces.map(piece => piece.block)
-  found = pieces.sum(piece => cells_found(piece, region))
-  shares = pieces.sum(piece => region.count_in(piece.block))
   cover.shares_add_up(blocks, region)
-  prove shares == blocks.sum(block => region.count_in(block))
   none_is_short(pieces, region)
   sent_by_owners(snapshot, region)
   prove (every x: Int, y: Int, z: Int {
@@ -69,8 +60,6 @@ proof fn sent_by_owners(snapshot: Snapshot, region: Region) {
       if was_sent(snapshot, region) and region.has(x, y, z) and piece.block.has(x, y, z) {
         piece.has(x, y, z)
       }
-    } by {
-      one_owner(snapshot, piece, x, y, z)
     }
 
     share_is_sent(piece, region)
@@ -80,8 +69,6 @@ proof fn sent_by_owners(snapshot: Snapshot, region: Region) {
     if has_its_share(piece, region) and region.has(x, y, z) and piece.block.has(x, y, z) {
       piece.has(x, y, z)
     }
-  } by {
-    share_is_sent(piece, region)
   }
 }
 

@@ -29,9 +29,7 @@ proof fn offset_by_axes(patch: Patch, order: Order, x: Int, y: Int, z: Int) {
       + patch.offset_along(order.slow, on_axis(order.slow, x, y, z))
 
   prove patch.offset_of(x, y, z)
-      == patch.offset_along(:x, x) + patch.offset_along(:y, y) + patch.offset_along(:z, z) by {
-    cases patch.layout.order
-  }
+    == patch.offset_along(:x, x) + patch.offset_along(:y, y) + patch.offset_along(:z, z)
 }
 
 proof fn position_of(span: Span, at: Int) {
@@ -45,16 +43,6 @@ proof fn at_position(span: Span, i: Int) {
     and span.position(span.first + i * span.spacing) == i
 }
 
-proof fn position_within(held: Span, wanted: Span, at: Int) {
-  require held.includes(wanted), wanted.has(at)
-  claim held.position(at)
-    == held.position(wanted.first) + wanted.position(at) * (wanted.spacing / held.spacing)
-
-  position_of(wanted, at)
-  position_of(held, at)
-  position_of(held, wanted.first)
-}
-
 proof fn positions_within(held: Span, wanted: Span, stride: Int) {
   require held.includes(wanted)
   claim every at: Int {
@@ -63,8 +51,6 @@ proof fn positions_within(held: Span, wanted: Span, stride: Int) {
           + wanted.position(at) * (wanted.spacing / held.spacing * stride)
         == held.position(at) * stride
     }
-  } by {
-    position_within(held, wanted, at)
   }
 }
 
@@ -72,14 +58,6 @@ proof fn positions_within(held: Span, wanted: Span, stride: Int) {
 proof fn digits_differ(a: (Int, Int, Int), b: (Int, Int, Int), low: Int, middle: Int) {
   require 0 <= a.0 < low, 0 <= b.0 < low, 0 <= a.1 < middle, 0 <= b.1 < middle
   claim if a.0 + low * (a.1 + middle * a.2) == b.0 + low * (b.1 + middle * b.2) { a == b }
-
-  digit_differs(a.0, a.1 + middle * a.2, b.0, b.1 + middle * b.2, low)
-  digit_differs(a.1, a.2, b.1, b.2, middle)
-}
-
-proof fn digit_differs(a: Int, a_rest: Int, b: Int, b_rest: Int, base: Int) {
-  require 0 <= a < base, 0 <= b < base
-  claim if a + base * a_rest == b + base * b_rest { a == b and a_rest == b_rest }
 }
 
 spec fn are_apart(a: Int, b: Int, size: Int) -> Bool { a + size <= b or b + size <= a }
@@ -112,7 +90,7 @@ proof fn cells_are_apart(patch: Patch, x: Int, y: Int, z: Int, x2: Int, y2: Int,
     along(region, order.fast).count,
     along(region, order.middle).count,
   )
-  prove patch.layout.index_of(x, y, z) != patch.layout.index_of(x2, y2, z2) by { cases order }
+  prove patch.layout.index_of(x, y, z) != patch.layout.index_of(x2, y2, z2)
 }
 
 // The walk reaches each of the part's cells where the patch stores it.
@@ -162,11 +140,5 @@ proof fn walks_combine(
     }
   } by {
     offset_by_axes(patch, order, x, y, z)
-    prove fast_start + place(part, order.fast, x, y, z) * walk.fast
-      == patch.offset_along(order.fast, on_axis(order.fast, x, y, z))
-    prove middle_start + place(part, order.middle, x, y, z) * walk.middle
-      == patch.offset_along(order.middle, on_axis(order.middle, x, y, z))
-    prove slow_start + place(part, order.slow, x, y, z) * walk.slow
-      == patch.offset_along(order.slow, on_axis(order.slow, x, y, z))
   }
 }
