@@ -5,6 +5,7 @@ SPEC.md is a brief, so the protocol is this project's own. These choices are the
 
 - **Who may connect?** The spec names no accounts, so there's no sign-in. Anyone who can reach the port may watch, or claim cells that have no owner. Listen on a trusted network.
 - **May a view go out before the whole grid has reported its step?** No. A step is complete when every cell's owner has reported it, so which steps exist doesn't depend on where the borders fall. A worker that stops reporting therefore stops all views, though never another worker.
+- **May a run's number come back after another run?** Yes, and it counts as a new run, since the broker remembers only the current one. PROTOCOL.md asks for a new number at each start. If runs 1, 2 and 1 are used anyway, a viewer can see the steps under number 1 go backward. Refusing a used number would keep rule 2 even then, but would shut out a simulation that resumes after another has run.
 - **Does a broker serve several grids or fields?** It serves one grid, whose cells are opaque and of one size. Several fields go side by side in a cell.
 
 ## Rules that must always hold

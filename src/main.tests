@@ -312,6 +312,19 @@ test "a new run starts afresh, with nothing of the old one" {
   })
 }
 
+test "a run's number that comes back after another run starts afresh" {
+  with_broker(() => {
+    _ = send("viewer", subscribe(line()) + ready(10))
+    for (run, step) in [(1, 5), (2, 3), (1, 0)] {
+      join_both(run)
+      publish_both(step)
+      close("left")
+      close("right")
+      expect receive("viewer") == [line_at(step, run)]
+    }
+  })
+}
+
 test "the latest step can be viewed after its workers have left, until a new run begins" {
   with_broker(() => {
     join_both()
