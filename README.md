@@ -25,21 +25,39 @@ Both use python/slices.py, a small client that needs only Python.
 Each worker and viewer takes a file descriptor, so raise `ulimit -Hn` for many thousands. On four cores, one worker publishes about 1 GB a second, and a step of 14,400 small blocks takes 0.2 s.
 
 ## What's proved
-- No cell has two owners at once, and a worker that joins or leaves changes nobody else's block.
-- The region that's kept of a worker's frame lies inside the block that it's filed under, so it has no border cell.
-- The pieces that make up a step all have that step's number, and no cell is in two of them.
-- Within a run, the latest complete step never goes backward. A new run starts with no steps, and only when no worker is connected.
-- Intersecting a view with a block gives exactly the cells that are in both.
-- The list of needs that's worked out for a block has exactly its cells that some viewer is subscribed to. One viewer's change leaves the others' subscriptions alone.
-- No more than `--open-steps` steps are held waiting, and a subscription is accepted only if all views together fit the allowance of memory that it's checked against.
+Taking a step in:
+- No cell has two owners at once. A worker that joins or leaves changes nobody else's block, and one that leaves frees its own and changes no step. The shared state turns a block down only if it's outside the grid or owned, another run's workers are connected, or there are 16,384 workers.
+- A frame is filed under its own step and the block that its sender was granted. What's kept of it is exactly its cells inside that block, with the values that were sent, or none if memory is short. Pieces come from nowhere else.
+- The pieces that make up a step all have that step's number, and no cell is in two of them. A step is complete exactly when they cover the grid, and never waits after that.
+- A report for a new step, or for an open one that lacks its cells, is taken in. It leaves later steps alone, and no step goes on waiting for the worker that has just passed it. No more steps wait than the limit that the broker was made with.
+- Until another run begins, the latest complete step is only ever replaced by a later one. A new run starts with no steps, and only when no worker is connected.
+
+Sending it out:
+- Each cell of a view has the value that its owner sent, at the place that the view's spacing and axis order give it. So a view is the same, byte for byte, however the grid is divided.
+- A viewer's views are assembled exactly when all of their cells were sent, so no value is made up.
+- The run, the step and all the values that are sent together come from one look at the broker. A step that completes while they're assembled doesn't count as seen.
+
+Needs:
+- The list of needs that's worked out for a block has exactly its cells that some viewer is subscribed to, and any list that a worker is sent is the one for its own block.
+- When a viewer sets its views, it's subscribed to just their cells. Its change leaves the others' subscriptions alone, and one that's refused changes none. The shared state takes a subscription exactly when all viewers' views together are at most 1,024, and fit the allowance of memory that they're checked against.
+- Each change to the subscriptions, and each newly completed step, raises the counter that connections watch for it.
+
+### Where the proofs stop
+- They start from a parsed frame, and end at the values that a frame is written from. A view's cells are followed all the way to the connection.
+- The shared state and the connections are proved separately. A connection's claims say what it asks the broker and what it does with the answer, whatever that is. So no one claim follows a cell from socket to socket, or says that a viewer's steps arrive in order.
+- They don't say that anything happens soon, or at all, and say nothing about a call that panics.
 
 ## What's only tested
-- Copying the values into a view, so that it's the same however the grid is divided and is withheld if a cell is missing. That's compared with a plain model, on random divisions, borders, spacings and orders.
-- That a step completes just when all of its workers have reported, and that steps keep completing while workers lag.
-- Reading and writing frames, filing each under its sender's block and step, admitting valid workers and viewers, and sending steps and needs when they're due. These run on a simulated network, with clients that act at once.
-- That stalled viewers hold up nobody, and that a shortage of memory costs steps and not workers. test/real_size.py tries these on the built program, along with 1,024 workers and frames of 1 GiB.
+- Reading and writing frames, the settings, the timeouts, and the limits on a frame and on one viewer's views.
+- That a connection admits every valid worker or viewer, and holds its block or its subscription just until it ends.
+- That connections wake, and send steps and needs when they're due, and that a viewer gets no more steps than it asked for.
+- Which step makes way when too many are open, that no earlier one is given up without cause, and that steps keep completing while workers lag.
+- The whole path from socket to socket. On a simulated network, the real program is compared with a plain broker while clients come and go at random. Other tests have clients act at once, or complete a step in the middle of an assembly.
+- That stalled viewers hold up nobody, that the views' allowance is an eighth of the memory, and that a shortage of memory costs steps and not workers. test/real_size.py tries these on the built program, along with 1,024 workers and frames of 1 GiB.
 
-Every copy checks at run time that both its source and its target have the cells.
+## What's checked at run time
+- Every copy checks that its source and its target have the cells, and that their cells are of one size. A failure would end that connection.
+- Every piece is checked to lie inside the grid as it's added to a step. Joining has already checked that, and a failure would end the broker.
 
 ## The code
-In src/, grid, region and patch are the geometry. piece, snapshot and timeline gather steps, view assembles them, and demand works out the needs. broker is the state that connections share, wire has the frames, and worker and viewer each serve one connection.
+In src/, grid, region and patch are the geometry. piece, snapshot and timeline gather steps, view assembles them, and demand works out the needs. broker is the state that connections share, wire has the frames, and worker and viewer each serve one connection. cover and src/proofs/ have only lemmas.
