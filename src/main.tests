@@ -207,6 +207,24 @@ test "a step that a worker went past is given up, even if its heir reports it" {
   })
 }
 
+test "a step that every owner reported goes out, however its heirs divide a block" {
+  heirs = each<List<List<Int>>>([left], [[0, 1, 0, 3, 0, 2], [1, 1, 0, 3, 0, 2]])
+  first_step = each(0, 1)
+  with_broker(() => {
+    _ = send("viewer", subscribe(line()) + ready(10))
+    join_both()
+    _ = send("left", publish_half(left, 0))
+    close("left")
+    wait(1s)
+    for i, block in heirs {
+      expect send("heir-{i}", join(block) + publish(first_step)).first() == ok()
+    }
+
+    _ = send("right", publish_half(right, 0))
+    expect receive("viewer") == [line_at(0)]
+  })
+}
+
 test "a step that a worker went past leaves its place to a later one" {
   with_broker(open_steps: 2, () => {
     _ = send("viewer", subscribe(line()) + ready(10))
