@@ -6,6 +6,10 @@ import ./patch { Layout }
 
 pub data Step { number: Int, blocks: List<Block> = [], values: Map<Cell, List<u8>> = Map() }
 
+fn Step.has_all(self, cells: [Cell]) -> Bool {
+  cells.all(cell => @blocks.any(block => is_in(cell, block)))
+}
+
 pub data PlainBroker {
   cells: List<Cell>,
   max_open: Int,
@@ -54,14 +58,15 @@ pub fn PlainBroker.publish(edit self, name: Str, number: Int, sent: [(Cell, List
       if is_in(cell, block) { @open[at].values[cell] = value }
     }
 
-    if @cells.all(cell => @open[at].blocks.any(each => is_in(cell, each))) {
+    if @open[at].has_all(@cells) {
       @latest = @open[at]
       @completed_count += 1
       @open.retain(step => step.number > number)
     }
   }
 
-  @open.retain(step => step.number > number or step.blocks.has(block))
+  own_cells = @cells.filter(cell => is_in(cell, block))
+  @open.retain(step => step.number > number or step.has_all(own_cells))
 }
 
 // Returns the latest step's number and the views' bytes, if it has all of their cells.

@@ -49,6 +49,14 @@ pub fn Snapshot.has_block(self, block: Block) -> Bool {
   @pieces.find_last_where(piece => piece.block == block) is not none
 }
 
+pub spec fn Snapshot.covers_block(self, block: Block) -> Bool {
+  every x: Int, y: Int, z: Int {
+    if block.has(x, y, z) {
+      any piece in @pieces { piece.block.has(x, y, z) }
+    }
+  }
+}
+
 pub spec fn Snapshot.covers(self, grid: Grid) -> Bool {
   every x: Int, y: Int, z: Int {
     if grid.has(x, y, z) {

@@ -72,6 +72,15 @@ pub fn Timeline.report(edit self, take piece: Piece, previous_step: u64?) -> Boo
     }
   }
 
+  // An open step is only lost for cause: a step as late as it completes, it makes way for a new
+  // one, or the worker has passed it with a cell that nobody reported.
+  claim every at, waiting in old @open {
+    (any kept in @open { kept.step == waiting.step })
+      or (result and waiting.step <= old piece.step)
+      or (at == old @max_open - 1 and waiting.step < old piece.step)
+      or (waiting.step <= old piece.step and not waiting.covers_block(old piece.block))
+  }
+
   step = piece.step
   block = piece.block
   @open_if_new(step)
