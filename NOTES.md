@@ -17,8 +17,8 @@ SPEC.md is a brief, so the protocol is this project's own. These choices are the
 
 ## Other rules
 - When the open steps are at their limit, a new step replaces the newest of them. So the oldest ones and the run's last step still complete, and viewers miss some in between.
-- A step is given up once any worker goes past it without reporting it.
-- What a worker published stays after it disconnects. Another may take over its block in the same run, and if both report a step, the first report counts. A step that was begun under a different division of the same cells may be given up.
+- A step is given up once any worker goes past it with a cell that nobody reported for it.
+- What a worker published stays after it disconnects. Another may take over its block in the same run, and if both report a step, the first report counts. A report is taken whole or not at all, so a step is given up if only some of the heir's cells were reported for it before.
 - The latest complete step can still be viewed after its workers have left, until a new run begins. Nothing is saved across a restart.
 - A subscribed viewer needs its cells even while it isn't ready for a step.
 - A viewer that closes its sending side is disconnected.

@@ -29,7 +29,7 @@ Taking a step in:
 - No cell has two owners at once. A worker that joins or leaves changes nobody else's block, and one that leaves frees its own and changes no step. The shared state turns a block down only if it's outside the grid or owned, another run's workers are connected, or there are 16,384 workers.
 - A frame is filed under its own step and the block that its sender was granted. What's kept of it is exactly its cells inside that block, with the values that were sent, or none if memory is short. Pieces come from nowhere else.
 - The pieces that make up a step all have that step's number, and no cell is in two of them. A step is complete exactly when they cover the grid, and never waits after that.
-- A report for a new step, or for an open one that lacks its cells, is taken in. It leaves later steps alone, and no step goes on waiting for the worker that has just passed it. No more steps wait than the limit that the broker was made with.
+- A report for a new step, or for an open one that lacks its cells, is taken in. It leaves later steps alone, and no step goes on waiting for the worker that has just passed it. It gives an open step up only if a later one completes, that step is the newest when the open steps are at their limit, or the worker has passed it with a cell that nobody reported. No more steps wait than the limit that the broker was made with.
 - Until another run begins, the latest complete step is only ever replaced by a later one. A new run starts with no steps, and only when no worker is connected.
 
 Sending it out:
@@ -51,7 +51,7 @@ Needs:
 - Reading and writing frames, the settings, the timeouts, and the limits on a frame and on one viewer's views.
 - That a connection admits every valid worker or viewer, and holds its block or its subscription just until it ends.
 - That connections wake, and send steps and needs when they're due, and that a viewer gets no more steps than it asked for.
-- Which step makes way when too many are open, that no earlier one is given up without cause, and that steps keep completing while workers lag.
+- That steps keep completing while workers lag.
 - The whole path from socket to socket. On a simulated network, the real program is compared with a plain broker while clients come and go at random. Other tests have clients act at once, or complete a step in the middle of an assembly.
 - That stalled viewers hold up nobody, that the views' allowance is an eighth of the memory, and that a shortage of memory costs steps and not workers. test/real_size.py tries these on the built program, along with 1,024 workers and frames of 1 GiB.
 

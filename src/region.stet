@@ -40,6 +40,16 @@ pub spec fn Region.count_in(self, block: Block) -> Int {
   @x.count_in(block.x) * @y.count_in(block.y) * @z.count_in(block.z)
 }
 
+pub fn Region.of(block: Block) -> Region {
+  claim every x: Int, y: Int, z: Int { result.has(x, y, z) == block.has(x, y, z) }
+
+  Region { x: Span.of(block.x), y: Span.of(block.y), z: Span.of(block.z) }
+}
+
+fn Span.of(extent: Extent) -> Span {
+  Span { first: extent.first, count: extent.end - extent.first }
+}
+
 fn Span.last(self) -> Int { @first + (@count - 1) * @spacing }
 
 // Returns how many of the span's coordinates are below `limit`.
@@ -70,6 +80,13 @@ pub fn Region.clip(self, block: Block) -> Region? {
   claim @count_in(block) == if result is some(part) { part.cell_count() } else { 0 }
 
   Region { x: try @x.clip(block.x), y: try @y.clip(block.y), z: try @z.clip(block.z) }
+}
+
+// Returns how many of the region's cells are in `block`.
+pub fn Region.share_size(self, block: Block) -> Int {
+  claim result == @count_in(block)
+
+  if @clip(block) is some(part) { part.cell_count() } else { 0 }
 }
 
 pub fn Span.includes(self, other: Span) -> Bool {

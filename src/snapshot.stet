@@ -45,16 +45,24 @@ pub fn Snapshot.add(edit self, take piece: Piece) {
   @pieces.push(piece)
 }
 
-pub fn Snapshot.has_block(self, block: Block) -> Bool {
-  @pieces.find_last_where(piece => piece.block == block) is not none
-}
-
 pub spec fn Snapshot.covers_block(self, block: Block) -> Bool {
   every x: Int, y: Int, z: Int {
     if block.has(x, y, z) {
       any piece in @pieces { piece.block.has(x, y, z) }
     }
   }
+}
+
+// Returns whether all of the block's cells have been reported, by however many workers.
+pub fn Snapshot.has_block(self, block: Block) -> Bool {
+  claim result == @covers_block(block)
+
+  // Usually its own worker has just reported it.
+  if @pieces.find_last_where(piece => piece.block == block) is not none { return true }
+
+  cells = Region.of(block)
+  proof cover.shares_add_up(@pieces.map(piece => piece.block), cells)
+  @pieces.sum(piece => i128(cells.share_size(piece.block))) == cells.cell_count()
 }
 
 pub spec fn Snapshot.covers(self, grid: Grid) -> Bool {

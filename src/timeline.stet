@@ -68,7 +68,7 @@ pub fn Timeline.report(edit self, take piece: Piece, previous_step: u64?) -> Boo
   claim every waiting in @open {
     if waiting.step <= old piece.step
         and (previous_step is not some(before) or before < waiting.step) {
-      any other in waiting.pieces { other.block == old piece.block }
+      waiting.covers_block(old piece.block)
     }
   }
 
