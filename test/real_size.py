@@ -151,11 +151,24 @@ def test_largest_frames():
             assert view[target:target + 8] == sent[source:source + 8]
 
 
+def test_new_views_while_a_step_is_on_its_way():
+    """The step for the old views is thrown away, and the viewer still gets the one it asked for."""
+    block = [(0, 2), (0, 1), (0, 1)]
+    with broker("2x1x1"):
+        Worker(ADDRESS, 1, block).publish(0, solid(block), b"left....right...")
+        viewer = Viewer(ADDRESS)
+        viewer.subscribe([([(0, 1, 1), (0, 1, 1), (0, 1, 1)], "xyz")])
+        viewer.ready()
+        viewer.socket.recv(1, socket.MSG_PEEK)
+        viewer.subscribe([([(1, 1, 1), (0, 1, 1), (0, 1, 1)], "xyz")])
+        assert viewer.receive() == (1, 0, [b"right..."])
+
+
 if __name__ == "__main__":
     _, most_files = resource.getrlimit(resource.RLIMIT_NOFILE)
     resource.setrlimit(resource.RLIMIT_NOFILE, (most_files, most_files))
     socket.setdefaulttimeout(50)
-    for test in [test_many_workers, test_stalled_viewers, test_short_of_memory, test_largest_frames]:
+    for name in sys.argv[1:] or [name for name in globals() if name.startswith("test_")]:
         start = time.monotonic()
-        test()
-        print(f"{test.__name__}: {time.monotonic() - start:.1f} s", flush=True)
+        globals()[name]()
+        print(f"{name}: {time.monotonic() - start:.1f} s", flush=True)
