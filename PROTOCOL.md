@@ -36,7 +36,8 @@ A **layout** (39 bytes) is a region and then its axis order, as three letters wi
 | `S` | 0 to 16 layouts, each inside the grid | Replace all of my views. The answer is `O`, and every `V` after that has the new views. |
 | `R` | `count: u32` | From now, send me up to this many steps. It replaces the last count, which starts at 0. |
 
-- Whenever a viewer may be sent a step, it gets the latest complete one, unless it already has that step for these views. Send `R` with 1 after drawing each step to stay current. A large count saves the round trips, but lets steps queue in the network's buffers.
+- Whenever a viewer may be sent a step, it gets the latest complete one, unless it has had that step since its last `S`. Send `R` with 1 after drawing each step to stay current. A large count saves the round trips, but lets steps queue in the network's buffers.
+- An `S` leaves the count alone. A viewer that throws away a `V` for its old views has to ask again.
 - If a worker left out a cell of any of the views, the viewer misses that whole step, and its count isn't used. That can happen just after an `S`, until the workers have seen their new needs.
 
 ## Errors

@@ -88,19 +88,27 @@ class Worker(_Client):
 
 
 class Viewer(_Client):
+    _steps_owed = 0  # how many steps ready() asked for that receive() hasn't returned
+
     def subscribe(self, views):
         """Replaces the viewer's views, each of which is a (region, order)."""
+        # The broker counts the steps that are thrown away here, so its count is set afresh.
+        steps_owed = self._steps_owed
+        self.ready(0)
         self._send(b"S", b"".join(_layout(*view) for view in views))
         while self._receive()[0] != b"O":
             pass  # These steps were for the old views.
         self._sizes = [cell_count(region) * self.cell_size for region, _ in views]
+        self.ready(steps_owed)
 
     def ready(self, step_count=1):
+        self._steps_owed = step_count
         self._send(b"R", struct.pack("<I", step_count))
 
     def receive(self):
         """Waits for a step that ready() asked for, and returns (run, step, each view's bytes)."""
         _, body = self._receive()
+        self._steps_owed = max(self._steps_owed - 1, 0)
         views, at = [], 16
         for size in self._sizes:
             views.append(body[at:at + size])
