@@ -78,6 +78,20 @@ def test_many_workers(parts=(16, 16, 4)):
                 worker.finish()
 
 
+def test_joining_after_a_busy_run(worker_count=1000):
+    """The next run's workers don't wait in line because the last one kept the broker busy."""
+    whole = [(0, 1), (0, worker_count), (0, 1)]
+    with broker(f"1x{worker_count}x1"):
+        worker = Worker(ADDRESS, 1, whole)
+        for step in range(50_000):
+            worker.publish(step, solid(whole), bytes(8 * worker_count))
+        worker.finish()
+
+        start = time.monotonic()
+        workers = [Worker(ADDRESS, 2, [(0, 1), (y, 1), (0, 1)]) for y in range(worker_count)]
+        assert time.monotonic() - start < 0.005 * len(workers), time.monotonic() - start
+
+
 def test_stalled_viewers(step_count=100):
     """As many viewers as fit never read their 8 MB steps. The worker and a quick viewer go on."""
     block = [(0, 100)] * 3
