@@ -11,6 +11,7 @@ import ./worker
 pub const options: listener.Options = listener.Options {
   shutdown_timeout: 4s,
   files_per_connection: 0,
+  queues_new_callers: false,  // A simulation's workers all connect at once, and stay.
 }
 
 pub fn handle_connection(edit connection: Connection, grid: Grid) fails listener.EndReason {
