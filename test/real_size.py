@@ -212,6 +212,51 @@ def test_viewer_gets_what_it_asked_for(round_count=40):
             assert not select.select([viewer.socket], [], [], 0.01)[0], "a step too many"
 
 
+def row(y, width):
+    return [(0, width), (y, 1), (0, 1)]
+
+
+def columns(first, count, height):
+    """Views that each cross every row."""
+    return [([(x, 1, 1), (0, height, 1), (0, 1, 1)], "xyz") for x in range(first, first + count)]
+
+
+def watch_columns(viewer_count, height):
+    viewers = [Viewer(ADDRESS) for _ in range(viewer_count)]
+    for i, viewer in enumerate(viewers):
+        viewer.subscribe(columns(16 * i, 16, height))
+    return viewers
+
+
+def steps_per_second(block, meanwhile=lambda: None):
+    """Publishes flat out for a second, and calls `meanwhile` up to a hundred times."""
+    worker, sent = Worker(ADDRESS, 1, block), bytes(8 * block[0][1])
+    start = due = time.monotonic()
+    first_step = step = time.time_ns()
+    while time.monotonic() < start + 1:
+        if time.monotonic() >= due:
+            meanwhile()
+            due = max(due + 0.01, time.monotonic() - 0.01)
+        worker.publish(step, solid(block), sent)
+        step += 1
+    worker.finish()
+    return (step - first_step) / (time.monotonic() - start)
+
+
+def test_restless_viewer(worker_count=1024):
+    """One viewer drags a slider while many others watch. The simulation keeps most of its pace."""
+    with broker(f"1024x{worker_count + 1}x1"):
+        viewers = watch_columns(63, worker_count)
+        workers = [Worker(ADDRESS, 1, row(y, 1024)) for y in range(worker_count)]
+        restless, rng = Viewer(ADDRESS), random.Random(1)
+        calm = steps_per_second(row(worker_count, 1024))
+        busy = steps_per_second(
+            row(worker_count, 1024),
+            lambda: restless.subscribe([(solid(row(rng.randrange(4), 1024)), "xyz")]),
+        )
+        assert busy > calm / 4, (calm, busy)
+
+
 if __name__ == "__main__":
     _, most_files = resource.getrlimit(resource.RLIMIT_NOFILE)
     resource.setrlimit(resource.RLIMIT_NOFILE, (most_files, most_files))
