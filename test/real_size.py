@@ -257,6 +257,40 @@ def test_restless_viewer(worker_count=1024):
         assert busy > calm / 4, (calm, busy)
 
 
+def test_viewers_leave_the_pace_alone():
+    """Whatever viewers do other than take steps, and in any crowd, a worker keeps its pace."""
+    rng = random.Random(1)
+
+    def come_and_go():
+        visitor = Viewer(ADDRESS)
+        visitor.subscribe(columns(0, rng.randrange(2), 1))
+        visitor.socket.close()
+
+    def move_in_one_block():
+        restless.subscribe(columns(rng.randrange(1000), 16, 1))
+
+    def move_in_every_block():
+        restless.subscribe(columns(rng.randrange(1000), 16, height))
+
+    slow = []
+    for height, viewer_count, unready_count in [(1, 1, 900), (3000, 1, 0), (600, 62, 0)]:
+        with broker(f"1024x{height}x1"):
+            block = row(0, 1024)
+            calm = steps_per_second(block)
+            restless, viewers = Viewer(ADDRESS), watch_columns(viewer_count, height)
+            for _ in range(unready_count):
+                viewers.append(Viewer(ADDRESS))
+                viewers[-1].subscribe(columns(0, 1, height))
+
+            # The last habit leaves these workers with a list of needs that they don't acknowledge.
+            workers = [Worker(ADDRESS, 1, row(y, 1024)) for y in range(1, height)]
+            for habit in [come_and_go, move_in_one_block, move_in_every_block]:
+                busy = steps_per_second(block, habit)
+                if busy < calm / 4:
+                    slow.append((height, len(viewers), habit.__name__, round(busy / calm, 2)))
+    assert not slow, slow
+
+
 if __name__ == "__main__":
     _, most_files = resource.getrlimit(resource.RLIMIT_NOFILE)
     resource.setrlimit(resource.RLIMIT_NOFILE, (most_files, most_files))
