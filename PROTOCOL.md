@@ -21,13 +21,14 @@ A **layout** (39 bytes) is a region and then its axis order, as three letters wi
 |-|-|-|
 | `J` | `run: u64`, then `first: u32, count: u32` for x, y and z | Join a run, and own this block until the connection ends. The answer is `O` and then `N`. |
 | `P` | `step: u64`, then a layout and its cells, or nothing more | Report a step. There's no answer. |
-| `A` | Empty | Acknowledge an `N`. The next is sent only after this, once the needs differ. |
+| `A` | Empty | Acknowledge an `N`. The next is sent only after this, once the list differs. |
 
 - A connection owns one block, so a process with several blocks opens one for each.
 - All of a simulation's workers give the same run number. Give each start of it a new one, because a step that's already over in a run is ignored. A new run can begin once the old one's workers have all left.
 - A worker's steps have to increase, and may have gaps. A step is complete when every cell's owner has reported it, so **report each step even if none of your cells are needed**, with a `P` that has only the step.
 - The layout may reach outside the block, and outside the grid. Those border cells are dropped.
 - The layout may also cover less than the block. With one region in `N`, send that region. With several, send a box around them, or the whole block. A worker may ignore `N`, and always send everything.
+- The broker works out a worker's needs at most once in every `workers × (50 + views)` microseconds, counting all viewers' views. That's 0.1 s for 1,000 workers and 50 views, and 18 s at both limits. A change that comes sooner waits until then.
 - To finish, shut down the sending side and read until the broker closes. A plain close with input unread makes TCP discard what's still on its way.
 
 ## From a viewer

@@ -25,6 +25,7 @@ pub shared port Hub = Broker {
   unsubscribe,
   demand_version,
   needs,
+  rest_after_needs,
 }
 
 // `blocks` has the block of each connected worker. They all belong to `run`, as `timeline` does.
@@ -194,4 +195,11 @@ pub fn Broker.needs(self, block: Block) -> List<Region> {
   }
 
   @demand.needs(block)
+}
+
+// How long a worker's connection waits before it works out its needs again. That's about ten times
+// as long as it takes all of them to do so, which leaves the core to the steps however restless the
+// viewers are.
+pub fn Broker.rest_after_needs(self) -> Duration {
+  (50us + 1us * @demand.view_count()) * @blocks.size
 }

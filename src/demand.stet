@@ -57,6 +57,8 @@ pub fn Demand.unsubscribe(edit self, viewer: ViewerId) {
   @version += 1
 }
 
+pub fn Demand.view_count(self) -> Int { @interests.size }
+
 pub spec fn Demand.has(self, viewer: ViewerId, wanted: Wanted) -> Bool {
   any interest in @interests { interest.viewer == viewer and interest.wanted == wanted }
 }

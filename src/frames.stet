@@ -1,7 +1,16 @@
 // Reads frames from a connection.
+import tasks
 import server/listener { Connection }
 import ./refusal { Refusal }
 import ./wire { Header }
+
+const never_woken = tasks.Notify.new()
+
+// Waits for the client alone. A connection that has no use for the broker's news waits here, since
+// waking thousands of them takes the workers' time.
+pub fn wait_for_input(edit connection: Connection, timeout: Duration) -> listener.InputWaitResult {
+  connection.wait_for_input_or(never_woken, timeout, () => false)
+}
 
 pub fn read_header(edit connection: Connection) -> Header {
   wire.parse_header(connection.read_exact(wire.header_size))

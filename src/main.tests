@@ -49,6 +49,8 @@ fn join_both(run: Int = 1) {
 // The line along x where y and z are 0, which crosses both halves.
 fn line() -> List<u8> { layout([0, 4, 1, 0, 1, 1, 0, 1, 1]) }
 
+fn cell_at(x: Int, y: Int) -> List<u8> { layout([x, 1, 1, y, 1, 1, 0, 1, 1]) }
+
 fn line_at(step: Int, run: Int = 1) -> client.Frame {
   views(step, List.filled_by(4, x => u8.wrap(24 * step + x)), run)
 }
@@ -386,6 +388,29 @@ test "needs don't pile up for a worker that hasn't acknowledged the last ones" {
     expect receive("worker") == []
     expect send("worker", acknowledge()) == [needs([3, 1, 1, 0, 3, 1, 0, 2, 1])]
     expect refusal_code("worker", each(acknowledge() + acknowledge(), frame('A', [0]))) == 1
+  })
+}
+
+test "needs that change while a worker's connection rests are sent once it has" {
+  with_broker("300x20x1", () => {
+    for y in 0..20 {
+      _ = send("worker-{y}", join([0, 300, y, 1, 0, 1]) + acknowledge())
+    }
+
+    for i in 0..63 {
+      _ = send("viewer-{i}", subscribe(List.filled(16, cell_at(0, 19)).flatten()))
+    }
+
+    // Each rest is now 21 ms.
+    (first, _, _) = tasks.all(
+      () => send("worker-0", []),
+      () => send("early", subscribe(cell_at(1, 1))),
+      () => {
+        _ = tasks.sleep(5ms)
+        send("late", subscribe(cell_at(2, 0)))
+      },
+    )
+    expect first == [needs([2, 1, 1, 0, 1, 1, 0, 1, 1])]
   })
 }
 

@@ -33,7 +33,13 @@ pub fn serve(edit connection: Connection, grid: Grid, first_header: Header) {
   loop {
     connection.mark_idle()
     if listener.is_draining() { fail listener.EndReason.draining }
-    match connection.wait_for_input_or(step_completed, forever, () => viewer.is_due()) {
+    event = if viewer.wants_a_step() {
+      connection.wait_for_input_or(step_completed, forever, () => viewer.is_due())
+    } else {
+      frames.wait_for_input(edit connection, forever)
+    }
+
+    match event {
       :input => viewer.handle(edit connection, frames.read_header(edit connection))
       :condition_met => viewer.deliver(edit connection)
       :timed_out => {}
@@ -90,9 +96,9 @@ fn Viewer.subscribe(edit self, take views: List<Layout>) {
 // so that they can't take what the workers need.
 fn memory_for_views() -> Int { (runtime.read(:memory_limit) else Int.max_value()) / 8 }
 
-fn Viewer.is_due(self) -> Bool {
-  @steps_wanted > 0 and not @views.is_empty() and Hub.serial() != @last_serial
-}
+fn Viewer.wants_a_step(self) -> Bool { @steps_wanted > 0 and not @views.is_empty() }
+
+fn Viewer.is_due(self) -> Bool { @wants_a_step() and Hub.serial() != @last_serial }
 
 fn Viewer.deliver(edit self, edit connection: Connection) {
   // The frame is labeled with its own run and step, and nothing but its views follows.

@@ -20,6 +20,7 @@ unique type Worker {
   told_needs: List<Region>? = none,
   has_acknowledged: Bool = true,
   demand_version: Int? = none,  // the demand that `told_needs` is known to be right for
+  rests_until: MonotonicTime,   // when its needs may next be worked out
 }
 
 pub fn serve(edit connection: Connection, grid: Grid, join_header: Header) {
@@ -36,16 +37,19 @@ pub fn serve(edit connection: Connection, grid: Grid, join_header: Header) {
   claim never uses work.in_turn
 
   join = wire.parse_join(frames.read_body(edit connection, join_header, wire.join_size))
-  var worker = Worker { ownership: Hub.join(join.run, join.block), grid }
+  var worker = Worker {
+    ownership: Hub.join(join.run, join.block),
+    grid,
+    rests_until: Clock.monotonic(),
+  }
+
   connection.send(wire.ok_frame())
   loop {
     if worker.should_check_needs() { worker.tell_needs(edit connection) }
     connection.mark_idle()
     if listener.is_draining() { fail listener.EndReason.draining }
 
-    // A step may take hours, and TCP keepalive finds a dead worker.
-    event = connection.wait_for_input_or(demand_changed, forever, () => worker.should_check_needs())
-    if event is :input {
+    if worker.wait(edit connection) is :input {
       worker.handle(edit connection, frames.read_header(edit connection))
     }
 
@@ -53,6 +57,20 @@ pub fn serve(edit connection: Connection, grid: Grid, join_header: Header) {
     // take each step before the next replaces it.
     _ = tasks.sleep(0s)
   }
+}
+
+// Waits for a frame, or until it may be time to check the needs. A step may take hours, and TCP
+// keepalive finds a dead worker.
+fn Worker.wait(self, edit connection: Connection) -> listener.InputWaitResult {
+  if not @has_acknowledged { return frames.wait_for_input(edit connection, forever) }
+
+  rest = @rests_until - Clock.monotonic()
+  if rest > 0s { return frames.wait_for_input(edit connection, rest) }
+  connection.wait_for_input_or(
+    demand_changed,
+    forever,
+    () => Hub.demand_version() != @demand_version,
+  )
 }
 
 fn Worker.handle(edit self, edit connection: Connection, header: Header) {
@@ -69,7 +87,9 @@ fn Worker.handle(edit self, edit connection: Connection, header: Header) {
 // Only one list of needs is ever on its way. Otherwise restless viewers could fill the socket of a
 // worker that isn't reading, and this task would stop taking its steps.
 fn Worker.should_check_needs(self) -> Bool {
-  @has_acknowledged and Hub.demand_version() != @demand_version
+  @has_acknowledged
+    and Hub.demand_version() != @demand_version
+    and Clock.monotonic() >= @rests_until
 }
 
 fn Worker.tell_needs(edit self, edit connection: Connection) {
@@ -86,6 +106,7 @@ fn Worker.tell_needs(edit self, edit connection: Connection) {
 
   @demand_version = Hub.demand_version()
   needs = Hub.needs(@ownership.block)
+  @rests_until = Clock.monotonic() + Hub.rest_after_needs()
   if needs == @told_needs { return }
 
   connection.send(wire.needs_frame(needs))
