@@ -291,6 +291,16 @@ def test_viewers_leave_the_pace_alone():
     assert not slow, slow
 
 
+def test_needs_of_many_views(worker_count=1500):
+    """Viewers fill their allowance with views that each cross every block. No worker is lost."""
+    with broker(f"1024x{worker_count}x1", STET_MEMORY="100M"):
+        viewers = watch_columns(64, worker_count)
+        workers = [Worker(ADDRESS, 1, row(y, 1024)) for y in range(worker_count)]
+        for worker in workers:
+            assert len(worker.needs()) == 1024
+            worker.finish()
+
+
 if __name__ == "__main__":
     _, most_files = resource.getrlimit(resource.RLIMIT_NOFILE)
     resource.setrlimit(resource.RLIMIT_NOFILE, (most_files, most_files))
