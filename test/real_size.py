@@ -24,7 +24,7 @@ def broker(grid, **environment):
     process = subprocess.Popen(command, stdout=subprocess.PIPE, env={**os.environ, **environment})
     try:
         assert process.stdout.readline().startswith(b"listening")
-        yield
+        yield process
         process.terminate()
         assert process.wait(20) == 0
     finally:
@@ -221,10 +221,10 @@ def columns(first, count, height):
     return [([(x, 1, 1), (0, height, 1), (0, 1, 1)], "xyz") for x in range(first, first + count)]
 
 
-def watch_columns(viewer_count, height):
+def watch_columns(viewer_count, height, first=0):
     viewers = [Viewer(ADDRESS) for _ in range(viewer_count)]
     for i, viewer in enumerate(viewers):
-        viewer.subscribe(columns(16 * i, 16, height))
+        viewer.subscribe(columns(first + 16 * i, 16, height))
     return viewers
 
 
@@ -299,6 +299,27 @@ def test_needs_of_many_views(worker_count=1500):
         for worker in workers:
             assert len(worker.needs()) == 1024
             worker.finish()
+
+
+def resident_size(process):
+    pages = pathlib.Path(f"/proc/{process.pid}/statm").read_text().split()[1]
+    return int(pages) * resource.getpagesize()
+
+
+def test_views_cost_nothing_for_each_worker(worker_count=500):
+    """What the broker holds for a worker doesn't grow with the views, whenever they're set."""
+    rng = random.Random(1)
+    for early_count, late_count in [(64, 0), (0, 64), (rng.randint(1, 32), rng.randint(16, 32))]:
+        with broker(f"1024x{worker_count}x1") as process:
+            at_start = resident_size(process)
+            viewers = watch_columns(early_count, worker_count)
+            workers = [Worker(ADDRESS, 1, row(y, 1024)) for y in range(worker_count)]
+            viewers += watch_columns(late_count, worker_count, first=16 * early_count)
+            for worker in workers:
+                while len(worker.needs()) < 16 * len(viewers):
+                    time.sleep(0.001)
+            size = (resident_size(process) - at_start) / worker_count
+            assert size < 30_000, size
 
 
 if __name__ == "__main__":
