@@ -1,4 +1,5 @@
 // Serves a worker, which owns one block for as long as it's connected.
+import sha256 { sha256 }
 import tasks
 import server/config
 import server/listener { Connection }
@@ -8,7 +9,6 @@ import ./grid { Grid }
 import ./patch { Patch }
 import ./piece { Piece }
 import ./refusal { Refusal }
-import ./region { Region }
 import ./wire { Header }
 import ./work
 
@@ -17,7 +17,8 @@ unique type Worker {
   grid: Grid,
   last_step: u64? = none,
   is_short_of_memory: Bool = false,
-  told_needs: List<Region>? = none,
+  // the last list's digest, since keeping the list would cost up to 72 KB for each worker
+  told_needs: [u8; 32]? = none,
   has_acknowledged: Bool = true,
   demand_version: Int? = none,  // the demand that `told_needs` is known to be right for
   rests_until: MonotonicTime,   // when its needs may next be worked out
@@ -101,16 +102,21 @@ fn Worker.tell_needs(edit self, edit connection: Connection) {
   claim before Hub.needs(block) { block == old @ownership.block }
   claim before wire.needs_frame(regions) { last Hub.needs returned needs and regions == needs }
   claim before Connection.send(_, bytes) { last wire.needs_frame returned frame and bytes == frame }
-  claim if succeeds { last Hub.needs returned needs and @told_needs == needs }
+  claim if succeeds {
+    last wire.needs_frame returned frame and @told_needs == sha256(frame)
+  }
+
   claim if succeeds { @told_needs == old @told_needs or Connection.send returned _ }
 
   @demand_version = Hub.demand_version()
-  needs = Hub.needs(@ownership.block)
+  frame = wire.needs_frame(Hub.needs(@ownership.block))
+  digest = sha256(frame)
   @rests_until = Clock.monotonic() + Hub.rest_after_needs()
-  if needs == @told_needs { return }
+  if digest == @told_needs { return }
 
-  connection.send(wire.needs_frame(needs))
-  @told_needs = needs
+  connection.send(frame)
+  connection.flush()  // Otherwise, with frames waiting, the connection would keep a copy.
+  @told_needs = digest
   @has_acknowledged = false
 }
 

@@ -7,6 +7,7 @@ import random
 import resource
 import select
 import socket
+import struct
 import subprocess
 import sys
 import time
@@ -306,7 +307,7 @@ def resident_size(process):
     return int(pages) * resource.getpagesize()
 
 
-def test_views_cost_nothing_for_each_worker(worker_count=500):
+def test_views_cost_nothing_for_each_worker(worker_count=1000):
     """What the broker holds for a worker doesn't grow with the views, whenever they're set."""
     rng = random.Random(1)
     for early_count, late_count in [(64, 0), (0, 64), (rng.randint(1, 32), rng.randint(16, 32))]:
@@ -320,6 +321,21 @@ def test_views_cost_nothing_for_each_worker(worker_count=500):
                     time.sleep(0.001)
             size = (resident_size(process) - at_start) / worker_count
             assert size < 30_000, size
+
+
+def test_needs_for_workers_with_a_backlog(worker_count=1000):
+    """Nor does it grow if a worker's needs are sent while its frames are waiting to be read."""
+    backlog = b"".join(struct.pack("<cIQ", b"P", 8, step) for step in range(100))
+    with broker(f"1024x{worker_count}x1") as process:
+        at_start = resident_size(process)
+        viewers = watch_columns(64, worker_count)
+        sockets = [Viewer(ADDRESS).socket for _ in range(worker_count)]
+        for y, each in enumerate(sockets):
+            each.sendall(struct.pack("<cIQ6I", b"J", 32, 1, 0, 1024, y, 1, 0, 1) + backlog)
+        for each in sockets:
+            assert each.makefile("rb").read(6) == b"O\0\0\0\0N"
+        size = (resident_size(process) - at_start) / worker_count
+        assert size < 30_000, size
 
 
 if __name__ == "__main__":
