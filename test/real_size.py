@@ -151,6 +151,29 @@ def test_short_of_memory(step_count=40):
         assert steps[0] == 0 and len(steps) < 16, steps
 
 
+def publish_in_a_crowd(widths, step_count, memory):
+    """Each worker sends that much of its row. All frames begin before any ends, and no step
+    completes. Every worker has to be served to the end, and to give up its block."""
+    side = max(widths)
+    with broker(f"{side}x{len(widths) + 1}x1", STET_MEMORY=memory):
+        workers = [Worker(ADDRESS, 1, row(y, side)) for y in range(len(widths))]
+        for step in range(step_count):
+            for y, (worker, width) in enumerate(zip(workers, widths)):
+                spans = [number for span in solid(row(y, width)) for number in span]
+                head = struct.pack("<cIQ9I3s", b"P", 47 + 8 * width, step, *spans, b"xyz")
+                worker.socket.sendall(head)
+            for worker, width in zip(workers, widths):
+                worker.socket.sendall(bytes(8 * width))
+        for worker in workers:
+            worker.finish()
+        Worker(ADDRESS, 2, row(0, side)).finish()
+
+
+def test_many_small_frames_when_short_of_memory():
+    """A thousand workers' frames of 56 KB take half of the memory as they arrive."""
+    publish_in_a_crowd([7000] * 1000, 4, "100M")
+
+
 def test_largest_frames():
     """A gibibyte goes in as one frame, and comes out as one in the opposite axis order."""
     block = [(0, 512)] * 3
