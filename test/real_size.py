@@ -174,6 +174,22 @@ def test_many_small_frames_when_short_of_memory():
     publish_in_a_crowd([7000] * 1000, 4, "100M")
 
 
+def test_no_shortage_costs_a_worker(case_count=10):
+    """Workers are few or many, and their frames are of any sizes, even too large to read."""
+    rng, lost = random.Random(1), []
+    for _ in range(case_count):
+        widths = []
+        for _ in range(rng.randint(1, 3)):
+            width = int(10 ** rng.uniform(3, 6))
+            widths += [width] * min(400, rng.randint(1, 5_000_000 // width))
+        memory = rng.choice(["20M", "50M", "100M"] if len(widths) < 400 else ["60M", "100M"])
+        try:
+            publish_in_a_crowd(widths, 5, memory)
+        except (OSError, Refused) as error:
+            lost.append((sorted(set(widths)), len(widths), memory, type(error).__name__))
+    assert not lost, lost
+
+
 def test_largest_frames():
     """A gibibyte goes in as one frame, and comes out as one in the opposite axis order."""
     block = [(0, 512)] * 3
