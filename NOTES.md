@@ -22,4 +22,4 @@ SPEC.md is a brief, so the protocol is this project's own. These choices are the
 - The latest complete step can still be viewed after its workers have left, until a new run begins. Nothing is saved across a restart.
 - A subscribed viewer needs its cells even while it isn't ready for a step.
 - A viewer that closes its sending side is disconnected.
-- When memory is short, a worker's cells are dropped, the log says so, and the viewers that need them miss the step. A worker is disconnected only if there's no room even to read its frame.
+- When memory is short, a worker's cells are dropped, the log says so, and the viewers that need them miss the step. The worker goes on, even if its frame is too large to hold, unless it pauses for seconds in the middle of a frame while memory is over half full. A viewer is disconnected if there's no memory to assemble its views, which takes about three copies of them.

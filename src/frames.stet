@@ -16,6 +16,12 @@ pub fn read_header(edit connection: Connection) -> Header {
   wire.parse_header(connection.read_exact(wire.header_size))
 }
 
+// Reads `size` bytes and drops them, which takes no memory.
+pub fn skip(edit connection: Connection, size: Int) {
+  var left = size
+  while left > 0 { left -= connection.read_some(min(left, 8 << 10)).size }
+}
+
 // Refuses a body that's too large before reading any of it.
 pub fn read_body(edit connection: Connection, header: Header, max_size: Int) -> List<u8> {
   if header.body_size > max_size { fail Refusal.malformed }

@@ -4,6 +4,7 @@ import server/listener { Connection }
 import ./frames
 import ./grid { Grid }
 import ./refusal { Refusal }
+import ./room { Room }
 import ./viewer
 import ./wire
 import ./worker
@@ -11,10 +12,12 @@ import ./worker
 pub const options: listener.Options = listener.Options {
   shutdown_timeout: 4s,
   files_per_connection: 0,
+  memory_per_connection: room.connection_size,
   queues_new_callers: false,  // A simulation's workers all connect at once, and stay.
 }
 
 pub fn handle_connection(edit connection: Connection, grid: Grid) fails listener.EndReason {
+  _hold = Room.hold(room.connection_size)
   connection.send(wire.grid_frame(grid))
   serve(edit connection, grid) catch Refusal(refusal) { connection.send(wire.error_frame(refusal)) }
 }

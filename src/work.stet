@@ -25,3 +25,12 @@ pub fn in_turn<R: Owned>(size: Int, f: fn() -> R fails listener.EndReason) -> R 
   line = if size <= max_medium_size { "medium views" } else { "large views" }
   slots.run_when_free(line, () => 1, forever, () => f()) else fail listener.EndReason.draining
 }
+
+// Runs `f`, which crops a frame of `size` bytes. That takes two more copies of it, so large frames
+// take turns. Only workers stand in this line.
+pub fn crop_in_turn<R: Copy + Owned>(size: Int, f: pure fn() -> R) -> R {
+  if size <= max_small_size { return f() }
+
+  slots.run_when_free("frames", () => 1, forever, () => run(size, f))
+    else fail listener.EndReason.draining
+}

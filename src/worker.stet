@@ -9,12 +9,14 @@ import ./grid { Grid }
 import ./patch { Patch }
 import ./piece { Piece }
 import ./refusal { Refusal }
+import ./room { Hold, Room }
 import ./wire { Header }
 import ./work
 
 unique type Worker {
   ownership: Ownership,
   grid: Grid,
+  buffer: Hold,  // for the connection's buffer
   last_step: u64? = none,
   is_short_of_memory: Bool = false,
   // the last list's digest, since keeping the list would cost up to 72 KB for each worker
@@ -41,6 +43,7 @@ pub fn serve(edit connection: Connection, grid: Grid, join_header: Header) {
   var worker = Worker {
     ownership: Hub.join(join.run, join.block),
     grid,
+    buffer: Room.hold(0),
     rests_until: Clock.monotonic(),
   }
 
@@ -129,14 +132,15 @@ fn Worker.publish(edit self, edit connection: Connection, header: Header) {
       and piece.step == frame.step
   }
 
-  // Any values that it has are the frame's own, for cells that this worker owns.
+  // It has the frame's own values for the cells that this worker owns, unless there was no room.
   claim before Hub.report(piece, _) {
     last wire.parse_publish returned frame
       and if frame.layout is some(layout) {
-        last Connection.read_exact returned bytes
-          and any Worker.keep(_, _, sent) returned kept {
-            sent.layout == layout and sent.bytes == bytes and piece == kept
-          }
+        (Worker.find_room returned false and piece.patch is none)
+          or (last Connection.read_exact returned bytes
+            and any Worker.keep(_, _, sent) returned kept {
+              sent.layout == layout and sent.bytes == bytes and piece == kept
+            })
       } else {
         piece.patch is none
       }
@@ -155,11 +159,18 @@ fn Worker.publish(edit self, edit connection: Connection, header: Header) {
   piece = if layout is some(sent) {
     size = patch.size_of(sent, @grid.cell_size) else fail Refusal.too_large
     if size != header.body_size - head.size { fail Refusal.malformed }
-    @keep(step, Patch {
-      layout: sent,
-      cell_size: @grid.cell_size,
-      bytes: connection.read_exact(size),
-    })
+    if @find_room(step, size) {
+      _arriving = Room.hold_frame(size)
+      if @buffer.size < size <= room.max_buffered_size { @buffer = Room.hold(size) }
+      @keep(step, Patch {
+        layout: sent,
+        cell_size: @grid.cell_size,
+        bytes: connection.read_exact(size),
+      })
+    } else {
+      frames.skip(edit connection, size)
+      Piece.without_cells(step, @ownership.block)
+    }
   } else {
     Piece.without_cells(step, @ownership.block)
   }
@@ -168,28 +179,24 @@ fn Worker.publish(edit self, edit connection: Connection, header: Header) {
   @last_step = step
 }
 
-// Without the memory to keep the cells, viewers miss the step and the simulation goes on.
-fn Worker.keep(edit self, step: u64, sent: Patch) -> Piece {
+fn Worker.keep(self, step: u64, sent: Patch) -> Piece {
   claim if succeeds { result.step == step and result.block == @ownership.block }
-  claim if succeeds {
-    if config.has_memory_for_growth returned true {
-      result.is_cropped_from(sent)
-    } else {
-      result.patch is none
-    }
-  }
-
-  // Besides the piece, there has to be room to crop it and to read the next frame.
-  has_room = config.has_memory_for_growth(3 * sent.bytes.size)
-  was_short = replace(edit @is_short_of_memory, not has_room)
-  if @is_short_of_memory {
-    if not was_short {
-      Log.line("short of memory, so a block's cells are dropped from step {step}")
-    }
-
-    return Piece.without_cells(step, @ownership.block)
-  }
+  claim if succeeds { result.is_cropped_from(sent) }
 
   block = @ownership.block
-  work.run(sent.bytes.size, () => Piece.new(step, block, sent))
+  work.crop_in_turn(sent.bytes.size, () => Piece.new(step, block, sent))
+}
+
+// Returns whether there's memory for a frame with `size` bytes of cells. Without it, viewers miss
+// the step and the simulation goes on.
+fn Worker.find_room(edit self, step: u64, size: Int) -> Bool {
+  claim last config.has_memory_for_growth returned has_room and result == has_room
+
+  has_room = config.has_memory_for_growth(Room.needed_for(size))
+  if not has_room and not @is_short_of_memory {
+    Log.line("short of memory, so a block's cells are dropped from step {step}")
+  }
+
+  @is_short_of_memory = not has_room
+  has_room
 }

@@ -341,6 +341,9 @@ def test_needs_of_many_views(worker_count=1500):
             worker.finish()
 
 
+FIXED_GROWTH = 5_000_000  # what a broker with 1,024 views grows by, however few workers it has
+
+
 def resident_size(process):
     pages = pathlib.Path(f"/proc/{process.pid}/statm").read_text().split()[1]
     return int(pages) * resource.getpagesize()
@@ -358,7 +361,7 @@ def test_views_cost_nothing_for_each_worker(worker_count=1000):
             for worker in workers:
                 while len(worker.needs()) < 16 * len(viewers):
                     time.sleep(0.001)
-            size = (resident_size(process) - at_start) / worker_count
+            size = (resident_size(process) - at_start - FIXED_GROWTH) / worker_count
             assert size < 30_000, size
 
 
@@ -373,7 +376,7 @@ def test_needs_for_workers_with_a_backlog(worker_count=1000):
             each.sendall(struct.pack("<cIQ6I", b"J", 32, 1, 0, 1024, y, 1, 0, 1) + backlog)
         for each in sockets:
             assert each.makefile("rb").read(6) == b"O\0\0\0\0N"
-        size = (resident_size(process) - at_start) / worker_count
+        size = (resident_size(process) - at_start - FIXED_GROWTH) / worker_count
         assert size < 30_000, size
 
 

@@ -1,0 +1,63 @@
+// The memory that connections are about to need, which the cells that are kept have to leave free.
+// Otherwise a worker would wait for memory, and then be disconnected.
+
+// What a connection takes before it has read anything.
+pub const connection_size = 20 << 10
+
+// A connection's buffer grows to fit a frame of up to this size, and stays that large.
+pub const max_buffered_size = 64 << 10
+
+pub shared port Room = Ledger { hold, hold_frame, release, needed_for }
+
+default Room = Ledger {}
+
+// Both maps have sizes, by the id of their hold.
+pub type Ledger {
+  holds: Map<Int, Int> = Map(),
+  total_size: Int = 0,
+  large_frames: Map<Int, Int> = Map(),
+  last_id: Int = 0,
+}
+  claim @total_size == @holds.values().sum()
+  claim every id in @holds.keys() { id <= @last_id }
+
+// A connection's hold on memory, which is released however the connection ends.
+pub unique type Hold { id: Int, pub readonly size: Int } cleanup Room.release(id)
+
+pub fn Ledger.hold(edit self, size: Int) -> Hold {
+  @last_id += 1
+  @holds[@last_id] = size
+  @total_size += size
+  Hold { id: @last_id, size }
+}
+
+pub fn Ledger.hold_frame(edit self, size: Int) -> Hold {
+  hold = @hold(while_arriving(size))
+  if size > max_buffered_size { @large_frames[hold.id] = size }
+  hold
+}
+
+pub fn Ledger.release(edit self, id: Int) {
+  if @holds.swap_remove(id) is some(size) { @total_size -= size }
+  _ = @large_frames.swap_remove(id)
+}
+
+// How much has to be free to take in one more frame. Cropping takes two more copies of a frame, but
+// frames take turns at that.
+pub fn Ledger.needed_for(self, frame_size: Int) -> Int {
+  largest = max(frame_size, @large_frames.values().max() else 0)
+  @total_size + while_arriving(frame_size) + 2 * largest
+}
+
+// What `Connection.read_exact` takes to read a frame.
+fn while_arriving(frame_size: Int) -> Int { frame_size * 3 / 2 }
+
+test "a frame needs room for all that's held, and to crop the largest frame" {
+  var holds = [1_000_000, 3_000_000, 2_000_000].map(size => Room.hold_frame(size))
+  holds.push(Room.hold(10_000_000))
+  expect Room.needed_for(10) == 19_000_015 + 6_000_000
+  expect Room.needed_for(4_000_000) == 25_000_000 + 8_000_000
+
+  holds.clear()
+  expect Room.needed_for(10) == 35
+}
