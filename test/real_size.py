@@ -190,6 +190,33 @@ def test_no_shortage_costs_a_worker(case_count=10):
     assert not lost, lost
 
 
+def steps_seen_with_lags(widths, lags, step_count):
+    """Each worker sends that much of its row, that many steps behind, to a broker with 50 MB."""
+    with broker(f"{max(widths)}x{len(widths)}x1", STET_MEMORY="50M"):
+        viewer = Viewer(ADDRESS)
+        viewer.subscribe(columns(0, 1, len(widths)))
+        viewer.ready(step_count)
+        for now in range(step_count):
+            for y, (width, lag) in enumerate(zip(widths, lags)):
+                if now >= lag:
+                    worker, step = Worker(ADDRESS, 1, row(y, max(widths))), now - lag
+                    worker.publish(step, solid(row(y, width)), bytes([step]) * (8 * width))
+                    worker.finish()  # This fixes the order in which the broker takes the frames.
+
+        steps = []
+        while select.select([viewer.socket], [], [], 0.3)[0]:
+            _, step, [view] = viewer.receive()
+            assert view == bytes([step]) * len(view)
+            steps.append(step)
+        return steps
+
+
+def test_steady_lag_when_short_of_memory():
+    """Memory holds three steps, and a worker stays ten behind. Some steps still get through."""
+    steps = steps_seen_with_lags([500_000, 500_000], [0, 10], 70)
+    assert steps and steps[-1] >= 30, steps
+
+
 def test_largest_frames():
     """A gibibyte goes in as one frame, and comes out as one in the opposite axis order."""
     block = [(0, 512)] * 3
