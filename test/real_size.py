@@ -217,6 +217,19 @@ def test_steady_lag_when_short_of_memory():
     assert steps and steps[-1] >= 30, steps
 
 
+def test_steps_keep_coming_when_short_of_memory(case_count=6):
+    """If memory holds a few steps, viewers get some to the end, whatever the blocks and lags."""
+    rng, starved = random.Random(1), []
+    for _ in range(case_count):
+        shares = [rng.randint(1, 4) for _ in range(rng.randint(2, 5))]
+        widths = [800_000 * share // sum(shares) for share in shares]
+        lags = [0] + [rng.randint(4, 24) for _ in shares[1:]]
+        steps = steps_seen_with_lags(widths, lags, 120)
+        if not steps or steps[-1] < 120 - 3 * max(lags) - 1:
+            starved.append((widths, lags, steps))
+    assert not starved, starved
+
+
 def test_largest_frames():
     """A gibibyte goes in as one frame, and comes out as one in the opposite axis order."""
     block = [(0, 512)] * 3
