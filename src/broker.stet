@@ -18,6 +18,9 @@ pub shared port Hub = Broker {
   join,
   leave,
   report,
+  size_after,
+  make_way_for,
+  give_up_unless_oldest,
   serial,
   latest,
   add_viewer,
@@ -133,6 +136,20 @@ pub fn Broker.report(edit self, take piece: Piece, previous_step: u64?) {
     @completed_steps += 1
     step_completed.wake_all()
   }
+}
+
+pub fn Broker.size_after(self, step: u64) -> Int { @timeline.size_after(step) }
+
+pub fn Broker.make_way_for(edit self, step: u64) -> u64? {
+  claim identical(self, Broker { ..old self, timeline: @timeline })
+
+  @timeline.make_way_for(step)
+}
+
+pub fn Broker.give_up_unless_oldest(edit self, step: u64) {
+  claim identical(self, Broker { ..old self, timeline: @timeline })
+
+  @timeline.give_up_unless_oldest(step)
 }
 
 // Changes whenever a step completes. A step's own number wouldn't do, since the next run repeats

@@ -1,6 +1,6 @@
 // What one worker reported for one step.
 import ./grid { Block }
-import ./patch { Patch }
+import ./patch { Patch, PatchSize }
 
 // `patch` has the cells that the worker sent. It may leave out some of the block, or all of it.
 pub type Piece {
@@ -30,6 +30,10 @@ pub spec fn Piece.is_cropped_from(self, sent: Patch) -> Bool {
     @has(x, y, z) == (@block.has(x, y, z) and sent.layout.region.has(x, y, z))
       and (not @has(x, y, z) or @value(x, y, z) == sent.value(x, y, z))
   }
+}
+
+pub fn Piece.cells_size(self) -> PatchSize {
+  if @patch is some(kept) { kept.bytes.size } else { 0 }
 }
 
 pub fn Piece.new(step: u64, block: Block, sent: Patch) -> Piece {

@@ -101,6 +101,45 @@ pub fn Timeline.report(edit self, take piece: Piece, previous_step: u64?) -> Boo
   false
 }
 
+// How many bytes of cells could make way for a piece of `step`. None do for a step that isn't open.
+pub fn Timeline.size_after(self, step: u64) -> Int {
+  at = @open.find_where(waiting => waiting.step == step) else return 0
+  var size = 0
+  for waiting in @open[at + 1..] {
+    size = size.checked_add(waiting.cells_size) else panic("the cells fit in memory")
+  }
+
+  size
+}
+
+// Frees some memory for `step` by giving up a later one, and returns which.
+pub fn Timeline.make_way_for(edit self, step: u64) -> u64? {
+  claim identical(self, Timeline { ..old self, open: @open })
+  claim every waiting in @open { (old @open).has(waiting) }
+  claim every waiting in old @open { @open.has(waiting) or waiting.step == result }
+
+  // It's the newest of those that hold any cells.
+  claim if result is some(lost) { lost > step }
+  claim every waiting in @open {
+    if waiting.step > (result else step) { waiting.cells_size == 0 }
+  }
+
+  at = try @open.find_last_where(waiting => waiting.step > step and waiting.cells_size != 0)
+  @open.remove(at).step
+}
+
+// Gives up a step that has lost cells for want of memory, so that the rest of it takes none. The
+// oldest stays, since it may still serve some viewers, and completing it frees the latest.
+pub fn Timeline.give_up_unless_oldest(edit self, step: u64) {
+  claim identical(self, Timeline { ..old self, open: @open })
+  claim every waiting in @open { (old @open).has(waiting) }
+  claim every at, waiting in old @open { @open.has(waiting) == (at == 0 or waiting.step != step) }
+
+  if @open.find_where(waiting => waiting.step == step) is some(at) and at > 0 {
+    _ = @open.remove(at)
+  }
+}
+
 // When there's no room, the newest open step makes way. Dropping the oldest would show nothing for
 // as long as a worker lagged, and refusing the new one could lose the end of the run.
 fn Timeline.open_if_new(edit self, step: u64) {

@@ -94,3 +94,35 @@ test "a step that was begun under another division of the grid is given up" {
 
   expect run.completed == [6]
 }
+
+test "later steps that hold cells make way for an open one, newest first" {
+  var run = new_run(8)
+  cell = model.true_patch(model.layout_of([0, 1, 1, 0, 1, 1, 0, 1, 1]), 0, 1)
+  for step in [1, 2, 4, 5] {
+    _ = run.timeline.report(Piece.new(u64(step), block_of([0, 1, 0, 1, 0, 1]), cell), none)
+  }
+
+  run.report(0, 6)
+  expect [1, 2, 3, 5, 7].map(step => run.timeline.size_after(u64(step))) == [3, 2, 0, 0, 0]
+  expect List.filled_by(3, _ => run.timeline.make_way_for(2)) == [5, 4, none]
+
+  for step in 1..=6 {
+    run.report(1, step)
+    run.report(2, step)
+  }
+
+  expect run.completed == [1, 2, 6]
+}
+
+test "a step that lost cells is given up, unless it's the oldest" {
+  var run = new_run(8)
+  for step in 0..3 { run.report(0, step) }
+  run.timeline.give_up_unless_oldest(0)
+  run.timeline.give_up_unless_oldest(1)
+  for step in 0..3 {
+    run.report(1, step)
+    run.report(2, step)
+  }
+
+  expect run.completed == [0, 2]
+}

@@ -152,6 +152,11 @@ fn Worker.publish(edit self, edit connection: Connection, header: Header) {
       and @last_step == frame.step
   }
 
+  // A step is only given up here if this frame found no room.
+  claim before Hub.give_up_unless_oldest(lost) {
+    last Worker.find_room(_, asked, _) returned false and asked == lost
+  }
+
   head = connection.read_exact(min(header.body_size, wire.publish_head_size))
   wire.Publish { step, layout } = wire.parse_publish(head)
   if @last_step is some(last) and step <= last { fail Refusal.old_step }
@@ -176,6 +181,7 @@ fn Worker.publish(edit self, edit connection: Connection, header: Header) {
   }
 
   Hub.report(piece, @last_step)
+  if layout is not none and @is_short_of_memory { Hub.give_up_unless_oldest(step) }
   @last_step = step
 }
 
@@ -190,13 +196,35 @@ fn Worker.keep(self, step: u64, sent: Patch) -> Piece {
 // Returns whether there's memory for a frame with `size` bytes of cells. Without it, viewers miss
 // the step and the simulation goes on.
 fn Worker.find_room(edit self, step: u64, size: Int) -> Bool {
-  claim last config.has_memory_for_growth returned has_room and result == has_room
+  claim last make_room returned has_room and result == has_room
 
-  has_room = config.has_memory_for_growth(Room.needed_for(size))
+  has_room = make_room(step, Room.needed_for(size))
   if not has_room and not @is_short_of_memory {
     Log.line("short of memory, so a block's cells are dropped from step {step}")
   }
 
   @is_short_of_memory = not has_room
   has_room
+}
+
+// Returns whether there are `size` bytes for a piece of `step`. Later steps make way if that helps.
+// Otherwise a worker that's ahead would take all that came free, and no step would ever be whole.
+fn make_room(step: u64, size: Int) -> Bool {
+  claim if result {
+    last config.has_memory_for_growth(asked) returned true and asked == size
+  }
+
+  claim result or config.has_memory_for_growth(size) returned false
+  claim before Hub.make_way_for(favored) {
+    favored == step and config.has_memory_for_growth(size) returned false
+  }
+
+  while not config.has_memory_for_growth(size) {
+    could_fit = config.has_memory_for_growth(max(size - Hub.size_after(step), 0))
+    if not could_fit { return false }
+    lost = Hub.make_way_for(step) else return false
+    Log.line("short of memory, so step {lost} makes way for step {step}")
+  }
+
+  true
 }

@@ -217,6 +217,13 @@ def test_steady_lag_when_short_of_memory():
     assert steps and steps[-1] >= 30, steps
 
 
+def test_several_lags_when_short_of_memory():
+    """Steps that have already lost a worker's cells don't fill the memory with the others'."""
+    widths = [145_454, 145_454, 72_727, 290_909, 145_454]
+    steps = steps_seen_with_lags(widths, [0, 23, 4, 8, 9], 120)
+    assert steps and steps[-1] >= 50, steps
+
+
 def test_steps_keep_coming_when_short_of_memory(case_count=6):
     """If memory holds a few steps, viewers get some to the end, whatever the blocks and lags."""
     rng, starved = random.Random(1), []
