@@ -53,7 +53,11 @@ Needs:
 - That connections wake, and send steps and needs when they're due, and that a viewer gets no more steps than it asked for.
 - That steps keep completing while workers lag.
 - The whole path from socket to socket. On a simulated network, the real program is compared with a plain broker while clients come and go at random. Other tests have clients act at once, or complete a step in the middle of an assembly.
-- That stalled viewers hold up nobody, that the views' allowance is an eighth of the memory, and that a shortage of memory costs steps and not workers. test/real_size.py tries these on the built program, along with 1,024 workers and frames of 1 GiB.
+- These are tried on the built program, by the scripts in test/:
+  - real_size.py: stalled viewers hold up nobody, the views' allowance is an eighth of the memory, and 1,024 workers and frames of 1 GiB work.
+  - pace.py: workers join promptly, and keep their pace beside idle or restless viewers.
+  - memory.py: a shortage costs steps and not workers, some steps still get through, and a worker's connection doesn't grow with the views.
+  - python_client.py: a Python viewer gets the steps that it asked for as its views change.
 
 ## What's checked at run time
 - Every copy checks that its source and its target have the cells, and that their cells are of one size. A failure would end that connection.

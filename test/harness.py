@@ -1,0 +1,59 @@
+"""What the scripts share. It also lets them import python/slices.py."""
+import contextlib
+import os
+import pathlib
+import resource
+import socket
+import subprocess
+import sys
+import time
+
+sys.path.insert(0, str(pathlib.Path(__file__).resolve().parent.parent / "python"))
+from slices import Viewer
+
+ADDRESS = f"127.0.0.1:{os.environ['PORT']}"
+
+
+@contextlib.contextmanager
+def broker(grid, **environment):
+    command = [os.environ["PROGRAM"], "--listen", ADDRESS, "--grid", grid]
+    process = subprocess.Popen(command, stdout=subprocess.PIPE, env={**os.environ, **environment})
+    try:
+        assert process.stdout.readline().startswith(b"listening")
+        yield process
+        process.terminate()
+        assert process.wait(20) == 0
+    finally:
+        process.kill()
+        process.wait()
+
+
+def solid(block):
+    return [(first, count, 1) for first, count in block]
+
+
+def row(y, width):
+    return [(0, width), (y, 1), (0, 1)]
+
+
+def columns(first, count, height):
+    """Views that each cross every row."""
+    return [([(x, 1, 1), (0, height, 1), (0, 1, 1)], "xyz") for x in range(first, first + count)]
+
+
+def watch_columns(viewer_count, height, first=0):
+    viewers = [Viewer(ADDRESS) for _ in range(viewer_count)]
+    for i, viewer in enumerate(viewers):
+        viewer.subscribe(columns(first + 16 * i, 16, height))
+    return viewers
+
+
+def run_tests(names):
+    """Runs a script's tests, or just those that its command line names."""
+    _, most_files = resource.getrlimit(resource.RLIMIT_NOFILE)
+    resource.setrlimit(resource.RLIMIT_NOFILE, (most_files, most_files))
+    socket.setdefaulttimeout(50)
+    for name in sys.argv[1:] or [name for name in names if name.startswith("test_")]:
+        start = time.monotonic()
+        names[name]()
+        print(f"{name}: {time.monotonic() - start:.1f} s", flush=True)

@@ -1,0 +1,88 @@
+#!/usr/bin/env python3
+"""Times the built broker's workers, which nothing that others do may hold up."""
+import random
+import time
+
+from harness import ADDRESS, broker, columns, row, run_tests, solid, watch_columns
+from slices import Viewer, Worker
+
+
+def test_joining_after_a_busy_run(worker_count=1000):
+    """The next run's workers don't wait in line because the last one kept the broker busy."""
+    whole = [(0, 1), (0, worker_count), (0, 1)]
+    with broker(f"1x{worker_count}x1"):
+        worker = Worker(ADDRESS, 1, whole)
+        for step in range(50_000):
+            worker.publish(step, solid(whole), bytes(8 * worker_count))
+        worker.finish()
+
+        start = time.monotonic()
+        workers = [Worker(ADDRESS, 2, [(0, 1), (y, 1), (0, 1)]) for y in range(worker_count)]
+        assert time.monotonic() - start < 0.005 * len(workers), time.monotonic() - start
+
+
+def steps_per_second(block, meanwhile=lambda: None):
+    """Publishes flat out for a second, and calls `meanwhile` up to a hundred times."""
+    worker, sent = Worker(ADDRESS, 1, block), bytes(8 * block[0][1])
+    start = due = time.monotonic()
+    first_step = step = time.time_ns()
+    while time.monotonic() < start + 1:
+        if time.monotonic() >= due:
+            meanwhile()
+            due = max(due + 0.01, time.monotonic() - 0.01)
+        worker.publish(step, solid(block), sent)
+        step += 1
+    worker.finish()
+    return (step - first_step) / (time.monotonic() - start)
+
+
+def test_restless_viewer(worker_count=1024):
+    """One viewer drags a slider while many others watch. The simulation keeps most of its pace."""
+    with broker(f"1024x{worker_count + 1}x1"):
+        viewers = watch_columns(63, worker_count)
+        workers = [Worker(ADDRESS, 1, row(y, 1024)) for y in range(worker_count)]
+        restless, rng = Viewer(ADDRESS), random.Random(1)
+        calm = steps_per_second(row(worker_count, 1024))
+        busy = steps_per_second(
+            row(worker_count, 1024),
+            lambda: restless.subscribe([(solid(row(rng.randrange(4), 1024)), "xyz")]),
+        )
+        assert busy > calm / 4, (calm, busy)
+
+
+def test_viewers_leave_the_pace_alone():
+    """Whatever viewers do other than take steps, and in any crowd, a worker keeps its pace."""
+    rng = random.Random(1)
+
+    def come_and_go():
+        visitor = Viewer(ADDRESS)
+        visitor.subscribe(columns(0, rng.randrange(2), 1))
+        visitor.socket.close()
+
+    def move_in_one_block():
+        restless.subscribe(columns(rng.randrange(1000), 16, 1))
+
+    def move_in_every_block():
+        restless.subscribe(columns(rng.randrange(1000), 16, height))
+
+    slow = []
+    for height, viewer_count, unready_count in [(1, 1, 900), (3000, 1, 0), (600, 62, 0)]:
+        with broker(f"1024x{height}x1"):
+            block = row(0, 1024)
+            calm = steps_per_second(block)
+            restless, viewers = Viewer(ADDRESS), watch_columns(viewer_count, height)
+            for _ in range(unready_count):
+                viewers.append(Viewer(ADDRESS))
+                viewers[-1].subscribe(columns(0, 1, height))
+
+            # The last habit leaves these workers with a list of needs that they don't acknowledge.
+            workers = [Worker(ADDRESS, 1, row(y, 1024)) for y in range(1, height)]
+            for habit in [come_and_go, move_in_one_block, move_in_every_block]:
+                busy = steps_per_second(block, habit)
+                if busy < calm / 4:
+                    slow.append((height, len(viewers), habit.__name__, round(busy / calm, 2)))
+    assert not slow, slow
+
+
+if __name__ == "__main__":
+    run_tests(globals())
