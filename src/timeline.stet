@@ -19,6 +19,7 @@ pub type Timeline {
 }
   // However far one worker gets ahead, only so many steps are held.
   claim @open.size <= @max_open
+  claim every method { @max_open == old @max_open }
   claim every i in 0..@open.size, j in 0..i { @open[j].step < @open[i].step }
   claim every waiting in @open { @newest_step is some(newest) and waiting.step <= newest }
   // A step waits just until its last piece has come.
