@@ -28,6 +28,7 @@ A **layout** (39 bytes) is a region and then its axis order, as three letters wi
 - A worker's steps have to increase, and may have gaps. A step is complete when every cell's owner has reported it, so **report each step even if none of your cells are needed**, with a `P` that has only the step.
 - The layout may reach outside the block, and outside the grid. Those border cells are dropped.
 - The layout may also cover less than the block. With one region in `N`, send that region. With several, send a box around them, or the whole block. A worker may ignore `N`, and always send everything.
+- Acknowledge an `N` as soon as it arrives. One that has been waiting may be out of date, and the next can't come until then.
 - The broker works out a worker's needs at most once in every `workers × (50 + views)` microseconds, counting all viewers' views. That's 0.1 s for 1,000 workers and 50 views, and 18 s at both limits. A change that comes sooner waits until then.
 - To finish, shut down the sending side and read until the broker closes. A plain close with input unread makes TCP discard what's still on its way.
 
@@ -48,7 +49,7 @@ A **layout** (39 bytes) is a region and then its axis order, as three letters wi
 | 2 | The block or the view is outside the grid |
 | 3 | Another worker owns some of the block |
 | 4 | Workers of another run are still connected |
-| 5 | There's no room: the limits are 16,384 workers, 1,024 views in all, and an eighth of the broker's memory for all views' cells |
+| 5 | There's no room: the limits are 16,384 workers, 1,024 views in all, an eighth of the broker's memory for all views' cells, and as many connections as its memory and file descriptors allow |
 | 6 | The worker's step didn't increase |
 | 7 | A `P` or a `V` would hold more than 1 GiB of cells |
 

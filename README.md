@@ -20,7 +20,7 @@ Both use python/slices.py, a small client that needs only Python.
 | `--grid XxYxZ` | The number of cells along each axis, up to 1,000,000 |
 | `--cell-size N` | The bytes in a cell, up to 1,024. The default is 8, for a double |
 | `--open-steps N` | How many steps to hold while they wait for a slower worker. The default is 16 |
-| `STET_MEMORY=8G`, in the environment | The memory limit, which is otherwise the machine's. Allow for the open steps, the latest one, and three copies of each frame that's arriving |
+| `STET_MEMORY=8G`, in the environment | The memory limit, which is otherwise the machine's. Cells may take 70% of it. For workers that keep in step, allow seven times a step's cells, 50 KB for each connection and three copies of the views. Add one and a half steps for each step that a worker may lag |
 
 Each worker and viewer takes a file descriptor, so raise `ulimit -Hn` for many thousands. On four cores, one worker publishes about 1 GB a second, and a step of 14,400 small blocks takes 0.2 s.
 
@@ -29,7 +29,8 @@ Taking a step in:
 - No cell has two owners at once. A worker that joins or leaves changes nobody else's block, and one that leaves frees its own and changes no step. The shared state turns a block down only if it's outside the grid or owned, another run's workers are connected, or there are 16,384 workers.
 - A frame is filed under its own step and the block that its sender was granted. What's kept of it is exactly its cells inside that block, with the values that were sent, or none if memory is short. Pieces come from nowhere else.
 - The pieces that make up a step all have that step's number, and no cell is in two of them. A step is complete exactly when they cover the grid, and never waits after that.
-- A report for a new step, or for an open one that lacks its cells, is taken in. It leaves later steps alone, and no step goes on waiting for the worker that has just passed it. It gives an open step up only if a later one completes, that step is the newest when the open steps are at their limit, or the worker has passed it with a cell that nobody reported. No more steps wait than the limit that the broker was made with.
+- A report for a new step, or for an open one that lacks its cells, is taken in. It leaves later steps alone, and no step goes on waiting for the worker that has just passed it. No more steps wait than their limit, which never changes.
+- A report gives an open step up only if a later one completes, if it's the newest when the open steps are at their limit, or if the worker has passed it with a cell that nobody reported. Otherwise a step is only given up when a frame has found memory short: the frame's own, unless that's the oldest, or a later one that makes way for it.
 - Until another run begins, the latest complete step is only ever replaced by a later one. A new run starts with no steps, and only when no worker is connected.
 
 Sending it out:
@@ -45,12 +46,14 @@ Needs:
 ### Where the proofs stop
 - They start from a parsed frame, and end at the values that a frame is written from. A view's cells are followed all the way to the connection.
 - The shared state and the connections are proved separately. A connection's claims say what it asks the broker and what it does with the answer, whatever that is. So no one claim follows a cell from socket to socket, or says that a viewer's steps arrive in order.
+- The rules on open steps are proved of the timeline. That the broker passes its settings and each report on to it unchanged is partly only tested.
+- They take the runtime's word that memory is short. How much a frame is judged to need is only tested.
 - They don't say that anything happens soon, or at all, and say nothing about a call that panics.
 
 ## What's only tested
 - Reading and writing frames, the settings, the timeouts, and the limits on a frame and on one viewer's views.
 - That a connection admits every valid worker or viewer, and holds its block or its subscription just until it ends.
-- That connections wake, and send steps and needs when they're due, and that a viewer gets no more steps than it asked for.
+- That connections wake, and send steps and needs when they're due, which for needs goes by comparing SHA-256 digests, and that a viewer gets no more steps than it asked for.
 - That steps keep completing while workers lag.
 - The whole path from socket to socket. On a simulated network, the real program is compared with a plain broker while clients come and go at random. Other tests have clients act at once, or complete a step in the middle of an assembly.
 - These are tried on the built program, by the scripts in test/:
@@ -64,4 +67,4 @@ Needs:
 - Every piece is checked to lie inside the grid as it's added to a step. Joining has already checked that, and a failure would end the broker.
 
 ## The code
-In src/, grid, region and patch are the geometry. piece, snapshot and timeline gather steps, view assembles them, and demand works out the needs. broker is the state that connections share, wire has the frames, and worker and viewer each serve one connection. cover and src/proofs/ have only lemmas.
+In src/, grid, region and patch are the geometry. piece, snapshot and timeline gather steps, view assembles them, and demand works out the needs. broker is the state that connections share, room counts the memory that they need, wire has the frames, and worker and viewer each serve one connection. cover and src/proofs/ have only lemmas.
