@@ -15,8 +15,8 @@ ADDRESS = f"127.0.0.1:{os.environ['PORT']}"
 
 
 @contextlib.contextmanager
-def broker(grid, **environment):
-    command = [os.environ["PROGRAM"], "--listen", ADDRESS, "--grid", grid]
+def broker(grid, *settings, **environment):
+    command = [os.environ["PROGRAM"], "--listen", ADDRESS, "--grid", grid, *settings]
     process = subprocess.Popen(command, stdout=subprocess.PIPE, env={**os.environ, **environment})
     try:
         assert process.stdout.readline().startswith(b"listening")

@@ -1,0 +1,71 @@
+#!/usr/bin/env python3
+"""Checks what the built broker's workers learn of their needs, and how soon."""
+import contextlib
+import time
+
+from harness import ADDRESS, broker, run_tests
+from slices import Viewer, Worker
+
+
+def layer(z):
+    return (0, 8, 1), (0, 8, 1), (z, 1, 1)
+
+
+def watch_layer(viewer, z):
+    viewer.subscribe([(layer(z), "xyz")])
+
+
+@contextlib.contextmanager
+def lone_worker():
+    with broker("8x8x200", "--cell-size", "1"):
+        yield Worker(ADDRESS, 1, [(0, 8), (0, 8), (0, 200)])
+
+
+def test_look_after_several_moves():
+    with lone_worker() as worker:
+        viewer = Viewer(ADDRESS)
+        for z in [3, 4, 5]:
+            watch_layer(viewer, z)
+            time.sleep(0.1)
+        assert worker.needs() == [layer(5)]
+        worker.publish(0, layer(5), bytes(range(64)))
+        viewer.ready()
+        assert viewer.receive() == (1, 0, [bytes(range(64))])
+
+
+def test_look_after_a_second_viewer_arrives():
+    with lone_worker() as worker:
+        viewers = [Viewer(ADDRESS), Viewer(ADDRESS)]
+        for viewer, z in zip(viewers, [3, 7]):
+            watch_layer(viewer, z)
+            time.sleep(0.1)
+        for _ in range(2):
+            assert sorted(worker.needs()) == [layer(3), layer(7)]
+
+
+def test_look_after_a_viewer_has_come_and_gone():
+    with lone_worker() as worker:
+        viewer = Viewer(ADDRESS)
+        watch_layer(viewer, 3)
+        time.sleep(0.1)
+        viewer.socket.close()
+        time.sleep(0.1)
+        assert worker.needs() == []
+
+
+def test_viewer_that_moves_in_every_step_misses_none():
+    with lone_worker() as worker:
+        viewer = Viewer(ADDRESS)
+        for step in range(20):
+            for z in range(5 * step, 5 * step + 5):
+                watch_layer(viewer, z)
+            time.sleep(0.05)
+            [region] = worker.needs()
+            assert region == layer(z)
+            worker.publish(step, region, bytes([step]) * 64)
+            viewer.ready()
+            assert viewer.receive() == (1, step, [bytes([step]) * 64])
+
+
+if __name__ == "__main__":
+    run_tests(globals())
