@@ -1,6 +1,8 @@
 #!/usr/bin/env python3
 """Checks what the built broker's workers learn of their needs, and how soon."""
 import contextlib
+import random
+import socket
 import time
 
 from harness import ADDRESS, broker, run_tests
@@ -65,6 +67,34 @@ def test_viewer_that_moves_in_every_step_misses_none():
             worker.publish(step, region, bytes([step]) * 64)
             viewer.ready()
             assert viewer.receive() == (1, step, [bytes([step]) * 64])
+
+
+def test_every_look_is_current(look_count=300):
+    """Whatever viewers have done since a worker's last look, it learns what they want now."""
+    rng, depth, wrong = random.Random(1), 4, []
+    with broker(f"8x8x{3 * depth}"):
+        workers = [Worker(ADDRESS, 1, [(0, 8), (0, 8), (i * depth, depth)]) for i in range(3)]
+        watched = {}  # each viewer's layers
+        for step in range(look_count):
+            for _ in range(rng.choice([0, 1, 2, 3, 10])):
+                is_new = not watched or (len(watched) < 3 and rng.random() < 0.3)
+                viewer = Viewer(ADDRESS) if is_new else rng.choice(list(watched))
+                watched[viewer] = rng.sample(range(3 * depth), rng.randrange(4))
+                viewer.subscribe([(layer(z), "xyz") for z in watched[viewer]])
+                if rng.random() < 0.2:
+                    del watched[viewer]
+                    with viewer.socket:
+                        viewer.socket.shutdown(socket.SHUT_WR)
+                        assert viewer.socket.recv(1) == b""
+
+            time.sleep(0.001)  # The rest is under 0.2 ms.
+            i = rng.randrange(len(workers))
+            wanted = {layer(z) for layers in watched.values() for z in layers if z // depth == i}
+            if set(workers[i].needs()) != wanted:
+                wrong.append(step)
+            if rng.random() < 0.5:
+                workers[i].publish(step)
+    assert not wrong, f"{len(wrong)} of {look_count} looks were wrong"
 
 
 if __name__ == "__main__":
