@@ -11,7 +11,7 @@ A **layout** (39 bytes) is a region and then its axis order, as three letters wi
 | Kind | Body | Meaning |
 |-|-|-|
 | `G` | `version, x, y, z, cell_size`, each a u32 | The grid's size. The version is 1. |
-| `O` | Empty | A `J` or an `S` was accepted. |
+| `O` | Empty | A `J` or an `S` was accepted, or an `L` is answered. |
 | `N` | Any number of regions | These are the worker's cells that somebody needs. **Nobody needs its other cells.** Regions may overlap. |
 | `V` | `run: u64, step: u64`, then each view's cells, in the order that they were subscribed | One whole step. |
 | `E` | `code: u8`, then a message in UTF-8 | The broker is closing the connection. |
@@ -22,15 +22,25 @@ A **layout** (39 bytes) is a region and then its axis order, as three letters wi
 | `J` | `run: u64`, then `first: u32, count: u32` for x, y and z | Join a run, and own this block until the connection ends. The answer is `O` and then `N`. |
 | `P` | `step: u64`, then a layout and its cells, or nothing more | Report a step. There's no answer. |
 | `A` | Empty | Acknowledge an `N`. The next is sent only after this, once the list differs. |
+| `L` | Empty | Look at my needs. The answer is `O`, and the last `N` before it is current. |
 
 - A connection owns one block, so a process with several blocks opens one for each.
 - All of a simulation's workers give the same run number. Give each start of it a new one, because a step that's already over in a run is ignored. A new run can begin once the old one's workers have all left.
 - A worker's steps have to increase, and may have gaps. A step is complete when every cell's owner has reported it, so **report each step even if none of your cells are needed**, with a `P` that has only the step.
 - The layout may reach outside the block, and outside the grid. Those border cells are dropped.
 - The layout may also cover less than the block. With one region in `N`, send that region. With several, send a box around them, or the whole block. A worker may ignore `N`, and always send everything.
-- Acknowledge an `N` as soon as it arrives. One that has been waiting may be out of date, and the next can't come until then.
-- The broker works out a worker's needs at most once in every `workers × (50 + views)` microseconds, counting all viewers' views. That's 0.1 s for 1,000 workers and 50 views, and 18 s at both limits. A change that comes sooner waits until then.
+- An `N` that has been waiting may be out of date, and the next can't come until it's acknowledged. So either acknowledge each as soon as it arrives, or look before you use one.
+- The broker works out a worker's needs at most once in every `workers × (50 + views)` microseconds, counting all viewers' views. That's its **rest**: 0.1 s for 1,000 workers and 50 views, and 18 s at both limits. They're counted as the rest begins. A change that comes sooner waits until it ends.
 - To finish, shut down the sending side and read until the broker closes. A plain close with input unread makes TCP discard what's still on its way.
+
+### Looking once a step
+A worker needn't read while it computes. To learn its needs just before it publishes:
+
+1. Send `L`.
+2. Read frames until `O`, and answer each `N` with `A`.
+3. Use the last `N` that you've read. If none came, the one from before still holds.
+
+That list is behind by no more than the rest. A look never waits for the rest to end, or for a viewer. It takes one or two round trips, once the broker has taken in the worker's earlier frames. Each `L` gets one `O`, which is held back while an earlier `N` is unacknowledged. Set `TCP_NODELAY`, or TCP may delay these small frames.
 
 ## From a viewer
 | Kind | Body | Meaning |

@@ -2,7 +2,6 @@
 
 A block is three (first, count) pairs, for x, y and z. A region is three (first, count, spacing).
 """
-import select
 import socket
 import struct
 
@@ -57,20 +56,23 @@ class Worker(_Client):
         super().__init__(address)
         self._send(b"J", struct.pack("<Q6I", run, *block[0], *block[1], *block[2]))
         self._receive()
-        self._read_needs()
+        self._accept_needs(self._receive()[1])
 
-    def _read_needs(self):
-        _, body = self._receive()
+    def _accept_needs(self, body):
         self._needs = [(n[0:3], n[3:6], n[6:9]) for n in struct.iter_unpack("<9I", body)]
         self._send(b"A")
 
     def needs(self):
-        """Returns the regions of the block that somebody needs. It doesn't wait for a change."""
-        poller = select.poll()
-        poller.register(self.socket, select.POLLIN)
-        if poller.poll(0):
-            self._read_needs()
-        return self._needs
+        """Returns the regions of the block that somebody needs now, give or take the broker's rest.
+
+        It waits for the broker to answer, and never for a change.
+        """
+        self._send(b"L")
+        while True:
+            kind, body = self._receive()
+            if kind == b"O":
+                return self._needs
+            self._accept_needs(body)
 
     def publish(self, step, region=None, cells=b"", order="xyz"):
         """Reports a step. The region may include a border, or be left out if nothing is needed."""

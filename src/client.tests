@@ -29,6 +29,8 @@ pub fn publish(step: Int, sent: [u8] = [], cells: [u8] = []) -> List<u8> {
 
 pub fn acknowledge() -> List<u8> { frame('A', []) }
 
+pub fn look() -> List<u8> { frame('L', []) }
+
 pub fn needs(spans: [Int]) -> Frame { Frame { letter: 'N', body: numbers(spans) } }
 
 pub fn subscribe(layouts: [u8]) -> List<u8> { frame('S', layouts) }

@@ -3,7 +3,7 @@ import tasks
 import server/scenarios { checkpoint, close, send_sigterm, wait, write_bytes }
 import ./client {
   acknowledge, needs, frame, join, layout, numbers, ok, publish, ready, receive, subscribe, views,
-  refusal_code, send,
+  look, refusal_code, send,
 }
 
 with scenarios
@@ -391,6 +391,40 @@ test "needs don't pile up for a worker that hasn't acknowledged the last ones" {
   })
 }
 
+test "a look is answered after the current needs, and doesn't wait for a change" {
+  with_broker(() => {
+    expect send("worker", join(whole) + acknowledge()) == [ok(), needs([])]
+    expect send("worker", look()) == [ok()]
+
+    for x in 0..3 { _ = send("viewer", subscribe(cell_at(x, 0))) }
+    expect send("worker", look()) == [needs([0, 1, 1, 0, 1, 1, 0, 1, 1])]
+    expect send("worker", acknowledge()) == [needs([2, 1, 1, 0, 1, 1, 0, 1, 1]), ok()]
+    expect send("worker", acknowledge() + look()) == [ok()]
+  })
+}
+
+test "needs don't pile up for a worker that looks and never reads" {
+  with_broker(() => {
+    expect send("worker", join(whole)) == [ok(), needs([])]
+    for x in 0..4 {
+      _ = send("viewer", subscribe(cell_at(x, 0)) + ready(1))
+      expect send("worker", look() + publish(x, cell_at(x, 0), [7])) == []
+      expect receive("viewer") == [views(x, [7])]
+    }
+
+    expect send("worker", acknowledge())
+      == [needs([3, 1, 1, 0, 1, 1, 0, 1, 1]), ok(), ok(), ok(), ok()]
+  })
+}
+
+test "a bad look is refused" {
+  with_broker(() => {
+    expect refusal_code("stranger", look()) == 1
+    expect refusal_code("viewer", subscribe(line()) + look()) == 1
+    expect refusal_code("worker", join(whole) + frame('L', acknowledge())) == 1
+  })
+}
+
 test "needs that change while a worker's connection rests are sent once it has" {
   with_broker("300x20x1", () => {
     for y in 0..20 {
@@ -559,7 +593,7 @@ test "half a frame is never shown, and another worker can take over the step" {
 test "a damaged frame harms only its own connection" (at: u8, byte: u8, is_worker: Bool) {
   with_broker(() => {
     var bytes = if is_worker {
-      join(right) + acknowledge() + publish_half(right, 0)
+      join(right) + acknowledge() + look() + publish_half(right, 0)
     } else {
       subscribe(line() + line()) + ready(1)
     }

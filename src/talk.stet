@@ -28,7 +28,7 @@ fn serve(edit connection: Connection, grid: Grid) {
   match header.kind {
     :join => worker.serve(edit connection, grid, header)
     :subscribe | :ready => viewer.serve(edit connection, grid, header)
-    :publish | :acknowledge => fail Refusal.malformed
+    :publish | :acknowledge | :look => fail Refusal.malformed
   }
 }
 

@@ -59,7 +59,7 @@ fn Viewer.handle(edit self, edit connection: Connection, header: Header) {
     }
     :ready =>
       @steps_wanted = wire.parse_ready(frames.read_body(edit connection, header, wire.ready_size))
-    :join | :publish | :acknowledge => fail Refusal.malformed
+    :join | :publish | :acknowledge | :look => fail Refusal.malformed
   }
 }
 

@@ -20,6 +20,7 @@ pub table Kind | letter: u8 {
   join         | 'J'
   publish      | 'P'
   acknowledge  | 'A'
+  look         | 'L'
   subscribe    | 'S'
   ready        | 'R'
 }

@@ -24,6 +24,7 @@ unique type Worker {
   has_acknowledged: Bool = true,
   demand_version: Int? = none,  // the demand that `told_needs` is known to be right for
   rests_until: MonotonicTime,   // when its needs may next be worked out
+  unanswered_looks: Int = 0,
 }
 
 pub fn serve(edit connection: Connection, grid: Grid, join_header: Header) {
@@ -49,7 +50,7 @@ pub fn serve(edit connection: Connection, grid: Grid, join_header: Header) {
 
   connection.send(wire.ok_frame())
   loop {
-    if worker.should_check_needs() { worker.tell_needs(edit connection) }
+    worker.catch_up(edit connection)
     connection.mark_idle()
     if listener.is_draining() { fail listener.EndReason.draining }
 
@@ -84,16 +85,28 @@ fn Worker.handle(edit self, edit connection: Connection, header: Header) {
       if header.body_size != 0 or @has_acknowledged { fail Refusal.malformed }
       @has_acknowledged = true
     }
+    :look => {
+      if header.body_size != 0 { fail Refusal.malformed }
+      @unanswered_looks += 1
+    }
     :join | :subscribe | :ready => fail Refusal.malformed
   }
 }
 
-// Only one list of needs is ever on its way. Otherwise restless viewers could fill the socket of a
-// worker that isn't reading, and this task would stop taking its steps.
-fn Worker.should_check_needs(self) -> Bool {
-  @has_acknowledged
-    and Hub.demand_version() != @demand_version
-    and Clock.monotonic() >= @rests_until
+// Sends the worker's needs if they're due, and then answers its looks. During a rest they aren't
+// due, so a look is answered at once, and the worker keeps the list that it has.
+fn Worker.catch_up(edit self, edit connection: Connection) {
+  // Only one list of needs is ever on its way. Otherwise restless viewers could fill the socket of
+  // a worker that isn't reading, and this task would stop taking its steps.
+  if not @has_acknowledged { return }
+
+  if Hub.demand_version() != @demand_version and Clock.monotonic() >= @rests_until {
+    @tell_needs(edit connection)
+  }
+
+  // These don't wait for a new list to be acknowledged, or viewers could put them off forever.
+  for _ in 0..@unanswered_looks { connection.send(wire.ok_frame()) }
+  @unanswered_looks = 0
 }
 
 fn Worker.tell_needs(edit self, edit connection: Connection) {
