@@ -391,6 +391,20 @@ test "needs don't pile up for a worker that hasn't acknowledged the last ones" {
   })
 }
 
+test "a worker that never acknowledges is sent nothing more, and its steps are still taken in" {
+  with_broker("1000x1x1", () => {
+    expect send("worker", join([0, 1000, 0, 1, 0, 1])) == [ok(), needs([])]
+    for x in 0..1000 {
+      expect send("viewer", subscribe(cell_at(x, 0)) + ready(1)) == [ok()]
+      expect send("worker", publish(x, cell_at(x, 0), [7])) == []
+      expect receive("viewer") == [views(x, [7])]
+    }
+
+    expect send("worker", acknowledge()) == [needs([999, 1, 1, 0, 1, 1, 0, 1, 1])]
+    expect send("worker", acknowledge()) == []
+  })
+}
+
 test "a look is answered after the current needs, and doesn't wait for a change" {
   with_broker(() => {
     expect send("worker", join(whole) + acknowledge()) == [ok(), needs([])]

@@ -24,7 +24,7 @@ unique type Worker {
   has_acknowledged: Bool = true,
   demand_version: Int? = none,  // the demand that `told_needs` is known to be right for
   rests_until: MonotonicTime,   // when its needs may next be worked out
-  unanswered_looks: Int = 0,
+  unanswered_looks: Size = 0,
 }
 
 pub fn serve(edit connection: Connection, grid: Grid, join_header: Header) {
@@ -36,6 +36,9 @@ pub fn serve(edit connection: Connection, grid: Grid, join_header: Header) {
   claim before Hub.report(piece, _) {
     any Hub.join(_, _) returned ownership { piece.block == ownership.block }
   }
+
+  // Needs are worked out in one place, and the claims there cover it.
+  claim never uses Hub.needs except [Worker.catch_up]
 
   // It never stands in the line where viewers wait for each other.
   claim never uses work.in_turn
@@ -96,6 +99,26 @@ fn Worker.handle(edit self, edit connection: Connection, header: Header) {
 // Sends the worker's needs if they're due, and then answers its looks. During a rest they aren't
 // due, so a look is answered at once, and the worker keeps the list that it has.
 fn Worker.catch_up(edit self, edit connection: Connection) {
+  // Looking never gets needs worked out during a rest, or sent to a worker that isn't reading.
+  claim Worker.tell_needs.calls.size <= 1
+  claim before Worker.tell_needs {
+    old @has_acknowledged and last Clock.monotonic returned now and now >= old @rests_until
+  }
+
+  // A look is only answered once the worker has read its last list, and has its current needs,
+  // unless it's still in the rest that began when they were last worked out.
+  claim before wire.ok_frame() {
+    old @has_acknowledged
+      and (Worker.tell_needs returned _
+        or (last Hub.demand_version returned version and version == old @demand_version)
+        or (last Clock.monotonic returned now and now < old @rests_until))
+  }
+
+  // Nothing else holds an answer back.
+  claim if succeeds and old @has_acknowledged {
+    wire.ok_frame.calls.size == old @unanswered_looks and @unanswered_looks == 0
+  }
+
   // Only one list of needs is ever on its way. Otherwise restless viewers could fill the socket of
   // a worker that isn't reading, and this task would stop taking its steps.
   if not @has_acknowledged { return }

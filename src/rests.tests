@@ -1,0 +1,67 @@
+// An exchange in a scene takes some 150 ms, so these have crowds that make the rest far longer.
+import server/scenarios { wait }
+import ./client { Frame, acknowledge, join, layout, look, needs, ok, send, subscribe }
+import ./main
+
+with scenarios
+
+fn cell(x: Int, y: Int = 0) -> List<Int> { [x, 1, 1, y, 1, 1, 0, 1, 1] }
+
+// Each worker owns a row, and "worker" has the first. All views but one are of the last row, and
+// that one is left for "viewer". The scenario is given the rest that PROTOCOL.md promises.
+fn with_crowd(worker_count: Int, view_count: Int, scenario: fn(Duration)) {
+  settings: List<Text> = ["--listen", "127.0.0.1:8090", "--grid", "100x{worker_count}x1"]
+  scenarios.run(main.main, settings: settings, () => {
+    expect send("worker", join([0, 100, 0, 1, 0, 1]) + acknowledge()) == [ok(), needs([])]
+    for y in 1..worker_count {
+      expect send("worker-{y}", join([0, 100, y, 1, 0, 1])) == [ok(), needs([])]
+    }
+
+    others = List.filled(view_count - 1, layout(cell(0, worker_count - 1)))
+    for i, views in others.chunks(16).list() {
+      expect send("viewer-{i}", subscribe(views.flatten())) == [ok()]
+    }
+
+    wait(1m)
+    scenario(1us * worker_count * (50 + view_count))
+  })
+}
+
+fn move_to(x: Int) { expect send("viewer", subscribe(layout(cell(x)))) == [ok()] }
+
+// A worker that only reads when it looks.
+data Solver { unread: List<Frame> = [], lists: List<Frame> = [] }
+
+// Looks as PROTOCOL.md says. The test fails if the broker leaves it with nothing to read.
+fn Solver.look(edit self) {
+  @unread.append(send("worker", look()))
+  loop {
+    expect not @unread.is_empty()
+    frame = @unread.remove(0)
+    if frame == ok() { return }
+    @lists.push(frame)
+    @unread.append(send("worker", acknowledge()))
+  }
+}
+
+data Move { at: MonotonicTime, list: Frame }
+
+test "a look is behind by no more than the rest, and neither waits for it nor cuts it short" {
+  pause = each(0s, 700ms, 3s)
+  with_crowd(2000, 950, rest => {
+    start = Clock.monotonic()
+    var solver = Solver {}, moves = List<Move>()
+    for x in 0..40 {
+      move_to(x)
+      moves.push(Move { at: Clock.monotonic(), list: needs(cell(x)) })
+      wait(pause)
+
+      // It knows of the last move that's a whole rest old, or of a later one.
+      oldest = moves.find_last_where(move => Clock.monotonic() - move.at >= rest) else 0
+      solver.look()
+      expect moves[oldest..].any(move => solver.lists.last() == move.list)
+    }
+
+    expect solver.lists.size <= 1 + (Clock.monotonic() - start) / rest
+  })
+}
