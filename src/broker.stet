@@ -218,5 +218,8 @@ pub fn Broker.needs(self, block: Block) -> List<Region> {
 // as long as it takes all of them to do so, which leaves the core to the steps however restless the
 // viewers are.
 pub fn Broker.rest_after_needs(self) -> Duration {
+  // PROTOCOL.md promises this, so needs are neither later nor worked out more often.
+  claim result.micros() == @blocks.size * (50 + @demand.view_count())
+
   (50us + 1us * @demand.view_count()) * @blocks.size
 }

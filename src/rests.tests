@@ -1,5 +1,5 @@
 // An exchange in a scene takes some 150 ms, so these have crowds that make the rest far longer.
-import server/scenarios { wait }
+import server/scenarios { wait, write_bytes_until }
 import ./client { Frame, acknowledge, join, layout, look, needs, ok, send, subscribe }
 import ./main
 
@@ -63,5 +63,18 @@ test "a look is behind by no more than the rest, and neither waits for it nor cu
     }
 
     expect solver.lists.size <= 1 + (Clock.monotonic() - start) / rest
+  })
+}
+
+test "a change during a rest is sent as the rest ends, whatever the numbers of workers and views" {
+  (worker_count, view_count) = each((1000, 1024), (3000, 450), (4000, 200))
+  with_crowd(worker_count, view_count, rest => {
+    move_to(1)
+    start = Clock.monotonic()  // Like the end, this is read as an exchange returns.
+    expect send("worker", acknowledge()) == [needs(cell(1))]
+    move_to(2)
+    reply = write_bytes_until("worker", [], 1m, so_far => not so_far.bytes().is_empty())
+    expect client.split_frames(reply.bytes()) == [needs(cell(2))]
+    expect (Clock.monotonic() - start - rest).abs() < 100ms
   })
 }

@@ -147,6 +147,12 @@ fn Worker.tell_needs(edit self, edit connection: Connection) {
 
   claim if succeeds { @told_needs == old @told_needs or Connection.send returned _ }
 
+  // The rest is as long as the broker says, and a slow send doesn't put its start off.
+  claim before Clock.monotonic() { Connection.send never called }
+  claim last Clock.monotonic returned now
+    and last Hub.rest_after_needs returned rest
+    and @rests_until == now + rest
+
   @demand_version = Hub.demand_version()
   frame = wire.needs_frame(Hub.needs(@ownership.block))
   digest = sha256(frame)

@@ -3,9 +3,10 @@
 import contextlib
 import random
 import socket
+import struct
 import time
 
-from harness import ADDRESS, broker, run_tests
+from harness import ADDRESS, broker, row, run_tests
 from slices import Viewer, Worker
 
 
@@ -95,6 +96,32 @@ def test_every_look_is_current(look_count=300):
             if rng.random() < 0.5:
                 workers[i].publish(step)
     assert not wrong, f"{len(wrong)} of {look_count} looks were wrong"
+
+
+def test_needs_come_as_the_rest_ends(worker_count=1000):
+    """With 1,000 workers and 50 views, a second list follows the first by about 0.1 s."""
+    def watch_cell(viewer, x, y):
+        viewer.subscribe([([(x, 1, 1), (y, 1, 1), (0, 1, 1)], "xyz")])
+
+    def acknowledge_cell(x):
+        assert incoming.read(41) == struct.pack("<cI9I", b"N", 36, x, 1, 1, 0, 1, 1, 0, 1, 1)
+        workers[0].socket.sendall(b"A\0\0\0\0")
+        return time.monotonic()
+
+    with broker(f"8x{worker_count}x1"):
+        workers = [Worker(ADDRESS, 1, row(y, 8)) for y in range(worker_count)]
+        incoming = workers[0].socket.makefile("rb")
+        *others, viewer = [Viewer(ADDRESS) for _ in range(50)]
+        for other in others:
+            watch_cell(other, 0, worker_count - 1)
+        time.sleep(1)
+
+        start = time.monotonic()
+        watch_cell(viewer, 1, 0)
+        first = acknowledge_cell(1)
+        watch_cell(viewer, 2, 0)
+        second = acknowledge_cell(2)
+        assert second - start >= 0.1 and second - first < 0.5, (first - start, second - first)
 
 
 if __name__ == "__main__":
