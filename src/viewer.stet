@@ -3,6 +3,7 @@
 import runtime
 import tasks
 import server/listener { Connection }
+import server/slots
 import ./broker { Hub, Subscriber, step_completed }
 import ./demand { Wanted }
 import ./frames
@@ -28,6 +29,9 @@ unique type Viewer {
 data Delivery { run: u64, step: u64, views: Frozen<List<Patch>> }
 
 pub fn serve(edit connection: Connection, grid: Grid, first_header: Header) {
+  // It never stands in the workers' line.
+  claim before slots.run_when_free(line) { line != "frames" }
+
   var viewer = Viewer { subscriber: Hub.add_viewer(), grid }
   viewer.handle(edit connection, first_header)
   loop {

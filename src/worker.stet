@@ -3,6 +3,7 @@ import sha256 { sha256 }
 import tasks
 import server/config
 import server/listener { Connection }
+import server/slots
 import ./broker { Hub, Ownership, demand_changed }
 import ./frames
 import ./grid { Grid }
@@ -40,8 +41,9 @@ pub fn serve(edit connection: Connection, grid: Grid, join_header: Header) {
   // Needs are worked out in one place, and the claims there cover it.
   claim never uses Hub.needs except [Worker.catch_up]
 
-  // It never stands in the line where viewers wait for each other.
+  // It only stands in the workers' own line, and never where viewers wait for each other.
   claim never uses work.in_turn
+  claim before slots.run_when_free(line) { line == "frames" }
 
   join = wire.parse_join(frames.read_body(edit connection, join_header, wire.join_size))
   var worker = Worker {

@@ -1,5 +1,7 @@
 #!/usr/bin/env python3
 """Times the built broker's workers, which nothing that others do may hold up."""
+import contextlib
+import multiprocessing
 import random
 import time
 
@@ -82,6 +84,74 @@ def test_viewers_leave_the_pace_alone():
                 if busy < calm / 4:
                     slow.append((height, len(viewers), habit.__name__, round(busy / calm, 2)))
     assert not slow, slow
+
+
+def layers(first, count):
+    return [(0, 400), (0, 400), (first, count)]
+
+
+def publish_layers(worker, step, first, count):
+    worker.publish(step, solid(layers(first, count)), bytes(8 * 400 * 400 * count))
+
+
+@contextlib.contextmanager
+def large_grid():
+    """Step 0 is complete, and has 128 MB. Yields the worker that owns the last layer."""
+    with broker("400x400x100", STET_MEMORY="8G"):
+        most, last = Worker(ADDRESS, 1, layers(0, 99)), Worker(ADDRESS, 1, layers(99, 1))
+        publish_layers(most, 0, 0, 99)
+        publish_layers(last, 0, 99, 1)
+        fetch_layers(Viewer(ADDRESS), 0, 1)
+        yield last
+
+
+def fetch_layers(viewer, first, count, order="xyz"):
+    viewer.subscribe([(solid(layers(first, count)), order)])
+    viewer.ready()
+    assert viewer.receive()[:2] == (1, 0)
+
+
+def fetch_everything_forever(has_fetched):
+    viewer = Viewer(ADDRESS)
+    while True:
+        fetch_layers(viewer, 0, 100, "zyx")
+        has_fetched.set()
+
+
+@contextlib.contextmanager
+def greedy_viewers(count):
+    """Each is a process, so that none holds up this one's Python."""
+    events = [multiprocessing.Event() for _ in range(count)]
+    processes = [multiprocessing.Process(target=fetch_everything_forever, args=[e]) for e in events]
+    with contextlib.ExitStack() as stack:
+        for process in processes:
+            process.start()
+            stack.callback(process.join)
+            stack.callback(process.kill)
+        assert all(event.wait(50) for event in events)
+        yield
+        assert all(process.is_alive() for process in processes)
+
+
+def expect_no_wait_for_large_views(job):
+    """`job` takes about as long beside four viewers of the whole grid as it does without them."""
+    times = []
+    for viewer_count in [0, 4]:
+        with large_grid() as worker, greedy_viewers(viewer_count):
+            start = time.monotonic()
+            job(worker)
+            times.append(time.monotonic() - start)
+    calm, busy = times
+    assert busy < 4 * calm + 1, (calm, busy)  # A busy machine takes some of that second.
+
+
+def test_frames_beside_large_views():
+    def publish_steps(worker):
+        for step in range(1, 21):
+            publish_layers(worker, step, 99, 1)
+        worker.finish()
+
+    expect_no_wait_for_large_views(publish_steps)
 
 
 if __name__ == "__main__":
