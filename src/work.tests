@@ -25,3 +25,8 @@ test "a frame of any size never waits for views of any size" {
   view_sizes = [1, small, small + 1, medium, medium + 1, 1 << 30]
   expect time_beside(view_sizes, () => { _ = crop_in_turn(size, () => 0) }) == 0s
 }
+
+test "views of up to 8 MiB never wait for larger ones" {
+  size = each(1, small, small + 1, medium)
+  expect time_beside([medium + 1, 1 << 30], () => in_turn(size, () => {})) == 0s
+}

@@ -1,5 +1,5 @@
 #!/usr/bin/env python3
-"""Times the built broker's workers, which nothing that others do may hold up."""
+"""Times the built broker's workers and planes, which nothing that others do may hold up."""
 import contextlib
 import multiprocessing
 import random
@@ -152,6 +152,15 @@ def test_frames_beside_large_views():
         worker.finish()
 
     expect_no_wait_for_large_views(publish_steps)
+
+
+def test_planes_beside_large_views():
+    def fetch_planes(_worker):
+        viewer = Viewer(ADDRESS)
+        for z in range(20):
+            fetch_layers(viewer, z, 1)
+
+    expect_no_wait_for_large_views(fetch_planes)
 
 
 if __name__ == "__main__":
