@@ -66,3 +66,18 @@ pub fn refusal_code(connection: Str, bytes: [u8]) -> Int? {
   last = try frames.last()
   if reply.is_closed() and last.letter == 'E' { Int(last.body[0]) } else { none }
 }
+
+// A worker that only reads when it looks.
+pub data Solver { name: Text, unread: List<Frame> = [], lists: List<Frame> = [] }
+
+// Looks as PROTOCOL.md says. The test fails if the broker leaves it with nothing to read.
+pub fn Solver.look(edit self) {
+  @unread.append(send(@name, look()))
+  loop {
+    expect not @unread.is_empty()
+    frame = @unread.remove(0)
+    if frame == ok() { return }
+    @lists.push(frame)
+    @unread.append(send(@name, acknowledge()))
+  }
+}

@@ -485,6 +485,28 @@ test "a worker ends up with the right needs when it joins as viewers come, chang
   })
 }
 
+test "workers that look while viewers move are answered, and their next look has the last moves" {
+  with_broker(() => {
+    var solvers = [("left", left), ("right", right)].map(((name, half)) => {
+      client.Solver { name, unread: copy send(name, join(half))[1..] }
+    })
+
+    _ = simulate(
+      only: [],
+      () => tasks.all(
+        () => tasks.each(edit solvers, (_, solver) => solver.look()),
+        () => tasks.map([1, 2], x => {
+          send("viewer-{x}", [0, 1, 2].flat_map(y => subscribe(cell_at(x, y))))
+        }),
+      ),
+    )
+
+    for edit solver in solvers { solver.look() }
+    expect solvers.map(solver => solver.lists.last())
+      == [needs([1, 1, 1, 2, 1, 1, 0, 1, 1]), needs([2, 1, 1, 2, 1, 1, 0, 1, 1])]
+  })
+}
+
 test "workers may send only what's needed, and a new viewer waits for a step that has its cells" {
   with_broker(() => {
     column = layout([1, 1, 1, 0, 2, 2, 0, 1, 1])

@@ -1,6 +1,6 @@
 // An exchange in a scene takes some 150 ms, so these have crowds that make the rest far longer.
 import server/scenarios { wait, write_bytes_until }
-import ./client { Frame, acknowledge, join, layout, look, needs, ok, send, subscribe }
+import ./client { Frame, Solver, acknowledge, join, layout, needs, ok, send, subscribe }
 import ./main
 
 with scenarios
@@ -29,28 +29,13 @@ fn with_crowd(worker_count: Int, view_count: Int, scenario: fn(Duration)) {
 
 fn move_to(x: Int) { expect send("viewer", subscribe(layout(cell(x)))) == [ok()] }
 
-// A worker that only reads when it looks.
-data Solver { unread: List<Frame> = [], lists: List<Frame> = [] }
-
-// Looks as PROTOCOL.md says. The test fails if the broker leaves it with nothing to read.
-fn Solver.look(edit self) {
-  @unread.append(send("worker", look()))
-  loop {
-    expect not @unread.is_empty()
-    frame = @unread.remove(0)
-    if frame == ok() { return }
-    @lists.push(frame)
-    @unread.append(send("worker", acknowledge()))
-  }
-}
-
 data Move { at: MonotonicTime, list: Frame }
 
 test "a look is behind by no more than the rest, and neither waits for it nor cuts it short" {
   pause = each(0s, 700ms, 3s)
   with_crowd(2000, 950, rest => {
     start = Clock.monotonic()
-    var solver = Solver {}, moves = List<Move>()
+    var solver = Solver { name: "worker" }, moves = List<Move>()
     for x in 0..40 {
       move_to(x)
       moves.push(Move { at: Clock.monotonic(), list: needs(cell(x)) })

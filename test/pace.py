@@ -154,6 +154,15 @@ def test_frames_beside_large_views():
     expect_no_wait_for_large_views(publish_steps)
 
 
+def test_looks_beside_large_views():
+    def look_and_publish(worker):
+        for step in range(1, 21):
+            worker.needs()
+            publish_layers(worker, step, 99, 1)
+
+    expect_no_wait_for_large_views(look_and_publish)
+
+
 def test_planes_beside_large_views():
     def fetch_planes(_worker):
         viewer = Viewer(ADDRESS)
