@@ -1,18 +1,11 @@
 # Notes
 
 ## Open questions
-SPEC.md is a brief, so the protocol is this project's own. These choices are the likeliest to need the owner's word.
-
-- **Who may connect?** The spec names no accounts, so there's no sign-in. Anyone who can reach the port may watch, or claim cells that have no owner. Listen on a trusted network.
-- **Should viewers be rationed, so that they can't crowd out workers?** They aren't, beyond the limits on views. Viewers that connect and then stay silent can take every connection, and a worker is then refused. Idle ones can hold the whole allowance for views. And one core serves everybody in turn, so 60 viewers that resubscribe flat out slow a worker some 30 times. A cap on viewers and on their pace would stop that, but would also refuse a large audience that means no harm.
-- **May a view go out before the whole grid has reported its step?** No. A step is complete when every cell's owner has reported it, so which steps exist doesn't depend on where the borders fall. A worker that stops reporting therefore stops all views, though never another worker.
-- **May a run's number come back after another run?** Yes, and it counts as a new run, since the broker remembers only the current one. PROTOCOL.md asks for a new number at each start. If runs 1, 2 and 1 are used anyway, a viewer can see the steps under number 1 go backward. Refusing a used number would keep rule 2 even then, but would shut out a simulation that resumes after another has run.
-- **Is a restart under the same number the same run?** Yes, since the broker can't tell it from workers that reconnect. It shows nothing until it passes the old latest step, and a step that was left open can have blocks from both starts. Beginning afresh whenever all workers have left would prevent that, but would lose the open steps of workers that connect one after another.
-- **Does a broker serve several grids or fields?** It serves one grid, whose cells are opaque and of one size. Several fields go side by side in a cell.
+None.
 
 ## Rules that must always hold
 1. Every cell that I'm shown comes from the worker that owns it, never from a neighbor's copy, and no cell has two owners.
-2. A view never mixes time steps or runs, and within a run my steps never go backward.
+2. A view never mixes time steps or runs, and within a run my steps never go backward. A run's number that comes back after another run begins a new run.
 3. I get exactly the cells that I asked for, in my axis order, however the grid is divided among workers.
 4. If I watch slowly, I miss whole steps, and the simulation never waits for me.
 5. My worker is told that a cell isn't needed exactly when nobody is subscribed to it, after the short rest that PROTOCOL.md gives. If it leaves out a cell that somebody does need, they miss that step, and never see a made-up value.
@@ -20,6 +13,13 @@ SPEC.md is a brief, so the protocol is this project's own. These choices are the
 7. However often my worker looks, its needs are worked out no more often than the rest allows, and lists never pile up while it isn't reading.
 
 ## Other rules
+The owner has decided these:
+- There's no sign-in, and viewers aren't rationed beyond the limits on views. The broker is for a trusted network. Anyone who can reach it may watch or claim free cells, and viewers can take every connection, hold the whole allowance for views, or slow the workers by resubscribing flat out.
+- A step waits for the whole grid. A worker that stops reporting therefore stops all views, though never another worker.
+- A broker serves one grid, whose cells are opaque and of one size. Several fields go side by side in a cell.
+- A restart under the same number is the same run. It shows nothing until it passes the old latest step.
+
+And these follow from the design:
 - When the open steps are at their limit, a new step replaces the newest of them. So the oldest ones and the run's last step still complete, and viewers miss some in between.
 - A step is given up once any worker goes past it with a cell that nobody reported for it.
 - What a worker published stays after it disconnects. Another may take over its block in the same run, and if both report a step, the first report counts. A report is taken whole or not at all, so a step is given up if only some of the heir's cells were reported for it before.

@@ -4,6 +4,8 @@ A broker that reassembles a three-dimensional grid, which many workers publish i
 
 [PROTOCOL.md](PROTOCOL.md) has the frames and the limits. There's no sign-in, so listen only on a network that you trust.
 
+**Give each start of a simulation a new run number.** A restart under the same number is the same run, so a step can then have blocks from both starts.
+
 ## Running it
     stet build
     tmp/main --listen 127.0.0.1:9000 --grid 72x20x8

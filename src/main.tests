@@ -345,6 +345,22 @@ test "a run's number that comes back after another run starts afresh" {
   })
 }
 
+test "a restart under the same number is the same run, so a step can have blocks from both starts" {
+  with_broker(() => {
+    _ = send("viewer", subscribe(line()) + ready(10))
+    join_both()
+    publish_both(0)
+    _ = send("left", publish(1, line(), [7, 7, 7, 7]))
+    close("left")
+    close("right")
+    expect receive("viewer") == [line_at(0)]
+
+    join_both()
+    for step in 0..2 { publish_both(step) }
+    expect receive("viewer") == [views(1, [7, 7, 26, 27])]
+  })
+}
+
 test "the latest step can be viewed after its workers have left, until a new run begins" {
   with_broker(() => {
     join_both()
