@@ -44,6 +44,11 @@ Needs:
 - The list of needs that's worked out for a block has exactly its cells that some viewer is subscribed to, and any list that a worker is sent is the one for its own block.
 - When a viewer sets its views, it's subscribed to just their cells. Its change leaves the others' subscriptions alone, and one that's refused changes none. The shared state takes a subscription exactly when all viewers' views together are at most 1,024, and fit the allowance of memory that they're checked against.
 - Each change to the subscriptions, and each newly completed step, raises the counter that connections watch for it.
+- A worker's needs are only worked out once its last list is marked as acknowledged and its rest is over, whether or not it looks. Each time starts a rest of just the length that PROTOCOL.md gives.
+- A look is only answered once the worker's needs have just been worked out, or that counter hasn't moved since they were, or it's still in that rest.
+
+Waiting:
+- Large copies wait their turn in lines, and no line has both workers and viewers in it.
 
 ### Where the proofs stop
 - They start from a parsed frame, and end at the values that a frame is written from. A view's cells are followed all the way to the connection.
@@ -55,12 +60,14 @@ Needs:
 ## What's only tested
 - Reading and writing frames, the settings, the timeouts, and the limits on a frame and on one viewer's views.
 - That a connection admits every valid worker or viewer, and holds its block or its subscription just until it ends.
+- That each `A` and `L` is counted, that a look is answered promptly, and that planes don't wait behind large views.
 - That connections wake, and send steps and needs when they're due, which for needs goes by comparing SHA-256 digests, and that a viewer gets no more steps than it asked for.
 - That steps keep completing while workers lag.
 - The whole path from socket to socket. On a simulated network, the real program is compared with a plain broker while clients come and go at random. Other tests have clients act at once, or complete a step in the middle of an assembly.
 - These are tried on the built program, by the scripts in test/:
   - real_size.py: stalled viewers hold up nobody, the views' allowance is an eighth of the memory, and 1,024 workers and frames of 1 GiB work.
-  - pace.py: workers join promptly, and keep their pace beside idle or restless viewers.
+  - pace.py: workers join promptly, and keep their pace beside idle or restless viewers. Frames, looks and planes don't wait for views of the whole grid.
+  - needs.py: a Python worker that looks once a step gets its current needs, and a list comes as its rest ends.
   - memory.py: a shortage costs steps and not workers, some steps still get through, and a worker's connection doesn't grow with the views.
   - python_client.py: a Python viewer gets the steps that it asked for as its views change.
 

@@ -84,6 +84,10 @@ fn Worker.wait(self, edit connection: Connection) -> listener.InputWaitResult {
 }
 
 fn Worker.handle(edit self, edit connection: Connection, header: Header) {
+  // No frame is answered here, or changes when needs are due, so none gets around `catch_up`.
+  claim never uses wire.ok_frame
+  claim @rests_until == old @rests_until and @demand_version == old @demand_version
+
   match header.kind {
     :publish => @publish(edit connection, header)
     :acknowledge => {
@@ -148,6 +152,7 @@ fn Worker.tell_needs(edit self, edit connection: Connection) {
   }
 
   claim if succeeds { @told_needs == old @told_needs or Connection.send returned _ }
+  claim if succeeds and Connection.send called { not @has_acknowledged }
 
   // The rest is as long as the broker says, and a slow send doesn't put its start off.
   claim before Clock.monotonic() { Connection.send never called }
