@@ -1,22 +1,25 @@
 # Notes
 
 ## Open questions
-None.
+- Should a `P` be allowed more than 1 GiB when it only answers the needs? Entries may overlap, so a list can add up to more than that though the block doesn't. For now the limit wins: answering such a list entry by entry is error 7, and the worker has to send fewer, larger parts.
 
 ## Rules that must always hold
-1. Every cell that I'm shown comes from the worker that owns it, never from a neighbor's copy, and no cell has two owners.
+1. Every value that I'm shown is its owner's, for the field that I asked for and the step that it's labeled with. It never comes from a neighbor's copy, and no cell has two owners.
 2. A view never mixes time steps or runs, and within a run my steps never go backward. A run's number that comes back after another run begins a new run.
-3. I get exactly the cells that I asked for, in my axis order, however the grid is divided among workers.
+3. I get exactly the cells that I asked for, in my axis order, however the grid is divided into blocks and parts.
 4. If I watch slowly, I miss whole steps, and the simulation never waits for me.
-5. My worker is told that a cell isn't needed exactly when nobody is subscribed to it, after the short rest that PROTOCOL.md gives. If it leaves out a cell that somebody does need, they miss that step, and never see a made-up value.
+5. My worker is told that a field of a cell is needed exactly when somebody is subscribed to that field there, give or take the short rest that PROTOCOL.md gives. If it leaves out a value that somebody does need, they miss that step, and never see a made-up value.
 6. When my worker looks at its needs, it learns what viewers want now, give or take the rest, however often they've changed their minds since its last look. A look never waits out the rest, and never waits for a viewer.
 7. However often my worker looks, its needs are worked out no more often than the rest allows, and lists never pile up while it isn't reading.
+8. Workers and viewers that never send `F` work as they did before there were fields, and no slower. They deal in field 0 alone.
 
 ## Other rules
 The owner has decided these:
 - There's no sign-in, and viewers aren't rationed beyond the limits on views. The broker is for a trusted network. Anyone who can reach it may watch or claim free cells, and viewers can take every connection, hold the whole allowance for views, or slow the workers by resubscribing flat out.
 - A step waits for the whole grid. A worker that stops reporting therefore stops all views, though never another worker.
-- A broker serves one grid, whose cells are opaque and of one size. Several fields go side by side in a cell.
+- A broker serves one grid, with 1 to 64 named fields. Each has its own size, and its values are opaque. A worker owns every field of its block.
+- One `P` is a worker's whole report of a step, whichever fields it has. Where parts of one field overlap, the earliest counts. A viewer misses a step just when a value in its views was in none of its owner's parts, and nothing is filled in from another field or step.
+- Nothing of a refused frame counts.
 - A restart under the same number is the same run. It shows nothing until it passes the old latest step.
 
 And these follow from the design:
@@ -28,3 +31,4 @@ And these follow from the design:
 - A viewer whose views take up to 8 MiB together, as a plane's usually do, doesn't wait behind viewers with larger ones.
 - A viewer that closes its sending side is disconnected.
 - When memory is short, the oldest open steps come first, and the log says what's lost. Later steps are given up to make room for them, and so is a step whose frame doesn't fit, even the run's last. If that's the oldest, it loses just that frame's cells, and the viewers that need them miss it. The worker goes on, even if its frame is too large to hold, unless it pauses for seconds in the middle of a frame while memory is over half full. A viewer is disconnected if there's no memory to assemble its views, which takes about three copies of them.
+- When memory is short, a frame's parts are kept or dropped together, and a bad part is refused either way. Later steps make way once a frame's first part is found good, and stay given up if the frame is then refused or cut off.
