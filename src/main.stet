@@ -5,6 +5,7 @@ import net
 import tasks
 import server/listener
 import ./broker { Broker, Hub }
+import ./fields { Fields }
 import ./grid { CellSize }
 import ./piece
 import ./talk
@@ -23,15 +24,29 @@ claim never uses piece.Piece.new except [worker.Worker.publish]
 claim never uses piece.Piece.without_cells except [worker.Worker.publish]
 
 data Options is cli.Cli {
-  listen: net.Address,             // where workers and viewers connect
-  grid: Text,                      // the number of cells along each axis, such as 100x80x20
-  cell_size: CellSize = 8,         // the number of bytes in a cell
+  listen: net.Address,  // where workers and viewers connect
+  grid: Text,  // the number of cells along each axis, such as 100x80x20
+  fields: Text?,  // each field's name and bytes per cell, such as pressure:8,water:4
+  cell_size: CellSize?,  // the bytes per cell of the one field, without --fields (default: 8)
   open_steps: OpenStepLimit = 16,  // how many steps to hold while they wait for a slower worker
+}
+
+fn Options.served_fields(self) -> Fields {
+  setting = @fields else return fields.single(@cell_size else 8)
+  if @cell_size is not none {
+    fail cli.invalid("slices", "--fields can't go with --cell-size")
+  }
+
+  fields.parse(setting) else fail cli.invalid(
+    "slices",
+    "--fields needs 1 to 64 different names, each with a size of 1 to 1024, as in pressure:8,water:4. A name is 1 to 32 of a-z, 0-9 and _",
+  )
 }
 
 fn main() {
   options = cli.read<Options>("slices")
-  served_grid = grid.parse(options.grid, options.cell_size)
+  served_fields = options.served_fields()
+  served_grid = grid.parse(options.grid, served_fields.first().cell_size)
     else fail cli.invalid("slices", "--grid needs three sides of 1 to 1000000, as in 100x80x20")
 
   with Hub = Broker.new(served_grid, options.open_steps) {

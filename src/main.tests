@@ -76,6 +76,11 @@ test "a setting that's out of range is refused, and not adjusted" {
     "--grid 4x3x2 --cell-size 1025",
     "--grid 4x3x2 --open-steps 1",
     "--grid 4x3x2 --open-steps 1025",
+    "--grid 4x2x1 --fields a:1,a:2",
+    "--grid 4x2x1 --fields a:0",
+    "--grid 4x2x1 --fields A:1",
+    "--grid 4x2x1 --fields a",
+    "--grid 4x2x1 --fields a:8 --cell-size 8",
   )
   scenarios.run(main, autostart: false, () => {
     expect scenarios.run_command("--listen 127.0.0.1:8090 {flags}").exit_code == 2
