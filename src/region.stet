@@ -89,6 +89,57 @@ pub fn Region.share_size(self, block: Block) -> Int {
   if @clip(block) is some(part) { part.cell_count() } else { 0 }
 }
 
+fn Span.contains(self, at: Int) -> Bool {
+  @first <= at <= @last() and (at - @first) % @spacing == 0
+}
+
+// Returns the first coordinate from `low` to `high` that both spans have.
+fn first_shared(sparse: Span, dense: Span, low: Coordinate, high: Coordinate) -> Coordinate? {
+  claim if result is some(at) { low <= at <= high and sparse.has(at) and dense.has(at) }
+  claim every at: Int {
+    if low <= at <= high and sparse.has(at) and dense.has(at) {
+      result is some(first) and first <= at
+    }
+  }
+
+  for i in sparse.count_below(low)..sparse.count {
+    at = sparse.first + i * sparse.spacing
+    if at > high { return none }
+    if dense.contains(at) { return at }
+  }
+
+  none
+}
+
+// The coordinates that two spans share are evenly spaced, so the first two give the rest.
+fn Span.intersect(self, other: Span) -> Span? {
+  require 0 <= @first, @last() < reach
+  claim every at: Int {
+    (result is some(shared) and shared.has(at)) == (@has(at) and other.has(at))
+  }
+
+  (low, high) = (max(@first, other.first), min(@last(), other.last()))
+  (sparse, dense) = if @spacing >= other.spacing { (self, other) } else { (other, self) }
+  first = try first_shared(sparse, dense, low, high)
+  second = first_shared(sparse, dense, first + 1, high) else return Span { first, count: 1 }
+  spacing = second - first
+  Span { first, count: (high - first) / spacing + 1, spacing }
+}
+
+// Returns the cells that are in both regions, or none if there aren't any. This one has to be
+// inside the grid.
+pub fn Region.intersect(self, other: Region) -> Region? {
+  claim every x: Int, y: Int, z: Int {
+    (result is some(shared) and shared.has(x, y, z)) == (@has(x, y, z) and other.has(x, y, z))
+  }
+
+  Region {
+    x: try @x.intersect(other.x),
+    y: try @y.intersect(other.y),
+    z: try @z.intersect(other.z),
+  }
+}
+
 pub fn Span.includes(self, other: Span) -> Bool {
   claim result == every at: Int {
     if other.has(at) { @has(at) }

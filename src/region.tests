@@ -34,6 +34,25 @@ test "a span includes another just when it has all of its coordinates" {
   }
 }
 
+test "two spans share just the coordinates that both have, whatever their spacings" {
+  spans = small_spans()
+  for inside in spans.filter(span => span.first >= 0) {
+    for other in spans {
+      shared = inside.intersect(other).map(span => coordinates(span)) else []
+      expect shared == coordinates(inside).filter(at => coordinates(other).has(at))
+    }
+  }
+}
+
+test "spans at their limits may share coordinates that are far apart" {
+  inside = Span { first: 0, count: 1000, spacing: 1001 }
+  expect inside.intersect(Span { first: -999_000, count: reach, spacing: 999 })
+    == Span { first: 0, count: 2, spacing: 999_999 }
+  expect inside.intersect(Span { first: -reach, count: reach, spacing: reach })
+    == Span { first: 0, count: 1 }
+  expect inside.intersect(Span { first: -reach, count: reach }) is none
+}
+
 test "a region is inside the grid only if its last cell is" {
   one = Span { first: 0, count: 1 }
   grid = Grid { x: 1, y: 7, z: 1, cell_size: 8 }
