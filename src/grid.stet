@@ -7,8 +7,7 @@ pub const max_cell_size = 1024
 pub type Side = Int where 1 <= it <= max_side
 pub type CellSize = Int where 1 <= it <= max_cell_size
 
-// A cell is `cell_size` bytes, which the broker copies and never interprets.
-pub data Grid { x: Side, y: Side, z: Side, cell_size: CellSize }
+pub data Grid { x: Side, y: Side, z: Side }
 
 // The coordinates along one axis from `first` up to, but not including, `end`.
 pub data Extent { first: Int, end: Int } where 0 <= first < end <= max_side
@@ -58,12 +57,12 @@ pub fn Grid.has_block(self, block: Block) -> Bool {
 }
 
 // Reads a size such as "100x80x20".
-pub fn parse(size: Str, cell_size: CellSize) -> Grid? {
+pub fn parse(size: Str) -> Grid? {
   [x, y, z] = size.split('x').list() else return none
-  Grid { x: try parse_side(x), y: try parse_side(y), z: try parse_side(z), cell_size }
+  Grid { x: try parse_side(x), y: try parse_side(y), z: try parse_side(z) }
 }
 
 fn parse_side(text: Str) -> Side? { Side.of(try text.parse_digits(10)) }
 
-expect parse("100x80x20", 8) == Grid { x: 100, y: 80, z: 20, cell_size: 8 }
-expect parse(each("", "4x4", "4x4x4x4", "4x0x4", "4x-1x4", "4x4x1000001"), 8) is none
+expect parse("100x80x20") == Grid { x: 100, y: 80, z: 20 }
+expect parse(each("", "4x4", "4x4x4x4", "4x0x4", "4x-1x4", "4x4x1000001")) is none

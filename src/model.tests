@@ -1,5 +1,7 @@
 // A slow, plain account of layouts, which calls none of the broker's functions.
+import ./fields { Field }
 import ./grid { Block, CellSize, Extent }
+import ./parts { Part, Selection }
 import ./patch { Layout, Order, Patch }
 import ./region { Region, Span }
 
@@ -48,6 +50,14 @@ pub fn true_patch(layout: Layout, step: Int, cell_size: CellSize) -> Patch {
     cell_size,
     bytes: cells_of(layout).flat_map(cell => value_of(cell, step, cell_size)),
   }
+}
+
+pub fn part_of(take patch: Patch, number: u8 = 0) -> Part {
+  Part { field: Field { number, cell_size: patch.cell_size }, patch }
+}
+
+pub fn view_of(layout: Layout, cell_size: CellSize, number: u8 = 0) -> Selection {
+  Selection { field: Field { number, cell_size }, layout }
 }
 
 // `spans` has the first coordinate, the count and the spacing for x, y and z.

@@ -60,8 +60,12 @@ pub fn size_of(layout: Layout, cell_size: CellSize) -> PatchSize? {
 }
 
 pub fn Patch.zeroed(layout: Layout, cell_size: CellSize) -> Patch {
+  Patch.filled(layout, cell_size, 0)
+}
+
+pub fn Patch.filled(layout: Layout, cell_size: CellSize, byte: u8) -> Patch {
   size = size_of(layout, cell_size) else panic("a layout's size is checked as it's read")
-  Patch { layout, cell_size, bytes: List.filled(size, u8(0)) }
+  Patch { layout, cell_size, bytes: List.filled(size, byte) }
 }
 
 // Returns the patch without the cells that are outside `block`, or none if that leaves nothing.

@@ -55,7 +55,7 @@ test "spans at their limits may share coordinates that are far apart" {
 
 test "a region is inside the grid only if its last cell is" {
   one = Span { first: 0, count: 1 }
-  grid = Grid { x: 1, y: 7, z: 1, cell_size: 8 }
+  grid = Grid { x: 1, y: 7, z: 1 }
   expect Region { x: one, y: Span { first: 0, count: 3, spacing: 3 }, z: one }.is_inside(grid)
   expect not Region { x: one, y: Span { first: 1, count: 3, spacing: 3 }, z: one }.is_inside(grid)
   expect not Region { x: one, y: one, z: Span { first: -1, count: 2 } }.is_inside(grid)

@@ -21,7 +21,7 @@ pub type Snapshot {
   claim every i in 0..@pieces.size, j in 0..i { not @pieces[i].block.overlaps(@pieces[j].block) }
   claim every piece in @pieces { @grid.has_block(piece.block) }
   claim @unreported_cells == @grid.cell_count() - @pieces.sum(piece => piece.block.cell_count())
-  claim @cells_size == @pieces.sum(piece => Int(piece.cells_size()))
+  claim @cells_size == @pieces.sum(piece => Int(piece.cells_size))
 
 pub fn Snapshot.new(step: u64, grid: Grid) -> Snapshot {
   Snapshot { step, grid, unreported_cells: grid.cell_count() }
@@ -44,7 +44,7 @@ pub fn Snapshot.add(edit self, take piece: Piece) {
   if @pieces.any(other => piece.block.overlaps(other.block)) { return }
   proof fit_in_grid(@pieces + [piece], @grid)
   @unreported_cells -= piece.block.cell_count()
-  @cells_size = @cells_size.checked_add(piece.cells_size()) else panic("the cells fit in memory")
+  @cells_size = @cells_size.checked_add(piece.cells_size) else panic("the cells fit in memory")
   @pieces.push(piece)
 }
 

@@ -1,6 +1,7 @@
 // Greets each connection, and hands it on by its first frame.
 import net
 import server/listener { Connection }
+import ./fields { Field }
 import ./frames
 import ./grid { Grid }
 import ./refusal { Refusal }
@@ -16,18 +17,21 @@ pub const options: listener.Options = listener.Options {
   queues_new_callers: false,  // A simulation's workers all connect at once, and stay.
 }
 
-pub fn handle_connection(edit connection: Connection, grid: Grid) fails listener.EndReason {
+pub fn handle_connection(edit connection: Connection, grid: Grid, field: Field)
+    fails listener.EndReason {
   _hold = Room.hold(room.connection_size)
-  connection.send(wire.grid_frame(grid))
-  serve(edit connection, grid) catch Refusal(refusal) { connection.send(wire.error_frame(refusal)) }
+  connection.send(wire.grid_frame(grid, field.cell_size))
+  serve(edit connection, grid, field) catch Refusal(refusal) {
+    connection.send(wire.error_frame(refusal))
+  }
 }
 
-fn serve(edit connection: Connection, grid: Grid) {
+fn serve(edit connection: Connection, grid: Grid, field: Field) {
   connection.mark_idle()
   header = frames.read_header(edit connection)
   match header.kind {
-    :join => worker.serve(edit connection, grid, header)
-    :subscribe | :ready => viewer.serve(edit connection, grid, header)
+    :join => worker.serve(edit connection, field, header)
+    :subscribe | :ready => viewer.serve(edit connection, grid, field, header)
     :publish | :acknowledge | :look => fail Refusal.malformed
   }
 }

@@ -8,7 +8,7 @@ data Run {
 }
 
 fn new_run(max_open: OpenStepLimit) -> Run {
-  Run { timeline: Timeline.new(Grid { x: 3, y: 1, z: 1, cell_size: 1 }, max_open) }
+  Run { timeline: Timeline.new(Grid { x: 3, y: 1, z: 1 }, max_open) }
 }
 
 // `width` is for a worker that has taken over its neighbors' cells.
@@ -97,9 +97,9 @@ test "a step that was begun under another division of the grid is given up" {
 
 test "later steps that hold cells make way for an open one, newest first" {
   var run = new_run(8)
-  cell = model.true_patch(model.layout_of([0, 1, 1, 0, 1, 1, 0, 1, 1]), 0, 1)
+  cell = model.part_of(model.true_patch(model.layout_of([0, 1, 1, 0, 1, 1, 0, 1, 1]), 0, 1))
   for step in [1, 2, 4, 5] {
-    _ = run.timeline.report(Piece.new(u64(step), block_of([0, 1, 0, 1, 0, 1]), cell), none)
+    _ = run.timeline.report(Piece.new(u64(step), block_of([0, 1, 0, 1, 0, 1]), [cell]), none)
   }
 
   run.report(0, 6)

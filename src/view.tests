@@ -1,7 +1,9 @@
 import random
 import ./grid { Block, Grid }
-import ./model { block_of, bordered_patch, cells_of, is_in, layout_of, true_patch }
-import ./patch { Order }
+import ./model {
+  block_of, bordered_patch, cells_of, is_in, layout_of, part_of, true_patch, view_of,
+}
+import ./patch { Layout, Order }
 import ./piece { Piece }
 
 // Cuts the grid in two, and then cuts the parts again, so that borders needn't line up.
@@ -37,12 +39,13 @@ fn random_view(edit rng: random.Rng, grid: Grid) -> Layout {
 
 test "a view is the same however the grid is divided, and has no border's value" (seed: u64) {
   var rng = random.new(seed)
-  grid = Grid { x: 7, y: 6, z: 5, cell_size: 3 + rng.below(6) }
+  grid = Grid { x: 7, y: 6, z: 5 }
+  cell_size = 3 + rng.below(6)
   var snapshot = Snapshot.new(4, grid)
   for block in random_blocks(edit rng, grid) {
     expect not snapshot.is_complete()
-    sent = bordered_patch(block, rng.below(3), Order.all[rng.below(6)], 4, grid.cell_size)
-    snapshot.add(Piece.new(4, block, sent))
+    sent = bordered_patch(block, rng.below(3), Order.all[rng.below(6)], 4, cell_size)
+    snapshot.add(Piece.new(4, block, [part_of(sent)]))
   }
 
   expect snapshot.is_complete()
@@ -50,13 +53,13 @@ test "a view is the same however the grid is divided, and has no border's value"
     random_view(edit rng, grid),
     layout_of([0, 7, 1, 0, 6, 1, 0, 5, 1], Order.all[rng.below(6)]),
   ]
-  expect assemble_all(snapshot, views, grid.cell_size)
-    == views.map(view => true_patch(view, 4, grid.cell_size))
+  expect assemble_all(snapshot, views.map(view => view_of(view, cell_size)))
+    == views.map(view => true_patch(view, 4, cell_size))
 }
 
 test "a view is assembled just when all of its cells were sent" (seed: u64) {
   var rng = random.new(seed)
-  grid = Grid { x: 5, y: 4, z: 3, cell_size: 4 }
+  grid = Grid { x: 5, y: 4, z: 3 }
   var snapshot = Snapshot.new(0, grid), sent_cells = List<model.Cell>()
   for block in random_blocks(edit rng, grid) {
     sent = if rng.below(2) == 0 {
@@ -65,29 +68,65 @@ test "a view is assembled just when all of its cells were sent" (seed: u64) {
       layout_of([0, 5, 1, 0, 4, 1, 0, 3, 1])
     }
 
-    snapshot.add(Piece.new(0, block, true_patch(sent, 0, 4)))
+    snapshot.add(Piece.new(0, block, [part_of(true_patch(sent, 0, 4))]))
     sent_cells.append(cells_of(sent).filter(cell => is_in(cell, block)))
   }
 
   for _ in 0..10 {
     view = random_view(edit rng, grid)
     if cells_of(view).all(cell => sent_cells.has(cell)) {
-      expect assemble_all(snapshot, [view], 4) == [true_patch(view, 0, 4)]
+      expect assemble_all(snapshot, [view_of(view, 4)]) == [true_patch(view, 0, 4)]
     } else {
-      expect assemble_all(snapshot, [view], 4) is none
+      expect assemble_all(snapshot, [view_of(view, 4)]) is none
     }
   }
 }
 
 test "a neighbor's copy never stands in for a cell that its owner left out" {
   left = block_of([0, 2, 0, 1, 0, 1])
-  var snapshot = Snapshot.new(0, Grid { x: 4, y: 1, z: 1, cell_size: 4 })
-  snapshot.add(Piece.new(0, left, bordered_patch(left, 1, :xyz, 0, 4)))
+  var snapshot = Snapshot.new(0, Grid { x: 4, y: 1, z: 1 })
+  snapshot.add(Piece.new(0, left, [part_of(bordered_patch(left, 1, :xyz, 0, 4))]))
   snapshot.add(Piece.without_cells(0, block_of([2, 2, 0, 1, 0, 1])))
 
   owned = layout_of([0, 2, 1, 0, 1, 1, 0, 1, 1])
   copied = layout_of([2, 1, 1, 0, 1, 1, 0, 1, 1])
-  expect assemble_all(snapshot, [owned], 4) == [true_patch(owned, 0, 4)]
-  expect assemble_all(snapshot, [copied], 4) is none
-  expect assemble_all(snapshot, [owned, copied], 4) is none
+  expect assemble_all(snapshot, [view_of(owned, 4)]) == [true_patch(owned, 0, 4)]
+  expect assemble_all(snapshot, [view_of(copied, 4)]) is none
+  expect assemble_all(snapshot, [view_of(owned, 4), view_of(copied, 4)]) is none
+}
+
+test "each value is from the earliest of its owner's parts that has it, and none is made up" (
+  seed: u64,
+) {
+  var rng = random.new(seed)
+  grid = Grid { x: 7, y: 4, z: 2 }
+  var snapshot = Snapshot.new(0, grid), values = Map<(u8, model.Cell), List<u8>>()
+  for block in random_blocks(edit rng, grid) {
+    var sent = List<parts.Part>()
+
+    // Each part has other values, and two of the fields are of one size.
+    for number in 0..rng.below(200) {
+      field = u8(rng.below(3))
+      cells = true_patch(random_view(edit rng, grid), number, 4 + Int(field) / 2)
+      sent.push(part_of(cells, field))
+      for cell in cells_of(cells.layout).filter(cell => is_in(cell, block)) {
+        _ = values.get_or_insert((field, cell), model.value_of(cell, number, cells.cell_size))
+      }
+    }
+
+    snapshot.add(Piece.new(0, block, sent))
+  }
+
+  for _ in 0..30 {
+    field = u8(rng.below(3))
+    view = view_of(random_view(edit rng, grid), 4 + Int(field) / 2, field)
+    keys = cells_of(view.layout).map(cell => (field, cell))
+    if keys.all(key => values.has(key)) {
+      bytes = keys.flat_map(key => copy values[key])
+      expect assemble_all(snapshot, [view])
+        == [Patch { layout: view.layout, cell_size: view.field.cell_size, bytes }]
+    } else {
+      expect assemble_all(snapshot, [view]) is none
+    }
+  }
 }

@@ -6,9 +6,11 @@ import server/listener { Connection }
 import server/slots
 import ./broker { Hub, Subscriber, step_completed }
 import ./demand { Wanted }
+import ./fields { Field }
 import ./frames
 import ./grid { Grid }
-import ./patch { Layout, Patch }
+import ./parts { Selection }
+import ./patch { Patch }
 import ./refusal { Refusal }
 import ./view
 import ./wire { Header }
@@ -17,22 +19,23 @@ import ./work
 unique type Viewer {
   subscriber: Subscriber,
   grid: Grid,
-  views: List<Layout> = [],
+  field: Field,
+  views: List<Selection> = [],
   views_size: Int = 0,  // how many bytes the views' cells take together
   steps_wanted: u32 = 0,
   // the last step that was sent, or found to lack a cell, for these views
   last_serial: Int? = none,
 }
-  claim every each in @views { each.region.is_inside(@grid) }
-  claim @views_size == @views.sum(each => each.region.cell_count() * @grid.cell_size)
+  claim every each in @views { each.layout.region.is_inside(@grid) }
+  claim @views_size == @views.sum(each => each.layout.region.cell_count() * each.field.cell_size)
 
 data Delivery { run: u64, step: u64, views: Frozen<List<Patch>> }
 
-pub fn serve(edit connection: Connection, grid: Grid, first_header: Header) {
+pub fn serve(edit connection: Connection, grid: Grid, field: Field, first_header: Header) {
   // It never stands in the workers' line.
   claim before slots.run_when_free(line) { line != "frames" }
 
-  var viewer = Viewer { subscriber: Hub.add_viewer(), grid }
+  var viewer = Viewer { subscriber: Hub.add_viewer(), grid, field }
   viewer.handle(edit connection, first_header)
   loop {
     connection.mark_idle()
@@ -58,6 +61,7 @@ fn Viewer.handle(edit self, edit connection: Connection, header: Header) {
     :subscribe => {
       @subscribe(
         wire.parse_subscribe(frames.read_body(edit connection, header, wire.max_subscribe_size))
+          .map(layout => Selection { field: @field, layout })
       )
       connection.send(wire.ok_frame())
     }
@@ -67,24 +71,23 @@ fn Viewer.handle(edit self, edit connection: Connection, header: Header) {
   }
 }
 
-fn Viewer.subscribe(edit self, take views: List<Layout>) {
+fn Viewer.subscribe(edit self, take views: List<Selection>) {
   // The workers are asked for just the cells that this viewer will be sent.
   claim before Hub.subscribe(id, wanted, _) {
-    id == old @subscriber.id
-      and wanted.map(each => each.region) == views.map(each => each.region)
-      and every each in wanted {
-        each.size == each.region.cell_count() * (old @grid).cell_size
-      }
+    id == old @subscriber.id and wanted.size == views.size and every i, each in wanted {
+      each.region == views[i].layout.region
+        and each.size == each.region.cell_count() * views[i].field.cell_size
+    }
   }
 
   claim if succeeds {
     Hub.subscribe returned _ and @views == old views and @last_serial is none
   }
 
-  if not views.all(each => each.region.is_inside(@grid)) { fail Refusal.outside_grid }
+  if not views.all(each => each.layout.region.is_inside(@grid)) { fail Refusal.outside_grid }
   wanted = views.map(each => {
-    size = patch.size_of(each, @grid.cell_size) else fail Refusal.too_large
-    Wanted { region: each.region, size }
+    size = patch.size_of(each.layout, each.field.cell_size) else fail Refusal.too_large
+    Wanted { region: each.layout.region, size }
   })
 
   views_size = wanted.sum(each => Int(each.size))
@@ -152,7 +155,7 @@ fn Viewer.assemble_latest(edit self) -> Delivery? {
     any Hub.latest() returned some((run, snapshot)) {
       sent.run == run
         and sent.step == snapshot.step
-        and view.are_views(sent.views, snapshot, @views, @grid.cell_size)
+        and view.are_views(sent.views, snapshot, @views)
     }
   }
 
@@ -160,7 +163,7 @@ fn Viewer.assemble_latest(edit self) -> Delivery? {
   claim if succeeds and result is none {
     Hub.latest returned none
       or any Hub.latest() returned some((_, snapshot)) {
-        any each in @views { not view.was_sent(snapshot, each.region) }
+        any each in @views { not view.was_sent(snapshot, each.field, each.layout.region) }
       }
   }
 
@@ -169,10 +172,10 @@ fn Viewer.assemble_latest(edit self) -> Delivery? {
   @last_serial = Hub.serial()
   (run, snapshot) = try Hub.latest()
   views = work.run(@views_size, () => {
-    view.assemble_all(snapshot, @views, @grid.cell_size).map(patches => Frozen.of(patches))
+    view.assemble_all(snapshot, @views).map(patches => Frozen.of(patches))
   })
 
-  prove if views is some(patches) { view.are_views(patches, snapshot, @views, @grid.cell_size) }
+  prove if views is some(patches) { view.are_views(patches, snapshot, @views) }
 
   Delivery { run, step: snapshot.step, views: try views }
 }

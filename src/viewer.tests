@@ -1,9 +1,10 @@
 // A large view is assembled on a helper thread, so workers may act in the middle of it.
 import ./broker { Broker }
-import ./model { block_of, layout_of }
+import ./model { block_of, layout_of, part_of, view_of }
+import ./patch { Layout }
 import ./piece { Piece }
 
-const big_grid = Grid { x: 50, y: 50, z: 40, cell_size: 1 }
+const big_grid = Grid { x: 50, y: 50, z: 40 }
 
 fn everything() -> Layout { layout_of([0, 50, 1, 0, 50, 1, 0, 40, 1]) }
 
@@ -14,12 +15,18 @@ fn cells_at(run: u64, step: u64) -> Patch {
 // A worker that owns the whole grid joins, reports one step and leaves.
 fn complete(run: u64, step: u64) {
   ownership = Hub.join(run, block_of([0, 50, 0, 50, 0, 40]))
-  Hub.report(Piece.new(step, ownership.block, cells_at(run, step)), none)
+  Hub.report(Piece.new(step, ownership.block, [part_of(cells_at(run, step))]), none)
 }
 
 fn ready_viewer() -> Viewer {
-  var viewer = Viewer { subscriber: Hub.add_viewer(), grid: big_grid, steps_wanted: 10 }
-  viewer.subscribe([everything()])
+  var viewer = Viewer {
+    subscriber: Hub.add_viewer(),
+    grid: big_grid,
+    field: view_of(everything(), 1).field,
+    steps_wanted: 10,
+  }
+
+  viewer.subscribe([view_of(everything(), 1)])
   viewer
 }
 

@@ -1,7 +1,7 @@
 // The protocol's frames. Each is a letter for its kind, the size of its body as a u32, and then the
 // body. All numbers are little-endian.
 import cursor { Cursor }
-import ./grid { Block, Extent, Grid, max_side }
+import ./grid { Block, CellSize, Extent, Grid, max_side }
 import ./patch { Layout, Order }
 import ./refusal { Refusal }
 import ./region { Coordinate, Count, Region, Spacing, Span }
@@ -100,11 +100,9 @@ fn read_span(edit input: Cursor) -> Span {
   Span { first, count, spacing }
 }
 
-pub fn grid_frame(grid: Grid) -> List<u8> {
+pub fn grid_frame(grid: Grid, cell_size: CellSize) -> List<u8> {
   var body = List<u8>()
-  for number in [protocol_version, grid.x, grid.y, grid.z, grid.cell_size] {
-    body.put_le32(u32(number))
-  }
+  for number in [protocol_version, grid.x, grid.y, grid.z, cell_size] { body.put_le32(u32(number)) }
 
   frame('G', body)
 }

@@ -5,8 +5,9 @@ import server/config
 import server/listener { Connection }
 import server/slots
 import ./broker { Hub, Ownership, demand_changed }
+import ./fields { Field }
 import ./frames
-import ./grid { Grid }
+import ./parts { Part }
 import ./patch { Patch }
 import ./piece { Piece }
 import ./refusal { Refusal }
@@ -16,7 +17,7 @@ import ./work
 
 unique type Worker {
   ownership: Ownership,
-  grid: Grid,
+  field: Field,
   buffer: Hold,  // for the connection's buffer
   last_step: u64? = none,
   is_short_of_memory: Bool = false,
@@ -28,7 +29,7 @@ unique type Worker {
   unanswered_looks: Size = 0,
 }
 
-pub fn serve(edit connection: Connection, grid: Grid, join_header: Header) {
+pub fn serve(edit connection: Connection, field: Field, join_header: Header) {
   // A worker only ever reports the block that it asked for, and was granted.
   claim before Hub.join(run, block) {
     last wire.parse_join returned asked and run == asked.run and block == asked.block
@@ -48,7 +49,7 @@ pub fn serve(edit connection: Connection, grid: Grid, join_header: Header) {
   join = wire.parse_join(frames.read_body(edit connection, join_header, wire.join_size))
   var worker = Worker {
     ownership: Hub.join(join.run, join.block),
-    grid,
+    field,
     buffer: Room.hold(0),
     rests_until: Clock.monotonic(),
   }
@@ -185,13 +186,16 @@ fn Worker.publish(edit self, edit connection: Connection, header: Header) {
   claim before Hub.report(piece, _) {
     last wire.parse_publish returned frame
       and if frame.layout is some(layout) {
-        (Worker.find_room returned false and piece.patch is none)
+        (Worker.find_room returned false and piece.parts.is_empty())
           or (last Connection.read_exact returned bytes
             and any Worker.keep(_, _, sent) returned kept {
-              sent.layout == layout and sent.bytes == bytes and piece == kept
+              sent.size == 1
+                and sent[0].patch.layout == layout
+                and sent[0].patch.bytes == bytes
+                and piece == kept
             })
       } else {
-        piece.patch is none
+        piece.parts.is_empty()
       }
   }
 
@@ -211,16 +215,18 @@ fn Worker.publish(edit self, edit connection: Connection, header: Header) {
   if @last_step is some(last) and step <= last { fail Refusal.old_step }
 
   piece = if layout is some(sent) {
-    size = patch.size_of(sent, @grid.cell_size) else fail Refusal.too_large
+    size = patch.size_of(sent, @field.cell_size) else fail Refusal.too_large
     if size != header.body_size - head.size { fail Refusal.malformed }
     if @find_room(step, size) {
       _arriving = Room.hold_frame(size)
       if @buffer.size < size <= room.max_buffered_size { @buffer = Room.hold(size) }
-      @keep(step, Patch {
+      cells = Patch {
         layout: sent,
-        cell_size: @grid.cell_size,
+        cell_size: @field.cell_size,
         bytes: connection.read_exact(size),
-      })
+      }
+
+      @keep(step, [Part { field: @field, patch: cells }])
     } else {
       frames.skip(edit connection, size)
       Piece.without_cells(step, @ownership.block)
@@ -234,12 +240,12 @@ fn Worker.publish(edit self, edit connection: Connection, header: Header) {
   @last_step = step
 }
 
-fn Worker.keep(self, step: u64, sent: Patch) -> Piece {
+fn Worker.keep(self, step: u64, sent: [Part]) -> Piece {
   claim if succeeds { result.step == step and result.block == @ownership.block }
   claim if succeeds { result.is_cropped_from(sent) }
 
   block = @ownership.block
-  work.crop_in_turn(sent.bytes.size, () => Piece.new(step, block, sent))
+  work.crop_in_turn(sent.sum(part => part.patch.bytes.size), () => Piece.new(step, block, sent))
 }
 
 // Returns whether there's memory for a frame with `size` bytes of cells. Without it, viewers miss
