@@ -2,11 +2,10 @@
 must only panic explicitly
 
 import tasks
-import ./demand { Demand, ViewerId, Wanted }
+import ./demand { Demand, Need, ViewerId, Wanted }
 import ./grid { Block, Grid }
 import ./piece { Piece }
 import ./refusal { Refusal }
-import ./region { Region }
 import ./snapshot { Snapshot }
 import ./timeline { OpenStepLimit, Timeline }
 
@@ -206,12 +205,13 @@ pub fn Broker.unsubscribe(edit self, viewer: ViewerId) {
 
 pub fn Broker.demand_version(self) -> Int { @demand.version }
 
-pub fn Broker.needs(self, block: Block) -> List<Region> {
-  claim every x: Int, y: Int, z: Int {
-    (any part in result { part.has(x, y, z) }) == (block.has(x, y, z) and @demand.wants(x, y, z))
+pub fn Broker.needs(self, block: Block, field_count: Int) -> List<Need> {
+  claim every field: u8, x: Int, y: Int, z: Int {
+    (any need in result { need.has(field, x, y, z) })
+      == (field < field_count and block.has(x, y, z) and @demand.wants(field, x, y, z))
   }
 
-  @demand.needs(block)
+  @demand.needs(block, field_count)
 }
 
 // How long a worker's connection waits before it works out its needs again. That's about ten times

@@ -23,9 +23,16 @@ pub fn join(block: [Int], run: Int = 1) -> List<u8> { frame('J', wide(run) + num
 // `spans` has the first coordinate, the count and the spacing for x, y and z.
 pub fn layout(spans: [Int], order: Str = "xyz") -> List<u8> { concat([numbers(spans), order]) }
 
+// A layout with its field's number, as a view or a part has after `F`.
+pub fn of_field(field: u8, spans: [Int], order: Str = "xyz") -> List<u8> {
+  concat([[field], layout(spans, order)])
+}
+
 pub fn publish(step: Int, sent: [u8] = [], cells: [u8] = []) -> List<u8> {
   frame('P', concat([wide(step), sent, cells]))
 }
+
+pub fn ask_for_fields() -> List<u8> { frame('F', []) }
 
 pub fn acknowledge() -> List<u8> { frame('A', []) }
 

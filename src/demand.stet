@@ -1,4 +1,4 @@
-// Which cells the viewers are subscribed to, and so which ones nobody needs.
+// Which fields of which cells the viewers are subscribed to, and so which ones nobody needs.
 must only panic explicitly
 
 import ./grid { Block }
@@ -6,13 +6,20 @@ import ./patch { PatchSize }
 import ./refusal { Refusal }
 import ./region { Region }
 
-// This keeps a worker's list of needs under 37 KB, so that it fits in a socket's buffers.
+// This keeps a worker's list of needs under 38 KB, so that it fits in a socket's buffers.
 const max_views = 1024
 
 pub type ViewerId = distinct Int
 
-// A view's cells, and how many bytes they take.
-pub data Wanted { region: Region, size: PatchSize }
+// A view's field and cells, and how many bytes they take.
+pub data Wanted { field: u8, region: Region, size: PatchSize }
+
+// An entry in a worker's list of needs.
+pub data Need { field: u8, region: Region }
+
+pub spec fn Need.has(self, field: u8, x: Int, y: Int, z: Int) -> Bool {
+  @field == field and @region.has(x, y, z)
+}
 
 data Interest { viewer: ViewerId, wanted: Wanted }
 
@@ -63,8 +70,10 @@ pub spec fn Demand.has(self, viewer: ViewerId, wanted: Wanted) -> Bool {
   any interest in @interests { interest.viewer == viewer and interest.wanted == wanted }
 }
 
-pub spec fn Demand.wants(self, x: Int, y: Int, z: Int) -> Bool {
-  any interest in @interests { interest.wanted.region.has(x, y, z) }
+pub spec fn Demand.wants(self, field: u8, x: Int, y: Int, z: Int) -> Bool {
+  any interest in @interests {
+    interest.wanted.field == field and interest.wanted.region.has(x, y, z)
+  }
 }
 
 pub spec fn Demand.total_size(self) -> Int { @interests.sum(interest => Int(interest.wanted.size)) }
@@ -77,18 +86,23 @@ pub spec fn Demand.has_room(self, viewer: ViewerId, views: [Wanted], max_total_s
     and others_size + views.sum(wanted => Int(wanted.size)) <= max_total_size
 }
 
-// Returns the parts of `block` that somebody is subscribed to. Nobody needs its other cells.
-pub fn Demand.needs(self, block: Block) -> List<Region> {
-  claim every x: Int, y: Int, z: Int {
-    (any part in result { part.has(x, y, z) }) == (block.has(x, y, z) and @wants(x, y, z))
+// Returns what somebody is subscribed to in `block`, of the first `field_count` fields.
+pub fn Demand.needs(self, block: Block, field_count: Int) -> List<Need> {
+  claim every field: u8, x: Int, y: Int, z: Int {
+    (any need in result { need.has(field, x, y, z) })
+      == (field < field_count and block.has(x, y, z) and @wants(field, x, y, z))
   }
 
-  parts = @interests.filter_map(interest => interest.wanted.region.clip(block))
-  distinct_parts = Set.of(parts).keys()
-  prove every part in parts { distinct_parts.has(part) }
+  needs = @interests.filter_map(interest => interest.wanted.need_in(block, field_count))
+  distinct_needs = Set.of(needs).keys()
+  prove every need in needs { distinct_needs.has(need) }
   prove every interest in @interests {
-    if interest.wanted.region.clip(block) is some(part) { distinct_parts.has(part) }
+    if interest.wanted.need_in(block, field_count) is some(need) { distinct_needs.has(need) }
   }
 
-  distinct_parts
+  distinct_needs
+}
+
+fn Wanted.need_in(self, block: Block, field_count: Int) -> Need? {
+  if @field < field_count { Need { field: @field, region: try @region.clip(block) } } else { none }
 }

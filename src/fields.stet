@@ -32,4 +32,10 @@ fn is_name(name: Str) -> Bool {
   1 <= name.size <= max_name_size and name.bytes.all(letter => name_letters.has(letter))
 }
 
+pub fn Fields.count(self) -> Int { @cell_sizes.size }
+
+pub fn Fields.get(self, number: u8) -> Field? {
+  Field { number, cell_size: try @cell_sizes.get(Int(number)) }
+}
+
 pub fn Fields.first(self) -> Field { Field { number: 0, cell_size: @cell_sizes[0] } }

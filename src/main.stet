@@ -45,7 +45,7 @@ fn Options.served_fields(self) -> Fields {
 
 fn main() {
   options = cli.read<Options>("slices")
-  served_fields = options.served_fields()
+  served_fields = Frozen.of(options.served_fields())
   served_grid = grid.parse(options.grid)
     else fail cli.invalid("slices", "--grid needs three sides of 1 to 1000000, as in 100x80x20")
 
@@ -55,7 +55,7 @@ fn main() {
       options.listen.port,
       talk.options,
       port => Console.line("listening on {options.listen.line_with_port(port)}"),
-      connection => talk.handle_connection(edit connection, served_grid, served_fields.first()),
+      connection => talk.handle_connection(edit connection, served_grid, served_fields),
       talk.send_goodbye,
     )
     if not has_listened { tasks.quit(1) }

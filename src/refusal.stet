@@ -8,4 +8,5 @@ pub table Refusal | code: u8 | message: Str {
   full            | 5        | "the broker has no room for that"
   old_step        | 6        | "a worker's steps have to increase"
   too_large       | 7        | "a frame may hold at most 1 GiB of cells"
+  no_such_field   | 8        | "the broker has no such field"
 }

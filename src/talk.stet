@@ -1,13 +1,13 @@
-// Greets each connection, and hands it on by its first frame.
+// Greets each connection, and hands it on by the frame that says what it is.
 import net
 import server/listener { Connection }
-import ./fields { Field }
+import ./fields { Fields }
 import ./frames
 import ./grid { Grid }
 import ./refusal { Refusal }
 import ./room { Room }
 import ./viewer
-import ./wire
+import ./wire { Dialect }
 import ./worker
 
 pub const options: listener.Options = listener.Options {
@@ -17,22 +17,34 @@ pub const options: listener.Options = listener.Options {
   queues_new_callers: false,  // A simulation's workers all connect at once, and stay.
 }
 
-pub fn handle_connection(edit connection: Connection, grid: Grid, field: Field)
+pub fn handle_connection(edit connection: Connection, grid: Grid, fields: Frozen<Fields>)
     fails listener.EndReason {
   _hold = Room.hold(room.connection_size)
-  connection.send(wire.grid_frame(grid, field.cell_size))
-  serve(edit connection, grid, field) catch Refusal(refusal) {
+  connection.send(wire.grid_frame(grid, fields.first().cell_size))
+  serve(edit connection, grid, fields) catch Refusal(refusal) {
     connection.send(wire.error_frame(refusal))
   }
 }
 
-fn serve(edit connection: Connection, grid: Grid, field: Field) {
+fn serve(edit connection: Connection, grid: Grid, fields: Frozen<Fields>) {
   connection.mark_idle()
-  header = frames.read_header(edit connection)
+  var header = frames.read_header(edit connection)
+  dialect = Dialect { fields, has_field_numbers: header.kind is :fields }
+  if dialect.has_field_numbers {
+    if header.body_size != 0 { fail Refusal.malformed }
+    connection.send(wire.fields_frame(fields))
+
+    // It has sent a frame, so it may now be silent for as long as it likes.
+    connection.mark_idle()
+    _ = frames.wait_for_input(edit connection, forever)
+    header = frames.read_header(edit connection)
+  }
+
   match header.kind {
-    :join => worker.serve(edit connection, field, header)
-    :subscribe | :ready => viewer.serve(edit connection, grid, field, header)
-    :publish | :acknowledge | :look => fail Refusal.malformed
+    :join if dialect.has_field_numbers => fail Refusal.malformed
+    :join => worker.serve(edit connection, dialect, header)
+    :subscribe | :ready => viewer.serve(edit connection, grid, dialect, header)
+    :fields | :publish | :acknowledge | :look => fail Refusal.malformed
   }
 }
 

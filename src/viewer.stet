@@ -6,20 +6,19 @@ import server/listener { Connection }
 import server/slots
 import ./broker { Hub, Subscriber, step_completed }
 import ./demand { Wanted }
-import ./fields { Field }
 import ./frames
 import ./grid { Grid }
 import ./parts { Selection }
 import ./patch { Patch }
 import ./refusal { Refusal }
 import ./view
-import ./wire { Header }
+import ./wire { Dialect, Header }
 import ./work
 
 unique type Viewer {
   subscriber: Subscriber,
   grid: Grid,
-  field: Field,
+  dialect: Dialect,
   views: List<Selection> = [],
   views_size: Int = 0,  // how many bytes the views' cells take together
   steps_wanted: u32 = 0,
@@ -31,11 +30,11 @@ unique type Viewer {
 
 data Delivery { run: u64, step: u64, views: Frozen<List<Patch>> }
 
-pub fn serve(edit connection: Connection, grid: Grid, field: Field, first_header: Header) {
+pub fn serve(edit connection: Connection, grid: Grid, dialect: Dialect, first_header: Header) {
   // It never stands in the workers' line.
   claim before slots.run_when_free(line) { line != "frames" }
 
-  var viewer = Viewer { subscriber: Hub.add_viewer(), grid, field }
+  var viewer = Viewer { subscriber: Hub.add_viewer(), grid, dialect }
   viewer.handle(edit connection, first_header)
   loop {
     connection.mark_idle()
@@ -59,23 +58,22 @@ pub fn serve(edit connection: Connection, grid: Grid, field: Field, first_header
 fn Viewer.handle(edit self, edit connection: Connection, header: Header) {
   match header.kind {
     :subscribe => {
-      @subscribe(
-        wire.parse_subscribe(frames.read_body(edit connection, header, wire.max_subscribe_size))
-          .map(layout => Selection { field: @field, layout })
-      )
+      body = frames.read_body(edit connection, header, @dialect.max_subscribe_size())
+      @subscribe(wire.parse_subscribe(body, @dialect))
       connection.send(wire.ok_frame())
     }
     :ready =>
       @steps_wanted = wire.parse_ready(frames.read_body(edit connection, header, wire.ready_size))
-    :join | :publish | :acknowledge | :look => fail Refusal.malformed
+    :fields | :join | :publish | :acknowledge | :look => fail Refusal.malformed
   }
 }
 
 fn Viewer.subscribe(edit self, take views: List<Selection>) {
-  // The workers are asked for just the cells that this viewer will be sent.
+  // The workers are asked for just the values that this viewer will be sent.
   claim before Hub.subscribe(id, wanted, _) {
     id == old @subscriber.id and wanted.size == views.size and every i, each in wanted {
-      each.region == views[i].layout.region
+      each.field == views[i].field.number
+        and each.region == views[i].layout.region
         and each.size == each.region.cell_count() * views[i].field.cell_size
     }
   }
@@ -87,7 +85,7 @@ fn Viewer.subscribe(edit self, take views: List<Selection>) {
   if not views.all(each => each.layout.region.is_inside(@grid)) { fail Refusal.outside_grid }
   wanted = views.map(each => {
     size = patch.size_of(each.layout, each.field.cell_size) else fail Refusal.too_large
-    Wanted { region: each.layout.region, size }
+    Wanted { field: each.field.number, region: each.layout.region, size }
   })
 
   views_size = wanted.sum(each => Int(each.size))

@@ -1,5 +1,6 @@
 // A large view is assembled on a helper thread, so workers may act in the middle of it.
 import ./broker { Broker }
+import ./fields
 import ./model { block_of, layout_of, part_of, view_of }
 import ./patch { Layout }
 import ./piece { Piece }
@@ -19,12 +20,8 @@ fn complete(run: u64, step: u64) {
 }
 
 fn ready_viewer() -> Viewer {
-  var viewer = Viewer {
-    subscriber: Hub.add_viewer(),
-    grid: big_grid,
-    field: view_of(everything(), 1).field,
-    steps_wanted: 10,
-  }
+  dialect = Dialect { fields: Frozen.of(fields.single(1)), has_field_numbers: false }
+  var viewer = Viewer { subscriber: Hub.add_viewer(), grid: big_grid, dialect, steps_wanted: 10 }
 
   viewer.subscribe([view_of(everything(), 1)])
   viewer

@@ -1,7 +1,10 @@
 // The protocol's frames. Each is a letter for its kind, the size of its body as a u32, and then the
 // body. All numbers are little-endian.
 import cursor { Cursor }
+import ./demand { Need }
+import ./fields { Fields }
 import ./grid { Block, CellSize, Extent, Grid, max_side }
+import ./parts { Selection }
 import ./patch { Layout, Order }
 import ./refusal { Refusal }
 import ./region { Coordinate, Count, Region, Spacing, Span }
@@ -12,11 +15,11 @@ pub const join_size = 32
 const layout_size = 39
 pub const publish_head_size = 8 + layout_size
 const max_views_per_viewer = 16
-pub const max_subscribe_size = max_views_per_viewer * layout_size
 pub const ready_size = 4
 
 // The frames that a client may send.
 pub table Kind | letter: u8 {
+  fields       | 'F'
   join         | 'J'
   publish      | 'P'
   acknowledge  | 'A'
@@ -24,6 +27,21 @@ pub table Kind | letter: u8 {
   subscribe    | 'S'
   ready        | 'R'
 }
+
+// How a connection's frames say which field they mean. Unless it began by asking for the fields,
+// they don't, and it only deals in the first.
+pub data Dialect { fields: Frozen<Fields>, has_field_numbers: Bool }
+
+// The connection deals in the fields whose numbers are below this.
+pub fn Dialect.field_count(self) -> Int {
+  if @has_field_numbers { @fields.count() } else { 1 }
+}
+
+fn Dialect.selection_size(self) -> Int {
+  layout_size + if @has_field_numbers { 1 } else { 0 }
+}
+
+pub fn Dialect.max_subscribe_size(self) -> Int { max_views_per_viewer * @selection_size() }
 
 pub data Header { kind: Kind, body_size: Int }
 pub data Join { run: u64, block: Block }
@@ -56,10 +74,10 @@ pub fn parse_publish(head: [u8]) -> Publish fails Refusal {
   })
 }
 
-pub fn parse_subscribe(body: [u8]) -> List<Layout> fails Refusal {
+pub fn parse_subscribe(body: [u8], dialect: Dialect) -> List<Selection> fails Refusal {
   parse_all(body, (edit input) => {
-    var views = List<Layout>()
-    while not input.is_at_end() { views.push(read_layout(edit input)) }
+    var views = List<Selection>()
+    while not input.is_at_end() { views.push(read_selection(edit input, dialect)) }
     views
   })
 }
@@ -85,6 +103,12 @@ fn read_extent(edit input: Cursor) -> Extent {
   Extent { first, end: first + count }
 }
 
+fn read_selection(edit input: Cursor, dialect: Dialect) -> Selection {
+  number: u8 = if dialect.has_field_numbers { input.u8() } else { 0 }
+  layout = read_layout(edit input)
+  Selection { field: dialect.fields.get(number) else fail Refusal.no_such_field, layout }
+}
+
 fn read_layout(edit input: Cursor) -> Layout {
   x = read_span(edit input)
   y = read_span(edit input)
@@ -107,16 +131,18 @@ pub fn grid_frame(grid: Grid, cell_size: CellSize) -> List<u8> {
   frame('G', body)
 }
 
+pub fn fields_frame(fields: Fields) -> List<u8> { frame('F', fields.text) }
+
 pub fn ok_frame() -> List<u8> { frame('O', []) }
 
 pub fn error_frame(refusal: Refusal) -> List<u8> {
   frame('E', concat([[refusal.code], refusal.message]))
 }
 
-pub fn needs_frame(regions: [Region]) -> List<u8> {
+pub fn needs_frame(needs: [Need]) -> List<u8> {
   var body = List<u8>()
-  for region in regions {
-    for span in [region.x, region.y, region.z] {
+  for need in needs {
+    for span in [need.region.x, need.region.y, need.region.z] {
       for number in [span.first, span.count, span.spacing] { body.put_le32(u32(number)) }
     }
   }

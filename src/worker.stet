@@ -5,19 +5,18 @@ import server/config
 import server/listener { Connection }
 import server/slots
 import ./broker { Hub, Ownership, demand_changed }
-import ./fields { Field }
 import ./frames
 import ./parts { Part }
 import ./patch { Patch }
 import ./piece { Piece }
 import ./refusal { Refusal }
 import ./room { Hold, Room }
-import ./wire { Header }
+import ./wire { Dialect, Header }
 import ./work
 
 unique type Worker {
   ownership: Ownership,
-  field: Field,
+  dialect: Dialect,
   buffer: Hold,  // for the connection's buffer
   last_step: u64? = none,
   is_short_of_memory: Bool = false,
@@ -29,7 +28,7 @@ unique type Worker {
   unanswered_looks: Size = 0,
 }
 
-pub fn serve(edit connection: Connection, field: Field, join_header: Header) {
+pub fn serve(edit connection: Connection, dialect: Dialect, join_header: Header) {
   // A worker only ever reports the block that it asked for, and was granted.
   claim before Hub.join(run, block) {
     last wire.parse_join returned asked and run == asked.run and block == asked.block
@@ -49,7 +48,7 @@ pub fn serve(edit connection: Connection, field: Field, join_header: Header) {
   join = wire.parse_join(frames.read_body(edit connection, join_header, wire.join_size))
   var worker = Worker {
     ownership: Hub.join(join.run, join.block),
-    field,
+    dialect,
     buffer: Room.hold(0),
     rests_until: Clock.monotonic(),
   }
@@ -99,7 +98,7 @@ fn Worker.handle(edit self, edit connection: Connection, header: Header) {
       if header.body_size != 0 { fail Refusal.malformed }
       @unanswered_looks += 1
     }
-    :join | :subscribe | :ready => fail Refusal.malformed
+    :fields | :join | :subscribe | :ready => fail Refusal.malformed
   }
 }
 
@@ -144,9 +143,12 @@ fn Worker.tell_needs(edit self, edit connection: Connection) {
   claim before Hub.demand_version() { Hub.needs never called }
   claim last Hub.demand_version returned version and @demand_version == version
 
-  // The worker ends up with the needs of its own block.
-  claim before Hub.needs(block) { block == old @ownership.block }
-  claim before wire.needs_frame(regions) { last Hub.needs returned needs and regions == needs }
+  // The worker ends up with the needs of its own block, for the fields that it deals in.
+  claim before Hub.needs(block, field_count) {
+    block == old @ownership.block and field_count == (old @dialect).field_count()
+  }
+
+  claim before wire.needs_frame(listed) { last Hub.needs returned needs and listed == needs }
   claim before Connection.send(_, bytes) { last wire.needs_frame returned frame and bytes == frame }
   claim if succeeds {
     last wire.needs_frame returned frame and @told_needs == sha256(frame)
@@ -162,7 +164,7 @@ fn Worker.tell_needs(edit self, edit connection: Connection) {
     and @rests_until == now + rest
 
   @demand_version = Hub.demand_version()
-  frame = wire.needs_frame(Hub.needs(@ownership.block))
+  frame = wire.needs_frame(Hub.needs(@ownership.block, @dialect.field_count()))
   digest = sha256(frame)
   @rests_until = Clock.monotonic() + Hub.rest_after_needs()
   if digest == @told_needs { return }
@@ -215,18 +217,18 @@ fn Worker.publish(edit self, edit connection: Connection, header: Header) {
   if @last_step is some(last) and step <= last { fail Refusal.old_step }
 
   piece = if layout is some(sent) {
-    size = patch.size_of(sent, @field.cell_size) else fail Refusal.too_large
+    size = patch.size_of(sent, @dialect.fields.first().cell_size) else fail Refusal.too_large
     if size != header.body_size - head.size { fail Refusal.malformed }
     if @find_room(step, size) {
       _arriving = Room.hold_frame(size)
       if @buffer.size < size <= room.max_buffered_size { @buffer = Room.hold(size) }
       cells = Patch {
         layout: sent,
-        cell_size: @field.cell_size,
+        cell_size: @dialect.fields.first().cell_size,
         bytes: connection.read_exact(size),
       }
 
-      @keep(step, [Part { field: @field, patch: cells }])
+      @keep(step, [Part { field: @dialect.fields.first(), patch: cells }])
     } else {
       frames.skip(edit connection, size)
       Piece.without_cells(step, @ownership.block)
