@@ -40,6 +40,17 @@ pub fn look() -> List<u8> { frame('L', []) }
 
 pub fn needs(spans: [Int]) -> Frame { Frame { letter: 'N', body: numbers(spans) } }
 
+// Each entry's field and spans, from an `N` that follows `F`.
+pub fn needs_entries(list: Frame) -> List<(u8, List<Int>)> {
+  expect list.letter == 'N' and list.body.size % 37 == 0
+  list.body.chunks(37).map(
+    entry => (
+      entry[0],
+      entry[1..].chunks(4).map(bytes => Int(bytes.le32(0) else panic("half a number"))),
+    )
+  )
+}
+
 pub fn subscribe(layouts: [u8]) -> List<u8> { frame('S', layouts) }
 
 pub fn ready(step_count: Int) -> List<u8> { frame('R', numbers([step_count])) }

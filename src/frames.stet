@@ -2,7 +2,7 @@
 import tasks
 import server/listener { Connection }
 import ./refusal { Refusal }
-import ./wire { Header }
+import ./wire { Dialect, Header, PartHead }
 
 const never_woken = tasks.Notify.new()
 
@@ -16,8 +16,27 @@ pub fn read_header(edit connection: Connection) -> Header {
   wire.parse_header(connection.read_exact(wire.header_size))
 }
 
+// Call this after the cells of `previous`. It returns none at the end of the frame.
+pub fn read_next_part(
+  edit connection: Connection,
+  previous: PartHead,
+  dialect: Dialect,
+) -> PartHead? {
+  if previous.bytes_after == 0 { return none }
+  wire.parse_next_part(connection.read_exact(dialect.selection_size()), previous, dialect)
+}
+
+// Reads the rest of a publish frame and drops it. A bad part is refused all the same.
+pub fn skip_parts(edit connection: Connection, first: PartHead, dialect: Dialect) {
+  var head = first
+  loop {
+    skip(edit connection, head.size)
+    head = read_next_part(edit connection, head, dialect) else return
+  }
+}
+
 // Reads `size` bytes and drops them, which takes no memory.
-pub fn skip(edit connection: Connection, size: Int) {
+fn skip(edit connection: Connection, size: Int) {
   var left = size
   while left > 0 { left -= connection.read_some(min(left, 8 << 10)).size }
 }

@@ -1,16 +1,18 @@
 // Scenes with several fields, on the real main.
-import server/scenarios { checkpoint, send_sigterm, wait, write_bytes }
+import server/scenarios { checkpoint, close, send_sigterm, wait, write_bytes }
 import ./client {
-  Frame, ask_for_fields, frame, join, layout, needs, numbers, of_field, ok, publish, ready, receive,
-  refusal_code, send, subscribe, views,
+  Frame, acknowledge, ask_for_fields, frame, join, layout, needs, numbers, of_field, ok, publish,
+  ready, receive, refusal_code, send, subscribe, views,
 }
 import ./main
+import ./model
 
 with scenarios
 
 const pressure: u8 = 0
 const water: u8 = 1
 const left: List<Int> = [0, 2, 0, 2, 0, 1]
+const right: List<Int> = [2, 2, 0, 2, 0, 1]
 const whole: List<Int> = [0, 4, 0, 2, 0, 1]
 
 fn with_broker(flags: Str = "--grid 4x2x1 --fields pressure:2,water:1", scenario: fn()) {
@@ -34,6 +36,43 @@ fn begin(name: Str, bytes: [u8]) -> List<Frame> {
 
 fn watch(name: Str, selections: [u8], step_count: Int = 10) {
   expect begin(name, subscribe(selections) + ready(step_count)) == [ok()]
+}
+
+fn join_as(name: Str, block: [Int]) {
+  expect begin(name, join(block) + acknowledge()).first() == ok()
+}
+
+fn join_both() {
+  join_as("left", left)
+  join_as("right", right)
+}
+
+// At the cell (x, y), pressure is the u16 1000 + 10y + x, and water is the byte 10y + x.
+fn true_part(field: u8, spans: [Int]) -> List<u8> {
+  values = model.cells_of(model.layout_of(spans)).map(cell => 10 * cell.y + cell.x)
+  of_field(field, spans)
+    + if field == pressure {
+      u16s(values.map(value => 1000 + value))
+    } else {
+      values.map(value => u8(value))
+    }
+}
+
+fn both_fields(block: [Int]) -> List<u8> {
+  spans = box(block[0], block[1], block[2], block[3])
+  true_part(pressure, spans) + true_part(water, spans)
+}
+
+// Sends a step, which mustn't be refused.
+fn report(name: Str, step: Int, parts: [u8]) {
+  expect send(name, publish(step, parts)).all(frame => frame.letter == 'N')
+}
+
+// Looks, and returns the entries of the last list that comes.
+fn look(name: Str) -> List<(u8, List<Int>)> {
+  var solver = client.Solver { name }
+  solver.look()
+  client.needs_entries(solver.lists.last() else panic("no new list"))
 }
 
 test "the greeting gives the first field's size" {
@@ -115,5 +154,143 @@ test "a worker that never asks for the fields deals in the first alone" {
     _ = send("worker", publish(0, layout(box(0, 4, 0, 2)), u16s([1, 2, 3, 4, 5, 6, 7, 8])))
     expect receive("pressure") == [views(0, u16s([2, 3]))]
     expect receive("water") == []
+  })
+}
+
+test "workers send just their needs, and a viewer misses only a step that lacks one of its values" {
+  with_broker(() => {
+    join_both()
+    watch("first", of_field(water, box(0, 4, 1)) + of_field(pressure, box(1, 2, 0, 2), "yxz"), 1)
+    lists = [look("left"), look("right")]
+    expect lists[0] == [(water, box(0, 2, 1)), (pressure, box(1, 1, 0, 2))]
+    for i, name in ["left", "right"] {
+      report(name, 0, lists[i].flat_map(((field, spans)) => true_part(field, spans)))
+    }
+
+    cells = concat([[10, 11, 12, 13], u16s([1001, 1011, 1002, 1012])])
+    expect receive("first") == [views(0, cells)]
+
+    watch("second", of_field(pressure, box(1, 2, 0)), 0)
+    report("left", 1, true_part(pressure, box(0, 2, 0, 2)))
+    report("right", 1, both_fields(right))
+    expect send("second", ready(1)) == [views(1, u16s([1001, 1002]))]
+    expect send("first", ready(1)) == []
+
+    report("left", 2, both_fields(left))
+    report("right", 2, both_fields(right))
+    expect receive("first") == [views(2, cells)]
+  })
+}
+
+test "a view may draw on several parts, and where they overlap the earliest counts" {
+  with_broker(() => {
+    join_as("worker", whole)
+    watch("viewer", of_field(water, box(0, 4, 0)))
+    spaced = of_field(water, [0, 2, 2, 0, 1, 1, 0, 1, 1]) + [1, 2]
+    solid = of_field(water, box(1, 4, 0)) + [5, 6, 7, 8]
+    report("worker", 0, spaced + solid)
+    expect receive("viewer") == [views(0, [1, 5, 2, 7])]
+    report("worker", 1, solid + spaced)
+    expect receive("viewer") == [views(1, [1, 5, 6, 7])]
+    report("worker", 2, true_part(water, box(0, 2, 0)) + true_part(water, box(1, 2, 0)))
+    expect receive("viewer") == []
+  })
+}
+
+test "neither a border nor another field stands in for a value, and a move between fields is told" {
+  with_broker(() => {
+    join_both()
+    watch("near", of_field(water, box(1, 1, 0)))
+    watch("far", of_field(water, box(2, 1, 0)))
+    expect look("right") == [(water, box(2, 1, 0))]
+    report("left", 0, true_part(water, box(0, 3, 0, 2)))
+    report("right", 0, true_part(pressure, box(2, 2, 0, 2)))
+    expect receive("near") == [views(0, [1])]
+    expect receive("far") == []
+
+    expect send("far", subscribe(of_field(pressure, box(2, 1, 0))))
+      == [ok(), views(0, u16s([1002]))]
+    expect look("right") == [(pressure, box(2, 1, 0))]
+  })
+}
+
+test "clients that ask for the fields share a run with those that don't" {
+  with_broker(() => {
+    watch("new", of_field(water, box(0, 4, 1)))
+    expect send("left", join(left) + acknowledge() + client.look()) == [ok(), needs([]), ok()]
+    join_as("right", right)
+    expect send("old", subscribe(layout(box(0, 4, 0))) + ready(1)) == [ok()]
+    expect receive("left") == [needs(box(0, 2, 0))]
+
+    report("left", 0, layout(box(0, 2, 0, 2)) + u16s([1000, 1001, 1010, 1011]))
+    report("right", 0, both_fields(right))
+    expect receive("old") == [views(0, u16s([1000, 1001, 1002, 1003]))]
+    expect receive("new") == []
+  })
+}
+
+test "nothing of a refused frame counts, even its good parts" {
+  cell = true_part(water, box(0, 1, 0))
+  (rest, code) = each(
+    (of_field(2, box(0, 1, 0)) + [99], 8),
+    (cell.repeat(1024), 1),
+    (copy cell[..1], 1),
+    (copy cell[..39], 1),
+    (copy cell[..40], 1),
+    (cell + [0], 1),
+    (of_field(water, box(0, 1, 0), "xxz") + [99], 1),
+    (of_field(water, box(0, 1 << 15, 0, 1 << 15)), 7),
+  )
+  with_broker(() => {
+    watch("viewer", of_field(water, box(0, 4, 0)))
+    join_both()
+    report("right", 0, both_fields(right))
+    good = of_field(water, box(0, 2, 0, 2)) + [99, 99, 99, 99]
+    expect refusal_code("left", publish(0, good + rest)) == code
+    close("left")
+    expect receive("viewer") == []
+
+    join_as("heir", left)
+    report("heir", 0, both_fields(left))
+    expect receive("viewer") == [views(0, [0, 1, 2, 3])]
+  })
+}
+
+test "a frame may have 1,024 parts or none, and without F only one" {
+  with_broker("--grid 1024x2x1 --fields first:1,water:1", () => {
+    watch("viewer", of_field(water, box(0, 1024, 0)))
+    join_as("worker", [0, 1024, 0, 2, 0, 1])
+    report("worker", 0, [])
+    expect receive("viewer") == []
+    report(
+      "worker",
+      1,
+      List.filled_by(1024, x => of_field(water, box(x, 1, 0)) + [u8(x / 4)]).flatten(),
+    )
+    expect receive("viewer") == [views(1, List.filled_by(1024, x => u8(x / 4)))]
+
+    close("worker")
+    wait(1s)
+    cell = layout(box(0, 1, 0)) + [7]
+    expect refusal_code("old", join(whole) + publish(2, cell + cell)) == 1
+  })
+}
+
+test "a list of 1,024 needs over 64 fields can be answered entry by entry" {
+  setting = List.filled_by(64, field => "f{field}:{field + 1}").join(",")
+  with_broker("--grid 16x1x1 --fields {setting}", () => {
+    for field in 0..64 {
+      watch("viewer-{field}", List.filled_by(16, x => of_field(u8(field), box(x, 1, 0))).flatten())
+    }
+
+    [_, list] = begin("worker", join([0, 16, 0, 1, 0, 1])) else panic("an answer and a list")
+    report("worker", 0, client.needs_entries(list).flat_map(((field, spans)) => {
+      of_field(field, spans) + List.filled(Int(field) + 1, u8(spans[0]) + field)
+    }))
+
+    for field in 0..64 {
+      cells = List.filled_by(16, x => List.filled(field + 1, u8(x + field))).flatten()
+      expect receive("viewer-{field}") == [views(0, cells)]
+    }
   })
 }

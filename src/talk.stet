@@ -41,7 +41,6 @@ fn serve(edit connection: Connection, grid: Grid, fields: Frozen<Fields>) {
   }
 
   match header.kind {
-    :join if dialect.has_field_numbers => fail Refusal.malformed
     :join => worker.serve(edit connection, dialect, header)
     :subscribe | :ready => viewer.serve(edit connection, grid, dialect, header)
     :fields | :publish | :acknowledge | :look => fail Refusal.malformed

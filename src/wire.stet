@@ -5,7 +5,7 @@ import ./demand { Need }
 import ./fields { Fields }
 import ./grid { Block, CellSize, Extent, Grid, max_side }
 import ./parts { Selection }
-import ./patch { Layout, Order }
+import ./patch { Layout, Order, PatchSize }
 import ./refusal { Refusal }
 import ./region { Coordinate, Count, Region, Spacing, Span }
 
@@ -13,7 +13,7 @@ const protocol_version = 1
 pub const header_size = 5
 pub const join_size = 32
 const layout_size = 39
-pub const publish_head_size = 8 + layout_size
+const max_parts = 1024
 const max_views_per_viewer = 16
 pub const ready_size = 4
 
@@ -37,17 +37,32 @@ pub fn Dialect.field_count(self) -> Int {
   if @has_field_numbers { @fields.count() } else { 1 }
 }
 
-fn Dialect.selection_size(self) -> Int {
+pub fn Dialect.selection_size(self) -> Int {
   layout_size + if @has_field_numbers { 1 } else { 0 }
 }
 
 pub fn Dialect.max_subscribe_size(self) -> Int { max_views_per_viewer * @selection_size() }
 
+pub fn Dialect.publish_head_size(self) -> Int { 8 + @selection_size() }
+
+fn Dialect.max_parts(self) -> Int {
+  if @has_field_numbers { max_parts } else { 1 }
+}
+
 pub data Header { kind: Kind, body_size: Int }
 pub data Join { run: u64, block: Block }
 
-// The start of a publish frame. The layout's cells follow it, if there is one.
-pub data Publish { step: u64, layout: Layout? }
+// The start of a publish frame. The first part's cells follow it, if there is one.
+pub data Publish { step: u64, first: Selection? }
+
+// A part that has been read up to its cells, and is known to fit its frame.
+pub data PartHead {
+  selection: Selection,
+  size: PatchSize,        // how many bytes its cells take
+  count: Int,             // how many parts the frame has had, with this one
+  total_size: PatchSize,  // how many bytes all of their cells take
+  bytes_after: Int,       // how much of the frame follows its cells
+}
 
 pub fn parse_header(bytes: [u8]) -> Header fails Refusal {
   parse_all(bytes, (edit input) => {
@@ -67,11 +82,46 @@ pub fn parse_join(body: [u8]) -> Join fails Refusal {
   })
 }
 
-pub fn parse_publish(head: [u8]) -> Publish fails Refusal {
+pub fn parse_publish(head: [u8], dialect: Dialect) -> Publish fails Refusal {
   parse_all(head, (edit input) => {
     step = input.le64()
-    Publish { step, layout: if input.is_at_end() { none } else { read_layout(edit input) } }
+    Publish {
+      step,
+      first: if input.is_at_end() { none } else { read_selection(edit input, dialect) },
+    }
   })
+}
+
+// `bytes_left` is how much of the frame follows the selection.
+pub fn first_part(selection: Selection, bytes_left: Int, dialect: Dialect) -> PartHead
+    fails Refusal {
+  check_part(selection, 1, 0, bytes_left, dialect)
+}
+
+pub fn parse_next_part(head: [u8], previous: PartHead, dialect: Dialect) -> PartHead fails Refusal {
+  selection = parse_all(head, (edit input) => read_selection(edit input, dialect))
+  check_part(
+    selection,
+    previous.count + 1,
+    previous.total_size,
+    previous.bytes_after - head.size,
+    dialect,
+  )
+}
+
+fn check_part(
+  selection: Selection,
+  count: Int,
+  size_before: PatchSize,
+  bytes_left: Int,
+  dialect: Dialect,
+) -> PartHead fails Refusal {
+  size = patch.size_of(selection.layout, selection.field.cell_size) else fail Refusal.too_large
+  total_size = PatchSize.of(size_before + size) else fail Refusal.too_large
+  bytes_after = bytes_left - size
+  may_go_on = count < dialect.max_parts() and bytes_after >= dialect.selection_size()
+  if bytes_after != 0 and not may_go_on { fail Refusal.malformed }
+  PartHead { selection, size, count, total_size, bytes_after }
 }
 
 pub fn parse_subscribe(body: [u8], dialect: Dialect) -> List<Selection> fails Refusal {
@@ -139,9 +189,10 @@ pub fn error_frame(refusal: Refusal) -> List<u8> {
   frame('E', concat([[refusal.code], refusal.message]))
 }
 
-pub fn needs_frame(needs: [Need]) -> List<u8> {
+pub fn needs_frame(needs: [Need], dialect: Dialect) -> List<u8> {
   var body = List<u8>()
   for need in needs {
+    if dialect.has_field_numbers { body.push(need.field) }
     for span in [need.region.x, need.region.y, need.region.z] {
       for number in [span.first, span.count, span.spacing] { body.put_le32(u32(number)) }
     }

@@ -6,12 +6,12 @@ import server/listener { Connection }
 import server/slots
 import ./broker { Hub, Ownership, demand_changed }
 import ./frames
-import ./parts { Part }
+import ./parts { Part, Selection }
 import ./patch { Patch }
 import ./piece { Piece }
 import ./refusal { Refusal }
 import ./room { Hold, Room }
-import ./wire { Dialect, Header }
+import ./wire { Dialect, Header, PartHead }
 import ./work
 
 unique type Worker {
@@ -145,10 +145,15 @@ fn Worker.tell_needs(edit self, edit connection: Connection) {
 
   // The worker ends up with the needs of its own block, for the fields that it deals in.
   claim before Hub.needs(block, field_count) {
-    block == old @ownership.block and field_count == (old @dialect).field_count()
+    block == old @ownership.block
+      and field_count
+        == if old @dialect.has_field_numbers { (old @dialect).fields.count() } else { 1 }
   }
 
-  claim before wire.needs_frame(listed) { last Hub.needs returned needs and listed == needs }
+  claim before wire.needs_frame(listed, dialect) {
+    last Hub.needs returned needs and listed == needs and dialect == old @dialect
+  }
+
   claim before Connection.send(_, bytes) { last wire.needs_frame returned frame and bytes == frame }
   claim if succeeds {
     last wire.needs_frame returned frame and @told_needs == sha256(frame)
@@ -164,7 +169,7 @@ fn Worker.tell_needs(edit self, edit connection: Connection) {
     and @rests_until == now + rest
 
   @demand_version = Hub.demand_version()
-  frame = wire.needs_frame(Hub.needs(@ownership.block, @dialect.field_count()))
+  frame = wire.needs_frame(Hub.needs(@ownership.block, @dialect.field_count()), @dialect)
   digest = sha256(frame)
   @rests_until = Clock.monotonic() + Hub.rest_after_needs()
   if digest == @told_needs { return }
@@ -187,15 +192,11 @@ fn Worker.publish(edit self, edit connection: Connection, header: Header) {
   // It has the frame's own values for the cells that this worker owns, unless there was no room.
   claim before Hub.report(piece, _) {
     last wire.parse_publish returned frame
-      and if frame.layout is some(layout) {
+      and if frame.first is some(selection) {
         (Worker.find_room returned false and piece.parts.is_empty())
-          or (last Connection.read_exact returned bytes
-            and any Worker.keep(_, _, sent) returned kept {
-              sent.size == 1
-                and sent[0].patch.layout == layout
-                and sent[0].patch.bytes == bytes
-                and piece == kept
-            })
+          or (last Worker.read_parts(_, _, head) returned sent
+            and head.selection == selection
+            and any Worker.keep(_, _, cropped) returned kept { cropped == sent and piece == kept })
       } else {
         piece.parts.is_empty()
       }
@@ -212,25 +213,18 @@ fn Worker.publish(edit self, edit connection: Connection, header: Header) {
     last Worker.find_room(_, asked, _) returned false and asked == lost
   }
 
-  head = connection.read_exact(min(header.body_size, wire.publish_head_size))
-  wire.Publish { step, layout } = wire.parse_publish(head)
+  start = connection.read_exact(min(header.body_size, @dialect.publish_head_size()))
+  wire.Publish { step, first } = wire.parse_publish(start, @dialect)
   if @last_step is some(last) and step <= last { fail Refusal.old_step }
 
-  piece = if layout is some(sent) {
-    size = patch.size_of(sent, @dialect.fields.first().cell_size) else fail Refusal.too_large
-    if size != header.body_size - head.size { fail Refusal.malformed }
+  piece = if first is some(selection) {
+    head = wire.first_part(selection, header.body_size - start.size, @dialect)
+    size = head.size + head.bytes_after
     if @find_room(step, size) {
       _arriving = Room.hold_frame(size)
-      if @buffer.size < size <= room.max_buffered_size { @buffer = Room.hold(size) }
-      cells = Patch {
-        layout: sent,
-        cell_size: @dialect.fields.first().cell_size,
-        bytes: connection.read_exact(size),
-      }
-
-      @keep(step, [Part { field: @dialect.fields.first(), patch: cells }])
+      @keep(step, @read_parts(edit connection, head))
     } else {
-      frames.skip(edit connection, size)
+      frames.skip_parts(edit connection, head, @dialect)
       Piece.without_cells(step, @ownership.block)
     }
   } else {
@@ -238,8 +232,23 @@ fn Worker.publish(edit self, edit connection: Connection, header: Header) {
   }
 
   Hub.report(piece, @last_step)
-  if layout is not none and @is_short_of_memory { Hub.give_up_unless_oldest(step) }
+  if first is not none and @is_short_of_memory { Hub.give_up_unless_oldest(step) }
   @last_step = step
+}
+
+fn Worker.read_parts(edit self, edit connection: Connection, first: PartHead) -> List<Part> {
+  var parts = List<Part>(), head = first
+  loop {
+    parts.push(@read_cells(edit connection, head))
+    head = frames.read_next_part(edit connection, head, @dialect) else return parts
+  }
+}
+
+fn Worker.read_cells(edit self, edit connection: Connection, head: PartHead) -> Part {
+  if @buffer.size < head.size <= room.max_buffered_size { @buffer = Room.hold(head.size) }
+  Selection { field, layout } = head.selection
+  bytes = connection.read_exact(head.size)
+  Part { field, patch: Patch { layout, cell_size: field.cell_size, bytes } }
 }
 
 fn Worker.keep(self, step: u64, sent: [Part]) -> Piece {
