@@ -93,7 +93,13 @@ pub fn Demand.needs(self, block: Block, field_count: Int) -> List<Need> {
       == (field < field_count and block.has(x, y, z) and @wants(field, x, y, z))
   }
 
-  needs = @interests.filter_map(interest => interest.wanted.need_in(block, field_count))
+  // A list that grew bit by bit would leave 8 KB behind in each worker's connection.
+  var needs = List<Need>()
+  needs.reserve_exact(@interests.size)
+  for interest in @interests {
+    if interest.wanted.need_in(block, field_count) is some(need) { needs.push(need) }
+  }
+
   distinct_needs = Set.of(needs).keys()
   prove every need in needs { distinct_needs.has(need) }
   prove every interest in @interests {
