@@ -1,6 +1,7 @@
 """A client for the broker. PROTOCOL.md describes what it sends.
 
 A block is three (first, count) pairs, for x, y and z. A region is three (first, count, spacing).
+FieldWorker and FieldViewer take fields by name. Worker and Viewer deal in the first field alone.
 """
 import socket
 import struct
@@ -59,8 +60,11 @@ class Worker(_Client):
         self._accept_needs(self._receive()[1])
 
     def _accept_needs(self, body):
-        self._needs = [(n[0:3], n[3:6], n[6:9]) for n in struct.iter_unpack("<9I", body)]
+        self._needs = self._parse_needs(body)
         self._send(b"A")
+
+    def _parse_needs(self, body):
+        return [(n[0:3], n[3:6], n[6:9]) for n in struct.iter_unpack("<9I", body)]
 
     def needs(self):
         """Returns the regions of the block that somebody needs now, give or take the broker's rest.
@@ -94,13 +98,17 @@ class Viewer(_Client):
 
     def subscribe(self, views):
         """Replaces the viewer's views, each of which is a (region, order)."""
+        body = b"".join(_layout(*view) for view in views)
+        self._subscribe(body, [cell_count(region) * self.cell_size for region, _ in views])
+
+    def _subscribe(self, body, sizes):
         # The broker counts the steps that are thrown away here, so its count is set afresh.
         steps_owed = self._steps_owed
         self.ready(0)
-        self._send(b"S", b"".join(_layout(*view) for view in views))
+        self._send(b"S", body)
         while self._receive()[0] != b"O":
             pass  # These steps were for the old views.
-        self._sizes = [cell_count(region) * self.cell_size for region, _ in views]
+        self._sizes = sizes
         self.ready(steps_owed)
 
     def ready(self, step_count=1):
@@ -116,3 +124,47 @@ class Viewer(_Client):
             views.append(body[at:at + size])
             at += size
         return (*struct.unpack("<QQ", body[:16]), views)
+
+
+class _FieldClient(_Client):
+    """`fields` has each field's bytes per cell, by its name and in the broker's order."""
+
+    def __init__(self, address):
+        super().__init__(address)
+        self._send(b"F")
+        entries = (entry.split(":") for entry in bytes(self._receive()[1]).decode().split(","))
+        self.fields = {name: int(size) for name, size in entries}
+        self._numbers = {name: number for number, name in enumerate(self.fields)}
+
+    def _selection(self, field, region, order):
+        return bytes([self._numbers[field]]) + _layout(region, order)
+
+
+class FieldWorker(Worker, _FieldClient):
+    """Its needs() are (field, region) pairs."""
+
+    def _parse_needs(self, body):
+        names = list(self.fields)
+        return [(names[n[0]], (n[1:4], n[4:7], n[7:10])) for n in struct.iter_unpack("<B9I", body)]
+
+    def publish(self, step, parts=()):
+        """Reports a step. Each part is a (field, region, cells), or that and an order."""
+        chunks = [chunk for part in parts for chunk in self._part(*part)]
+        with self.socket.makefile("wb", 1 << 16) as out:  # Small parts go out together.
+            out.write(struct.pack("<cIQ", b"P", 8 + sum(map(len, chunks)), step))
+            out.writelines(chunks)
+
+    def _part(self, field, region, cells, order="xyz"):
+        cells = memoryview(cells).cast("B")
+        size = cell_count(region) * self.fields[field]
+        if len(cells) != size:  # The broker would take some of the next part for these cells.
+            raise ValueError(f"this part of {field} takes {size} bytes, not {len(cells)}")
+        return self._selection(field, region, order), cells
+
+
+class FieldViewer(Viewer, _FieldClient):
+    def subscribe(self, views):
+        """Replaces the viewer's views, each of which is a (field, region, order)."""
+        body = b"".join(self._selection(*view) for view in views)
+        sizes = [cell_count(region) * self.fields[field] for field, region, _ in views]
+        self._subscribe(body, sizes)

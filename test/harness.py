@@ -8,7 +8,8 @@ import subprocess
 import sys
 import time
 
-sys.path.insert(0, str(pathlib.Path(__file__).resolve().parent.parent / "python"))
+PYTHON = pathlib.Path(__file__).resolve().parent.parent / "python"
+sys.path.insert(0, str(PYTHON))
 from slices import Viewer
 
 ADDRESS = f"127.0.0.1:{os.environ['PORT']}"

@@ -1,13 +1,14 @@
 #!/usr/bin/env python3
-"""Tries python/slices.py on the built broker."""
+"""Tries python/slices.py and the demos on the built broker."""
 import random
 import select
 import socket
+import subprocess
 import time
 from array import array
 
-from harness import ADDRESS, broker, run_tests, solid
-from slices import Viewer, Worker
+from harness import ADDRESS, PYTHON, broker, run_tests, solid
+from slices import FieldViewer, FieldWorker, Viewer, Worker
 
 
 def test_new_views_while_a_step_is_on_its_way():
@@ -54,6 +55,51 @@ def test_viewer_gets_what_it_asked_for(round_count=40):
                 assert view.cast("Q")[0] == 4 * shown + x
             publish()
             assert not select.select([viewer.socket], [], [], 0.01)[0], "a step too many"
+
+
+def test_fields_by_name():
+    block = [(0, 2), (0, 2), (0, 1)]
+    first_row, last_column = ((0, 2, 1), (0, 1, 1), (0, 1, 1)), ((1, 1, 1), (0, 2, 1), (0, 1, 1))
+    with broker("2x2x1", "--fields", "pressure:2,water:1"):
+        viewer = FieldViewer(ADDRESS)
+        assert list(viewer.fields.items()) == [("pressure", 2), ("water", 1)]
+        viewer.subscribe([("water", first_row, "xyz"), ("pressure", last_column, "xyz")])
+        viewer.ready()
+        worker = FieldWorker(ADDRESS, 1, block)
+        assert worker.needs() == [("water", first_row), ("pressure", last_column)]
+
+        worker.publish(0)
+        try:
+            worker.publish(1, [("pressure", last_column, b"ab")])
+            assert False, "a part of the wrong size was sent"
+        except ValueError:
+            pass
+        worker.publish(1, [
+            ("pressure", last_column, array("H", [1001, 1011])),
+            ("water", solid(block), b"acbd", "yxz"),
+        ])
+        assert viewer.receive() == (1, 1, [b"ab", array("H", [1001, 1011]).tobytes()])
+
+
+def demo_picture(settings, *field):
+    """Runs both demos, and returns the viewer's title and rows for the first step that it draws."""
+    with broker("24x6x4", *settings):
+        command = [PYTHON / "demo_viewer.py", ADDRESS, "3", *field]
+        with subprocess.Popen(command, stdout=subprocess.PIPE, text=True) as viewer:
+            try:
+                while not select.select([viewer.stdout], [], [], 0.1)[0]:
+                    subprocess.run([PYTHON / "demo_reservoir.py", ADDRESS, "1"], check=True)
+                return [viewer.stdout.readline() for _ in range(7)]
+            finally:
+                viewer.kill()
+
+
+def test_demos():
+    named = ["--fields", "pressure:8,water:4,gas:4"]
+    pressure, water, value = demo_picture(named), demo_picture(named, "water"), demo_picture([])
+    assert pressure[0].endswith("pressure, layer 3, step 0\n"), pressure
+    assert water[0].endswith("water, layer 3, step 0\n"), water
+    assert pressure[1:] != water[1:] == value[1:], (pressure, water, value)
 
 
 if __name__ == "__main__":
