@@ -9,6 +9,18 @@ pub data Selection { field: Field, layout: Layout }
 
 pub data Part { field: Field, patch: Patch } where patch.cell_size == field.cell_size
 
+// About what it takes to keep a part, beyond its cells. That's most of what a small one takes.
+const part_overhead = 160
+
+// How much memory a report's parts take. The first one's overhead counts as the report's own.
+pub fn memory_for(cells_size: Int, part_count: Int) -> Int {
+  cells_size + max(part_count - 1, 0) * part_overhead
+}
+
+pub fn memory_of(parts: [Part]) -> Int {
+  memory_for(parts.sum(part => part.patch.bytes.size), parts.size)
+}
+
 pub spec fn Part.has(self, field: Field, x: Int, y: Int, z: Int) -> Bool {
   @field == field and @patch.layout.region.has(x, y, z)
 }
@@ -37,6 +49,7 @@ pub fn crop(parts: [Part], block: Block) -> List<Part> {
     cropped.push(Part { field: part.field, patch })
   }
 
+  cropped.shrink_to_fit()
   cropped
 }
 

@@ -9,7 +9,7 @@ pub type Piece {
   pub readonly step: u64,
   pub readonly block: Block,
   pub readonly parts: Frozen<List<Part>>,
-  pub readonly cells_size: Size,  // how many bytes the parts' cells take
+  pub readonly cells_size: Size,  // how much memory it takes to keep the cells
 }
   // No copy of a neighbor's cell is kept, so none can be delivered.
   claim every field: Field, x: Int, y: Int, z: Int {
@@ -38,7 +38,7 @@ pub fn Piece.new(step: u64, block: Block, sent: [Part]) -> Piece {
   claim result.is_cropped_from(sent)
 
   owned = parts.crop(sent, block)
-  cells_size = owned.sum(part => part.patch.bytes.size)
+  cells_size = parts.memory_of(owned)
   Piece { step, block, parts: Frozen.of(owned), cells_size }
 }
 

@@ -12,7 +12,7 @@ pub type Snapshot {
   pub readonly step: u64,
   pub readonly grid: Grid,
   pub readonly pieces: List<Piece> = [],
-  pub readonly cells_size: Int = 0,  // how many bytes the pieces' cells take
+  pub readonly cells_size: Int = 0,  // how much memory it takes to keep the pieces' cells
   unreported_cells: Int,
 }
   // Steps are never mixed.

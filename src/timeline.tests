@@ -114,6 +114,14 @@ test "later steps that hold cells make way for an open one, newest first" {
   expect run.completed == [1, 2, 6]
 }
 
+test "a later step's parts count toward the memory that it could free, however few their cells" {
+  var run = new_run(8)
+  cell = model.part_of(model.true_patch(model.layout_of([0, 1, 1, 0, 1, 1, 0, 1, 1]), 0, 1))
+  run.report(0, 1)
+  _ = run.timeline.report(Piece.new(2, block_of([0, 1, 0, 1, 0, 1]), List.filled(1024, cell)), 1)
+  expect 150_000 < run.timeline.size_after(1) < 200_000
+}
+
 test "a step that lost cells is given up, unless it's the oldest" {
   var run = new_run(8)
   for step in 0..3 { run.report(0, step) }

@@ -5,7 +5,7 @@ import ./demand { Need }
 import ./fields { Fields }
 import ./grid { Block, CellSize, Extent, Grid, max_side }
 import ./parts { Selection }
-import ./patch { Layout, Order, PatchSize }
+import ./patch { Layout, Order, PatchSize, max_patch_size }
 import ./refusal { Refusal }
 import ./region { Coordinate, Count, Region, Spacing, Span }
 
@@ -14,6 +14,8 @@ pub const header_size = 5
 pub const join_size = 32
 const layout_size = 39
 const max_parts = 1024
+const part_head_size = 1 + layout_size
+const min_part_size = part_head_size + 1
 const max_views_per_viewer = 16
 pub const ready_size = 4
 
@@ -62,6 +64,14 @@ pub data PartHead {
   count: Int,             // how many parts the frame has had, with this one
   total_size: PatchSize,  // how many bytes all of their cells take
   bytes_after: Int,       // how much of the frame follows its cells
+}
+
+// The most parts that the frame may turn out to have.
+pub fn PartHead.most_parts(self) -> Int { min(@count + @bytes_after / min_part_size, max_parts) }
+
+// Whether the frame is longer than any valid one.
+pub fn PartHead.is_frame_too_long(self) -> Bool {
+  @total_size + @bytes_after > max_patch_size + (max_parts - @count) * part_head_size
 }
 
 pub fn parse_header(bytes: [u8]) -> Header fails Refusal {

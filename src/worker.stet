@@ -6,6 +6,7 @@ import server/listener { Connection }
 import server/slots
 import ./broker { Hub, Ownership, demand_changed }
 import ./frames
+import ./parts
 import ./parts { Part, Selection }
 import ./patch { Patch }
 import ./piece { Piece }
@@ -219,7 +220,14 @@ fn Worker.publish(edit self, edit connection: Connection, header: Header) {
 
   piece = if first is some(selection) {
     head = wire.first_part(selection, header.body_size - start.size, @dialect)
-    size = head.size + head.bytes_after
+    if head.is_frame_too_long() {
+      // No room is made for a frame that's sure to be refused. One of its parts will say why.
+      frames.skip_parts(edit connection, head, @dialect)
+      panic("a frame that's too long has a bad part")
+    }
+
+    // Room is found for the whole frame at once, so its parts are kept or dropped together.
+    size = parts.memory_for(head.size + head.bytes_after, head.most_parts())
     if @find_room(step, size) {
       _arriving = Room.hold_frame(size)
       @keep(step, @read_parts(edit connection, head))
@@ -237,10 +245,11 @@ fn Worker.publish(edit self, edit connection: Connection, header: Header) {
 }
 
 fn Worker.read_parts(edit self, edit connection: Connection, first: PartHead) -> List<Part> {
-  var parts = List<Part>(), head = first
+  var sent = List<Part>(), head = first
+  sent.reserve_exact(first.most_parts())
   loop {
-    parts.push(@read_cells(edit connection, head))
-    head = frames.read_next_part(edit connection, head, @dialect) else return parts
+    sent.push(@read_cells(edit connection, head))
+    head = frames.read_next_part(edit connection, head, @dialect) else return sent
   }
 }
 
@@ -256,11 +265,11 @@ fn Worker.keep(self, step: u64, sent: [Part]) -> Piece {
   claim if succeeds { result.is_cropped_from(sent) }
 
   block = @ownership.block
-  work.crop_in_turn(sent.sum(part => part.patch.bytes.size), () => Piece.new(step, block, sent))
+  work.crop_in_turn(parts.memory_of(sent), () => Piece.new(step, block, sent))
 }
 
-// Returns whether there's memory for a frame with `size` bytes of cells. Without it, viewers miss
-// the step and the simulation goes on.
+// Returns whether there's memory for a frame whose parts take `size` bytes. Without it, viewers
+// miss the step and the simulation goes on.
 fn Worker.find_room(edit self, step: u64, size: Int) -> Bool {
   claim last make_room returned has_room and result == has_room
 

@@ -29,6 +29,11 @@ def broker(grid, *settings, **environment):
         process.wait()
 
 
+def resident_size(process):
+    pages = pathlib.Path(f"/proc/{process.pid}/statm").read_text().split()[1]
+    return int(pages) * resource.getpagesize()
+
+
 def solid(block):
     return [(first, count, 1) for first, count in block]
 

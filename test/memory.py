@@ -1,13 +1,11 @@
 #!/usr/bin/env python3
 """Runs the built broker short of memory, and measures what its connections take."""
-import pathlib
 import random
-import resource
 import select
 import struct
 import time
 
-from harness import ADDRESS, broker, columns, row, run_tests, solid, watch_columns
+from harness import ADDRESS, broker, columns, resident_size, row, run_tests, solid, watch_columns
 from slices import Refused, Viewer, Worker
 
 
@@ -133,11 +131,6 @@ def test_needs_of_many_views(worker_count=1500):
 
 
 FIXED_GROWTH = 5_000_000  # what a broker with 1,024 views grows by, however few workers it has
-
-
-def resident_size(process):
-    pages = pathlib.Path(f"/proc/{process.pid}/statm").read_text().split()[1]
-    return int(pages) * resource.getpagesize()
 
 
 def test_views_cost_nothing_for_each_worker(worker_count=1000):

@@ -1,0 +1,130 @@
+#!/usr/bin/env python3
+"""Runs the built broker short of memory, with reports in many parts."""
+import select
+import struct
+
+from harness import ADDRESS, broker, resident_size, row, run_tests
+from slices import FieldViewer, FieldWorker, Refused
+
+
+def part_head(first, count, y, field=0):
+    return struct.pack("<B9I3s", field, first, count, 1, y, 1, 1, 0, 1, 1, b"xyz")
+
+
+def row_in_parts(y, width, part_count, byte=0):
+    """The parts of a row whose cells take 8 bytes."""
+    count = width // part_count
+    cells = bytes([byte]) * (8 * count)
+    return b"".join(part_head(i * count, count, y) + cells for i in range(part_count))
+
+
+def frame(step, parts, unsent_size=0):
+    return struct.pack("<cIQ", b"P", 8 + len(parts) + unsent_size, step) + parts
+
+
+def test_no_shortage_costs_a_worker():
+    """All frames are nearly whole before any ends, and no step completes."""
+    cases = [(600, 1024, 1024), (300, 16_384, 1024), (600, 7000, 4), (12, 400_000, 20)]
+    for worker_count, width, part_count in cases:
+        with broker(f"{width}x{worker_count + 1}x1", STET_MEMORY="60M"):
+            workers = [FieldWorker(ADDRESS, 1, row(y, width)) for y in range(worker_count)]
+            reports = [row_in_parts(y, width, part_count) for y in range(worker_count)]
+            for step in range(4):
+                for worker, parts in zip(workers, reports):
+                    worker.socket.sendall(frame(step, parts)[:-1])
+                for worker in workers:
+                    worker.socket.sendall(b"\0")
+            for worker in workers:
+                worker.finish()
+            FieldWorker(ADDRESS, 2, row(0, width)).finish()
+
+
+def steps_seen_with_a_lag(height, width, part_count, step_count=50):
+    """Half of the rows' workers stay ten steps behind, and memory holds only a few steps."""
+    with broker(f"{width}x{height}x1", STET_MEMORY="50M"):
+        viewer = FieldViewer(ADDRESS)
+        viewer.subscribe([("value", [(0, 2, width - 1), (0, height, 1), (0, 1, 1)], "xyz")])
+        viewer.ready(step_count)
+        for now in range(step_count):
+            for y in range(height):
+                step = now if y < height // 2 else now - 10
+                if step >= 0:
+                    worker = FieldWorker(ADDRESS, 1, row(y, width))
+                    worker.socket.sendall(frame(step, row_in_parts(y, width, part_count, step)))
+                    worker.finish()  # This fixes the order in which the broker takes the frames.
+
+        steps = []
+        while select.select([viewer.socket], [], [], 0.3)[0]:
+            _, step, [view] = viewer.receive()
+            assert view == bytes([step]) * len(view)
+            steps.append(step)
+        return steps
+
+
+def test_lag_with_large_frames():
+    for part_count in [2, 1024]:
+        steps = steps_seen_with_a_lag(2, 512_000, part_count)
+        assert steps and steps[-1] >= 25, (part_count, steps)
+
+
+def test_lag_with_tiny_parts():
+    """What fills the memory is the parts themselves, and later steps still make way."""
+    steps = steps_seen_with_a_lag(60, 1024, 1024)
+    assert steps and steps[-1] >= 25, steps
+
+
+def refusal_code(worker):
+    try:
+        worker.finish()
+    except Refused as refusal:
+        return refusal.code
+
+
+def test_bad_parts_in_a_frame_that_does_not_fit():
+    width = 1_000_000
+    with broker(f"{width}x4x1", STET_MEMORY="20M"):
+        for y, (part_count, ending, code) in enumerate([
+            (1000, b"", None),
+            (1000, part_head(0, 1, 0, field=1) + bytes(8), 8),
+            (1000, b"\0", 1),
+            (1025, b"", 1),
+        ]):
+            worker = FieldWorker(ADDRESS, 1, row(y, width))
+            worker.socket.sendall(frame(0, row_in_parts(y, width, part_count) + ending))
+            assert refusal_code(worker) == code
+
+
+def test_frame_that_is_too_long_takes_no_room():
+    """It's sure to be refused, so it costs the other workers nothing while it arrives."""
+    with broker("1000000x2x1", "--fields", "small:8,large:1024", STET_MEMORY="8G"):
+        viewer = FieldViewer(ADDRESS)
+        viewer.subscribe([("small", [(0, 1, 1), (0, 1, 1), (0, 1, 1)], "xyz")])
+        viewer.ready()
+        good, bad = (FieldWorker(ADDRESS, 1, row(y, 1_000_000)) for y in range(2))
+        bad.publish(0)
+        large = part_head(0, 1_000_000, 1, field=1)
+        bad.socket.sendall(frame(1, large, unsent_size=40 + 2 * 1_024_000_000) + bytes(20_000_000))
+
+        # With that frame's room taken, there would be none for this one.
+        parts = row_in_parts(0, 1_000_000, 1, 7) * 50
+        good.socket.sendall(frame(0, parts))
+        assert viewer.receive() == (1, 0, [bytes([7]) * 8])
+        bad.socket.sendall(bytes(1_004_000_000) + large)
+        assert refusal_code(bad) == 7
+
+
+def test_connections_keep_to_their_allowance(worker_count=1000):
+    """README.md allows 50 KB for each. These parts are all borders, so none of them is kept."""
+    with broker(f"1024x{worker_count + 1}x1") as process:
+        at_start = resident_size(process)
+        workers = [FieldWorker(ADDRESS, 1, row(y, 1024)) for y in range(worker_count)]
+        report = frame(0, row_in_parts(worker_count, 1024, 1024))
+        for worker in workers:
+            worker.socket.sendall(report)
+            worker.needs()
+        size = (resident_size(process) - at_start) / worker_count
+        assert size < 50_000, size
+
+
+if __name__ == "__main__":
+    run_tests(globals())
