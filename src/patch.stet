@@ -79,6 +79,7 @@ pub fn Patch.crop(self, block: Block) -> Patch? {
   }
 
   region = try @layout.region.clip(block)
+  if region == @layout.region { return self }
   var cropped = Patch.zeroed(Layout { region, order: @layout.order }, @cell_size)
   cropped.copy_cells(self, region)
   cropped
@@ -176,8 +177,10 @@ fn copy_row(edit to: [u8], to_step: Int, from: [u8], from_step: Int, count: Int,
     return
   }
 
-  // With a literal size, each cell is one load and one store. These are the sizes of floats.
+  // With a literal size, each cell is one load and one store. These are the sizes of floats, and
+  // of the marks that show whether parts fill a view.
   match size {
+    1 => copy_one_by_one(edit to, to_step, from, from_step, count, 1)
     4 => copy_one_by_one(edit to, to_step, from, from_step, count, 4)
     8 => copy_one_by_one(edit to, to_step, from, from_step, count, 8)
     else => copy_one_by_one(edit to, to_step, from, from_step, count, size)

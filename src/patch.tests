@@ -13,7 +13,7 @@ test "an order's first letter varies fastest" {
 }
 
 test "copying changes just the part's cells, between any orders and spacings" {
-  size = each(3, 4, 8)
+  size = each(1, 3, 4, 8)
   source = true_patch(layout_of([-1, 7, 1, 0, 5, 2, 1, 4, 1], each(Order.all)), 9, size)
   var target = Patch.zeroed(layout_of([1, 4, 2, 0, 9, 1, 0, 6, 1], each(Order.all)), size)
   part = layout_of([3, 2, 2, 2, 2, 4, 2, 3, 1])

@@ -1,10 +1,11 @@
 #!/usr/bin/env python3
 """Runs the built broker with several fields, and with reports in many parts."""
 import itertools
+import random
 from array import array
 
 from harness import ADDRESS, broker, run_tests, solid
-from slices import FieldViewer, FieldWorker
+from slices import FieldViewer, FieldWorker, Refused
 
 
 def test_three_planes_of_one_field():
@@ -42,6 +43,35 @@ def test_three_planes_of_one_field():
         parts = [(field, solid(whole), cells(field, solid(whole))) for field in fields]
         FieldWorker(ADDRESS, 2, whole).publish(0, parts)
         assert viewer.receive() == (2, 0, expected)
+
+
+def test_largest_frame():
+    """A gibibyte goes in as 1,024 parts that interleave, and one more byte is refused."""
+    side, rng = 1024, random.Random(1)
+    whole = [(0, side)] * 3
+    noise = memoryview(rng.randbytes(2 << 20))
+    parts = [
+        ("a", [(x, 512, 2), (0, side, 1), (z, 2, 512)], noise[2 * z + x:][:1 << 20])
+        for z in range(512) for x in range(2)
+    ]
+    with broker("1024x1024x1024", "--fields", "a:1", STET_MEMORY="8G"):
+        viewer, worker = FieldViewer(ADDRESS), FieldWorker(ADDRESS, 1, whole)
+        viewer.subscribe([("a", solid(whole), "xyz")])
+        viewer.ready()
+        worker.publish(0, parts)
+        _, _, [view] = viewer.receive()
+        samples = [rng.choices(range(side), k=3) for _ in range(9999)]
+        for x, y, z in [(0, 0, 0), (1023, 1023, 1023)] + samples:
+            source = 2 * (z % 512) + x % 2 + x // 2 + 512 * (y + side * (z // 512))
+            assert view[x + side * (y + side * z)] == noise[source]
+
+        one_more = ("a", solid([(0, 61_681), (0, 17), (0, 1)]), noise[:(1 << 20) + 1])
+        try:
+            worker.publish(1, parts[1:] + [one_more])
+            worker.finish()
+            assert False, "it was taken"
+        except Refused as refusal:
+            assert refusal.code == 7
 
 
 if __name__ == "__main__":
