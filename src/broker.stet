@@ -22,6 +22,7 @@ pub shared port Hub = Broker {
   give_up_unless_oldest,
   serial,
   latest,
+  most_parts,
   add_viewer,
   subscribe,
   unsubscribe,
@@ -164,6 +165,9 @@ pub fn Broker.latest(self) -> (u64, Frozen<Snapshot>)? {
 
   (@run, try @timeline.latest)
 }
+
+// No report of the latest step has more parts than this.
+pub fn Broker.most_parts(self) -> Size { @timeline.latest?.most_parts else 1 }
 
 // A viewer's place in the demand, which is given up however its connection ends.
 pub unique type Subscriber { pub readonly id: ViewerId } cleanup Hub.unsubscribe(id)

@@ -12,7 +12,8 @@ pub type Snapshot {
   pub readonly step: u64,
   pub readonly grid: Grid,
   pub readonly pieces: List<Piece> = [],
-  pub readonly cells_size: Int = 0,  // how much memory it takes to keep the pieces' cells
+  pub readonly cells_size: Int = 0,   // how much memory it takes to keep the pieces' cells
+  pub readonly most_parts: Size = 1,  // no piece has more than this many
   unreported_cells: Int,
 }
   // Steps are never mixed.
@@ -22,6 +23,7 @@ pub type Snapshot {
   claim every piece in @pieces { @grid.has_block(piece.block) }
   claim @unreported_cells == @grid.cell_count() - @pieces.sum(piece => piece.block.cell_count())
   claim @cells_size == @pieces.sum(piece => Int(piece.cells_size))
+  claim every piece in @pieces { piece.parts.size <= @most_parts }
 
 pub fn Snapshot.new(step: u64, grid: Grid) -> Snapshot {
   Snapshot { step, grid, unreported_cells: grid.cell_count() }
@@ -45,6 +47,7 @@ pub fn Snapshot.add(edit self, take piece: Piece) {
   proof fit_in_grid(@pieces + [piece], @grid)
   @unreported_cells -= piece.block.cell_count()
   @cells_size = @cells_size.checked_add(piece.cells_size) else panic("the cells fit in memory")
+  @most_parts = max(@most_parts, piece.parts.size)
   @pieces.push(piece)
 }
 

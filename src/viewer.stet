@@ -132,7 +132,8 @@ fn Viewer.deliver(edit self, edit connection: Connection) {
     }
   }
 
-  delivery = work.in_turn(@views_size, () => @assemble_latest()) else return
+  // Parts may overlap, so even small views can take a pass for each part of a report.
+  delivery = work.in_turn(@views_size, Hub.most_parts(), () => @assemble_latest()) else return
   @steps_wanted -= 1
   connection.send(wire.views_head(delivery.run, delivery.step, @views_size))
   for at, assembled in delivery.views.value {
@@ -169,7 +170,7 @@ fn Viewer.assemble_latest(edit self) -> Delivery? {
 
   @last_serial = Hub.serial()
   (run, snapshot) = try Hub.latest()
-  views = work.run(@views_size, () => {
+  views = work.run(@views_size * snapshot.most_parts, () => {
     view.assemble_all(snapshot, @views).map(patches => Frozen.of(patches))
   })
 

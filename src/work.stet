@@ -17,10 +17,11 @@ pub fn run<R: Copy + Owned>(size: Int, f: pure fn() -> R) -> R {
   cores.compute(f) else fail listener.EndReason.draining
 }
 
-// Runs `f`, which assembles `size` bytes of views. Unless they're small, it waits in line, since
-// each assembly keeps a step in memory and a helper thread busy, and workers need both.
-pub fn in_turn<R: Owned>(size: Int, f: fn() -> R fails listener.EndReason) -> R {
-  if size <= max_small_size { return f() }
+// Runs `f`, which assembles `size` bytes of views, and may go over them `passes` times. Unless
+// that's little work, it waits in line, since each assembly keeps a step in memory and a helper
+// thread busy, and workers need both.
+pub fn in_turn<R: Owned>(size: Int, passes: Int = 1, f: fn() -> R fails listener.EndReason) -> R {
+  if size * passes <= max_small_size { return f() }
 
   line = if size <= max_medium_size { "medium views" } else { "large views" }
   slots.run_when_free(line, () => 1, forever, () => f()) else fail listener.EndReason.draining

@@ -28,5 +28,6 @@ test "a frame of any size never waits for views of any size" {
 
 test "views of up to 8 MiB never wait for larger ones" {
   size = each(1, small, small + 1, medium)
-  expect time_beside([medium + 1, 1 << 30], () => in_turn(size, () => {})) == 0s
+  passes = each(1, 1024)
+  expect time_beside([medium + 1, 1 << 30], () => in_turn(size, passes, () => {})) == 0s
 }

@@ -2,6 +2,8 @@
 """Runs the built broker with several fields, and with reports in many parts."""
 import itertools
 import random
+import select
+import time
 from array import array
 
 from harness import ADDRESS, broker, run_tests, solid
@@ -43,6 +45,34 @@ def test_three_planes_of_one_field():
         parts = [(field, solid(whole), cells(field, solid(whole))) for field in fields]
         FieldWorker(ADDRESS, 2, whole).publish(0, parts)
         assert viewer.receive() == (2, 0, expected)
+
+
+def test_small_views_of_overlapping_parts(viewer_count=32):
+    """Each view is 64 KiB, and takes a pass for each of 1,024 parts. No worker waits for that."""
+    layers = [[(0, 256), (0, 256), (z, 1)] for z in range(2)]
+    with broker("256x256x2", "--fields", "a:1"):
+        watched, other = (FieldWorker(ADDRESS, 1, layer) for layer in layers)
+        watched.publish(0, [
+            ("a", solid([(0, 256), (i % 2, 255), (0, 1)]), bytes([i % 256]) * (256 * 255), "yxz")
+            for i in range(1024)
+        ])
+        watched.finish()
+        other.publish(0)
+        viewers = [FieldViewer(ADDRESS) for _ in range(viewer_count)]
+        for viewer in viewers:
+            viewer.subscribe([("a", solid(layers[0]), "xyz")])
+
+        start, waits = time.monotonic(), []
+        for viewer in viewers:
+            viewer.ready()
+        while len(select.select([v.socket for v in viewers], [], [], 0.01)[0]) < viewer_count:
+            before = time.monotonic()
+            other.publish(1 + len(waits), [("a", solid(layers[1]), bytes(256 * 256))] * 2)
+            other.needs()
+            waits.append(time.monotonic() - before)
+        assert max(waits) < (time.monotonic() - start) / 2, (max(waits), time.monotonic() - start)
+        for viewer in viewers:
+            assert viewer.receive() == (1, 0, [bytes(256 * 255) + bytes([1]) * 256])
 
 
 def test_largest_frame():
