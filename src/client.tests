@@ -40,15 +40,14 @@ pub fn look() -> List<u8> { frame('L', []) }
 
 pub fn needs(spans: [Int]) -> Frame { Frame { letter: 'N', body: numbers(spans) } }
 
-// Each entry's field and spans, from an `N` that follows `F`.
-pub fn needs_entries(list: Frame) -> List<(u8, List<Int>)> {
-  expect list.letter == 'N' and list.body.size % 37 == 0
-  list.body.chunks(37).map(
-    entry => (
-      entry[0],
-      entry[1..].chunks(4).map(bytes => Int(bytes.le32(0) else panic("half a number"))),
-    )
-  )
+// Each entry's field and spans, from an `N`.
+pub fn needs_entries(list: Frame, names_fields: Bool = true) -> List<(u8, List<Int>)> {
+  size = if names_fields { 37 } else { 36 }
+  expect list.letter == 'N' and list.body.size % size == 0
+  list.body.chunks(size).map(entry => {
+    spans = entry[size - 36..].chunks(4).map(bytes => Int(bytes.le32(0) else panic("four bytes")))
+    (if names_fields { entry[0] } else { u8(0) }, spans)
+  })
 }
 
 pub fn subscribe(layouts: [u8]) -> List<u8> { frame('S', layouts) }

@@ -1,4 +1,5 @@
 // Scenes with several fields, on the real main.
+import tasks
 import server/scenarios { checkpoint, close, send_sigterm, wait, write_bytes }
 import ./client {
   Frame, acknowledge, ask_for_fields, frame, join, layout, needs, numbers, of_field, ok, publish,
@@ -292,5 +293,70 @@ test "a list of 1,024 needs over 64 fields can be answered entry by entry" {
       cells = List.filled_by(16, x => List.filled(field + 1, u8(x + field))).flatten()
       expect receive("viewer-{field}") == [views(0, cells)]
     }
+  })
+}
+
+test "clients that act at once never see a step with another's parts, or out of order" {
+  with_broker(() => {
+    seen = simulate(only: [], () => tasks.map_index(4, i => {
+      name = "client-{i}"
+      if i >= 2 {
+        field = u8(i - 2)
+        return begin(name, subscribe(of_field(field, box(0, 4, 0))) + ready(10)) + receive(name)
+      }
+
+      // Each cell is a part, and all of its bytes are 10 * step + field.
+      begin(
+        name,
+        join([left, right][i]) + [0, 1, 2].flat_map(step => {
+          publish(step, [2 * i, 2 * i + 1].flat_map(x => concat([
+            of_field(water, box(x, 1, 0)),
+            [u8(10 * step + 1)],
+            of_field(pressure, box(x, 1, 0)),
+            [u8(10 * step), u8(10 * step)],
+          ])))
+        }),
+      )
+    }))
+
+    for field, frames in seen[2..] {
+      steps = [0, 1, 2].map(step => views(step, List.filled(8 - 4 * field, u8(10 * step + field))))
+      expect frames == [ok()] + steps[..2].filter(each => frames.has(each)) + [steps[2]]
+    }
+  })
+}
+
+test "parts may arrive a byte at a time, and show nothing until their frame is whole" {
+  with_broker(() => {
+    watch("viewer", of_field(pressure, box(0, 1, 0)))
+    for byte in ask_for_fields() + join(whole) + publish(0, both_fields(whole)) {
+      expect receive("viewer") == []
+      _ = send("worker", [byte])
+    }
+
+    expect receive("viewer") == [views(0, u16s([1000]))]
+  })
+}
+
+test "a damaged frame with fields harms only its own connection" (
+  at: u8,
+  byte: u8,
+  is_worker: Bool,
+) {
+  with_broker(() => {
+    var bytes = ask_for_fields()
+      + if is_worker {
+        join(whole) + publish(0, both_fields(whole) + true_part(water, box(0, 2, 0)))
+      } else {
+        subscribe(of_field(water, box(0, 4, 0)) + of_field(pressure, box(0, 4, 1))) + ready(1)
+      }
+
+    bytes[Int(at) % bytes.size] = byte
+    _ = send("vandal", bytes)
+    close("vandal")
+
+    watch("viewer", of_field(water, box(0, 4, 1)), 0)
+    expect begin("worker", join(whole, run: 1000) + publish(1, both_fields(whole))).first() == ok()
+    expect send("viewer", ready(1)) == [views(1, [10, 11, 12, 13], run: 1000)]
   })
 }

@@ -4,7 +4,16 @@ import ./grid { Block }
 import ./model { Cell, cells_of, is_in, layout_of }
 import ./patch { Layout }
 
-pub data Step { number: Int, blocks: List<Block> = [], values: Map<Cell, List<u8>> = Map() }
+// One field of one cell.
+pub data Place { field: u8, cell: Cell }
+
+pub data View { field: u8, layout: Layout }
+
+pub fn View.places(self) -> List<Place> {
+  cells_of(@layout).map(cell => Place { field: @field, cell })
+}
+
+pub data Step { number: Int, blocks: List<Block> = [], values: Map<Place, List<u8>> = Map() }
 
 fn Step.has_all(self, cells: [Cell]) -> Bool {
   cells.all(cell => @blocks.any(block => is_in(cell, block)))
@@ -43,7 +52,8 @@ pub fn PlainBroker.join(edit self, name: Str, run: Int, block: Block) -> Int? {
   none
 }
 
-pub fn PlainBroker.publish(edit self, name: Str, number: Int, sent: [(Cell, List<u8>)]) {
+// `sent` has the values of all of the frame's parts, in the order that they came.
+pub fn PlainBroker.publish(edit self, name: Str, number: Int, sent: [(Place, List<u8>)]) {
   block = @owners[name]
   if number > @newest {
     @open.truncate(@max_open - 1)
@@ -54,8 +64,10 @@ pub fn PlainBroker.publish(edit self, name: Str, number: Int, sent: [(Cell, List
   if @open.find_where(step => step.number == number) is some(at)
       and not @is_taken(block, @open[at].blocks) {
     @open[at].blocks.push(block)
-    for (cell, value) in sent {
-      if is_in(cell, block) { @open[at].values[cell] = value }
+    for (place, value) in sent {
+      if is_in(place.cell, block) and not @open[at].values.has(place) {
+        @open[at].values[place] = value
+      }
     }
 
     if @open[at].has_all(@cells) {
@@ -69,10 +81,10 @@ pub fn PlainBroker.publish(edit self, name: Str, number: Int, sent: [(Cell, List
   @open.retain(step => step.number > number or step.has_all(own_cells))
 }
 
-// Returns the latest step's number and the views' bytes, if it has all of their cells.
-pub fn PlainBroker.view(self, views: [Layout]) -> (Int, List<u8>)? {
+// Returns the latest step's number and the views' bytes, if it has all of their values.
+pub fn PlainBroker.view(self, views: [View]) -> (Int, List<u8>)? {
   step = try @latest
   var bytes = List<u8>()
-  for cell in views.flat_map(view => cells_of(view)) { bytes.extend(try step.values.get(cell)) }
+  for place in views.flat_map(view => view.places()) { bytes.extend(try step.values.get(place)) }
   (step.number, bytes)
 }

@@ -4,14 +4,13 @@ import random
 import server/scenarios { close, wait }
 import ./client { ok, receive, refusal_code, send }
 import ./main
-import ./model { Cell, block_of, cells_of, is_in, layout_of }
+import ./model { block_of, is_in, layout_of }
 import ./patch { Layout, Order }
-import ./plain_broker { PlainBroker }
+import ./plain_broker { Place, PlainBroker, View }
 
 with scenarios
 
 const sides: List<Int> = [4, 3, 2]
-const cell_size = 3
 const first_step = 1 << 40
 
 // These divide the grid in several ways.
@@ -24,11 +23,18 @@ const blocks: List<List<Int>> = [
   [0, 4, 0, 3, 1, 1],
 ]
 
-data Worker { name: Text, extents: List<Int>, next_step: Int, needs: Set<Cell> = Set() }
+data Worker {
+  name: Text,
+  extents: List<Int>,
+  names_fields: Bool,
+  next_step: Int,
+  needs: Set<Place> = Set(),
+}
 
 data Viewer {
   name: Text,
-  views: List<Layout> = [],
+  names_fields: Bool,
+  views: List<View> = [],
   steps_wanted: Int = 0,
   has_seen: Int? = none,  // the plain broker's count of completed steps
 }
@@ -36,8 +42,9 @@ data Viewer {
 data Crowd {
   rng: random.Rng,
   plain: PlainBroker,
+  cell_sizes: List<Int>,
   workers: List<Worker> = [],
-  viewers: List<Viewer> = [Viewer { name: "ann" }, Viewer { name: "bo" }],
+  viewers: List<Viewer> = [],
   names_used: Int = 0,
 }
 
@@ -49,7 +56,31 @@ fn spans_of(layout: Layout) -> List<Int> {
   ])
 }
 
-fn bytes_of(layout: Layout) -> List<u8> { client.layout(spans_of(layout), layout.order.name) }
+fn bytes_of(view: View, names_fields: Bool) -> List<u8> {
+  (spans, order) = (spans_of(view.layout), view.layout.order.name)
+  if names_fields { client.of_field(view.field, spans, order) } else { client.layout(spans, order) }
+}
+
+// Returns a new client's name, and whether it began with `F`. Most do, if there are several fields.
+fn Crowd.connect(edit self) -> (Text, Bool) {
+  @names_used += 1
+  name = "client-{@names_used}"
+  names_fields = @cell_sizes.size > 1 and @rng.below(5) > 0
+  if names_fields {
+    expect send(name, client.ask_for_fields()).map(frame => frame.letter) == ['F']
+  }
+
+  (name, names_fields)
+}
+
+fn Crowd.new_viewer(edit self) -> Viewer {
+  (name, names_fields) = @connect()
+  Viewer { name, names_fields }
+}
+
+fn Crowd.random_field(edit self, names_fields: Bool) -> u8 {
+  if names_fields { u8(@rng.below(@cell_sizes.size)) } else { 0 }
+}
 
 fn Crowd.random_view(edit self) -> Layout {
   var spans = List<Int>()
@@ -63,8 +94,7 @@ fn Crowd.random_view(edit self) -> Layout {
 }
 
 fn Crowd.join(edit self) {
-  @names_used += 1
-  name = "worker-{@names_used}"
+  (name, names_fields) = @connect()
   extents = blocks[@rng.below(blocks.size)]
   run = if @rng.below(5) == 0 { @plain.run + (1 << 32) } else { @plain.run }
   if @plain.join(name, run, block_of(extents)) is some(code) {
@@ -74,7 +104,13 @@ fn Crowd.join(edit self) {
   }
 
   // It may go back to a checkpoint.
-  var worker = Worker { name, extents, next_step: max(@plain.newest, first_step) - @rng.below(2) }
+  var worker = Worker {
+    name,
+    extents,
+    names_fields,
+    next_step: max(@plain.newest, first_step) - @rng.below(2),
+  }
+
   frames = send(name, client.join(extents, run))
   expect frames.size == 2 and frames[0] == ok()
   worker.read_needs(frames[1..])
@@ -101,25 +137,57 @@ fn Crowd.random_cells_for(edit self, extents: [Int]) -> Layout? {
   }
 }
 
-fn Crowd.publish(edit self, at: Int) {
-  Worker { name, extents, next_step, .. } = copy @workers[at]
-  step = next_step + if @rng.below(10) == 0 { 1 } else { 0 }
-  layout = @random_cells_for(extents)
-  var sent = List<(Cell, List<u8>)>()
-  for cell in (layout.map(each => cells_of(each)) else []) {
-    sent.push((cell, List.filled_by(cell_size, _ => u8(@rng.below(256)))))
+// Any cells, some that are needed, and often each field of the block, all in any order.
+fn Crowd.random_parts_for(edit self, worker: Worker) -> List<View> {
+  var parts =
+    List.filled_by(@rng.below(8), _ => View { field: @random_field(true), layout: @random_view() })
+  parts.append(@viewers.flat_map(viewer => copy viewer.views).filter(_ => @rng.below(4) > 0))
+  for field in 0..@cell_sizes.size {
+    if @rng.below(2) == 0 and @random_cells_for(worker.extents) is some(layout) {
+      parts.push(View { field: u8(field), layout })
+    }
   }
 
-  head = layout.map(each => bytes_of(each)) else []
-  expect send(name, client.publish(step, head, sent.flat_map(pair => pair.1))) == []
+  @rng.shuffle(edit parts)
+  parts
+}
+
+fn Crowd.publish(edit self, at: Int) {
+  worker = copy @workers[at]
+  Worker { name, extents, names_fields, next_step, .. } = worker
+  step = next_step + if @rng.below(10) == 0 { 1 } else { 0 }
+  parts: List<View> = if names_fields {
+    @random_parts_for(worker)
+  } else if @random_cells_for(extents) is some(layout) {
+    [View { field: 0, layout }]
+  } else {
+    []
+  }
+
+  var sent = List<(Place, List<u8>)>(), body = List<u8>()
+  for part in parts {
+    body.append(bytes_of(part, names_fields))
+    for place in part.places() {
+      value = List.filled_by(@cell_sizes[Int(part.field)], _ => u8(@rng.below(256)))
+      body.extend(value)
+      sent.push((place, value))
+    }
+  }
+
+  expect send(name, client.publish(step, body)) == []
   @plain.publish(name, step, sent)
   @workers[at].next_step = step + 1
 }
 
 fn Crowd.subscribe(edit self, at: Int) {
-  views = List.filled_by(@rng.below(4), _ => @random_view())
+  names_fields = @viewers[at].names_fields
+  views = List.filled_by(@rng.below(4), _ => View {
+    field: @random_field(names_fields),
+    layout: @random_view(),
+  })
+
   edit viewer = @viewers[at]
-  frames = send(viewer.name, client.subscribe(views.flat_map(view => bytes_of(view))))
+  frames = send(viewer.name, client.subscribe(views.flat_map(view => bytes_of(view, names_fields))))
   viewer.views = views
   viewer.has_seen = none
   expect frames == [ok()] + viewer.due_from(@plain)
@@ -132,8 +200,8 @@ fn Crowd.ask_for_steps(edit self, at: Int) {
 }
 
 fn Crowd.replace_viewer(edit self, at: Int) {
-  @names_used += 1
-  close(replace(edit @viewers[at], Viewer { name: "viewer-{@names_used}" }).name)
+  heir = @new_viewer()
+  close(replace(edit @viewers[at], heir).name)
   wait(1s)
 }
 
@@ -148,8 +216,9 @@ fn Viewer.due_from(edit self, plain: PlainBroker) -> List<client.Frame> {
 fn Worker.read_needs(edit self, frames: [client.Frame]) {
   if frames.is_empty() { return }
   expect frames.size == 1 and frames[0].letter == 'N'
-  numbers = frames[0].body.chunks(4).map(bytes => Int(bytes.le32(0) else panic("half a number")))
-  @needs = Set.of(numbers.chunks(9).list().flat_map(spans => cells_of(layout_of(spans))))
+  entries = client.needs_entries(frames[0], @names_fields)
+  @needs =
+    Set.of(entries.flat_map(((field, spans)) => View { field, layout: layout_of(spans) }.places()))
   expect send(@name, client.acknowledge()) == []
 }
 
@@ -172,29 +241,30 @@ fn Crowd.take_a_turn(edit self) {
 fn Crowd.check_what_arrives(edit self) {
   for edit viewer in @viewers { expect receive(viewer.name) == viewer.due_from(@plain) }
 
-  wanted = @viewers.flat_map(viewer => viewer.views.flat_map(view => cells_of(view)))
+  wanted = @viewers.flat_map(viewer => viewer.views.flat_map(view => view.places()))
   for edit worker in @workers {
     worker.read_needs(receive(worker.name))
-    expect worker.needs == Set.of(wanted.filter(cell => is_in(cell, block_of(worker.extents))))
+    expect worker.needs == Set.of(wanted.filter(place => {
+      is_in(place.cell, block_of(worker.extents)) and (worker.names_fields or place.field == 0)
+    }))
   }
 }
 
-test "workers and viewers get just what a plain broker would send them" (seed: u64) {
+fn compare_with_plain_broker(seed: u64, field_flags: Str, cell_sizes: [Int]) {
   var rng = random.new(seed)
   max_open = 2 + rng.below(3)
-  var crowd = Crowd { rng, plain: PlainBroker.new(sides[0], sides[1], sides[2], max_open) }
-  settings = [
-    "--listen",
-    "127.0.0.1:8090",
-    "--grid",
-    "4x3x2",
-    "--cell-size",
-    "{cell_size}",
-    "--open-steps",
-    "{max_open}",
-  ]
+  var crowd = Crowd {
+    rng,
+    plain: PlainBroker.new(sides[0], sides[1], sides[2], max_open),
+    cell_sizes,
+  }
+
+  flags = "--listen 127.0.0.1:8090 --grid 4x3x2 {field_flags} --open-steps {max_open}"
+  settings: List<Text> = flags.words().map(word => copy word)
   scenarios.run(main.main, settings: settings, () => {
-    for at in 0..crowd.viewers.size {
+    for at in 0..2 {
+      viewer = crowd.new_viewer()
+      crowd.viewers.push(viewer)
       crowd.subscribe(at)
       crowd.ask_for_steps(at)
     }
@@ -204,4 +274,12 @@ test "workers and viewers get just what a plain broker would send them" (seed: u
       crowd.check_what_arrives()
     }
   })
+}
+
+test "workers and viewers get just what a plain broker would send them" (seed: u64) {
+  compare_with_plain_broker(seed, "--cell-size 3", [3])
+}
+
+test "so do those that name fields and send parts, beside those that don't" (seed: u64) {
+  compare_with_plain_broker(seed, "--fields a:3,b:1,c:3", [3, 1, 3])
 }
