@@ -96,7 +96,9 @@ pub fn Demand.needs(self, block: Block, field_count: Int) -> List<Need> {
   // A list that grew bit by bit would leave 8 KB behind in each worker's connection.
   var needs = List<Need>()
   needs.reserve_exact(@interests.size)
-  for interest in @interests {
+  for at, interest in @interests {
+    invariant needs == @interests[..at].filter_map(each => each.wanted.need_in(block, field_count))
+
     if interest.wanted.need_in(block, field_count) is some(need) { needs.push(need) }
   }
 

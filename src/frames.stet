@@ -22,6 +22,8 @@ pub fn read_next_part(
   previous: PartHead,
   dialect: Dialect,
 ) -> PartHead? {
+  claim if succeeds { (result is none) == (previous.bytes_after == 0) }
+
   if previous.bytes_after == 0 { return none }
   wire.parse_next_part(connection.read_exact(dialect.selection_size()), previous, dialect)
 }

@@ -1,4 +1,6 @@
 // The parts of a worker's report. They may overlap, and then the earliest counts.
+part proofs/parts
+
 import ./fields { Field }
 import ./grid { Block }
 import ./patch { Layout, Patch }
@@ -74,7 +76,22 @@ pub fn include(parts: [Part], field: Field, region: Region) -> Bool {
 
   if parts.any(part => part.includes(field, region)) { return true }
   shares = parts.filter_map(part => part.share_of(field, region))
-  shares.size > 1 and fill(shares, region)
+  prove every part in parts {
+    if part.share_of(field, region) is some(share) { shares.has(share) }
+  }
+
+  if shares.size > 1 { return fill(shares, region) }
+
+  // A lone share can't fill the region, or its part would have included it.
+  prove every x: Int, y: Int, z: Int {
+    if region.has(x, y, z) and has(parts, field, x, y, z) {
+      any share in shares { share.has(x, y, z) }
+    }
+  }
+
+  prove every share in shares { not share.includes(region) }
+  proof lacks_a_cell(shares, region)
+  false
 }
 
 // Shares may overlap and interleave, so counting won't do. This marks their cells, in a byte each.
@@ -88,7 +105,28 @@ fn fill(shares: [Region], region: Region) -> Bool {
   layout = Layout { region, order: :xyz }
   all_marked = Patch.filled(layout, 1, 1)
   var marked = Patch.filled(layout, 1, 0)
-  for share in shares { marked.copy_cells(all_marked, share) }
+  proof patch.is_filled_with(all_marked, 1)
+  proof patch.is_filled_with(marked, 0)
+  for at, share in shares {
+    invariant marked.layout == layout and marked.cell_size == 1
+    invariant every x: Int, y: Int, z: Int {
+      if region.has(x, y, z) {
+        (marked.value(x, y, z) == all_marked.value(x, y, z))
+          == any i in 0..at { shares[i].has(x, y, z) }
+      }
+    }
+
+    marked.copy_cells(all_marked, share)
+  }
+
+  prove if (every x: Int, y: Int, z: Int {
+    if region.has(x, y, z) { marked.value(x, y, z) == all_marked.value(x, y, z) }
+  }) {
+    marked.bytes == all_marked.bytes
+  } by {
+    patch.values_decide_bytes(marked, all_marked)
+  }
+
   marked.bytes == all_marked.bytes
 }
 

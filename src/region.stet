@@ -123,6 +123,8 @@ fn Span.intersect(self, other: Span) -> Span? {
   first = try first_shared(sparse, dense, low, high)
   second = first_shared(sparse, dense, first + 1, high) else return Span { first, count: 1 }
   spacing = second - first
+  proof shared_repeat(self, other, first, spacing)
+  proof ends_by(first, spacing, high)
   Span { first, count: (high - first) / spacing + 1, spacing }
 }
 

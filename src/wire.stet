@@ -57,11 +57,13 @@ pub data Join { run: u64, block: Block }
 // The start of a publish frame. The first part's cells follow it, if there is one.
 pub data Publish { step: u64, first: Selection? }
 
+pub type PartCount = Int where 1 <= it <= max_parts
+
 // A part that has been read up to its cells, and is known to fit its frame.
 pub data PartHead {
   selection: Selection,
   size: PatchSize,        // how many bytes its cells take
-  count: Int,             // how many parts the frame has had, with this one
+  count: PartCount,       // how many parts the frame has had, with this one
   total_size: PatchSize,  // how many bytes all of their cells take
   bytes_after: Int,       // how much of the frame follows its cells
 }
@@ -121,11 +123,26 @@ pub fn parse_next_part(head: [u8], previous: PartHead, dialect: Dialect) -> Part
 
 fn check_part(
   selection: Selection,
-  count: Int,
+  count: PartCount,
   size_before: PatchSize,
   bytes_left: Int,
   dialect: Dialect,
 ) -> PartHead fails Refusal {
+  // A part is taken just when it keeps to the limits, and ends its frame or leaves room for
+  // another.
+  spec cells_size = selection.layout.region.cell_count() * selection.field.cell_size
+  spec may_have_more = dialect.has_field_numbers and count < 1024
+  claim succeeds
+    == (size_before + cells_size <= 1 << 30
+      and (bytes_left == cells_size or (may_have_more and bytes_left >= cells_size + 40)))
+  claim if succeeds {
+    result.selection == selection
+      and result.count == count
+      and result.size == cells_size
+      and result.total_size == size_before + cells_size
+      and result.bytes_after == bytes_left - cells_size
+  }
+
   size = patch.size_of(selection.layout, selection.field.cell_size) else fail Refusal.too_large
   total_size = PatchSize.of(size_before + size) else fail Refusal.too_large
   bytes_after = bytes_left - size

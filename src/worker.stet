@@ -245,15 +245,43 @@ fn Worker.publish(edit self, edit connection: Connection, header: Header) {
 }
 
 fn Worker.read_parts(edit self, edit connection: Connection, first: PartHead) -> List<Part> {
+  // Each head is followed by its own cells, and the parts stay in the order that they came.
+  claim before Worker.read_cells(_, _, head) {
+    if Worker.read_cells.calls.size == 0 {
+      head == first
+    } else {
+      last frames.read_next_part returned some(next) and head == next
+    }
+  }
+
+  claim if succeeds {
+    last frames.read_next_part returned none
+      and frames.read_next_part.calls.size == result.size
+      and Worker.read_cells.calls.size == result.size
+      and every i, part in result { Worker.read_cells.calls[i].result == part }
+  }
+
   var sent = List<Part>(), head = first
   sent.reserve_exact(first.most_parts())
   loop {
+    invariant frames.read_next_part.calls.size == sent.size
+    invariant Worker.read_cells.calls.size == sent.size
+    invariant every i, part in sent { Worker.read_cells.calls[i].result == part }
+
     sent.push(@read_cells(edit connection, head))
     head = frames.read_next_part(edit connection, head, @dialect) else return sent
   }
 }
 
 fn Worker.read_cells(edit self, edit connection: Connection, head: PartHead) -> Part {
+  claim Connection.read_exact.calls.size <= 1
+  claim if succeeds {
+    result.field == head.selection.field
+      and result.patch.layout == head.selection.layout
+      and last Connection.read_exact returned bytes
+      and result.patch.bytes == bytes
+  }
+
   if @buffer.size < head.size <= room.max_buffered_size { @buffer = Room.hold(head.size) }
   Selection { field, layout } = head.selection
   bytes = connection.read_exact(head.size)

@@ -18,6 +18,17 @@ pub proof fn every_cell_has_a_value(patch: Patch, x: Int, y: Int, z: Int) {
   prove 0 <= patch.layout.index_of(x, y, z) < region.cell_count()
 }
 
+pub proof fn is_filled_with(patch: Patch, byte: u8) {
+  require every each in patch.bytes { each == byte }
+  claim every x: Int, y: Int, z: Int {
+    if patch.layout.region.has(x, y, z) {
+      patch.value(x, y, z).size > 0 and patch.value(x, y, z)[0] == byte
+    }
+  } by {
+    every_cell_has_a_value(patch, x, y, z)
+  }
+}
+
 proof fn digits_fit(low: Int, base: Int, high: Int, limit: Int) {
   require 0 <= low < base, 0 <= high < limit
   claim 0 <= low + base * high < base * limit

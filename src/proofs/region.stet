@@ -1,4 +1,4 @@
-// Counting a span's coordinates.
+// Counting a span's coordinates, and finding those that two spans share.
 part of region
 
 pub proof fn lists_its_coordinates(span: Span) {
@@ -27,4 +27,47 @@ proof fn counts_between(span: Span, extent: Extent, n: Int) {
     == min(n, span.count_below(extent.end)) - min(n, span.count_below(extent.first))
 
   if n > 0 { counts_between(span, extent, n - 1) }
+}
+
+// Two spans go on sharing coordinates as far apart as their first two, and no others.
+proof fn shared_repeat(a: Span, b: Span, first: Int, gap: Int) {
+  require gap > 0, a.has(first), b.has(first), a.has(first + gap), b.has(first + gap)
+  require every at: Int {
+    if first < at < first + gap { not (a.has(at) and b.has(at)) }
+  }
+
+  claim every at: Int {
+    if first <= at <= min(a.last(), b.last()) {
+      (a.has(at) and b.has(at)) == ((at - first) % gap == 0)
+    }
+  } by {
+    repeats(a, first, gap, at)
+    repeats(b, first, gap, at)
+  }
+}
+
+// Going back by whole gaps between two of a span's coordinates stays on it, or off it.
+proof fn repeats(span: Span, first: Int, gap: Int, at: Int) {
+  require gap > 0, span.has(first), span.has(first + gap), first <= at <= span.last()
+  claim span.has(at) == span.has(first + (at - first) % gap)
+
+  steps = span.position(first + gap) - span.position(first)
+  prove gap == steps * span.spacing
+  early = first + (at - first) % gap - span.first
+  prove at - span.first == early + (at - first) / gap * steps * span.spacing
+  keeps_remainder(early, (at - first) / gap * steps, span.spacing)
+}
+
+proof fn keeps_remainder(n: Int, times: Int, divisor: Int) {
+  require n >= 0, times >= 0, divisor > 0
+  claim (n + times * divisor) % divisor == n % divisor
+}
+
+proof fn ends_by(first: Int, gap: Int, high: Int) {
+  require gap > 0, first <= high
+  claim every at: Int {
+    if first <= at and (at - first) % gap == 0 {
+      (at <= high) == (at <= first + (high - first) / gap * gap)
+    }
+  }
 }
