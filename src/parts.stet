@@ -105,6 +105,8 @@ fn fill(shares: [Region], region: Region) -> Bool {
   layout = Layout { region, order: :xyz }
   all_marked = Patch.filled(layout, 1, 1)
   var marked = Patch.filled(layout, 1, 0)
+
+  // The two differ in every cell at first, and come to agree in just those of the shares.
   proof patch.is_filled_with(all_marked, 1)
   proof patch.is_filled_with(marked, 0)
   for at, share in shares {

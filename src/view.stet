@@ -81,6 +81,8 @@ fn assemble(snapshot: Snapshot, view: Selection) -> Patch {
     spec before = assembled
     share = layout.region.clip(piece.block) else continue
     parts.copy_to(edit assembled, piece.parts, field, share)
+
+    // Blocks don't overlap, so this leaves the earlier pieces' cells alone.
     prove every i in 0..at { shows_piece(assembled, field, snapshot.pieces[i]) } by {
       prove not piece.block.overlaps(snapshot.pieces[i].block)
       prove shows_piece(before, field, snapshot.pieces[i])

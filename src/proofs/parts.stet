@@ -7,8 +7,4 @@ proof fn lacks_a_cell(shares: [Region], region: Region) {
   }
 
   prove region.has(region.x.first, region.y.first, region.z.first)
-
-  if shares.size == 1 {
-    prove any x: Int, y: Int, z: Int { region.has(x, y, z) and not shares[0].has(x, y, z) }
-  }
 }

@@ -50,17 +50,6 @@ proof fn shared_repeat(a: Span, b: Span, first: Int, gap: Int) {
 proof fn repeats(span: Span, first: Int, gap: Int, at: Int) {
   require gap > 0, span.has(first), span.has(first + gap), first <= at <= span.last()
   claim span.has(at) == span.has(first + (at - first) % gap)
-
-  steps = span.position(first + gap) - span.position(first)
-  prove gap == steps * span.spacing
-  early = first + (at - first) % gap - span.first
-  prove at - span.first == early + (at - first) / gap * steps * span.spacing
-  keeps_remainder(early, (at - first) / gap * steps, span.spacing)
-}
-
-proof fn keeps_remainder(n: Int, times: Int, divisor: Int) {
-  require n >= 0, times >= 0, divisor > 0
-  claim (n + times * divisor) % divisor == n % divisor
 }
 
 proof fn ends_by(first: Int, gap: Int, high: Int) {

@@ -40,10 +40,6 @@ proof fn sent_by_owners(snapshot: Snapshot, field: Field, region: Region) {
     == (is_covered(snapshot, region)
       and every piece in snapshot.pieces { has_its_share(piece, field, region) })
 
-  prove every piece in snapshot.pieces, x: Int, y: Int, z: Int {
-    if piece.has(field, x, y, z) { piece.block.has(x, y, z) }
-  }
-
   prove every piece in snapshot.pieces {
     if was_sent(snapshot, field, region) { has_its_share(piece, field, region) }
   } by {
@@ -51,12 +47,6 @@ proof fn sent_by_owners(snapshot: Snapshot, field: Field, region: Region) {
       if was_sent(snapshot, field, region) and region.has(x, y, z) and piece.block.has(x, y, z) {
         piece.has(field, x, y, z)
       }
-    }
-  }
-
-  prove every piece in snapshot.pieces, x: Int, y: Int, z: Int {
-    if has_its_share(piece, field, region) and region.has(x, y, z) and piece.block.has(x, y, z) {
-      piece.has(field, x, y, z)
     }
   }
 }
