@@ -1,6 +1,6 @@
 # Slices of a running simulation
 
-A broker that reassembles a three-dimensional grid, which many workers publish in blocks over TCP, and sends each viewer just the planes and boxes that it asked for, in its own spacing and axis order. It drops the border cells that workers copy from their neighbors, and tells each worker which of its cells nobody needs. A slow viewer skips whole steps, and the simulation never waits for it.
+A broker that reassembles a three-dimensional grid, which many workers publish in blocks over TCP, and sends each viewer just the planes and boxes that it asked for, of the fields that it named, in its own spacing and axis order. It drops the border cells that workers copy from their neighbors, and tells each worker which fields of which cells are needed, so that it can send just those. A slow viewer skips whole steps, and the simulation never waits for it.
 
 [PROTOCOL.md](PROTOCOL.md) has the frames and the limits. There's no sign-in, so listen only on a network that you trust.
 
@@ -8,41 +8,49 @@ A broker that reassembles a three-dimensional grid, which many workers publish i
 
 ## Running it
     stet build
-    tmp/main --listen 127.0.0.1:9000 --grid 72x20x8
+    tmp/main --listen 127.0.0.1:9000 --grid 72x20x8 --fields pressure:8,water:4
 
-Then, each in its own terminal, watch layer 3, and run a toy simulation of four workers:
+Then, each in its own terminal, watch `water` or `pressure` in layer 3, and run a toy simulation of four workers:
 
-    python/demo_viewer.py 127.0.0.1:9000 3
+    python/demo_viewer.py 127.0.0.1:9000 3 water
     python/demo_reservoir.py 127.0.0.1:9000
 
-Both use python/slices.py, a small client that needs only Python.
+Both use python/slices.py, a small client that needs only Python. Its `Worker` and `Viewer` deal in the first field alone, and these take fields by name:
+
+    viewer = FieldViewer(address)
+    viewer.subscribe([("water", plane, "xyz")])
+
+    worker = FieldWorker(address, run, block)
+    worker.publish(step, [(field, region, cells_of(field, region)) for field, region in worker.needs()])
 
 | Setting | Meaning |
 |-|-|
 | `--grid XxYxZ` | The number of cells along each axis, up to 1,000,000 |
-| `--cell-size N` | The bytes in a cell, up to 1,024. The default is 8, for a double |
+| `--fields NAME:N,…` | 1 to 64 fields, and each one's bytes per cell, up to 1,024. A name is 1 to 32 of a-z, 0-9 and `_`, and no two are the same |
+| `--cell-size N` | In place of `--fields`, the bytes per cell of the one field, `value`, up to 1,024. The default is 8, for a double |
 | `--open-steps N` | How many steps to hold while they wait for a slower worker. The default is 16 |
-| `STET_MEMORY=8G`, in the environment | The memory limit, which is otherwise the machine's. Cells may take 70% of it. For workers that keep in step, allow seven times a step's cells, 50 KB for each connection and three copies of the views. Add one and a half steps for each step that a worker may lag |
+| `STET_MEMORY=8G`, in the environment | The memory limit, which is otherwise the machine's. Cells may take 70% of it. For workers that keep in step, allow seven times a step's cells, 50 KB for each connection and three copies of the views. Add one and a half steps for each step that a worker may lag. Count each part as 160 more bytes of cells, and add 250 KB for each worker that sends several |
 
-Each worker and viewer takes a file descriptor, so raise `ulimit -Hn` for many thousands. On four cores, one worker publishes about 1 GB a second, and a step of 14,400 small blocks takes 0.2 s.
+Each worker and viewer takes a file descriptor, so raise `ulimit -Hn` for many thousands. On four cores, one worker publishes about 1 GB a second, and a step of 14,400 small blocks takes 0.2 s. A view takes a pass over each part that overlaps it, up to the first that has all of a block's share. With 1,024 parts of 1 MB on the same cells, that's about a second for each view, which other viewers may wait for, though no worker does.
 
 ## What's proved
 Taking a step in:
 - No cell has two owners at once. A worker that joins or leaves changes nobody else's block, and one that leaves frees its own and changes no step. The shared state turns a block down only if it's outside the grid or owned, another run's workers are connected, or there are 16,384 workers.
-- A frame is filed under its own step and the block that its sender was granted. What's kept of it is exactly its cells inside that block, with the values that were sent, or none if memory is short. Pieces come from nowhere else.
+- A frame is filed under its own step and the block that its sender was granted. What's kept of it is exactly its parts' cells inside that block, each with the earliest value that was sent for its field, or none if memory is short. Pieces come from nowhere else.
+- The check on a part passes exactly when it keeps to the limits on parts and their cells, and either ends its frame or leaves room for another's head. The parts are kept in the order that they're read.
 - The pieces that make up a step all have that step's number, and no cell is in two of them. A step is complete exactly when they cover the grid, and never waits after that.
 - A report for a new step, or for an open one that lacks its cells, is taken in. It leaves later steps alone, and no step goes on waiting for the worker that has just passed it. No more steps wait than their limit, which never changes.
 - A report gives an open step up only if a later one completes, if it's the newest when the open steps are at their limit, or if the worker has passed it with a cell that nobody reported. Otherwise a step is only given up when a frame has found memory short: the frame's own, unless that's the oldest, or a later one that makes way for it.
 - Until another run begins, the latest complete step is only ever replaced by a later one. A new run starts with no steps, and only when no worker is connected.
 
 Sending it out:
-- Each cell of a view has the value that its owner sent, at the place that the view's spacing and axis order give it. So a view is the same, byte for byte, however the grid is divided.
-- A viewer's views are assembled exactly when all of their cells were sent, so no value is made up.
+- Each cell of a view has the value that its owner sent for the view's field, in the earliest part that has it, at the place that the view's spacing and axis order give it. So a view is the same, byte for byte, however the grid is divided into blocks and parts.
+- A viewer's views are assembled exactly when each of their values was in one of its owner's parts, so no value is made up.
 - The run, the step and all the values that are sent together come from one look at the broker. A step that completes while they're assembled doesn't count as seen.
 
 Needs:
-- The list of needs that's worked out for a block has exactly its cells that some viewer is subscribed to, and any list that a worker is sent is the one for its own block.
-- When a viewer sets its views, it's subscribed to just their cells. Its change leaves the others' subscriptions alone, and one that's refused changes none. The shared state takes a subscription exactly when all viewers' views together are at most 1,024, and fit the allowance of memory that they're checked against.
+- The list of needs that's worked out for a block has a field of one of its cells exactly when some viewer is subscribed to that field there. Any list that a worker is sent is the one for its own block: for every field if it began with `F`, and otherwise for the first.
+- When a viewer sets its views, it's subscribed to just their fields and cells, each counted at its own field's size. Its change leaves the others' subscriptions alone, and one that's refused changes none. The shared state takes a subscription exactly when all viewers' views together are at most 1,024, and fit the allowance of memory that they're checked against.
 - Each change to the subscriptions, and each newly completed step, raises the counter that connections watch for it.
 - A worker's needs are only worked out once its last list is marked as acknowledged and its rest is over, whether or not it looks. Each time starts a rest of just the length that PROTOCOL.md gives.
 - A look is only answered once the worker's needs have just been worked out, or that counter hasn't moved since they were, or it's still in that rest.
@@ -51,29 +59,32 @@ Waiting:
 - Large copies wait their turn in lines, and no line has both workers and viewers in it.
 
 ### Where the proofs stop
-- They start from a parsed frame, and end at the values that a frame is written from. A view's cells are followed all the way to the connection.
+- They start from a parsed frame or part, whose field has been looked up, and end at the values that a frame is written from. A view's cells are followed all the way to the connection.
 - The shared state and the connections are proved separately. A connection's claims say what it asks the broker and what it does with the answer, whatever that is. So no one claim follows a cell from socket to socket, or says that a viewer's steps arrive in order.
 - The rules on open steps are proved of the timeline. That the broker passes its settings and each report on to it unchanged is partly only tested.
 - They take the runtime's word that memory is short. How much a frame is judged to need is only tested.
 - They don't say that anything happens soon, or at all, and say nothing about a call that panics.
 
 ## What's only tested
-- Reading and writing frames, the settings, the timeouts, and the limits on a frame and on one viewer's views.
+- Reading and writing frames, the settings, the timeouts, and the limits on one viewer's views.
+- That `F` decides which frames a connection has, that a field's number gets the right size, and that the counts which a part is checked against are carried from one part to the next.
 - That a connection admits every valid worker or viewer, and holds its block or its subscription just until it ends.
 - That each `A` and `L` is counted, that a look is answered promptly, and that planes don't wait behind large views.
 - That connections wake, and send steps and needs when they're due, which for needs goes by comparing SHA-256 digests, and that a viewer gets no more steps than it asked for.
 - That steps keep completing while workers lag.
-- The whole path from socket to socket. On a simulated network, the real program is compared with a plain broker while clients come and go at random. Other tests have clients act at once, or complete a step in the middle of an assembly.
+- The whole path from socket to socket. On a simulated network, the real program is compared with a plain broker while clients come and go at random, with and without `F`. Other tests have clients act at once, or complete a step in the middle of an assembly.
 - These are tried on the built program, by the scripts in test/:
   - real_size.py: stalled viewers hold up nobody, the views' allowance is an eighth of the memory, and 1,024 workers and frames of 1 GiB work.
   - pace.py: workers join promptly, and keep their pace beside idle or restless viewers. Frames, looks and planes don't wait for views of the whole grid.
   - needs.py: a Python worker that looks once a step gets its current needs, and a list comes as its rest ends.
   - memory.py: a shortage costs steps and not workers, some steps still get through, and a worker's connection doesn't grow with the views.
-  - python_client.py: a Python viewer gets the steps that it asked for as its views change.
+  - python_client.py: a Python viewer gets the steps that it asked for as its views change, fields go by name, and the demos run.
+  - parts.py: 64 workers send just three planes, a frame of 1 GiB in 1,024 parts works, and no worker waits for views of overlapping parts.
+  - parts_memory.py: a shortage costs steps and not workers, however many parts there are, and a bad part is still refused.
 
 ## What's checked at run time
-- Every copy checks that its source and its target have the cells, and that their cells are of one size. A failure would end that connection.
+- Every copy checks that its source and its target have the cells, and that their cells are of one size. A region is checked to be in range before it's intersected with a part. A failure would end that connection.
 - Every piece is checked to lie inside the grid as it's added to a step. Joining has already checked that, and a failure would end the broker.
 
 ## The code
-In src/, grid, region and patch are the geometry. piece, snapshot and timeline gather steps, view assembles them, and demand works out the needs. broker is the state that connections share, room counts the memory that they need, wire has the frames, and worker and viewer each serve one connection. cover and src/proofs/ have only lemmas.
+In src/, grid, region and patch are the geometry, and fields has the setting. parts says which of a report's values count. piece, snapshot and timeline gather steps, view assembles them, and demand works out the needs. broker is the state that connections share, room counts the memory that they need, wire has the frames, and worker and viewer each serve one connection. cover and src/proofs/ have only lemmas.
