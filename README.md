@@ -29,7 +29,7 @@ Both use python/slices.py, a small client that needs only Python. Its `Worker` a
 | `--fields NAME:N,…` | 1 to 64 fields, and each one's bytes per cell, up to 1,024. A name is 1 to 32 of a-z, 0-9 and `_`, and no two are the same |
 | `--cell-size N` | In place of `--fields`, the bytes per cell of the one field, `value`, up to 1,024. The default is 8, for a double |
 | `--open-steps N` | How many steps to hold while they wait for a slower worker. The default is 16 |
-| `STET_MEMORY=8G`, in the environment | The memory limit, which is otherwise the machine's. Cells may take 70% of it. For workers that keep in step, allow seven times a step's cells, 50 KB for each connection and three copies of the views. Add one and a half steps for each step that a worker may lag. Count each part as 160 more bytes of cells, and add 250 KB for each worker that sends several |
+| `STET_MEMORY=8G`, in the environment | The memory limit, which is otherwise the machine's. Cells may take 70% of it. For workers that keep in step, allow seven times a step's cells, 50 KB for each connection and three copies of the views. Add one and a half steps for each step that a worker may lag. Count each part as 160 more bytes of cells |
 
 Each worker and viewer takes a file descriptor, so raise `ulimit -Hn` for many thousands. On four cores, one worker publishes about 1 GB a second, and a step of 14,400 small blocks takes 0.2 s. A view takes a pass over each part that overlaps it, up to the first that has all of a block's share. With 1,024 parts of 1 MB on the same cells, that's about a second for each view, which other viewers may wait for, though no worker does.
 
@@ -80,7 +80,7 @@ Waiting:
   - memory.py: a shortage costs steps and not workers, some steps still get through, and a worker's connection doesn't grow with the views.
   - python_client.py: a Python viewer gets the steps that it asked for as its views change, fields go by name, and the demos run.
   - parts.py: 64 workers send just three planes, a frame of 1 GiB in 1,024 parts works, and no worker waits for views of overlapping parts.
-  - parts_memory.py: a shortage costs steps and not workers, however many parts there are, and a bad part is still refused.
+  - parts_memory.py: a shortage costs steps and not workers, however many parts there are, a few parts fit where a whole block does, and a bad part is still refused.
 
 ## What's checked at run time
 - Every copy checks that its source and its target have the cells, and that their cells are of one size. A region is checked to be in range before it's intersected with a part. A failure would end that connection.

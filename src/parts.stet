@@ -12,7 +12,7 @@ pub data Selection { field: Field, layout: Layout }
 pub data Part { field: Field, patch: Patch } where patch.cell_size == field.cell_size
 
 // About what it takes to keep a part, beyond its cells. That's most of what a small one takes.
-const part_overhead = 160
+pub const part_overhead = 160
 
 // How much memory a report's parts take. The first one's overhead counts as the report's own.
 pub fn memory_for(cells_size: Int, part_count: Int) -> Int {

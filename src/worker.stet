@@ -15,6 +15,9 @@ import ./room { Hold, Room }
 import ./wire { Dialect, Header, PartHead }
 import ./work
 
+// A frame doesn't say how many parts it has, so it begins with room for up to this many.
+const usual_part_count = 16
+
 unique type Worker {
   ownership: Ownership,
   dialect: Dialect,
@@ -195,7 +198,7 @@ fn Worker.publish(edit self, edit connection: Connection, header: Header) {
     last wire.parse_publish returned frame
       and if frame.first is some(selection) {
         (Worker.find_room returned false and piece.parts.is_empty())
-          or (last Worker.read_parts(_, _, head) returned sent
+          or (last Worker.read_parts(_, _, _, head, _) returned some(sent)
             and head.selection == selection
             and any Worker.keep(_, _, cropped) returned kept { cropped == sent and piece == kept })
       } else {
@@ -226,11 +229,16 @@ fn Worker.publish(edit self, edit connection: Connection, header: Header) {
       panic("a frame that's too long has a bad part")
     }
 
-    // Room is found for the whole frame at once, so its parts are kept or dropped together.
-    size = parts.memory_for(head.size + head.bytes_after, head.most_parts())
+    size = parts.memory_for(head.size + head.bytes_after, min(head.most_parts(), usual_part_count))
     if @find_room(step, size) {
       _arriving = Room.hold_frame(size)
-      @keep(step, @read_parts(edit connection, head))
+      var holds = List<Hold>()
+      sent = @read_parts(edit connection, step, head, edit holds)
+      if sent is some(whole) {
+        @keep(step, whole)
+      } else {
+        Piece.without_cells(step, @ownership.block)
+      }
     } else {
       frames.skip_parts(edit connection, head, @dialect)
       Piece.without_cells(step, @ownership.block)
@@ -244,7 +252,15 @@ fn Worker.publish(edit self, edit connection: Connection, header: Header) {
   @last_step = step
 }
 
-fn Worker.read_parts(edit self, edit connection: Connection, first: PartHead) -> List<Part> {
+// There's already room for the frame's cells. Room for more parts than usual is added to `holds` as
+// they come, and if there's none, the whole frame is dropped.
+fn Worker.read_parts(
+  edit self,
+  edit connection: Connection,
+  step: u64,
+  first: PartHead,
+  edit holds: List<Hold>,
+) -> List<Part>? {
   // Each head is followed by its own cells, and the parts stay in the order that they came.
   claim before Worker.read_cells(_, _, head) {
     if Worker.read_cells.calls.size == 0 {
@@ -254,23 +270,37 @@ fn Worker.read_parts(edit self, edit connection: Connection, first: PartHead) ->
     }
   }
 
-  claim if succeeds {
+  claim if succeeds and result is some(whole) {
     last frames.read_next_part returned none
-      and frames.read_next_part.calls.size == result.size
-      and Worker.read_cells.calls.size == result.size
-      and every i, part in result { Worker.read_cells.calls[i].result == part }
+      and frames.read_next_part.calls.size == whole.size
+      and Worker.read_cells.calls.size == whole.size
+      and every i, part in whole { Worker.read_cells.calls[i].result == part }
   }
 
-  var sent = List<Part>(), head = first
-  sent.reserve_exact(first.most_parts())
+  claim if succeeds and result is none { Worker.find_room returned false }
+
+  var sent = List<Part>(), head = first, places = min(first.most_parts(), usual_part_count)
+  sent.reserve_exact(places)
   loop {
     invariant frames.read_next_part.calls.size == sent.size
     invariant Worker.read_cells.calls.size == sent.size
     invariant every i, part in sent { Worker.read_cells.calls[i].result == part }
 
+    if sent.size == places {
+      more = min(4 * places, head.most_parts()) - places
+      size = more * parts.part_overhead
+      if not @find_room(step, size) { break }
+      holds.push(Room.hold(size))
+      sent.reserve_exact(more)
+      places += more
+    }
+
     sent.push(@read_cells(edit connection, head))
     head = frames.read_next_part(edit connection, head, @dialect) else return sent
   }
+
+  frames.skip_parts(edit connection, head, @dialect)
+  none
 }
 
 fn Worker.read_cells(edit self, edit connection: Connection, head: PartHead) -> Part {
@@ -296,7 +326,7 @@ fn Worker.keep(self, step: u64, sent: [Part]) -> Piece {
   work.crop_in_turn(parts.memory_of(sent), () => Piece.new(step, block, sent))
 }
 
-// Returns whether there's memory for a frame whose parts take `size` bytes. Without it, viewers
+// Returns whether there's memory for `size` more bytes of a frame. Without it, viewers
 // miss the step and the simulation goes on.
 fn Worker.find_room(edit self, step: u64, size: Int) -> Bool {
   claim last make_room returned has_room and result == has_room

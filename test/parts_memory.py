@@ -39,6 +39,29 @@ def test_no_shortage_costs_a_worker():
             FieldWorker(ADDRESS, 2, row(0, width)).finish()
 
 
+def is_shown_in_a_crowd(worker_count, width, part_count, memory):
+    """Returns whether a step gets through when all its frames are nearly whole before any ends."""
+    with broker(f"{width}x{worker_count}x1", STET_MEMORY=memory):
+        viewer = FieldViewer(ADDRESS)
+        viewer.subscribe([("value", [(0, 1, 1), (0, worker_count, 1), (0, 1, 1)], "xyz")])
+        viewer.ready()
+        workers = [FieldWorker(ADDRESS, 1, row(y, width)) for y in range(worker_count)]
+        for y, worker in enumerate(workers):
+            worker.socket.sendall(frame(0, row_in_parts(y, width, part_count))[:-1])
+        for worker in workers:
+            worker.socket.sendall(b"\0")
+        for worker in workers:
+            worker.finish()
+        return bool(select.select([viewer.socket], [], [], 5)[0])
+
+
+def test_parts_fit_where_whole_blocks_do():
+    """A frame isn't taken for larger than it is, just because it could have had more parts."""
+    for worker_count, width, memory in [(400, 6400, "100M"), (1, 1_000_000, "45M")]:
+        for part_count in [1, 4, 20, 64]:
+            assert is_shown_in_a_crowd(worker_count, width, part_count, memory), (width, part_count)
+
+
 def steps_seen_with_a_lag(height, width, part_count, step_count=50):
     """Half of the rows' workers stay ten steps behind, and memory holds only a few steps."""
     with broker(f"{width}x{height}x1", STET_MEMORY="50M"):
