@@ -54,7 +54,8 @@ fn Span.last(self) -> Int { @first + (@count - 1) * @spacing }
 
 // Returns how many of the span's coordinates are below `limit`.
 fn Span.count_below(self, limit: Coordinate) -> Int {
-  if limit <= @first { 0 } else { min((limit - @first - 1) / @spacing + 1, @count) }
+  if limit <= @first { return 0 }
+  min(if @spacing == 1 { limit - @first } else { (limit - @first - 1) / @spacing + 1 }, @count)
 }
 
 fn Span.clip(self, extent: Extent) -> Span? {
@@ -152,8 +153,9 @@ pub fn Span.includes(self, other: Span) -> Bool {
   prove other.count == 1 or other.has(other.first + other.spacing)
   @first <= other.first
     and other.last() <= @last()
-    and (other.first - @first) % @spacing == 0
-    and (other.count == 1 or other.spacing % @spacing == 0)
+    and (@spacing == 1  // This is usual, and dividing is slow.
+      or ((other.first - @first) % @spacing == 0
+        and (other.count == 1 or other.spacing % @spacing == 0)))
 }
 
 // Returns whether every cell of `other` is one of this region's.
