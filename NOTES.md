@@ -1,7 +1,7 @@
 # Notes
 
 ## Open questions
-- Should a `P` be allowed more than 1 GiB when it only answers the needs? Entries may overlap, so a list can add up to more than that though the block doesn't. For now the limit wins: answering such a list entry by entry is error 7, and the worker has to send fewer, larger parts.
+- Should an entry be left out when it's between the ends of a spaced entry that skips some of its cells, as x = 1 to 3 is in x = 0, 2, 4? Going by the ends alone, as the ticket for shorter lists did, it would be. But then nobody would send x = 1 or 3, and its viewer would miss every step, against rule 5. So for now it stays, and "within" means that the other entry has every one of its cells.
 
 ## Rules that must always hold
 1. Every value that I'm shown is its owner's, for the field that I asked for and the step that it's labeled with. It never comes from a neighbor's copy, and no cell has two owners.
@@ -11,7 +11,9 @@
 5. My worker is told that a field of a cell is needed exactly when somebody is subscribed to that field there, give or take the short rest that PROTOCOL.md gives. If it leaves out a value that somebody does need, they miss that step, and never see a made-up value.
 6. When my worker looks at its needs, it learns what viewers want now, give or take the rest, however often they've changed their minds since its last look. A look never waits out the rest, and never waits for a viewer.
 7. However often my worker looks, its needs are worked out no more often than the rest allows, and lists never pile up while it isn't reading.
-8. Workers and viewers that never send `F` work as they did before there were fields, and no slower. They deal in field 0 alone.
+8. Workers and viewers that never send `F` work as they did before there were fields, and no slower. They deal in field 0 alone. An extra tenth of a microsecond for each tiny frame is accepted.
+9. Every entry in my worker's list is some view, cut to its block. Nothing is merged, split or respaced.
+10. My workers keep their pace, even beside 1,024 views.
 
 ## Other rules
 The owner has decided these:
@@ -20,6 +22,8 @@ The owner has decided these:
 - A broker serves one grid, with 1 to 64 named fields. Each has its own size, and its values are opaque. A worker owns every field of its block.
 - One `P` is a worker's whole report of a step, whichever fields it has. Where parts of one field overlap, the earliest counts. A viewer misses a step just when a value in its views was in none of its owner's parts, and nothing is filled in from another field or step.
 - Nothing of a refused frame counts.
+- A list of needs leaves out an entry that lies within one other entry of the same field, once both are cut to the block. Of entries with the very same cells, one stays. A view whose entry is left out still counts toward the limits on views, and toward the rest.
+- A `P` is limited to 1 GiB of cells, even when it only answers the needs. A worker whose list adds up to more sends fewer, larger parts.
 - A restart under the same number is the same run. It shows nothing until it passes the old latest step.
 
 And these follow from the design:
