@@ -13,7 +13,7 @@ A **layout** (39 bytes) is a region and then its axis order, as three letters wi
 | `G` | `version, x, y, z, cell_size`, each a u32 | The grid's size, and the bytes per cell of field 0. The version is 1. |
 | `F` | The fields as text, such as `pressure:8,water:4` | The answer to an `F`. |
 | `O` | Empty | A `J` or an `S` was accepted, or an `L` is answered. |
-| `N` | Any number of regions | These are the worker's cells that somebody needs. **Nobody needs its other cells.** Regions may overlap. |
+| `N` | Any number of regions | These are the worker's cells that somebody needs. **Nobody needs its other cells.** Regions may overlap, but [none lies within another](#whats-in-a-list). |
 | `V` | `run: u64, step: u64`, then each view's cells, in the order that they were subscribed | One whole step. |
 | `E` | `code: u8`, then a message in UTF-8 | The broker is closing the connection. |
 
@@ -33,6 +33,16 @@ A **layout** (39 bytes) is a region and then its axis order, as three letters wi
 - An `N` that has been waiting may be out of date, and the next can't come until it's acknowledged. So either acknowledge each as soon as it arrives, or look before you use one.
 - The broker works out a worker's needs at most once in every `workers × (50 + views)` microseconds, counting all viewers' views. That's its **rest**: 0.1 s for 1,000 workers and 50 views, and 18 s at both limits. They're counted as the rest begins. A change that comes sooner waits until it ends.
 - To finish, shut down the sending side and read until the broker closes. A plain close with input unread makes TCP discard what's still on its way.
+
+### What's in a list
+Each entry of an `N` is a view, cut to the worker's block. An entry is left out when it lies **within** another of the same field, which means that the other has every one of its cells. That goes for workers with and without `F`.
+
+- Entries are compared once they're cut to the block. It doesn't matter whose views they are, or which came first.
+- Of entries with the very same cells, one stays.
+- Spacing counts. x = 0, 2, 4 lies within x = 0 to 4. But x = 1 to 3 doesn't lie within x = 0, 2, 4, though it's between its ends, so both are listed.
+- Entries that only partly overlap stay as they are. Nothing is merged or split, and an entry stays if it takes several others to cover it.
+- An entry comes back once the one around it has gone. Meanwhile its view still counts toward the limits on views, and toward the rest.
+- A list may be in any order.
 
 ### Looking once a step
 A worker needn't read while it computes. To learn its needs just before it publishes:
@@ -67,7 +77,7 @@ To deal in all of them, begin with an empty `F`. The answer is an `F` with each 
 - A worker owns every field of its block, and one `P` is its whole report of a step, whichever fields it has.
 - Parts come in any order, and several may have the same field. Each part's border is dropped. Where parts of one field overlap, the earliest in the frame counts.
 - A view may draw on several parts, whatever their spacings and orders. A viewer misses a step just when a value in its views was in none of its owner's parts. Nothing is filled in from another field or step.
-- A list of needs has at most 1,024 entries, so a worker can send each as one part. Entries may overlap, and the limit of 1 GiB counts every part in full, with its border. A view also takes a pass over each earlier part that overlaps it. So where many entries overlap, fewer and larger parts are better.
+- A list of needs has at most 1,024 entries, so a worker can send each as one part. Entries may overlap, and the limit of 1 GiB counts every part in full, with its border. That holds even for a `P` that only answers the needs, so a worker whose list adds up to more has to send fewer, larger parts. A view also takes a pass over each earlier part that overlaps it. So where many entries overlap, fewer and larger parts are better.
 - Nothing of a refused frame counts.
 
 ## Errors

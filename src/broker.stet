@@ -2,8 +2,9 @@
 must only panic explicitly
 
 import tasks
-import ./demand { Demand, Need, ViewerId, Wanted }
+import ./demand { Demand, ViewerId, Wanted }
 import ./grid { Block, Grid }
+import ./need { Need }
 import ./piece { Piece }
 import ./refusal { Refusal }
 import ./snapshot { Snapshot }

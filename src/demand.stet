@@ -2,6 +2,7 @@
 must only panic explicitly
 
 import ./grid { Block }
+import ./need { Need, outermost }
 import ./patch { PatchSize }
 import ./refusal { Refusal }
 import ./region { Region }
@@ -13,13 +14,6 @@ pub type ViewerId = distinct Int
 
 // A view's field and cells, and how many bytes they take.
 pub data Wanted { field: u8, region: Region, size: PatchSize }
-
-// An entry in a worker's list of needs.
-pub data Need { field: u8, region: Region }
-
-pub spec fn Need.has(self, field: u8, x: Int, y: Int, z: Int) -> Bool {
-  @field == field and @region.has(x, y, z)
-}
 
 data Interest { viewer: ViewerId, wanted: Wanted }
 
@@ -102,13 +96,7 @@ pub fn Demand.needs(self, block: Block, field_count: Int) -> List<Need> {
     if interest.wanted.need_in(block, field_count) is some(need) { needs.push(need) }
   }
 
-  distinct_needs = Set.of(needs).keys()
-  prove every need in needs { distinct_needs.has(need) }
-  prove every interest in @interests {
-    if interest.wanted.need_in(block, field_count) is some(need) { distinct_needs.has(need) }
-  }
-
-  distinct_needs
+  outermost(needs)
 }
 
 fn Wanted.need_in(self, block: Block, field_count: Int) -> Need? {

@@ -389,7 +389,7 @@ test "a worker is told its needs as viewers come, change and go" {
 
     _ = send("late", subscribe(layout([3, 1, 1, 0, 2, 2, 0, 2, 1])))
     expect receive("left") == []
-    expect receive("right") == [needs([2, 2, 1, 0, 1, 1, 0, 1, 1, 3, 1, 1, 0, 2, 2, 0, 2, 1])]
+    expect receive("right") == [needs([3, 1, 1, 0, 2, 2, 0, 2, 1, 2, 2, 1, 0, 1, 1, 0, 1, 1])]
 
     close("early")
     expect receive("left") == [needs([])]

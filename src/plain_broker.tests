@@ -13,6 +13,18 @@ pub fn View.places(self) -> List<Place> {
   cells_of(@layout).map(cell => Place { field: @field, cell })
 }
 
+// What each entry of a block's needs holds. Of those with the same places, the first stays.
+pub fn needs_of(views: [View], block: Block) -> List<Set<Place>> {
+  shares = views.map(view => Set.of(view.places().filter(place => is_in(place.cell, block))))
+  var entries = List<Set<Place>>()
+  for share in shares {
+    is_within_another = shares.any(other => other != share and other.has_all(share))
+    if not share.is_empty() and not is_within_another { entries.push_unique(share) }
+  }
+
+  entries
+}
+
 pub data Step { number: Int, blocks: List<Block> = [], values: Map<Place, List<u8>> = Map() }
 
 fn Step.has_all(self, cells: [Cell]) -> Bool {

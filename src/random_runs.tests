@@ -6,7 +6,7 @@ import ./client { ok, receive, refusal_code, send }
 import ./main
 import ./model { block_of, is_in, layout_of }
 import ./patch { Layout, Order }
-import ./plain_broker { Place, PlainBroker, View }
+import ./plain_broker { Place, PlainBroker, View, needs_of }
 
 with scenarios
 
@@ -28,7 +28,7 @@ data Worker {
   extents: List<Int>,
   names_fields: Bool,
   next_step: Int,
-  needs: Set<Place> = Set(),
+  needs: List<Set<Place>> = [],  // what each entry holds
 }
 
 data Viewer {
@@ -218,7 +218,7 @@ fn Worker.read_needs(edit self, frames: [client.Frame]) {
   expect frames.size == 1 and frames[0].letter == 'N'
   entries = client.needs_entries(frames[0], @names_fields)
   @needs =
-    Set.of(entries.flat_map(((field, spans)) => View { field, layout: layout_of(spans) }.places()))
+    entries.map(((field, spans)) => Set.of(View { field, layout: layout_of(spans) }.places()))
   expect send(@name, client.acknowledge()) == []
 }
 
@@ -241,12 +241,17 @@ fn Crowd.take_a_turn(edit self) {
 fn Crowd.check_what_arrives(edit self) {
   for edit viewer in @viewers { expect receive(viewer.name) == viewer.due_from(@plain) }
 
-  wanted = @viewers.flat_map(viewer => viewer.views.flat_map(view => view.places()))
+  views = @viewers.flat_map(viewer => copy viewer.views)
+  wanted = views.flat_map(view => view.places())
   for edit worker in @workers {
     worker.read_needs(receive(worker.name))
-    expect worker.needs == Set.of(wanted.filter(place => {
-      is_in(place.cell, block_of(worker.extents)) and (worker.names_fields or place.field == 0)
+    block = block_of(worker.extents)
+    expect Set.of(worker.needs.flat_map(entry => entry.keys())) == Set.of(wanted.filter(place => {
+      is_in(place.cell, block) and (worker.names_fields or place.field == 0)
     }))
+
+    entries = needs_of(views.filter(view => worker.names_fields or view.field == 0), block)
+    expect worker.needs.size == entries.size and entries.all(entry => worker.needs.has(entry))
   }
 }
 

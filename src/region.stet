@@ -176,6 +176,9 @@ pub fn Region.includes(self, other: Region) -> Bool {
 
 pub fn Region.cell_count(self) -> Int { @x.count * @y.count * @z.count }
 
+// A region that has all of another's cells and more is the broader of the two.
+pub fn Region.breadth(self) -> Int { @x.count + @y.count + @z.count }
+
 pub fn Region.is_inside(self, grid: Grid) -> Bool {
   claim result == every x: Int, y: Int, z: Int {
     if @has(x, y, z) { grid.has(x, y, z) }

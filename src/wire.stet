@@ -1,7 +1,7 @@
 // The protocol's frames. Each is a letter for its kind, the size of its body as a u32, and then the
 // body. All numbers are little-endian.
 import cursor { Cursor }
-import ./demand { Need }
+import ./need { Need }
 import ./fields { Fields }
 import ./grid { Block, CellSize, Extent, Grid, max_side }
 import ./parts { Selection }

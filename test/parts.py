@@ -9,42 +9,63 @@ from array import array
 from harness import ADDRESS, broker, run_tests, solid
 from slices import FieldViewer, FieldWorker, Refused
 
+SIDES, FIELDS = (60, 220, 85), ["pressure", "water", "oil", "gas"]
+BLOCKS = list(itertools.product(*(
+    [(side * i // count, side * (i + 1) // count - side * i // count) for i in range(count)]
+    for side, count in zip(SIDES, (4, 8, 2))
+)))
+
+
+def cells(field, region):
+    xs, ys, zs = (range(first, first + count * gap, gap) for first, count, gap in region)
+    base = FIELDS.index(field) << 60
+    values = (base | x << 40 | y << 20 | z for z in zs for y in ys for x in xs)
+    return array("Q", values).tobytes()
+
+
+def send_needs():
+    """64 workers send each entry as one part of step 0. Returns how many bytes of cells that was."""
+    workers = [FieldWorker(ADDRESS, 1, block) for block in BLOCKS]
+    assert len(workers) == 64
+    sent_size = 0
+    for worker in workers:
+        parts = [(field, region, cells(field, region)) for field, region in worker.needs()]
+        sent_size += sum(len(part[2]) for part in parts)
+        worker.publish(0, parts)
+        worker.finish()
+    return sent_size
+
 
 def test_three_planes_of_one_field():
     """64 workers send just their needs, and the viewer can't tell them from one that sends all."""
-    sides, fields = (60, 220, 85), ["pressure", "water", "oil", "gas"]
-    whole = [(0, side) for side in sides]
-    shares = [
-        [(side * i // count, side * (i + 1) // count - side * i // count) for i in range(count)]
-        for side, count in zip(sides, (4, 8, 2))
-    ]
-    x, y, z = whole
+    x, y, z = whole = [(0, side) for side in SIDES]
     planes = [solid([x, y, (40, 1)]), solid([(30, 1), y, z]), solid([x, (110, 1), z])]
-
-    def cells(field, region):
-        xs, ys, zs = (range(first, first + count * gap, gap) for first, count, gap in region)
-        base = fields.index(field) << 60
-        values = (base | x << 40 | y << 20 | z for z in zs for y in ys for x in xs)
-        return array("Q", values).tobytes()
-
-    with broker("60x220x85", "--fields", ",".join(f"{field}:8" for field in fields)):
+    with broker("60x220x85", "--fields", ",".join(f"{field}:8" for field in FIELDS)):
         viewer = FieldViewer(ADDRESS)
         viewer.subscribe([("pressure", plane, "xyz") for plane in planes])
         viewer.ready(2)
-        workers = [FieldWorker(ADDRESS, 1, block) for block in itertools.product(*shares)]
-        sent_size = 0
-        for worker in workers:
-            parts = [(field, region, cells(field, region)) for field, region in worker.needs()]
-            sent_size += sum(len(part[2]) for part in parts)
-            worker.publish(0, parts)
-            worker.finish()
-        assert len(workers) == 64 and sent_size <= 296_000, sent_size
+        sent_size = send_needs()
+        assert sent_size <= 296_000, sent_size
         expected = [cells("pressure", plane) for plane in planes]
         assert viewer.receive() == (1, 0, expected)
 
-        parts = [(field, solid(whole), cells(field, solid(whole))) for field in fields]
+        parts = [(field, solid(whole), cells(field, solid(whole))) for field in FIELDS]
         FieldWorker(ADDRESS, 2, whole).publish(0, parts)
         assert viewer.receive() == (2, 0, expected)
+
+
+def test_ten_viewers_zoomed_in():
+    """Each is a little closer than the last, and the workers send the field just once."""
+    boxes = [solid([(i, side - 2 * i) for side in SIDES]) for i in range(10)]
+    with broker("60x220x85", "--fields", "pressure:8"):
+        viewers = [FieldViewer(ADDRESS) for _ in boxes]
+        for viewer, box in zip(viewers, boxes):
+            viewer.subscribe([("pressure", box, "xyz")])
+        sent_size = send_needs()
+        assert sent_size == 8_976_000, sent_size
+        for viewer, box in zip(viewers, boxes):
+            viewer.ready()
+            assert viewer.receive() == (1, 0, [cells("pressure", box)])
 
 
 def test_small_views_of_overlapping_parts(viewer_count=32):
