@@ -220,8 +220,8 @@ pub fn Broker.needs(self, block: Block, field_count: Int) -> List<Need> {
 }
 
 // How long a worker's connection waits before it works out its needs again. That's about ten times
-// as long as it takes all of them to do so, which leaves the core to the steps however restless the
-// viewers are.
+// as long as it takes all of them to do so, or three times if the views are all spaced and hard to
+// tell apart. That leaves the core to the steps however restless the viewers are.
 pub fn Broker.rest_after_needs(self) -> Duration {
   // PROTOCOL.md promises this, so needs are neither later nor worked out more often.
   claim result.micros() == @blocks.size * (50 + @demand.view_count())

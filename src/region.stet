@@ -50,7 +50,7 @@ fn Span.of(extent: Extent) -> Span {
   Span { first: extent.first, count: extent.end - extent.first }
 }
 
-fn Span.last(self) -> Int { @first + (@count - 1) * @spacing }
+pub fn Span.last(self) -> Int { @first + (@count - 1) * @spacing }
 
 // Returns how many of the span's coordinates are below `limit`.
 fn Span.count_below(self, limit: Coordinate) -> Int {

@@ -2,6 +2,7 @@
 """Times the built broker's workers and planes, which nothing that others do may hold up."""
 import contextlib
 import multiprocessing
+import pathlib
 import random
 import time
 
@@ -50,6 +51,62 @@ def test_restless_viewer(worker_count=1024):
             lambda: restless.subscribe([(solid(row(rng.randrange(4), 1024)), "xyz")]),
         )
         assert busy > calm / 4, (calm, busy)
+
+
+def hard_views():
+    """Sets of 1,023 views, as their spans along x and z. Few or none lie within another."""
+    one, rng = (0, 1, 1), random.Random(1)
+    return {
+        "stairs": [((i, 1 + i // 32, 1), (i % 32, 1, 1)) for i in range(1023)],
+        "nested ends in x": [((i, 2, 2046 - 2 * i), one) for i in range(1023)],
+        "nested ends in z": [(one, (i, 2, 2046 - 2 * i)) for i in range(1023)],
+        "spacings": [((0, 2, 1024 + i), one) for i in range(1023)],
+        "random": [
+            [(rng.randrange(1024), rng.randint(2, 5), rng.randint(1, 250)) for _ in "xz"]
+            for _ in range(1023)
+        ],
+    }
+
+
+@contextlib.contextmanager
+def crowd(spans, worker_count):
+    """Every view crosses every worker's block, and the last row is left free."""
+    shuffled = random.Random(1).sample(spans, len(spans))
+    views = [([x, (0, worker_count, 1), z], "xyz") for x, z in shuffled]
+    with broker(f"2048x{worker_count + 1}x2048") as process:
+        viewers = [Viewer(ADDRESS) for _ in range(64)]
+        for i, viewer in enumerate(viewers):
+            viewer.subscribe(views[16 * i:16 * i + 16])
+        yield process, [
+            Worker(ADDRESS, 1, [(0, 2048), (y, 1), (0, 2048)]) for y in range(worker_count)
+        ]
+
+
+def cost_of_a_change(spans, worker_count=50):
+    """Returns the broker's time on the core for working out everyone's needs, and a list's size."""
+    def core_time():
+        return int(pathlib.Path(f"/proc/{process.pid}/schedstat").read_text().split()[0])
+
+    with crowd(spans, worker_count) as (process, workers):
+        viewer, costs = Viewer(ADDRESS), []
+        for x in range(5):
+            time.sleep(0.1)  # The rest is 54 ms.
+            start = core_time()
+            viewer.subscribe([([(x, 1, 1), (worker_count, 1, 1), (0, 1, 1)], "xyz")])
+            sizes = [len(worker.needs()) for worker in workers]
+            costs.append(core_time() - start)
+        return min(costs), min(sizes)
+
+
+def test_views_that_are_hard_to_compare():
+    """They cost little more than as many views that are all the same.
+
+    This holds even in a development build. slow/real_pace.py times the steps themselves.
+    """
+    easy, _ = cost_of_a_change([((0, 1, 1), (0, 1, 1))] * 1023)
+    for name, spans in hard_views().items():
+        cost, size = cost_of_a_change(spans)
+        assert size > 900 and cost < 20 * easy, (name, size, cost / easy)
 
 
 def test_viewers_leave_the_pace_alone():

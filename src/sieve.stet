@@ -1,0 +1,107 @@
+// A list of needs that can quickly say whether one of them includes another. Trying every pair of
+// 1,024 would leave the steps no time, so it rules them out 32 at a time, in vectors.
+must only panic explicitly
+
+import masks { Lane32, bitmask_x32 }
+import ./need { Need }
+import ./region { Span }
+
+const lanes = 32
+
+// Every coordinate in a grid is below this, and so is the distance between two.
+const far: u32 = 1 << 20
+
+// The span that's being looked for. `gap` is its spacing, or 0 if it has just one coordinate.
+data Sought { first: u32, last: u32, gap: u32 }
+
+fn Sought.of(span: Span) -> Sought {
+  gap = if span.count == 1 { 0 } else { span.spacing }
+  Sought { first: u32(span.first), last: u32(span.last()), gap: u32(gap) }
+}
+
+// A group's spans along one axis. None goes beyond `lowest` or `highest`.
+data Axis {
+  lowest: u32 = far,
+  highest: u32 = 0,
+  firsts: [u32; lanes] = [0; lanes],
+  lasts: [u32; lanes] = [0; lanes],
+  reciprocals: [u32; lanes] = [0; lanes],
+}
+
+// Vectors can't divide. But multiplying by this, which is 2^32 / spacing rounded up, wraps each
+// multiple of the spacing around to less than `far`, and hardly any other distance.
+fn reciprocal_of(spacing: u32) -> u32 { (u32.max_value() / spacing) +% 1 }
+
+fn Axis.set(edit self, lane: Lane32, span: Span) {
+  @firsts[lane] = u32(span.first)
+  @lasts[lane] = u32(span.last())
+  @reciprocals[lane] = reciprocal_of(u32(span.spacing))
+  @lowest = min(@lowest, @firsts[lane])
+  @highest = max(@highest, @lasts[lane])
+}
+
+inline fn Axis.reaches(self, sought: Sought) -> Bool {
+  @lowest <= sought.first and sought.last <= @highest
+}
+
+// A margin that's negative wraps around to more than `far`, so one comparison tests all four.
+inline fn Axis.may_include(self, lane: Lane32, sought: Sought) -> Bool {
+  (before, after) = (sought.first -% @firsts[lane], @lasts[lane] -% sought.last)
+  (before | after | (before *% @reciprocals[lane]) | (sought.gap *% @reciprocals[lane])) < far
+}
+
+data Group {
+  fields: [u8; lanes] = [0; lanes],
+  x: Axis = Axis {},
+  y: Axis = Axis {},
+  z: Axis = Axis {},
+}
+
+fn Group.set(edit self, lane: Lane32, need: Need) {
+  @fields[lane] = need.field
+  @x.set(lane, need.region.x)
+  @y.set(lane, need.region.y)
+  @z.set(lane, need.region.z)
+}
+
+// Returns a bit for each lane that can't be ruled out.
+inline fn Group.candidates(self, field: u8, x: Sought, y: Sought, z: Sought) -> u32 {
+  if not (@x.reaches(x) and @y.reaches(y) and @z.reaches(z)) { return 0 }
+
+  var found = bitmask_x32(lane => @x.may_include(lane, x))
+  if found != 0 { found &= bitmask_x32(lane => @y.may_include(lane, y)) }
+  if found != 0 { found &= bitmask_x32(lane => @z.may_include(lane, z)) }
+  if found != 0 { found &= bitmask_x32(lane => @fields[lane] == field) }
+  found
+}
+
+// Each group has the next 32 of the needs. It's fastest if those are near each other.
+pub type Sieve { pub readonly needs: List<Need> = [], groups: List<Group> = [] }
+
+pub fn Sieve.new(capacity: Size) -> Sieve {
+  var sieve = Sieve {}
+  sieve.needs.reserve_exact(capacity)
+  sieve.groups.reserve_exact(capacity.ceil_div(lanes))
+  sieve
+}
+
+pub fn Sieve.push(edit self, need: Need) {
+  (at, lane) = (@needs.size / lanes, @needs.size % lanes)
+  if lane == 0 { @groups.push(Group {}) }
+  @groups[at].set(lane, need)
+  @needs.push(need)
+}
+
+pub simd fn Sieve.includes(self, need: Need) -> Bool {
+  (x, y, z) = (Sought.of(need.region.x), Sought.of(need.region.y), Sought.of(need.region.z))
+  for at, group in @groups {
+    found = group.candidates(need.field, x, y, z)
+    if found == 0 { continue }
+
+    for lane in 0..min(lanes, @needs.size - at * lanes) {
+      if ((found >> lane) & 1) == 1 and @needs[at * lanes + lane].includes(need) { return true }
+    }
+  }
+
+  false
+}
