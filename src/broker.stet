@@ -216,6 +216,8 @@ pub fn Broker.needs(self, block: Block, field_count: Int) -> List<Need> {
       == (field < field_count and block.has(x, y, z) and @demand.wants(field, x, y, z))
   }
 
+  claim @demand.is_listed_by(result, block, field_count)
+
   @demand.needs(block, field_count)
 }
 

@@ -80,12 +80,27 @@ pub spec fn Demand.has_room(self, viewer: ViewerId, views: [Wanted], max_total_s
     and others_size + views.sum(wanted => Int(wanted.size)) <= max_total_size
 }
 
+// Each entry is a view that's been cut to the block. Each view's share is within a single entry,
+// and no entry is within another.
+pub spec fn Demand.is_listed_by(self, needs: [Need], block: Block, field_count: Int) -> Bool {
+  shares = @interests.filter_map(interest => interest.wanted.need_in(block, field_count))
+  (every need in needs { shares.has(need) })
+    and (every share in shares {
+      any need in needs { share.lies_within(need) }
+    })
+    and every i in 0..needs.size, j in 0..needs.size {
+      i == j or not needs[i].lies_within(needs[j])
+    }
+}
+
 // Returns what somebody is subscribed to in `block`, of the first `field_count` fields.
 pub fn Demand.needs(self, block: Block, field_count: Int) -> List<Need> {
   claim every field: u8, x: Int, y: Int, z: Int {
     (any need in result { need.has(field, x, y, z) })
       == (field < field_count and block.has(x, y, z) and @wants(field, x, y, z))
   }
+
+  claim @is_listed_by(result, block, field_count)
 
   // A list that grew bit by bit would leave 8 KB behind in each worker's connection.
   var needs = List<Need>()
@@ -96,9 +111,23 @@ pub fn Demand.needs(self, block: Block, field_count: Int) -> List<Need> {
     if interest.wanted.need_in(block, field_count) is some(need) { needs.push(need) }
   }
 
-  outermost(needs)
+  listed = outermost(needs)
+  prove every interest in @interests {
+    if interest.wanted.need_in(block, field_count) is some(share) {
+      any need in listed { share.lies_within(need) }
+    }
+  }
+
+  listed
 }
 
 fn Wanted.need_in(self, block: Block, field_count: Int) -> Need? {
+  claim every field: u8, x: Int, y: Int, z: Int {
+    (result is some(need) and need.has(field, x, y, z))
+      == (field == @field and field < field_count and block.has(x, y, z) and @region.has(x, y, z))
+  }
+
+  claim if result is some(need) { need.region.is_near() }
+
   if @field < field_count { Need { field: @field, region: try @region.clip(block) } } else { none }
 }

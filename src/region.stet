@@ -24,6 +24,11 @@ pub spec fn Region.has(self, x: Int, y: Int, z: Int) -> Bool {
   @x.has(x) and @y.has(y) and @z.has(z)
 }
 
+// Its coordinates are from 0 up to the reach, as they are inside any grid.
+pub spec fn Span.is_near(self) -> Bool { 0 <= @first and @first + (@count - 1) * @spacing < reach }
+
+pub spec fn Region.is_near(self) -> Bool { @x.is_near() and @y.is_near() and @z.is_near() }
+
 // How many of the span's coordinates come before this one.
 pub spec fn Span.position(self, coordinate: Int) -> Int { (coordinate - @first) / @spacing }
 

@@ -60,3 +60,20 @@ proof fn ends_by(first: Int, gap: Int, high: Int) {
     }
   }
 }
+
+pub proof fn broader_or_same(outer: Region, inner: Region) {
+  claim if outer.includes(inner) {
+    outer.breadth() > inner.breadth()
+      or (outer.breadth() == inner.breadth() and inner.includes(outer))
+  }
+
+  longer_or_same(outer.x, inner.x)
+  longer_or_same(outer.y, inner.y)
+  longer_or_same(outer.z, inner.z)
+}
+
+proof fn longer_or_same(outer: Span, inner: Span) {
+  claim if outer.includes(inner) {
+    outer.count > inner.count or (outer.count == inner.count and inner.includes(outer))
+  }
+}
