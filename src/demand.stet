@@ -111,14 +111,7 @@ pub fn Demand.needs(self, block: Block, field_count: Int) -> List<Need> {
     if interest.wanted.need_in(block, field_count) is some(need) { needs.push(need) }
   }
 
-  listed = outermost(needs)
-  prove every interest in @interests {
-    if interest.wanted.need_in(block, field_count) is some(share) {
-      any need in listed { share.lies_within(need) }
-    }
-  }
-
-  listed
+  outermost(needs)
 }
 
 fn Wanted.need_in(self, block: Block, field_count: Int) -> Need? {

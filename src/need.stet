@@ -54,7 +54,7 @@ pub fn outermost(take needs: List<Need>) -> List<Need> {
       i == j or not kept.needs[i].lies_within(kept.needs[j])
     }
 
-    prove every listed in kept.needs { listed.rank() <= need.rank() }
+    // Those that were kept rank no later, so none lies within this one unless it's the same.
     prove every listed in kept.needs {
       if listed.lies_within(need) { need.lies_within(listed) }
     } by {

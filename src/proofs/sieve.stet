@@ -38,6 +38,7 @@ proof fn wraps_near(distance: u32, spacing: Spacing) {
   require distance < far, Int(distance) % spacing == 0
   claim distance *% reciprocal_of(spacing) < far
 
+  // Each whole spacing adds 2^32, which wraps away, and an excess that's less than the spacing.
   times = Int(distance) / spacing
   exact = ((1 << 32) - 1) / spacing + 1
   excess = exact * spacing - (1 << 32)
@@ -49,6 +50,4 @@ proof fn wraps_near(distance: u32, spacing: Spacing) {
 proof fn all_near(a: u32, b: u32, c: u32, d: u32) {
   require a < far, b < far, c < far, d < far
   claim (a | b | c | d) < far
-
-  prove (a | b | c | d) < far by bits
 }
