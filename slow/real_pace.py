@@ -20,7 +20,9 @@ def test_restless_viewer_beside_hard_views(worker_count=1024):
             assert len(workers[0].needs()) > 900
             restless, block = Viewer(ADDRESS), row(worker_count, 1024)
             calm = steps_per_second(block)
-            busy = steps_per_second(block, lambda: restless.subscribe(columns(rng.randrange(4), 1, 1)))
+            busy = steps_per_second(
+                block, lambda: restless.subscribe(columns(rng.randrange(4), 1, 1))
+            )
             print(f"{name}: {busy / calm:.0%} of its pace")
             assert busy > calm / 4, (name, calm, busy)
 

@@ -24,7 +24,7 @@ def cells(field, region):
 
 
 def send_needs():
-    """64 workers send each entry as one part of step 0. Returns how many bytes of cells that was."""
+    """64 workers send each entry as one part of step 0. Returns how many bytes of cells went."""
     workers = [FieldWorker(ADDRESS, 1, block) for block in BLOCKS]
     assert len(workers) == 64
     sent_size = 0
