@@ -1,6 +1,6 @@
 # Slices of a running simulation
 
-A broker that reassembles a three-dimensional grid, which many workers publish in blocks over TCP, and sends each viewer just the planes and boxes that it asked for, of the fields that it named, in its own spacing and axis order. It drops the border cells that workers copy from their neighbors, and tells each worker which fields of which cells are needed, so that it can send just those. A slow viewer skips whole steps, and the simulation never waits for it.
+A broker that reassembles a three-dimensional grid, which many workers publish in blocks over TCP, and sends each viewer just the planes and boxes that it asked for, of the fields that it named, in its own spacing and axis order. It drops the border cells that workers copy from their neighbors, and tells each worker which fields of which cells are needed, so that it can send just those. A need that lies within another isn't listed. A slow viewer skips whole steps, and the simulation never waits for it.
 
 [PROTOCOL.md](PROTOCOL.md) has the frames and the limits. There's no sign-in, so listen only on a network that you trust.
 
@@ -33,6 +33,8 @@ Both use python/slices.py, a small client that needs only Python. Its `Worker` a
 
 Each worker and viewer takes a file descriptor, so raise `ulimit -Hn` for many thousands. On four cores, one worker publishes about 1 GB a second, and a step of 14,400 small blocks takes 0.2 s. A view takes a pass over each part that overlaps it, up to the first that has all of a block's share. With 1,024 parts of 1 MB on the same cells, that's about a second for each view, which other viewers may wait for, though no worker does.
 
+Beside 1,024 views that all cross a block, working out its needs takes about 0.08 ms, or up to 0.4 ms if they're spaced and none lies within another. So while a viewer keeps moving beside that many, workers keep about 85% of their flat-out pace, and about half at worst. That takes an optimized build: a development one has no vector instructions, and is up to ten times slower at this.
+
 ## What's proved
 Taking a step in:
 - No cell has two owners at once. A worker that joins or leaves changes nobody else's block, and one that leaves frees its own and changes no step. The shared state turns a block down only if it's outside the grid or owned, another run's workers are connected, or there are 16,384 workers.
@@ -50,6 +52,7 @@ Sending it out:
 
 Needs:
 - The list of needs that's worked out for a block has a field of one of its cells exactly when some viewer is subscribed to that field there. Any list that a worker is sent is the one for its own block: for every field if it began with `F`, and otherwise for the first.
+- Each entry of that list has just the field and the cells of one view, cut to the block. Each view's share of the block lies within a single entry, and no entry lies within another.
 - When a viewer sets its views, it's subscribed to just their fields and cells, each counted at its own field's size. Its change leaves the others' subscriptions alone, and one that's refused changes none. The shared state takes a subscription exactly when all viewers' views together are at most 1,024, and fit the allowance of memory that they're checked against.
 - Each change to the subscriptions, and each newly completed step, raises the counter that connections watch for it.
 - A worker's needs are only worked out once its last list is marked as acknowledged and its rest is over, whether or not it looks. Each time starts a rest of just the length that PROTOCOL.md gives.
@@ -71,20 +74,22 @@ Waiting:
 - That a connection admits every valid worker or viewer, and holds its block or its subscription just until it ends.
 - That each `A` and `L` is counted, that a look is answered promptly, and that planes don't wait behind large views.
 - That connections wake, and send steps and needs when they're due, which for needs goes by comparing SHA-256 digests, and that a viewer gets no more steps than it asked for.
+- That an entry keeps the spacing that its view gave, even along an axis where it has one cell.
 - That steps keep completing while workers lag.
 - The whole path from socket to socket. On a simulated network, the real program is compared with a plain broker while clients come and go at random, with and without `F`. Other tests have clients act at once, or complete a step in the middle of an assembly.
 - These are tried on the built program, by the scripts in test/:
   - real_size.py: stalled viewers hold up nobody, the views' allowance is an eighth of the memory, and 1,024 workers and frames of 1 GiB work.
-  - pace.py: workers join promptly, and keep their pace beside idle or restless viewers. Frames, looks and planes don't wait for views of the whole grid.
+  - pace.py: workers join promptly, and keep their pace beside idle or restless viewers. Frames, looks and planes don't wait for views of the whole grid, and views that are hard to compare take a bounded multiple of the time that identical ones do.
   - needs.py: a Python worker that looks once a step gets its current needs, and a list comes as its rest ends.
   - memory.py: a shortage costs steps and not workers, some steps still get through, and a worker's connection doesn't grow with the views.
   - python_client.py: a Python viewer gets the steps that it asked for as its views change, fields go by name, and the demos run.
-  - parts.py: 64 workers send just three planes, a frame of 1 GiB in 1,024 parts works, and no worker waits for views of overlapping parts.
+  - parts.py: 64 workers send just three planes, or a field just once for ten viewers, a frame of 1 GiB in 1,024 parts works, and no worker waits for views of overlapping parts.
   - parts_memory.py: a shortage costs steps and not workers, however many parts there are, a few parts fit where a whole block does, and a bad part is still refused.
+- slow/real_pace.py times a worker beside 1,024 views that are hard to compare. It needs an optimized build, and is run by hand.
 
 ## What's checked at run time
 - Every copy checks that its source and its target have the cells, and that their cells are of one size. A region is checked to be in range before it's intersected with a part. A failure would end that connection.
 - Every piece is checked to lie inside the grid as it's added to a step. Joining has already checked that, and a failure would end the broker.
 
 ## The code
-In src/, grid, region and patch are the geometry, and fields has the setting. parts says which of a report's values count. piece, snapshot and timeline gather steps, view assembles them, and demand works out the needs. broker is the state that connections share, room counts the memory that they need, wire has the frames, and worker and viewer each serve one connection. cover and src/proofs/ have only lemmas.
+In src/, grid, region and patch are the geometry, and fields has the setting. parts says which of a report's values count. piece, snapshot and timeline gather steps, view assembles them, and demand works out the needs. need leaves out those that lie within others, which sieve finds quickly. broker is the state that connections share, room counts the memory that they need, wire has the frames, and worker and viewer each serve one connection. cover and src/proofs/ have only lemmas.
