@@ -37,42 +37,45 @@ Beside 1,024 views that all cross a block, working out its needs takes about 0.0
 
 ## What's proved
 Taking a step in:
-- No cell has two owners at once. A worker that joins or leaves changes nobody else's block, and one that leaves frees its own and changes no step. The shared state turns a block down only if it's outside the grid or owned, another run's workers are connected, or there are 16,384 workers.
-- A frame is filed under its own step and the block that its sender was granted. What's kept of it is exactly its parts' cells inside that block, each with the earliest value that was sent for its field, or none if memory is short. Pieces come from nowhere else.
-- The check on a part passes exactly when it keeps to the limits on parts and their cells, and either ends its frame or leaves room for another's head. The parts are kept in the order that they're read.
-- The pieces that make up a step all have that step's number, and no cell is in two of them. A step is complete exactly when they cover the grid, and never waits after that.
-- A report for a new step, or for an open one that lacks its cells, is taken in. It leaves later steps alone, and no step goes on waiting for the worker that has just passed it. No more steps wait than their limit, which never changes.
-- A report gives an open step up only if a later one completes, if it's the newest when the open steps are at their limit, or if the worker has passed it with a cell that nobody reported. Otherwise a step is only given up when a frame has found memory short: the frame's own, unless that's the oldest, or a later one that makes way for it.
-- Until another run begins, the latest complete step is only ever replaced by a later one. A new run starts with no steps, and only when no worker is connected.
+- No cell has two owners at once. A worker that joins or leaves changes nobody else's block, and one that leaves frees its own and changes no step. A block is turned down only if it's outside the grid or owned, another run's workers are connected, or there are 16,384 workers.
+- A worker's report is filed under its own step and the block that the worker was granted. What's kept of it is exactly its cells inside that block, or none if memory is short. Where parts of one field overlap, the one that was read first counts. A step's values come from nowhere else.
+- A part is accepted exactly when it keeps to the limits on parts and their cells, and its frame either ends with it or has room for another part to begin.
+- A step is made only of reports for that step, and no cell is in two of them. It's complete exactly when they cover the grid. Until then it's **open**, and no more steps are open than their limit.
+- A report is taken in if its step is later than any so far, or is open and has none of its block yet. It leaves later steps alone, and no step goes on waiting for the worker that has just passed it.
+- Within a run, an open step is only given up for one of these reasons:
+  - A later step completes.
+  - It's the newest, and a new one comes while the open steps are at their limit.
+  - A worker has passed it, and has a cell that nobody reported for it.
+  - Memory is short for a frame of an earlier step, or for one of its own if it isn't the oldest.
+- Within a run, the latest complete step is only ever replaced by a later one. A new run starts with no steps, and only when no worker is connected.
 
 Sending it out:
-- Each cell of a view has the value that its owner sent for the view's field, in the earliest part that has it, at the place that the view's spacing and axis order give it. So a view is the same, byte for byte, however the grid is divided into blocks and parts.
-- A viewer's views are assembled exactly when each of their values was in one of its owner's parts, so no value is made up.
-- The run, the step and all the values that are sent together come from one look at the broker. A step that completes while they're assembled doesn't count as seen.
+- Each cell of a view has the value that its owner sent for the view's field, at the place that the view's spacing and axis order give it. So a view is the same, byte for byte, however the grid is divided into blocks and parts.
+- A viewer's views are assembled from a step exactly when each of their values was kept from its owner's report, so no value is made up.
+- The values that are sent together all come from one step of one run, and are labeled with those. A step that completes while they're assembled doesn't count as seen.
 
 Needs:
-- The list of needs that's worked out for a block has a field of one of its cells exactly when some viewer is subscribed to that field there. Any list that a worker is sent is the one for its own block: for every field if it began with `F`, and otherwise for the first.
-- Each entry of that list has just the field and the cells of one view, cut to the block. Each view's share of the block lies within a single entry, and no entry lies within another.
-- When a viewer sets its views, it's subscribed to just their fields and cells, each counted at its own field's size. Its change leaves the others' subscriptions alone, and one that's refused changes none. The shared state takes a subscription exactly when all viewers' views together are at most 1,024, and fit the allowance of memory that they're checked against.
-- Each change to the subscriptions, and each newly completed step, raises the counter that connections watch for it.
-- A worker's needs are only worked out once its last list is marked as acknowledged and its rest is over, whether or not it looks. Each time starts a rest of just the length that PROTOCOL.md gives.
-- A look is only answered once the worker's needs have just been worked out, or that counter hasn't moved since they were, or it's still in that rest.
+- A block's list of needs has a field of one of its cells exactly when some viewer is subscribed to that field there, at the time that the list is worked out. A worker's list is the one for its own block: for every field if it began with `F`, and otherwise for the first.
+- Each entry has just the field and the cells of one view, cut to the block. Each view's share of the block lies within a single entry, and no entry lies within another. "Within" means that the other has the same field and every one of its cells, so spacing counts.
+- When a viewer sets its views, it's subscribed to just their fields and cells. Its change leaves the others' subscriptions alone, and one that's refused changes none. There's room for it exactly when all viewers' views together are at most 1,024, and fit their allowance of memory, with each cell counted at its own field's size.
+- A worker's needs are only worked out once its last list is acknowledged and its rest is over, whether or not it looks. Each time starts a rest, whose length goes by the formula in PROTOCOL.md.
+- A look is only answered once the worker's needs have been worked out since the last change of subscriptions, unless it's still in its rest.
 
 Waiting:
-- Large copies wait their turn in lines, and no line has both workers and viewers in it.
+- Where copies wait their turn, workers and viewers never stand in the same line.
+- Each change of subscriptions, and each newly completed step, raises a counter that waiting connections watch.
 
 ### Where the proofs stop
+- **Nothing about pace is proved,** or that anything happens soon, or at all. Workers and viewers share a core, so viewers can slow the workers even though their lines are separate.
+- **It isn't proved that a connection survives.** The proofs say nothing about one that panics, or that's ended for want of memory. They take the runtime's word that memory is short, and how much a frame is judged to need is only tested. [REVIEWS.md](REVIEWS.md) has cases of slowed workers and of lost connections.
 - They start from a parsed frame or part, whose field has been looked up, and end at the values that a frame is written from. A view's cells are followed all the way to the connection.
-- The shared state and the connections are proved separately. A connection's claims say what it asks the broker and what it does with the answer, whatever that is. So no one claim follows a cell from socket to socket, or says that a viewer's steps arrive in order.
-- The rules on open steps are proved of the timeline. That the broker passes its settings and each report on to it unchanged is partly only tested.
-- They take the runtime's word that memory is short. How much a frame is judged to need is only tested.
-- They don't say that anything happens soon, or at all, and say nothing about a call that panics.
+- The broker's shared state and its connections are proved separately. So no one proof follows a cell from socket to socket, or says that a viewer's steps arrive in order. That the rules on open steps are given the right settings and reports is partly only tested.
 
 ## What's only tested
 - Reading and writing frames, the settings, the timeouts, and the limits on one viewer's views.
 - That `F` decides which frames a connection has, that a field's number gets the right size, and that the counts which a part is checked against are carried from one part to the next.
 - That a connection admits every valid worker or viewer, and holds its block or its subscription just until it ends.
-- That each `A` and `L` is counted, that a look is answered promptly, and that planes don't wait behind large views.
+- That each `A` and `L` is counted, that the views are counted rightly for a rest's length, that a look is answered promptly, and that planes don't wait behind large views.
 - That connections wake, and send steps and needs when they're due, which for needs goes by comparing SHA-256 digests, and that a viewer gets no more steps than it asked for.
 - That an entry keeps the spacing that its view gave, even along an axis where it has one cell.
 - That steps keep completing while workers lag.
