@@ -1,7 +1,7 @@
 # Notes
 
 ## Open questions
-- Should an entry be left out when it's between the ends of a spaced entry that skips some of its cells, as x = 1 to 3 is in x = 0, 2, 4? Going by the ends alone, as the ticket for shorter lists did, it would be. But then nobody would send x = 1 or 3, and its viewer would miss every step, against rule 5. So for now it stays, and "within" means that the other entry has every one of its cells.
+None.
 
 ## Rules that must always hold
 1. Every value that I'm shown is its owner's, for the field that I asked for and the step that it's labeled with. It never comes from a neighbor's copy, and no cell has two owners.
@@ -13,7 +13,7 @@
 7. However often my worker looks, its needs are worked out no more often than the rest allows, and lists never pile up while it isn't reading.
 8. Workers and viewers that never send `F` work as they did before there were fields, and no slower. They deal in field 0 alone. An extra tenth of a microsecond for each tiny frame is accepted.
 9. Every entry in my worker's list is some view, cut to its block. Nothing is merged, split or respaced.
-10. My workers keep their pace, even beside 1,024 views.
+10. My workers keep their pace, even beside 1,024 views. That means at least half of their flat-out pace, and it also allows the cost that README.md gives for a viewer that keeps moving.
 
 ## Other rules
 The owner has decided these:
@@ -22,7 +22,7 @@ The owner has decided these:
 - A broker serves one grid, with 1 to 64 named fields. Each has its own size, and its values are opaque. A worker owns every field of its block.
 - One `P` is a worker's whole report of a step, whichever fields it has. Where parts of one field overlap, the earliest counts. A viewer misses a step just when a value in its views was in none of its owner's parts, and nothing is filled in from another field or step.
 - Nothing of a refused frame counts.
-- A list of needs leaves out an entry that lies within one other entry of the same field, once both are cut to the block. Of entries with the very same cells, one stays. A view whose entry is left out still counts toward the limits on views, and toward the rest.
+- A list of needs leaves out an entry that lies within one other entry of the same field, once both are cut to the block. That's only when the other has every one of its cells, so x = 1 to 3 stays beside x = 0, 2, 4. Of entries with the very same cells, one stays. A view whose entry is left out still counts toward the limits on views, and toward the rest.
 - A `P` is limited to 1 GiB of cells, even when it only answers the needs. A worker whose list adds up to more sends fewer, larger parts.
 - A restart under the same number is the same run. It shows nothing until it passes the old latest step.
 
