@@ -81,6 +81,25 @@ def test_fields_by_name():
         assert viewer.receive() == (1, 1, [b"ab", array("H", [1001, 1011]).tobytes()])
 
 
+def test_worker_that_takes_entries_out_of_its_list():
+    block = [(0, 8), (0, 4), (0, 1)]
+    whole = tuple(solid(block))
+    for has_fields in [False, True]:
+        with broker("8x4x1"):
+            viewer = Viewer(ADDRESS)
+            viewer.subscribe([(whole, "xyz")])
+            viewer.ready(5)
+            worker = (FieldWorker if has_fields else Worker)(ADDRESS, 1, block)
+            for step in range(5):
+                needs, cells = worker.needs(), bytes([step]) * 256
+                assert needs == [("value", whole) if has_fields else whole], (step, needs)
+                if has_fields:
+                    worker.publish(step, [(*needs.pop(), cells)])
+                else:
+                    worker.publish(step, needs.pop(), cells)
+                assert viewer.receive() == (1, step, [cells])
+
+
 def demo_picture(settings, *field):
     """Runs both demos, and returns the viewer's title and rows for the first step that it draws."""
     with broker("24x6x4", *settings):
