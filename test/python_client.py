@@ -1,5 +1,6 @@
 #!/usr/bin/env python3
 """Tries python/slices.py and the demos on the built broker."""
+import collections
 import random
 import select
 import socket
@@ -98,6 +99,34 @@ def test_worker_that_takes_entries_out_of_its_list():
                 else:
                     worker.publish(step, needs.pop(), cells)
                 assert viewer.receive() == (1, step, [cells])
+
+
+def scramble(value, rng):
+    """Changes every list that can be reached from `value`."""
+    if isinstance(value, (list, tuple)):
+        for item in value:
+            scramble(item, rng)
+    if isinstance(value, list):
+        rng.choice([value.clear, lambda: value.append(None), lambda: value.extend(value)])()
+
+
+def test_lists_of_needs_belong_to_the_caller(look_count=100):
+    """Each look gives the current needs, whatever was done with any earlier list, and whenever."""
+    rng = random.Random(1)
+    for has_fields in [False, True]:
+        with broker("8x1x1"):
+            worker = (FieldWorker if has_fields else Worker)(ADDRESS, 1, [(0, 8), (0, 1), (0, 1)])
+            viewer, regions, lists = Viewer(ADDRESS), [], []
+            for look in range(look_count):
+                if rng.random() < 0.3:
+                    xs = rng.sample(range(8), rng.randrange(4))
+                    regions = [((x, 1, 1), (0, 1, 1), (0, 1, 1)) for x in xs]
+                    viewer.subscribe([(region, "xyz") for region in regions])
+                    time.sleep(0.001)  # The rest is under 0.1 ms.
+                lists.append(worker.needs())
+                expected = [("value", region) if has_fields else region for region in regions]
+                assert collections.Counter(lists[-1]) == collections.Counter(expected), look
+                scramble(rng.choice(lists[-3:]), rng)
 
 
 def demo_picture(settings, *field):
