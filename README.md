@@ -85,7 +85,7 @@ Waiting:
   - pace.py: workers join promptly, and keep their pace beside idle or restless viewers. Frames, looks and planes don't wait for views of the whole grid, and views that are hard to compare take a bounded multiple of the time that identical ones do.
   - needs.py: a Python worker that looks once a step gets its current needs, and a list comes as its rest ends.
   - memory.py: a shortage costs steps and not workers, some steps still get through, and a worker's connection doesn't grow with the views.
-  - python_client.py: a Python viewer gets the steps that it asked for as its views change, fields go by name, and the demos run.
+  - python_client.py: a Python viewer gets the steps that it asked for as its views change, a worker may change the lists that it's given, fields go by name, and the demos run.
   - parts.py: 64 workers send just three planes, or a field just once for ten viewers, a frame of 1 GiB in 1,024 parts works, and no worker waits for views of overlapping parts.
   - parts_memory.py: a shortage costs steps and not workers, however many parts there are, a few parts fit where a whole block does, and a bad part is still refused.
 - slow/real_pace.py times a worker beside 1,024 views that are hard to compare. It needs an optimized build, and is run by hand.

@@ -69,13 +69,13 @@ class Worker(_Client):
     def needs(self):
         """Returns the regions of the block that somebody needs now, give or take the broker's rest.
 
-        It waits for the broker to answer, and never for a change.
+        It waits for the broker to answer, and never for a change. The list is the caller's own.
         """
         self._send(b"L")
         while True:
             kind, body = self._receive()
             if kind == b"O":
-                return self._needs
+                return list(self._needs)
             self._accept_needs(body)
 
     def publish(self, step, region=None, cells=b"", order="xyz"):
