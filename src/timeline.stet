@@ -82,6 +82,15 @@ pub fn Timeline.report(edit self, take piece: Piece, previous_step: u64?) -> Boo
       or (waiting.step <= old piece.step and not waiting.covers_block(old piece.block))
   }
 
+  // The limit costs no step until half that many later ones are open, counting the piece's own.
+  claim every at, waiting in old @open {
+    if 2 * ((old @open).size - at) < old @max_open {
+      (any kept in @open { kept.step == waiting.step })
+        or (result and waiting.step <= old piece.step)
+        or (waiting.step <= old piece.step and not waiting.covers_block(old piece.block))
+    }
+  }
+
   step = piece.step
   block = piece.block
   @open_if_new(step)

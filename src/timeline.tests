@@ -56,6 +56,29 @@ test "steps keep completing while workers lag by more than the broker holds" {
   expect run.completed == [0, 20, 40, 60]
 }
 
+type Gap = Int where 1 <= it <= 60
+type SmallLimit = Int where 2 <= it <= 40
+
+test "a worker that's less than half the limit late loses none of its steps, whatever its gaps" (
+  limit: SmallLimit,
+  gaps: List<Gap>,
+  lateness: u8,
+) {
+  var run = new_run(limit), own_steps = List<Int>(), next = 0
+  for gap in gaps {
+    step = (own_steps.last() else 0) + gap
+    own_steps.push(step)
+    while next <= step + Int(lateness) % limit.ceil_div(2) {
+      run.report(0, next, width: 2)
+      next += 1
+    }
+
+    run.report(2, step)
+  }
+
+  expect run.completed == own_steps
+}
+
 test "steps that a late worker never reports don't use up the room" {
   var run = new_run(4)
   for step in 0..50 {
