@@ -14,6 +14,7 @@ None.
 8. Workers and viewers that never send `F` work as they did before there were fields, and no slower. They deal in field 0 alone. An extra tenth of a microsecond for each tiny frame is accepted.
 9. Every entry in my worker's list is some view, cut to its block. Nothing is merged, split or respaced.
 10. My workers keep their pace, even beside 1,024 views. That means at least half of their flat-out pace, and it also allows the cost that README.md gives for a viewer that keeps moving.
+11. `--open-steps` never costs me a step while fewer than half that many later ones have been opened.
 
 ## Other rules
 The owner has decided these:
@@ -24,10 +25,10 @@ The owner has decided these:
 - Nothing of a refused frame counts.
 - A list of needs leaves out an entry that lies within one other entry of the same field, once both are cut to the block. That's only when the other has every one of its cells, so x = 1 to 3 stays beside x = 0, 2, 4. Of entries with the very same cells, one stays. A view whose entry is left out still counts toward the limits on views, and toward the rest.
 - A `P` is limited to 1 GiB of cells, even when it only answers the needs. A worker whose list adds up to more sends fewer, larger parts.
+- When a new step comes while the open steps are at their limit, the oldest half of them stay, rounded down, and the next one is given up. The log says so the first time in each run. A worker that's later than half the limit may lose any of its steps, or all.
 - A restart under the same number is the same run. It shows nothing until it passes the old latest step.
 
 And these follow from the design:
-- When the open steps are at their limit, a new step replaces the newest of them. So the oldest ones and the run's last step still complete, and viewers miss some in between.
 - A step is given up once any worker goes past it with a cell that nobody reported for it.
 - What a worker published stays after it disconnects. Another may take over its block in the same run, and if both report a step, the first report counts. A report is taken whole or not at all, so a step is given up if only some of the heir's cells were reported for it before.
 - The latest complete step can still be viewed after its workers have left, until a new run begins. Nothing is saved across a restart.

@@ -28,8 +28,8 @@ Both use python/slices.py, a small client that needs only Python. Its `Worker` a
 | `--grid XxYxZ` | The number of cells along each axis, up to 1,000,000 |
 | `--fields NAME:N,…` | 1 to 64 fields, and each one's bytes per cell, up to 1,024. A name is 1 to 32 of a-z, 0-9 and `_`, and no two are the same |
 | `--cell-size N` | In place of `--fields`, the bytes per cell of the one field, `value`, up to 1,024. The default is 8, for a double |
-| `--open-steps N` | How many steps to hold while they wait for a slower worker. The default is 16 |
-| `STET_MEMORY=8G`, in the environment | The memory limit, which is otherwise the machine's. Cells may take 70% of it. For workers that keep in step, allow seven times a step's cells, 50 KB for each connection and three copies of the views. Add one and a half steps for each step that a worker may lag. Count each part as 160 more bytes of cells |
+| `--open-steps N` | How many steps to hold while they wait for a slower worker. The default is 16. At the limit, the oldest half and the newest stay, and the log says so once in each run. A worker that's fewer than half this many of the others' steps late, so up to 7 by default, loses none of its own steps to the limit, whatever its gaps. One that's later may lose some, or all |
+| `STET_MEMORY=8G`, in the environment | The memory limit, which is otherwise the machine's. Cells may take 70% of it. For workers that keep in step, allow seven times a step's cells, 50 KB for each connection and three copies of the views. Add one and a half steps for each step that a worker may lag. The steps that a worker skips take memory as lag does, since they stay open until it reports a later one. Count each part as 160 more bytes of cells |
 
 Each worker and viewer takes a file descriptor, so raise `ulimit -Hn` for many thousands. On four cores, one worker publishes about 1 GB a second, and a step of 14,400 small blocks takes 0.2 s. A view takes a pass over each part that overlaps it, up to the first that has all of a block's share. With 1,024 parts of 1 MB on the same cells, that's about a second for each view, which other viewers may wait for, though no worker does.
 
@@ -44,7 +44,7 @@ Taking a step in:
 - A report is taken in if its step is later than any so far, or is open and has none of its block yet. It leaves later steps alone, and no step goes on waiting for the worker that has just passed it.
 - Within a run, an open step is only given up for one of these reasons:
   - A later step completes.
-  - It's the newest, and a new one comes while the open steps are at their limit.
+  - It's the next after the oldest half, and a new one comes while the open steps are at their limit. By then at least half that many later ones have been opened.
   - A worker has passed it, and has a cell that nobody reported for it.
   - Memory is short for a frame of an earlier step, or for one of its own if it isn't the oldest.
 - Within a run, the latest complete step is only ever replaced by a later one. A new run starts with no steps, and only when no worker is connected.
@@ -78,7 +78,7 @@ Waiting:
 - That each `A` and `L` is counted, that the views are counted rightly for a rest's length, that a look is answered promptly, and that planes don't wait behind large views.
 - That connections wake, and send steps and needs when they're due, which for needs goes by comparing SHA-256 digests, and that a viewer gets no more steps than it asked for.
 - That an entry keeps the spacing that its view gave, even along an axis where it has one cell.
-- That steps keep completing while workers lag.
+- That steps keep completing while workers lag, and that the log names `--open-steps` once in a run.
 - The whole path from socket to socket. On a simulated network, the real program is compared with a plain broker while clients come and go at random, with and without `F`. Other tests have clients act at once, or complete a step in the middle of an assembly.
 - These are tried on the built program, by the scripts in test/:
   - real_size.py: stalled viewers hold up nobody, the views' allowance is an eighth of the memory, and 1,024 workers and frames of 1 GiB work.

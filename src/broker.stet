@@ -133,9 +133,14 @@ pub fn Broker.report(edit self, take piece: Piece, previous_step: u64?) {
     @timeline.latest is some(done) and done.step == old piece.step
   }
 
+  had_overflowed = @timeline.has_overflowed
   if @timeline.report(piece, previous_step) {
     @completed_steps += 1
     step_completed.wake_all()
+  }
+
+  if @timeline.has_overflowed and not had_overflowed {
+    Log.line("run {@run} has more steps waiting than --open-steps allows, so some are given up")
   }
 }
 

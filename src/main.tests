@@ -193,7 +193,8 @@ test "a lagging worker completes the oldest open steps and the newest, as many a
     _ = send("right", steps.flat_map(step => publish_half(right, step)))
 
     limit = setting else 16
-    expect receive("viewer") == (steps[..limit - 1] + [19]).map(step => line_at(step))
+    kept = steps.first_items(limit / 2) + steps.last_items(limit - limit / 2)
+    expect receive("viewer") == kept.map(step => line_at(step))
   })
 }
 

@@ -68,7 +68,11 @@ pub fn PlainBroker.join(edit self, name: Str, run: Int, block: Block) -> Int? {
 pub fn PlainBroker.publish(edit self, name: Str, number: Int, sent: [(Place, List<u8>)]) {
   block = @owners[name]
   if number > @newest {
-    @open.truncate(@max_open - 1)
+    if @open.size == @max_open {
+      oldest_half = @max_open / 2
+      @open = @open[..oldest_half] + @open[oldest_half + 1..]
+    }
+
     @open.push(Step { number })
     @newest = number
   }

@@ -16,6 +16,7 @@ pub type Timeline {
   open: List<Snapshot> = [],
   newest_step: u64? = none,
   pub readonly latest: Frozen<Snapshot>? = none,
+  pub readonly has_overflowed: Bool = false,  // whether the limit has cost this run a step
 }
   // However far one worker gets ahead, only so many steps are held.
   claim @open.size <= @max_open
@@ -49,6 +50,11 @@ pub spec fn Timeline.holds(self, piece: Piece) -> Bool {
     or any waiting in @open { waiting.pieces.has(piece) }
 }
 
+// Whether the step is a new one, which finds the open steps at their limit.
+spec fn Timeline.overflows_at(self, step: u64) -> Bool {
+  @open.size == @max_open and (@newest_step is not some(newest) or newest < step)
+}
+
 // Takes a worker's piece, and returns whether that completed its step. `previous_step` is what the
 // same worker reported last. A piece for a step that's over, or was given up, is dropped.
 pub fn Timeline.report(edit self, take piece: Piece, previous_step: u64?) -> Bool {
@@ -78,7 +84,7 @@ pub fn Timeline.report(edit self, take piece: Piece, previous_step: u64?) -> Boo
   claim every at, waiting in old @open {
     (any kept in @open { kept.step == waiting.step })
       or (result and waiting.step <= old piece.step)
-      or (at == old @max_open - 1 and waiting.step < old piece.step)
+      or (at == old @max_open / 2 and (old self).overflows_at(old piece.step))
       or (waiting.step <= old piece.step and not waiting.covers_block(old piece.block))
   }
 
@@ -91,15 +97,27 @@ pub fn Timeline.report(edit self, take piece: Piece, previous_step: u64?) -> Boo
     }
   }
 
+  claim @has_overflowed == (old @has_overflowed or (old self).overflows_at(old piece.step))
+
   step = piece.step
   block = piece.block
   @open_if_new(step)
+  prove every at, waiting in old @open {
+    @open.has(waiting) or (at == old @max_open / 2 and (old self).overflows_at(step))
+  }
+
   if @open.find_where(waiting => waiting.step == step) is some(at) {
     @open[at].add(piece)
     if @open[at].is_complete() {
       @latest = Frozen.of(@open.remove(at))
       @open.retain(waiting => waiting.step > step)
       return true
+    }
+  }
+
+  prove every at, waiting in old @open {
+    (at == old @max_open / 2 and (old self).overflows_at(step)) or any kept in @open {
+      kept.step == waiting.step and (kept.covers_block(block) or not waiting.covers_block(block))
     }
   }
 
@@ -150,11 +168,15 @@ pub fn Timeline.give_up_unless_oldest(edit self, step: u64) {
   }
 }
 
-// When there's no room, the newest open step makes way. Dropping the oldest would show nothing for
-// as long as a worker lagged, and refusing the new one could lose the end of the run.
+// When there's no room, the step after the oldest half makes way. The oldest are for a worker that
+// lags far behind, and the newest for one that skips steps and is only a little late.
 fn Timeline.open_if_new(edit self, step: u64) {
   if @newest_step is some(newest) and step <= newest { return }
-  if @open.size == @max_open { _ = @open.pop() }
+  if @open.size == @max_open {
+    _ = @open.remove(@max_open / 2)
+    @has_overflowed = true
+  }
+
   @open.push(Snapshot.new(step, @grid))
   @newest_step = step
 }

@@ -92,7 +92,7 @@ test "steps that a late worker never reports don't use up the room" {
     run.report(2, step - 2)
   }
 
-  expect run.completed == [50, 51, 52, 53, 54, 55, 56, 57]
+  expect run.completed == [49, 50, 51, 52, 53, 54, 55, 56, 57]
 }
 
 test "a step that's reported twice for one block counts once" {
