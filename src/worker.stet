@@ -212,6 +212,12 @@ fn Worker.publish(edit self, edit connection: Connection, header: Header) {
       and @last_step == frame.step
   }
 
+  // Every report takes memory, so unless there's room for it, only the oldest step may keep it.
+  claim before Hub.report(_, _) { make_room called }
+  claim if succeeds {
+    after make_room(step, _) returned false { Hub.give_up_unless_oldest(step) called }
+  }
+
   // A step is only given up here if this frame found no room.
   claim before Hub.give_up_unless_oldest(lost) {
     last Worker.find_room(_, asked, _) returned false and asked == lost
