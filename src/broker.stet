@@ -18,7 +18,6 @@ pub shared port Hub = Broker {
   join,
   leave,
   report,
-  size_after,
   make_way_for,
   give_up_unless_oldest,
   serial,
@@ -144,15 +143,13 @@ pub fn Broker.report(edit self, take piece: Piece, previous_step: u64?) {
   }
 }
 
-pub fn Broker.size_after(self, step: u64) -> Int { @timeline.size_after(step) }
-
-pub fn Broker.make_way_for(edit self, step: u64) -> u64? {
+pub fn Broker.make_way_for(edit self, step: u64, shortfall: Int) -> u64? {
   claim identical(self, Broker { ..old self, timeline: @timeline })
 
-  @timeline.make_way_for(step)
+  @timeline.make_way_for(step, shortfall)
 }
 
-pub fn Broker.give_up_unless_oldest(edit self, step: u64) {
+pub fn Broker.give_up_unless_oldest(edit self, step: u64) -> Bool {
   claim identical(self, Broker { ..old self, timeline: @timeline })
 
   @timeline.give_up_unless_oldest(step)

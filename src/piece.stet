@@ -4,6 +4,9 @@ import ./grid { Block }
 import ./parts
 import ./parts { Part }
 
+// About what it takes to keep a piece, beyond its cells. That's all that an empty report takes.
+pub const piece_overhead = 128
+
 // `parts` has the values that the worker sent. It may leave out some of the block, or all of it.
 pub type Piece {
   pub readonly step: u64,

@@ -1,5 +1,6 @@
 // The memory that connections are about to need, which the cells that are kept have to leave free.
 // Otherwise a worker would wait for memory, and then be disconnected.
+import runtime
 
 // What a connection takes before it has read anything.
 pub const connection_size = 20 << 10
@@ -47,6 +48,14 @@ pub fn Ledger.release(edit self, id: Int) {
 pub fn Ledger.needed_for(self, frame_size: Int) -> Int {
   largest = max(frame_size, @large_frames.values().max() else 0)
   @total_size + while_arriving(frame_size) + 2 * largest
+}
+
+// Returns how many bytes would have to be freed for `size` more to fit, which is 0 or less if they
+// do. The runtime stops connections some way beyond this share of the memory.
+pub fn shortfall(size: Int) -> Int {
+  limit = runtime.read(:memory_limit) else return 0
+  used = runtime.read(:memory_long_lived) else return 0
+  used + size - limit / 100 * 70
 }
 
 // What `Connection.read_exact` takes to read a frame.

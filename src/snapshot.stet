@@ -5,7 +5,7 @@ part proofs/snapshot
 
 import ./cover
 import ./grid { Block, Grid }
-import ./piece { Piece }
+import ./piece { Piece, piece_overhead }
 import ./region { Region, Span }
 
 pub type Snapshot {
@@ -50,6 +50,9 @@ pub fn Snapshot.add(edit self, take piece: Piece) {
   @most_parts = max(@most_parts, piece.parts.size)
   @pieces.push(piece)
 }
+
+// How much memory it takes to keep the pieces.
+pub fn Snapshot.size(self) -> i128 { @cells_size + i128(@pieces.size) * piece_overhead }
 
 pub spec fn Snapshot.covers_block(self, block: Block) -> Bool {
   every x: Int, y: Int, z: Int {

@@ -129,43 +129,49 @@ pub fn Timeline.report(edit self, take piece: Piece, previous_step: u64?) -> Boo
   false
 }
 
-// How many bytes of cells could make way for a piece of `step`. None do for a step that isn't open.
-pub fn Timeline.size_after(self, step: u64) -> Int {
-  at = @open.find_where(waiting => waiting.step == step) else return 0
-  var size = 0
-  for waiting in @open[at + 1..] {
-    size = size.checked_add(waiting.cells_size) else panic("the cells fit in memory")
-  }
-
-  size
-}
-
-// Frees some memory for `step` by giving up a later one, and returns which.
-pub fn Timeline.make_way_for(edit self, step: u64) -> u64? {
+// Gives up one of the steps after `step`, to free some of the `shortfall` bytes that a piece of it
+// lacks, and returns which. None makes way for a step that isn't open, or if all wouldn't be
+// enough.
+pub fn Timeline.make_way_for(edit self, step: u64, shortfall: Int) -> u64? {
   claim identical(self, Timeline { ..old self, open: @open })
   claim every waiting in @open { (old @open).has(waiting) }
   claim every waiting in old @open { @open.has(waiting) or waiting.step == result }
 
-  // It's the newest of those that hold any cells.
-  claim if result is some(lost) { lost > step }
-  claim every waiting in @open {
-    if waiting.step > (result else step) { waiting.cells_size == 0 }
+  // No newer step that holds any cells stays.
+  claim if result is some(lost) {
+    lost > step and every waiting in @open { waiting.step < lost or waiting.cells_size == 0 }
   }
 
-  at = try @open.find_last_where(waiting => waiting.step > step and waiting.cells_size != 0)
-  @open.remove(at).step
+  first = 1 + try @open.find_where(waiting => waiting.step == step)
+  at = try next_to_go(@open[first..], shortfall)
+  @open.remove(first + at).step
 }
 
-// Gives up a step that has lost cells for want of memory, so that the rest of it takes none. The
-// oldest stays, since it may still serve some viewers, and completing it frees the latest.
-pub fn Timeline.give_up_unless_oldest(edit self, step: u64) {
+// Returns the place of the newest step. But steps of empty reports free little, so the newest ones
+// are passed over if a step with cells would have to go anyway.
+fn next_to_go(steps: [Snapshot], shortfall: Int) -> Int? {
+  claim if result is some(at) {
+    0 <= at < steps.size and every i in at + 1..steps.size { steps[i].cells_size == 0 }
+  }
+
+  if steps.is_empty() or size_of(steps) < shortfall { return none }
+  with_cells = steps.find_last_where(waiting => waiting.cells_size != 0) else return steps.size - 1
+  if size_of(steps[with_cells + 1..]) < shortfall { with_cells } else { steps.size - 1 }
+}
+
+fn size_of(steps: [Snapshot]) -> i128 { steps.sum(waiting => waiting.size()) }
+
+// Gives up a step whose report found no room, so that the rest of it takes none, and returns
+// whether it did. The oldest stays, since it may still serve some viewers, and completing it frees
+// the latest.
+pub fn Timeline.give_up_unless_oldest(edit self, step: u64) -> Bool {
   claim identical(self, Timeline { ..old self, open: @open })
   claim every waiting in @open { (old @open).has(waiting) }
   claim every at, waiting in old @open { @open.has(waiting) == (at == 0 or waiting.step != step) }
 
-  if @open.find_where(waiting => waiting.step == step) is some(at) and at > 0 {
-    _ = @open.remove(at)
-  }
+  at = @open.find_where(waiting => waiting.step == step) else return false
+  if at > 0 { _ = @open.remove(at) }
+  at > 0
 }
 
 // When there's no room, the step after the oldest half makes way. The oldest are for a worker that

@@ -1,4 +1,6 @@
 import ./model { block_of }
+import ./parts
+import ./piece { piece_overhead }
 
 // Three workers that each own one cell, and the steps that they have completed between them.
 data Run {
@@ -118,23 +120,49 @@ test "a step that was begun under another division of the grid is given up" {
   expect run.completed == [6]
 }
 
-test "later steps that hold cells make way for an open one, newest first" {
+// The first worker reports steps 1 to 6. Steps 3 and 6 are empty, and the others have one byte.
+fn run_with_six_steps() -> Run {
   var run = new_run(8)
   cell = model.part_of(model.true_patch(model.layout_of([0, 1, 1, 0, 1, 1, 0, 1, 1]), 0, 1))
-  for step in [1, 2, 4, 5] {
-    _ = run.timeline.report(Piece.new(u64(step), block_of([0, 1, 0, 1, 0, 1]), [cell]), none)
+  for step in 1..=6 {
+    sent: List<parts.Part> = if step % 3 == 0 { [] } else { [cell] }
+    _ = run.timeline.report(Piece.new(u64(step), block_of([0, 1, 0, 1, 0, 1]), sent), none)
   }
 
-  run.report(0, 6)
-  expect [1, 2, 3, 5, 7].map(step => run.timeline.size_after(u64(step))) == [3, 2, 0, 0, 0]
-  expect List.filled_by(3, _ => run.timeline.make_way_for(2)) == [5, 4, none]
+  run
+}
+
+test "later steps make way for an open one, newest first" {
+  var run = run_with_six_steps()
+  expect List.filled_by(5, _ => run.timeline.make_way_for(2, 1)) == [6, 5, 4, 3, none]
+}
+
+test "a step of empty reports stays if one with cells has to go anyway" {
+  var run = run_with_six_steps()
+  expect List.filled_by(2, _ => run.timeline.make_way_for(2, piece_overhead * 2 + 1)) == [5, 4]
 
   for step in 1..=6 {
     run.report(1, step)
     run.report(2, step)
   }
 
-  expect run.completed == [1, 2, 6]
+  expect run.completed == [1, 2, 3, 6]
+}
+
+test "no step makes way in vain, or for one that isn't open" {
+  (step, later_count, cells_size) = each<(u64, Int, Int)>(
+    (1, 5, 3),
+    (2, 4, 2),
+    (3, 3, 2),
+    (5, 1, 0),
+    (6, 0, 0),
+    (0, 0, 0),
+    (7, 0, 0),
+  )
+  var run = run_with_six_steps()
+  size = later_count * piece_overhead + cells_size
+  expect run.timeline.make_way_for(step, size + 1) is none
+  expect (run.timeline.make_way_for(step, size) is none) == (later_count == 0)
 }
 
 test "a later step's parts count toward the memory that it could free, however few their cells" {
@@ -142,14 +170,15 @@ test "a later step's parts count toward the memory that it could free, however f
   cell = model.part_of(model.true_patch(model.layout_of([0, 1, 1, 0, 1, 1, 0, 1, 1]), 0, 1))
   run.report(0, 1)
   _ = run.timeline.report(Piece.new(2, block_of([0, 1, 0, 1, 0, 1]), List.filled(1024, cell)), 1)
-  expect 150_000 < run.timeline.size_after(1) < 200_000
+  expect run.timeline.make_way_for(1, 200_000) is none
+  expect run.timeline.make_way_for(1, 150_001) == 2
 }
 
 test "a step that lost cells is given up, unless it's the oldest" {
   var run = new_run(8)
   for step in 0..3 { run.report(0, step) }
-  run.timeline.give_up_unless_oldest(0)
-  run.timeline.give_up_unless_oldest(1)
+  expect not run.timeline.give_up_unless_oldest(0)
+  expect run.timeline.give_up_unless_oldest(1)
   for step in 0..3 {
     run.report(1, step)
     run.report(2, step)

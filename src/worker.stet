@@ -1,7 +1,6 @@
 // Serves a worker, which owns one block for as long as it's connected.
 import sha256 { sha256 }
 import tasks
-import server/config
 import server/listener { Connection }
 import server/slots
 import ./broker { Hub, Ownership, demand_changed }
@@ -9,7 +8,7 @@ import ./frames
 import ./parts
 import ./parts { Part, Selection }
 import ./patch { Patch }
-import ./piece { Piece }
+import ./piece { Piece, piece_overhead }
 import ./refusal { Refusal }
 import ./room { Hold, Room }
 import ./wire { Dialect, Header, PartHead }
@@ -220,7 +219,8 @@ fn Worker.publish(edit self, edit connection: Connection, header: Header) {
 
   // A step is only given up here if this frame found no room.
   claim before Hub.give_up_unless_oldest(lost) {
-    last Worker.find_room(_, asked, _) returned false and asked == lost
+    (last Worker.find_room(_, asked, _) returned false and asked == lost)
+      or (Worker.find_room never called and last make_room(step, _) returned false and step == lost)
   }
 
   start = connection.read_exact(min(header.body_size, @dialect.publish_head_size()))
@@ -250,11 +250,15 @@ fn Worker.publish(edit self, edit connection: Connection, header: Header) {
       Piece.without_cells(step, @ownership.block)
     }
   } else {
+    @is_short_of_memory = not make_room(step, Room.needed_for(piece_overhead))
     Piece.without_cells(step, @ownership.block)
   }
 
   Hub.report(piece, @last_step)
-  if first is not none and @is_short_of_memory { Hub.give_up_unless_oldest(step) }
+  if @is_short_of_memory and Hub.give_up_unless_oldest(step) {
+    Log.line("short of memory, so step {step} is given up")
+  }
+
   @last_step = step
 }
 
@@ -349,21 +353,18 @@ fn Worker.find_room(edit self, step: u64, size: Int) -> Bool {
 // Returns whether there are `size` bytes for a piece of `step`. Later steps make way if that helps.
 // Otherwise a worker that's ahead would take all that came free, and no step would ever be whole.
 fn make_room(step: u64, size: Int) -> Bool {
-  claim if result {
-    last config.has_memory_for_growth(asked) returned true and asked == size
+  claim last room.shortfall(asked) returned missing and asked == size and result == (missing <= 0)
+  claim before Hub.make_way_for(favored, shortfall) {
+    favored == step
+      and last room.shortfall returned missing
+      and shortfall == missing
+      and missing > 0
   }
 
-  claim result or config.has_memory_for_growth(size) returned false
-  claim before Hub.make_way_for(favored) {
-    favored == step and config.has_memory_for_growth(size) returned false
-  }
-
-  while not config.has_memory_for_growth(size) {
-    could_fit = config.has_memory_for_growth(max(size - Hub.size_after(step), 0))
-    if not could_fit { return false }
-    lost = Hub.make_way_for(step) else return false
+  loop {
+    shortfall = room.shortfall(size)
+    if shortfall <= 0 { return true }
+    lost = Hub.make_way_for(step, shortfall) else return false
     Log.line("short of memory, so step {lost} makes way for step {step}")
   }
-
-  true
 }
