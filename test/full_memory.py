@@ -64,5 +64,22 @@ def test_reports_that_are_mostly_overhead(worker_count=250):
                 assert viewer.receive()[1] == step, (kind, batch_size)
 
 
+def join_and_report(rows, width, steps):
+    workers = {y: Worker(ADDRESS, 1, row(y, width)) for y in rows}
+    for step in steps:
+        for y, worker in workers.items():
+            report(worker, [step], solid(row(y, width)))
+            worker.needs()
+    return list(workers.values())
+
+
+def test_workers_that_join_once_memory_is_full():
+    with broker("1000x2300x1", STET_MEMORY="100M"):
+        early = join_and_report(range(500), 1000, range(16))
+        late = join_and_report(range(500, 2300), 1000, range(16))
+        for worker in early + late:
+            worker.finish()
+
+
 if __name__ == "__main__":
     run_tests(globals())
