@@ -19,6 +19,10 @@ pub const options: listener.Options = listener.Options {
 
 pub fn handle_connection(edit connection: Connection, grid: Grid, fields: Frozen<Fields>)
     fails listener.EndReason {
+  // Nobody is served, and so no worker is accepted, until there's memory for its connection.
+  claim before worker.serve { last room.shortfall returned missing and missing <= 0 }
+  claim before viewer.serve { last room.shortfall returned missing and missing <= 0 }
+
   _hold = Room.hold(room.connection_size)
   connection.send(wire.grid_frame(grid, fields.first().cell_size))
   serve(edit connection, grid, fields) catch Refusal(refusal) {

@@ -1,18 +1,22 @@
 #!/usr/bin/env python3
 """Fills the built broker's memory with steps. That may cost steps, and never an accepted worker."""
 import itertools
+import random
 import struct
 
 from harness import ADDRESS, broker, row, run_tests, solid
-from slices import Viewer, Worker, cell_count
+from slices import Refused, Viewer, Worker, cell_count
+
+
+def frame(step, region=None):
+    if not region:
+        return struct.pack("<cIQ", b"P", 8, step)
+    size, spans = 8 * cell_count(region), itertools.chain(*region)
+    return struct.pack("<cIQ9i3s", b"P", 47 + size, step, *spans, b"xyz") + bytes(size)
 
 
 def report(worker, steps, region=None):
-    """Sends all of the frames at once."""
-    rest = b""
-    if region:
-        rest = struct.pack("<9I3s", *itertools.chain(*region), b"xyz") + bytes(8 * cell_count(region))
-    worker.socket.sendall(b"".join(struct.pack("<cIQ", b"P", 8 + len(rest), s) + rest for s in steps))
+    worker.socket.sendall(b"".join(frame(step, region) for step in steps))
 
 
 def test_empty_reports_while_one_worker_lags():
@@ -79,6 +83,77 @@ def test_workers_that_join_once_memory_is_full():
         late = join_and_report(range(500, 2300), 1000, range(16))
         for worker in early + late:
             worker.finish()
+
+
+def admitted(connect, count):
+    """Returns those of `count` new clients that aren't refused for want of room."""
+    clients = []
+    for i in range(count):
+        try:
+            clients.append(connect(i))
+        except Refused as refusal:
+            assert refusal.code == 5
+    return clients
+
+
+def watch_a_cell(_):
+    viewer = Viewer(ADDRESS)
+    viewer.subscribe([(solid(row(0, 1)), "xyz")])
+    return viewer
+
+
+def fill_with_open_steps(rng):
+    worker, width = Worker(ADDRESS, 1, row(0, 1_000_000)), rng.randint(5000, 100_000)
+    report(worker, range(5_000_000 // width), solid(row(0, width)))
+    worker.needs()
+    return [worker], lambda: None
+
+
+def fill_with_the_latest_step(rng):
+    """The worker of all but the first rows then leaves, so that others may join."""
+    workers = [Worker(ADDRESS, 1, row(y, 1_000_000)) for y in range(20)]
+    for y, worker in enumerate(workers):
+        report(worker, [0], solid(row(y, rng.randint(130_000, 150_000))))
+        worker.needs()
+    other = Worker(ADDRESS, 1, [(0, 1_000_000), (20, 1000), (0, 1)])
+    report(other, [0])
+    other.finish()
+    return workers, lambda: None
+
+
+def fill_with_a_frame(rng):
+    """The frame has all but its last byte, and then needs memory to be cropped."""
+    worker, width = Worker(ADDRESS, 1, row(0, 1_000_000)), rng.randint(100_000, 900_000)
+    report(worker, range(100), solid(row(0, (900_000 - width) // 40 + 1)))
+    worker.needs()
+    bordered = [(-1, width, 1), (0, 1, 1), (0, 1, 1)]
+    worker.socket.sendall(frame(100, bordered)[:-1])
+    return [worker], lambda: worker.socket.sendall(b"\0")
+
+
+def test_no_latecomer_costs_a_worker(late_count=950):
+    """Whatever has filled the memory, and whoever comes then, every accepted worker goes on."""
+    rng = random.Random(1)
+    fillers = [fill_with_open_steps, fill_with_the_latest_step, fill_with_a_frame]
+    for fill, are_workers, _ in itertools.product(fillers, [True, False], range(3)):
+        with broker("1000000x1020x1", "--open-steps", "1024", STET_MEMORY="40M"):
+            workers, finish_frame = fill(rng)
+            late = admitted(
+                (lambda i: Worker(ADDRESS, 1, row(20 + i, 1_000_000))) if are_workers else watch_a_cell,
+                late_count,
+            )
+            finish_frame()
+
+            # Only what isn't an open step may keep anybody out.
+            assert len(late) == late_count if fill is fill_with_open_steps else late, len(late)
+            if are_workers:
+                width = rng.choice([1, 1000, 8000])
+                for y, worker in enumerate(late, 20):
+                    report(worker, range(2000, 2004), solid(row(y, width)))
+                workers += late
+            for worker in workers:
+                report(worker, [2004])
+                worker.needs()
 
 
 if __name__ == "__main__":
