@@ -15,6 +15,7 @@ None.
 9. Every entry in my worker's list is some view, cut to its block. Nothing is merged, split or respaced.
 10. My workers keep their pace, even beside 1,024 views. That means at least half of their flat-out pace, and it also allows the cost that README.md gives for a viewer that keeps moving.
 11. `--open-steps` never costs me a step while fewer than half that many later ones have been opened.
+12. A worker that was accepted isn't disconnected because steps have filled the memory.
 
 ## Other rules
 The owner has decided these:
@@ -36,5 +37,6 @@ And these follow from the design:
 - A viewer whose views take up to 8 MiB together, as a plane's usually do, doesn't wait behind viewers with larger ones.
 - A viewer that closes its sending side is disconnected.
 - When memory is short, the oldest open steps come first, and the log says what's lost. Later steps are given up to make room for them, and so is a step whose frame doesn't fit, even the run's last. If that's the oldest, it loses just that frame's cells, and the viewers that need them miss it. The worker goes on, even if its frame is too large to hold, unless it pauses for seconds in the middle of a frame while memory is over half full. A viewer is disconnected if there's no memory to assemble its views, which takes about three copies of them.
+- Open steps make way for a new connection, of a worker or a viewer, newest first and down to the oldest. If there's still no room, it's greeted and then gets error 5, whatever it was going to send. The latest complete step and frames that are arriving don't make way.
 - An empty report takes memory too, and is treated like any other in a shortage. Later steps make way newest first, but one that has only empty reports is passed over if an earlier one with cells would have to go anyway.
 - When memory is short, a frame's parts are kept or dropped together, and a bad part is refused either way. Later steps make way once a frame's first part is found good, and stay given up if the frame is then refused or cut off.

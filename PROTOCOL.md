@@ -92,4 +92,6 @@ To deal in all of them, begin with an empty `F`. The answer is an `F` with each 
 | 7 | A `P` or a `V` would hold more than 1 GiB of cells |
 | 8 | The broker has no such field |
 
+If steps have filled the memory, the incomplete ones are given up to make room for a new connection. That can take it two seconds. If it isn't enough, error 5 follows the `G` unasked, so a worker is refused before its `O`. With memory over 80% full, the broker then closes without waiting, so a send may fail before the error is read.
+
 A client may be silent between frames for as long as it likes, once it has sent its first. It's disconnected after 60 s of silence before that or inside a frame, or if it leaves a frame stuck for 60 s by not reading.

@@ -29,7 +29,7 @@ Both use python/slices.py, a small client that needs only Python. Its `Worker` a
 | `--fields NAME:N,…` | 1 to 64 fields, and each one's bytes per cell, up to 1,024. A name is 1 to 32 of a-z, 0-9 and `_`, and no two are the same |
 | `--cell-size N` | In place of `--fields`, the bytes per cell of the one field, `value`, up to 1,024. The default is 8, for a double |
 | `--open-steps N` | How many steps to hold while they wait for a slower worker. The default is 16. At the limit, the oldest half and the newest stay, and the log says so once in each run. A worker that's fewer than half this many of the others' steps late, so up to 7 by default, loses none of its own steps to the limit, whatever its gaps. One that's later may lose some, or all |
-| `STET_MEMORY=8G`, in the environment | The memory limit, which is otherwise the machine's. Cells may take 70% of it. For workers that keep in step, allow seven times a step's cells, 50 KB for each connection and three copies of the views. Add one and a half steps for each step that a worker may lag. The steps that a worker skips take memory as lag does, since they stay open until it reports a later one. Count each report as 128 more bytes of cells, even an empty one, and each part as 160 |
+| `STET_MEMORY=8G`, in the environment | The memory limit, which is otherwise the machine's. Steps are taken in until it's 70% full, and connections until it's 75% full. For workers that keep in step, allow seven times a step's cells, 50 KB for each connection and three copies of the views. Add one and a half steps for each step that a worker may lag. The steps that a worker skips take memory as lag does, since they stay open until it reports a later one. Count each report as 128 more bytes of cells, even an empty one, and each part as 160 |
 
 Each worker and viewer takes a file descriptor, so raise `ulimit -Hn` for many thousands. On four cores, one worker publishes about 1 GB a second, and a step of 14,400 small blocks takes 0.2 s. A view takes a pass over each part that overlaps it, up to the first that has all of a block's share. With 1,024 parts of 1 MB on the same cells, that's about a second for each view, which other viewers may wait for, though no worker does.
 
@@ -47,7 +47,9 @@ Taking a step in:
   - It's the next after the oldest half, and a new one comes while the open steps are at their limit. By then at least half that many later ones have been opened.
   - A worker has passed it, and has a cell that nobody reported for it.
   - Memory is short for a frame of an earlier step, or for one of its own if it isn't the oldest.
+  - Memory is short for a new connection.
 - Room is looked for before every report is taken in, even an empty one. If there's none, its step is given up, unless it's the oldest.
+- No worker or viewer is served until room has been found for its connection. Within the limit on connections, none is turned away for want of memory until every open step has made way.
 - Within a run, the latest complete step is only ever replaced by a later one. A new run starts with no steps, and only when no worker is connected.
 
 Sending it out:
@@ -86,7 +88,7 @@ Waiting:
   - pace.py: workers join promptly, and keep their pace beside idle or restless viewers. Frames, looks and planes don't wait for views of the whole grid, and views that are hard to compare take a bounded multiple of the time that identical ones do.
   - needs.py: a Python worker that looks once a step gets its current needs, and a list comes as its rest ends.
   - memory.py: a shortage costs steps and not workers, some steps still get through, and a worker's connection doesn't grow with the views.
-  - full_memory.py: empty and tiny reports that fill the memory cost the newest steps, and no worker.
+  - full_memory.py: empty and tiny reports that fill the memory cost the newest steps, and no worker. A crowd that comes once it's full is accepted or refused, and costs no worker either.
   - python_client.py: a Python viewer gets the steps that it asked for as its views change, a worker may change the lists that it's given, fields go by name, and the demos run.
   - parts.py: 64 workers send just three planes, or a field just once for ten viewers, a frame of 1 GiB in 1,024 parts works, and no worker waits for views of overlapping parts.
   - parts_memory.py: a shortage costs steps and not workers, however many parts there are, a few parts fit where a whole block does, and a bad part is still refused.

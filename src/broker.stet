@@ -143,7 +143,7 @@ pub fn Broker.report(edit self, take piece: Piece, previous_step: u64?) {
   }
 }
 
-pub fn Broker.make_way_for(edit self, step: u64, shortfall: Int) -> u64? {
+pub fn Broker.make_way_for(edit self, step: u64?, shortfall: Int) -> u64? {
   claim identical(self, Broker { ..old self, timeline: @timeline })
 
   @timeline.make_way_for(step, shortfall)

@@ -8,7 +8,23 @@ pub const connection_size = 20 << 10
 // A connection's buffer grows to fit a frame of up to this size, and stays that large.
 pub const max_buffered_size = 64 << 10
 
-pub shared port Room = Ledger { hold, hold_frame, release, needed_for }
+// How full the memory may be once each is taken in. The runtime stops connections some way beyond
+// these. Connections may go further, so that a few can come without costing a step.
+pub table Newcomer | max_percent: Int {
+  report           | 70
+  connection       | 75
+  unserved_client  | 80  // one that's waiting for room, or has been refused
+}
+
+pub shared port Room = Ledger {
+  hold,
+  hold_frame,
+  release,
+  needed_for,
+  needed_now,
+  end_shortage,
+  time_in_shortage,
+}
 
 default Room = Ledger {}
 
@@ -18,6 +34,7 @@ pub type Ledger {
   total_size: Int = 0,
   large_frames: Map<Int, Int> = Map(),
   last_id: Int = 0,
+  short_since: MonotonicTime? = none,  // when a new connection first found no room
 }
   claim @total_size == @holds.values().sum()
   claim every id in @holds.keys() { id <= @last_id }
@@ -46,16 +63,31 @@ pub fn Ledger.release(edit self, id: Int) {
 // How much has to be free to take in one more frame. Cropping takes two more copies of a frame, but
 // frames take turns at that.
 pub fn Ledger.needed_for(self, frame_size: Int) -> Int {
-  largest = max(frame_size, @large_frames.values().max() else 0)
-  @total_size + while_arriving(frame_size) + 2 * largest
+  @total_size + while_arriving(frame_size) + 2 * max(frame_size, @largest_frame())
 }
 
+// How much has to be free for what has been taken in. It leaves out the copy of a frame that's
+// kept, which may already count as in use.
+pub fn Ledger.needed_now(self) -> Int { @total_size + @largest_frame() }
+
+fn Ledger.largest_frame(self) -> Int { @large_frames.values().max() else 0 }
+
+// Call this when a new connection finds no room. It returns how long ago the first of them did, in
+// this shortage.
+pub fn Ledger.time_in_shortage(edit self, now: MonotonicTime) -> Duration {
+  since = @short_since else now
+  @short_since = since
+  now - since
+}
+
+pub fn Ledger.end_shortage(edit self) { @short_since = none }
+
 // Returns how many bytes would have to be freed for `size` more to fit, which is 0 or less if they
-// do. The runtime stops connections some way beyond this share of the memory.
-pub fn shortfall(size: Int) -> Int {
+// do.
+pub fn shortfall(newcomer: Newcomer, size: Int) -> Int {
   limit = runtime.read(:memory_limit) else return 0
   used = runtime.read(:memory_long_lived) else return 0
-  used + size - limit / 100 * 70
+  used + size - limit / 100 * newcomer.max_percent
 }
 
 // What `Connection.read_exact` takes to read a frame.
@@ -66,6 +98,7 @@ test "a frame needs room for all that's held, and to crop the largest frame" {
   holds.push(Room.hold(10_000_000))
   expect Room.needed_for(10) == 19_000_015 + 6_000_000
   expect Room.needed_for(4_000_000) == 25_000_000 + 8_000_000
+  expect Room.needed_now() == 19_000_000 + 3_000_000
 
   holds.clear()
   expect Room.needed_for(10) == 35

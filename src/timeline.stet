@@ -129,20 +129,24 @@ pub fn Timeline.report(edit self, take piece: Piece, previous_step: u64?) -> Boo
   false
 }
 
-// Gives up one of the steps after `step`, to free some of the `shortfall` bytes that a piece of it
-// lacks, and returns which. None makes way for a step that isn't open, or if all wouldn't be
-// enough.
-pub fn Timeline.make_way_for(edit self, step: u64, shortfall: Int) -> u64? {
+// Gives up a step to free some of the `shortfall` bytes, and returns which. For a piece of `step`,
+// only later steps make way, if it's open and they would be enough. With no `step` it's for a
+// connection, which mustn't be refused on an estimate, so every step makes way in the end.
+pub fn Timeline.make_way_for(edit self, step: u64?, shortfall: Int) -> u64? {
   claim identical(self, Timeline { ..old self, open: @open })
   claim every waiting in @open { (old @open).has(waiting) }
   claim every waiting in old @open { @open.has(waiting) or waiting.step == result }
 
   // No newer step that holds any cells stays.
   claim if result is some(lost) {
-    lost > step and every waiting in @open { waiting.step < lost or waiting.cells_size == 0 }
+    every waiting in @open { waiting.step < lost or waiting.cells_size == 0 }
   }
 
-  first = 1 + try @open.find_where(waiting => waiting.step == step)
+  claim if result is some(lost) and step is some(favored) { lost > favored }
+  claim if result is none and step is none { @open.is_empty() }
+
+  first = if step is none { 0 } else { 1 + try @open.find_where(waiting => waiting.step == step) }
+  if step is not none and size_of(@open[first..]) < shortfall { return none }
   at = try next_to_go(@open[first..], shortfall)
   @open.remove(first + at).step
 }
@@ -150,11 +154,12 @@ pub fn Timeline.make_way_for(edit self, step: u64, shortfall: Int) -> u64? {
 // Returns the place of the newest step. But steps of empty reports free little, so the newest ones
 // are passed over if a step with cells would have to go anyway.
 fn next_to_go(steps: [Snapshot], shortfall: Int) -> Int? {
+  claim (result is none) == steps.is_empty()
   claim if result is some(at) {
     0 <= at < steps.size and every i in at + 1..steps.size { steps[i].cells_size == 0 }
   }
 
-  if steps.is_empty() or size_of(steps) < shortfall { return none }
+  if steps.is_empty() { return none }
   with_cells = steps.find_last_where(waiting => waiting.cells_size != 0) else return steps.size - 1
   if size_of(steps[with_cells + 1..]) < shortfall { with_cells } else { steps.size - 1 }
 }

@@ -137,6 +137,15 @@ test "later steps make way for an open one, newest first" {
   expect List.filled_by(5, _ => run.timeline.make_way_for(2, 1)) == [6, 5, 4, 3, none]
 }
 
+test "every open step makes way for a connection, even if they seem too few" {
+  var run = run_with_six_steps()
+  expect List.filled_by(7, _ => run.timeline.make_way_for(none, 1)) == [6, 5, 4, 3, 2, 1, none]
+
+  run = run_with_six_steps()
+  expect List.filled_by(7, _ => run.timeline.make_way_for(none, 1 << 30))
+    == [5, 4, 2, 1, 6, 3, none]
+}
+
 test "a step of empty reports stays if one with cells has to go anyway" {
   var run = run_with_six_steps()
   expect List.filled_by(2, _ => run.timeline.make_way_for(2, piece_overhead * 2 + 1)) == [5, 4]

@@ -353,7 +353,9 @@ fn Worker.find_room(edit self, step: u64, size: Int) -> Bool {
 // Returns whether there are `size` bytes for a piece of `step`. Later steps make way if that helps.
 // Otherwise a worker that's ahead would take all that came free, and no step would ever be whole.
 fn make_room(step: u64, size: Int) -> Bool {
-  claim last room.shortfall(asked) returned missing and asked == size and result == (missing <= 0)
+  claim last room.shortfall(_, asked) returned missing
+    and asked == size
+    and result == (missing <= 0)
   claim before Hub.make_way_for(favored, shortfall) {
     favored == step
       and last room.shortfall returned missing
@@ -362,7 +364,7 @@ fn make_room(step: u64, size: Int) -> Bool {
   }
 
   loop {
-    shortfall = room.shortfall(size)
+    shortfall = room.shortfall(:report, size)
     if shortfall <= 0 { return true }
     lost = Hub.make_way_for(step, shortfall) else return false
     Log.line("short of memory, so step {lost} makes way for step {step}")

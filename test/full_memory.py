@@ -2,9 +2,10 @@
 """Fills the built broker's memory with steps. That may cost steps, and never an accepted worker."""
 import itertools
 import random
+import socket
 import struct
 
-from harness import ADDRESS, broker, row, run_tests, solid
+from harness import ADDRESS, broker, row, run_tests, solid, watch_columns
 from slices import Refused, Viewer, Worker, cell_count
 
 
@@ -154,6 +155,33 @@ def test_no_latecomer_costs_a_worker(late_count=950):
             for worker in workers:
                 report(worker, [2004])
                 worker.needs()
+
+
+def test_no_refusal_while_freed_memory_still_counts():
+    """The runtime is slow to notice that tiny reports are gone."""
+    with broker("1x750x1", "--open-steps", "1024", STET_MEMORY="40M"):
+        early = [Worker(ADDRESS, 1, row(y, 1)) for y in range(200)]
+        for y, worker in enumerate(early):
+            report(worker, range(1000), solid(row(y, 1)))
+        for worker in early:
+            worker.needs()
+        for worker in early + join_and_report(range(200, 750), 1, [0]):
+            worker.finish()
+
+
+def test_crowd_that_stays_after_it_is_refused():
+    """Each gets its error, and workers still have the memory to work out a long list of needs."""
+    with broker("1000000x1020x1", STET_MEMORY="40M"):
+        workers, _ = fill_with_the_latest_step(random.Random(1))
+        viewers = watch_columns(63, 20)
+        host, port = ADDRESS.split(":")
+        crowd = [socket.create_connection((host, int(port))) for _ in range(930)]
+        errors = [each.makefile("rb").read(31)[25::5] for each in crowd[300:]]
+        assert errors == [b"E\5"] * len(errors)
+        viewers.pop().subscribe([])
+        for worker in workers:
+            while len(worker.needs()) != 16 * len(viewers):
+                pass
 
 
 if __name__ == "__main__":
