@@ -1,0 +1,145 @@
+#!/usr/bin/env python3
+"""Times the built broker's workers beside viewers that take every step they can get."""
+import contextlib
+import itertools
+import multiprocessing
+import selectors
+import struct
+import time
+
+from harness import ADDRESS, broker, columns, row, run_tests, solid
+from parts import BLOCKS
+from slices import Viewer, Worker, cell_count
+
+ROWS = [row(y, 1024) for y in range(1024)]
+
+
+def scattered(first, count):
+    """Views that each have a few cells of every one of BLOCKS."""
+    return [
+        ([(i % 4, 8, 7), (i // 4 % 8, 8, 27), (i // 32 % 8, 8, 10)], "xyz")
+        for i in range(first, first + count)
+    ]
+
+
+class Simulation:
+    def __init__(self, blocks):
+        self.workers, self.step = [Worker(ADDRESS, 1, block) for block in blocks], -1
+        self.reports = [
+            struct.pack("<9I3s", *itertools.chain(*solid(block)), b"xyz")
+            + bytes(8 * cell_count(solid(block)))
+            for block in blocks
+        ]
+
+    def take_step(self):
+        """All workers send their report and a look, and then all wait for the answer."""
+        self.step += 1
+        for worker, report in zip(self.workers, self.reports):
+            head = struct.pack("<cIQ", b"P", 8 + len(report), self.step)
+            worker.socket.sendall(head + report + b"L\0\0\0\0")
+        for worker in self.workers:
+            while worker._receive()[0] != b"O":
+                worker._send(b"A")
+
+    def time_per_step(self, seconds):
+        start, first_step = time.monotonic(), self.step
+        while time.monotonic() < start + seconds:
+            self.take_step()
+        return (time.monotonic() - start) / (self.step - first_step)
+
+
+def watch(subscriptions, orders, counts, latest_steps):
+    """Each viewer asks for a step after each that it gets, whenever `orders` last said True."""
+    selector, viewers, is_watching = selectors.DefaultSelector(), [], False
+    selector.register(orders, selectors.EVENT_READ)
+    for i, views in enumerate(subscriptions):
+        viewers.append(Viewer(ADDRESS))
+        viewers[i].subscribe(views)
+        selector.register(viewers[i].socket, selectors.EVENT_READ, i)
+    orders.send(None)
+
+    while True:
+        for key, _ in selector.select():
+            if key.data is None:
+                is_watching = orders.recv()
+                for viewer in viewers:
+                    viewer.ready(int(is_watching))
+                orders.send(None)
+            else:
+                latest_steps[key.data] = viewers[key.data].receive()[1]
+                counts[key.data] += 1
+                viewers[key.data].ready(int(is_watching))
+
+
+class Audience(contextlib.AbstractContextManager):
+    """Its viewers are in another process, so that they don't hold up this one's Python."""
+
+    def __init__(self, subscriptions):
+        self.counts = multiprocessing.RawArray("q", len(subscriptions))
+        self.latest_steps = multiprocessing.RawArray("q", len(subscriptions))
+        self._orders, theirs = multiprocessing.Pipe()
+        self._process = multiprocessing.Process(
+            target=watch, args=[subscriptions, theirs, self.counts, self.latest_steps]
+        )
+        self._process.start()
+        theirs.close()
+        self._orders.recv()
+
+    def __exit__(self, *_):
+        self._process.kill()
+        self._process.join()
+
+    def set_watching(self, is_watching):
+        self._orders.send(is_watching)
+        self._orders.recv()
+
+    def wait_for(self, step, seconds):
+        deadline = time.monotonic() + seconds
+        while min(self.latest_steps) < step:
+            assert time.monotonic() < deadline, (step, sorted(self.latest_steps)[:5])
+            time.sleep(0.001)
+
+
+def expect_pace(grid, blocks, subscriptions):
+    """Workers keep half of their pace, and each viewer gets three steps in 10 s, and then the last.
+
+    Other scripts run beside this one, so the two paces are timed in turns.
+    """
+    with broker(grid), Audience(subscriptions) as audience:
+        simulation, calm, busy = Simulation(blocks), [], []
+        simulation.take_step()
+        while len(busy) < 3 or (min(audience.counts) < 3 and len(busy) < 20):
+            audience.set_watching(False)
+            calm.append(simulation.time_per_step(0.25))
+            audience.set_watching(True)
+            busy.append(simulation.time_per_step(0.5))
+
+        print(f"  {sum(calm) / sum(busy):.0%} of the pace, with {len(subscriptions)} viewers")
+        assert sum(busy) <= 2 * sum(calm), (calm, busy)
+        assert min(audience.counts) >= 3, sorted(audience.counts)[:5]
+        audience.wait_for(simulation.step, 2)
+
+
+def test_viewers_of_columns():
+    expect_pace("1024x1024x1", ROWS, [columns(8 * i, 8, 1024) for i in range(128)])
+
+
+def test_viewers_of_scattered_cells():
+    for count in [16, 1]:
+        expect_pace("60x220x85", BLOCKS, [scattered(i, count) for i in range(0, 1024, count)])
+
+
+def test_planes_of_workers_that_compute():
+    planes = [[(solid([(0, 60), (y, 1), (0, 85)]), "xyz")] for y in range(0, 220, 11)]
+    with broker("60x220x85"), Audience(planes) as audience:
+        simulation = Simulation(BLOCKS)
+        audience.set_watching(True)
+        for _ in range(30):
+            time.sleep(0.1)
+            simulation.take_step()
+        audience.wait_for(29, 2)
+        assert list(audience.counts) == [30] * 20
+
+
+if __name__ == "__main__":
+    run_tests(globals())
