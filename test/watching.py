@@ -3,6 +3,7 @@
 import contextlib
 import itertools
 import multiprocessing
+import random
 import selectors
 import struct
 import time
@@ -127,6 +128,29 @@ def test_viewers_of_columns():
 def test_viewers_of_scattered_cells():
     for count in [16, 1]:
         expect_pace("60x220x85", BLOCKS, [scattered(i, count) for i in range(0, 1024, count)])
+
+
+def random_view(rng, sides, size):
+    """A view of about `size` cells, spread out to cross as many blocks as it can."""
+    spans = []
+    for i, side in enumerate(sides):
+        count = max(1, min(side, round(size ** (1 / (len(sides) - i)))))
+        size, spacing = size / count, side // count
+        spans.append((rng.randrange(side - (count - 1) * spacing), count, spacing))
+    return spans, "".join(rng.sample("xyz", 3))
+
+
+def test_any_viewers_leave_half_the_pace():
+    """Views are of any size, from one cell to the whole grid, and are shared out in any way."""
+    rng, sides = random.Random(1), (128, 128, 80)
+    for size, view_count in [(1, 1024), (500, 1024), (8000, 512), (50_000, 128), (2e6, 12)]:
+        depth = rng.choice([1, 4, 128])
+        blocks = [[(0, 128), (y, depth), (0, 80)] for y in range(0, 128, depth)]
+        views, subscriptions = [random_view(rng, sides, size) for _ in range(view_count)], []
+        most = rng.choice([1, 4, 16]) if size < 1e6 else 1
+        while views:
+            subscriptions.append([views.pop() for _ in range(min(rng.randint(1, most), len(views)))])
+        expect_pace("128x128x80", blocks, subscriptions)
 
 
 def test_planes_of_workers_that_compute():
