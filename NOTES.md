@@ -1,7 +1,7 @@
 # Notes
 
 ## Open questions
-None.
+- Should a viewer that's waiting its turn still get a run's last step if the next run begins first? The ticket on slowed workers says that each viewer gets the run's last, but a new run has always started with no steps. So for now it misses that step. Once the workers stop, the wait is about 0.2 s beside 1,024 workers and 1,024 views.
 
 ## Rules that must always hold
 1. Every value that I'm shown is its owner's, for the field that I asked for and the step that it's labeled with. It never comes from a neighbor's copy, and no cell has two owners.
@@ -16,6 +16,7 @@ None.
 10. My workers keep their pace, even beside 1,024 views. That means at least half of their flat-out pace, and it also allows the cost that README.md gives for a viewer that keeps moving.
 11. `--open-steps` never costs me a step while fewer than half that many later ones have been opened.
 12. A worker that was accepted isn't disconnected because steps have filled the memory.
+13. However viewers watch, they miss steps before my workers lose half their pace. Each goes on getting some, and gets the run's last.
 
 ## Other rules
 The owner has decided these:
@@ -35,6 +36,7 @@ And these follow from the design:
 - The latest complete step can still be viewed after its workers have left, until a new run begins. Nothing is saved across a restart.
 - A subscribed viewer needs its cells even while it isn't ready for a step.
 - A viewer whose views take up to 8 MiB together, as a plane's usually do, doesn't wait behind viewers with larger ones.
+- A viewer whose steps are cheap goes ahead of dearer ones that are waiting their turn, and a viewer that's waiting keeps its place if it changes its views.
 - A viewer that closes its sending side is disconnected.
 - When memory is short, the oldest open steps come first, and the log says what's lost. Later steps are given up to make room for them, and so is a step whose frame doesn't fit, even the run's last. If that's the oldest, it loses just that frame's cells, and the viewers that need them miss it. The worker goes on, even if its frame is too large to hold, unless it pauses for seconds in the middle of a frame while memory is over half full. A viewer is disconnected if there's no memory to assemble its views, which takes about three copies of them.
 - Open steps make way for a new connection, of a worker or a viewer, newest first and down to the oldest. If there's still no room, it's greeted and then gets error 5, whatever it was going to send. The latest complete step and frames that are arriving don't make way.

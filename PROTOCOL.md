@@ -60,6 +60,7 @@ That list is behind by no more than the rest. A look never waits for the rest to
 | `R` | `count: u32` | From now, send me up to this many steps. It replaces the last count, which starts at 0. |
 
 - Whenever a viewer may be sent a step, it gets the latest complete one, unless it has had that step since its last `S`. Send `R` with 1 after drawing each step to stay current. A large count saves the round trips, but lets steps queue in the network's buffers.
+- While workers keep reporting, viewers share a fifth of the broker's time. If they ask for more they take turns, and each gets the step that's latest when its turn comes. A `V` may pause between turns after each 8 MiB or so.
 - An `S` leaves the count alone. A viewer that throws away a `V` for its old views has to ask again.
 - If a worker left out a cell of any of the views, the viewer misses that whole step, and its count isn't used. That can happen just after an `S`, until the workers have seen their new needs.
 

@@ -35,6 +35,8 @@ Each worker and viewer takes a file descriptor, so raise `ulimit -Hn` for many t
 
 Beside 1,024 views that all cross a block, working out its needs takes about 0.08 ms, or up to 0.4 ms if they're spaced and none lies within another. So while a viewer keeps moving beside that many, workers keep about 85% of their flat-out pace, and about half at worst. That takes an optimized build: a development one has no vector instructions, and is up to ten times slower at this.
 
+Assembling and sending views may take a fifth of the workers' core, so workers keep about three quarters of their flat-out pace however viewers watch. Viewers that want more take turns and miss steps. Beside 1,024 workers, 1,024 views that each cross every block come about once a second, and beside 13,000 about every ten. Viewers needn't rest for their first 20 ms of work, if they've been resting, or once no worker has reported for 30 ms. So light viewers get each step at once, and heavy ones can use the time that the workers spend computing.
+
 ## What's proved
 Taking a step in:
 - No cell has two owners at once. A worker that joins or leaves changes nobody else's block, and one that leaves frees its own and changes no step. A block is turned down only if it's outside the grid or owned, another run's workers are connected, or there are 16,384 workers.
@@ -66,11 +68,12 @@ Needs:
 
 Waiting:
 - Where copies wait their turn, workers and viewers never stand in the same line.
+- A viewer's step is only assembled and sent once its turn has come. No turn comes during the viewers' rest, unless the workers have been quiet for 30 ms.
 - Each change of subscriptions, and each newly completed step, raises a counter that waiting connections watch.
 
 ### Where the proofs stop
-- **Nothing about pace is proved,** or that anything happens soon, or at all. Workers and viewers share a core, so viewers can slow the workers even though their lines are separate.
-- **It isn't proved that a connection survives.** The proofs say nothing about one that panics, or that's ended for want of memory. They take the runtime's word that memory is short, and how much a frame is judged to need is only tested. [REVIEWS.md](REVIEWS.md) has cases of slowed workers and of lost connections.
+- **Nothing about pace is proved,** or that anything happens soon, or at all. Workers and viewers share a core. What a viewer's turn costs, and that its rest is long enough, are only tested.
+- **It isn't proved that a connection survives.** The proofs say nothing about one that panics, or that's ended for want of memory. They take the runtime's word for how much memory is in use. How much a report or a connection is judged to need, and whether that fits, is only tested. [REVIEWS.md](REVIEWS.md) has cases of lost viewers.
 - They start from a parsed frame or part, whose field has been looked up, and end at the values that a frame is written from. A view's cells are followed all the way to the connection.
 - The broker's shared state and its connections are proved separately. So no one proof follows a cell from socket to socket, or says that a viewer's steps arrive in order. That the rules on open steps are given the right settings and reports is partly only tested.
 
@@ -86,6 +89,7 @@ Waiting:
 - These are tried on the built program, by the scripts in test/:
   - real_size.py: stalled viewers hold up nobody, the views' allowance is an eighth of the memory, and 1,024 workers and frames of 1 GiB work.
   - pace.py: workers join promptly, and keep their pace beside idle or restless viewers. Frames, looks and planes don't wait for views of the whole grid, and views that are hard to compare take a bounded multiple of the time that identical ones do.
+  - watching.py: workers keep half their pace beside viewers of any size that take every step they can. Each viewer gets several steps and the last, and light ones get every step.
   - needs.py: a Python worker that looks once a step gets its current needs, and a list comes as its rest ends.
   - memory.py: a shortage costs steps and not workers, some steps still get through, and a worker's connection doesn't grow with the views.
   - full_memory.py: empty and tiny reports that fill the memory cost the newest steps, and no worker. A crowd that comes once it's full is accepted or refused, and costs no worker either.
@@ -99,4 +103,4 @@ Waiting:
 - Every piece is checked to lie inside the grid as it's added to a step. Joining has already checked that, and a failure would end the broker.
 
 ## The code
-In src/, grid, region and patch are the geometry, and fields has the setting. parts says which of a report's values count. piece, snapshot and timeline gather steps, view assembles them, and demand works out the needs. need leaves out those that lie within others, which sieve finds quickly. broker is the state that connections share, room counts the memory that they need, wire has the frames, and worker and viewer each serve one connection. cover and src/proofs/ have only lemmas.
+In src/, grid, region and patch are the geometry, and fields has the setting. parts says which of a report's values count. piece, snapshot and timeline gather steps, view assembles them, and demand works out the needs. need leaves out those that lie within others, which sieve finds quickly. broker is the state that connections share, room counts the memory that they need, pace and turn share the core between workers and viewers, wire has the frames, and worker and viewer each serve one connection. cover and src/proofs/ have only lemmas.

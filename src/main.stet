@@ -7,6 +7,7 @@ import server/listener
 import ./broker { Broker, Hub }
 import ./fields { Fields }
 import ./grid { CellSize }
+import ./pace { Pace }
 import ./piece
 import ./talk
 import ./timeline { OpenStepLimit }
@@ -49,7 +50,7 @@ fn main() {
   served_grid = grid.parse(options.grid)
     else fail cli.invalid("slices", "--grid needs three sides of 1 to 1000000, as in 100x80x20")
 
-  with Hub = Broker.new(served_grid, options.open_steps) {
+  with Hub = Broker.new(served_grid, options.open_steps), Pace = pace.Line.new(Clock.monotonic()) {
     has_listened = listener.serve(
       options.listen.host,
       options.listen.port,
@@ -57,6 +58,7 @@ fn main() {
       port => Console.line("listening on {options.listen.line_with_port(port)}"),
       connection => talk.handle_connection(edit connection, served_grid, served_fields),
       talk.send_goodbye,
+      background: pace.call_viewers,
     )
     if not has_listened { tasks.quit(1) }
   }

@@ -8,9 +8,11 @@ import ./broker { Hub, Subscriber, step_completed }
 import ./demand { Wanted }
 import ./frames
 import ./grid { Grid }
+import ./pace { Pace, Ticket }
 import ./parts { Selection }
 import ./patch { Patch }
 import ./refusal { Refusal }
+import ./turn { Turn, max_send_size }
 import ./view
 import ./wire { Dialect, Header }
 import ./work
@@ -24,6 +26,8 @@ unique type Viewer {
   steps_wanted: u32 = 0,
   // the last step that was sent, or found to lack a cell, for these views
   last_serial: Int? = none,
+  ticket: Ticket? = none,    // its place in line, while a step is due
+  last_cost: Duration = 0s,  // what its last turn took
 }
   claim every each in @views { each.layout.region.is_inside(@grid) }
   claim @views_size == @views.sum(each => each.layout.region.cell_count() * each.field.cell_size)
@@ -34,25 +38,47 @@ pub fn serve(edit connection: Connection, grid: Grid, dialect: Dialect, first_he
   // It never stands in the workers' line.
   claim before slots.run_when_free(line) { line != "frames" }
 
+  // No step is assembled or sent out of turn.
+  claim never uses Viewer.deliver except [Viewer.try_for_turn]
+
   var viewer = Viewer { subscriber: Hub.add_viewer(), grid, dialect }
   viewer.handle(edit connection, first_header)
   loop {
     connection.mark_idle()
     if listener.is_draining() { fail listener.EndReason.draining }
-    event = if viewer.wants_a_step() {
-      connection.wait_for_input_or(step_completed, forever, () => viewer.is_due())
+    if viewer.wait(edit connection) is :input {
+      viewer.handle(edit connection, frames.read_header(edit connection))
     } else {
-      frames.wait_for_input(edit connection, forever)
-    }
-
-    match event {
-      :input => viewer.handle(edit connection, frames.read_header(edit connection))
-      :condition_met => viewer.deliver(edit connection)
-      :timed_out => {}
+      viewer.try_for_turn(edit connection)
     }
 
     _ = tasks.yield_now()
   }
+}
+
+// Waits for a frame, or else for a step and then for its turn.
+fn Viewer.wait(edit self, edit connection: Connection) -> listener.InputWaitResult {
+  if not @is_due() { @ticket = none }
+  if @ticket is some(ticket) {
+    return connection.wait_for_input_or(ticket.key(), forever, () => Pace.has_come(ticket.id))
+  }
+
+  if not @wants_a_step() { return frames.wait_for_input(edit connection, forever) }
+  connection.wait_for_input_or(step_completed, forever, () => @is_due())
+}
+
+fn Viewer.try_for_turn(edit self, edit connection: Connection) {
+  claim before Viewer.deliver { last Pace.has_come returned true }
+
+  ticket = @ticket.take() else turn.line_up(@views_size, @last_cost)
+  if not Pace.has_come(ticket.id) {
+    @ticket = ticket
+    return
+  }
+
+  var own = Turn.begin(ticket)
+  @deliver(edit connection, edit own)
+  @last_cost = own.end()
 }
 
 fn Viewer.handle(edit self, edit connection: Connection, header: Header) {
@@ -105,7 +131,7 @@ fn Viewer.wants_a_step(self) -> Bool { @steps_wanted > 0 and not @views.is_empty
 
 fn Viewer.is_due(self) -> Bool { @wants_a_step() and Hub.serial() != @last_serial }
 
-fn Viewer.deliver(edit self, edit connection: Connection) {
+fn Viewer.deliver(edit self, edit connection: Connection, edit own: Turn) {
   // The frame is labeled with its own run and step, and nothing but its views follows.
   claim Viewer.assemble_latest.calls.size <= 1
   claim before wire.views_head(run, step, size) {
@@ -115,8 +141,9 @@ fn Viewer.deliver(edit self, edit connection: Connection) {
       }
   }
 
-  claim before Connection.send(_, bytes) {
-    count = Connection.send.calls.size
+  claim never uses Connection.send except [send_bytes]
+  claim before send_bytes(_, bytes, _) {
+    count = send_bytes.calls.size
     if count == 0 {
       last wire.views_head returned head and bytes == head
     } else {
@@ -128,18 +155,42 @@ fn Viewer.deliver(edit self, edit connection: Connection) {
 
   claim if succeeds {
     every Viewer.assemble_latest(_) returned delivery {
-      Connection.send.calls.size == if delivery is some(sent) { 1 + sent.views.size } else { 0 }
+      send_bytes.calls.size == if delivery is some(sent) { 1 + sent.views.size } else { 0 }
     }
   }
 
   // Parts may overlap, so even small views can take a pass for each part of a report.
-  delivery = work.in_turn(@views_size, Hub.most_parts(), () => @assemble_latest()) else return
-  @steps_wanted -= 1
-  connection.send(wire.views_head(delivery.run, delivery.step, @views_size))
-  for at, assembled in delivery.views.value {
-    invariant Connection.send.calls.size == 1 + at
+  passes = Hub.most_parts()
+  found = work.in_turn(@views_size, passes, () => @assemble_latest())
+  if not work.is_small(@views_size * passes) { own.leave_out_helper() }
 
-    connection.send(assembled.bytes)
+  delivery = found else return
+  @steps_wanted -= 1
+  send_bytes(edit connection, wire.views_head(delivery.run, delivery.step, @views_size), edit own)
+  for at, assembled in delivery.views.value {
+    invariant send_bytes.calls.size == 1 + at
+
+    send_bytes(edit connection, assembled.bytes, edit own)
+  }
+}
+
+fn send_bytes(edit connection: Connection, bytes: [u8], edit own: Turn) {
+  // All of them go, in order.
+  claim before Connection.send(_, chunk) {
+    at = Connection.send.calls.size * max_send_size
+    at < bytes.size and chunk == bytes[at..min(at + max_send_size, bytes.size)]
+  }
+
+  claim if succeeds {
+    Connection.send.calls.size == bytes.size.ceil_div(max_send_size)
+  }
+
+  for i in 0..bytes.size.ceil_div(max_send_size) {
+    invariant Connection.send.calls.size == i
+
+    chunk = bytes[i * max_send_size..].first_items(max_send_size)
+    own.make_time_to_send(chunk.size)
+    connection.send(chunk)
   }
 }
 

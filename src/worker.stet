@@ -5,6 +5,7 @@ import server/listener { Connection }
 import server/slots
 import ./broker { Hub, Ownership, demand_changed }
 import ./frames
+import ./pace { Pace }
 import ./parts
 import ./parts { Part, Selection }
 import ./patch { Patch }
@@ -92,7 +93,10 @@ fn Worker.handle(edit self, edit connection: Connection, header: Header) {
   claim @rests_until == old @rests_until and @demand_version == old @demand_version
 
   match header.kind {
-    :publish => @publish(edit connection, header)
+    :publish => {
+      @publish(edit connection, header)
+      Pace.note_report(Clock.monotonic())
+    }
     :acknowledge => {
       if header.body_size != 0 or @has_acknowledged { fail Refusal.malformed }
       @has_acknowledged = true

@@ -45,7 +45,7 @@ def test_empty_reports_while_one_worker_lags():
 
 
 def test_reports_that_are_mostly_overhead(worker_count=250):
-    """However little a report holds, and in whatever order they come, the oldest steps come first."""
+    """However little reports hold, and in whatever order they come, the oldest steps stay."""
     kinds = {
         "nothing": lambda y: None,
         "only a border": lambda y: solid(row(y - 1, 1)),
@@ -97,6 +97,10 @@ def admitted(connect, count):
     return clients
 
 
+def join_late(i):
+    return Worker(ADDRESS, 1, row(20 + i, 1_000_000))
+
+
 def watch_a_cell(_):
     viewer = Viewer(ADDRESS)
     viewer.subscribe([(solid(row(0, 1)), "xyz")])
@@ -139,10 +143,7 @@ def test_no_latecomer_costs_a_worker(late_count=950):
     for fill, are_workers, _ in itertools.product(fillers, [True, False], range(3)):
         with broker("1000000x1020x1", "--open-steps", "1024", STET_MEMORY="40M"):
             workers, finish_frame = fill(rng)
-            late = admitted(
-                (lambda i: Worker(ADDRESS, 1, row(20 + i, 1_000_000))) if are_workers else watch_a_cell,
-                late_count,
-            )
+            late = admitted(join_late if are_workers else watch_a_cell, late_count)
             finish_frame()
 
             # Only what isn't an open step may keep anybody out.

@@ -1,5 +1,6 @@
 """What the scripts share. It also lets them import python/slices.py."""
 import contextlib
+import fcntl
 import os
 import pathlib
 import resource
@@ -16,9 +17,14 @@ ADDRESS = f"127.0.0.1:{os.environ['PORT']}"
 
 
 @contextlib.contextmanager
-def broker(grid, *settings, **environment):
+def broker(grid, *settings, cores=None, **environment):
     command = [os.environ["PROGRAM"], "--listen", ADDRESS, "--grid", grid, *settings]
-    process = subprocess.Popen(command, stdout=subprocess.PIPE, env={**os.environ, **environment})
+    process = subprocess.Popen(
+        command,
+        stdout=subprocess.PIPE,
+        env={**os.environ, **environment},
+        preexec_fn=cores and (lambda: os.sched_setaffinity(0, cores)),
+    )
     try:
         assert process.stdout.readline().startswith(b"listening")
         yield process
@@ -54,12 +60,17 @@ def watch_columns(viewer_count, height, first=0):
     return viewers
 
 
-def run_tests(names):
-    """Runs a script's tests, or just those that its command line names."""
+def run_tests(names, are_timed=False):
+    """Runs a script's tests, or just those that its command line names.
+
+    Scripts run side by side, so tests that compare times wait to have the machine to themselves.
+    """
     _, most_files = resource.getrlimit(resource.RLIMIT_NOFILE)
     resource.setrlimit(resource.RLIMIT_NOFILE, (most_files, most_files))
     socket.setdefaulttimeout(50)
     for name in sys.argv[1:] or [name for name in names if name.startswith("test_")]:
-        start = time.monotonic()
-        names[name]()
+        with open(__file__) as lock:
+            fcntl.flock(lock, fcntl.LOCK_EX if are_timed else fcntl.LOCK_SH)
+            start = time.monotonic()
+            names[name]()
         print(f"{name}: {time.monotonic() - start:.1f} s", flush=True)

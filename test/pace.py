@@ -230,4 +230,4 @@ def test_planes_beside_large_views():
 
 
 if __name__ == "__main__":
-    run_tests(globals())
+    run_tests(globals(), are_timed=True)

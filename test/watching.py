@@ -3,6 +3,7 @@
 import contextlib
 import itertools
 import multiprocessing
+import os
 import random
 import selectors
 import struct
@@ -101,15 +102,15 @@ class Audience(contextlib.AbstractContextManager):
             time.sleep(0.001)
 
 
-def expect_pace(grid, blocks, subscriptions):
+def expect_pace(grid, blocks, subscriptions, cores=None):
     """Workers keep half of their pace, and each viewer gets three steps in 10 s, and then the last.
 
-    Other scripts run beside this one, so the two paces are timed in turns.
+    A machine's speed drifts, so the two paces are timed in turns, and for longer if it's close.
     """
-    with broker(grid), Audience(subscriptions) as audience:
+    with broker(grid, cores=cores), Audience(subscriptions) as audience:
         simulation, calm, busy = Simulation(blocks), [], []
         simulation.take_step()
-        while len(busy) < 3 or (min(audience.counts) < 3 and len(busy) < 20):
+        while len(busy) < 3 or (sum(busy) > 2 * sum(calm) and len(busy) < 15):
             audience.set_watching(False)
             calm.append(simulation.time_per_step(0.25))
             audience.set_watching(True)
@@ -117,7 +118,11 @@ def expect_pace(grid, blocks, subscriptions):
 
         print(f"  {sum(calm) / sum(busy):.0%} of the pace, with {len(subscriptions)} viewers")
         assert sum(busy) <= 2 * sum(calm), (calm, busy)
-        assert min(audience.counts) >= 3, sorted(audience.counts)[:5]
+
+        before, deadline = list(audience.counts), time.monotonic() + 10
+        while any(count < earlier + 3 for count, earlier in zip(audience.counts, before)):
+            assert time.monotonic() < deadline, sorted(audience.counts)[:5]
+            simulation.time_per_step(0.1)
         audience.wait_for(simulation.step, 2)
 
 
@@ -149,8 +154,28 @@ def test_any_viewers_leave_half_the_pace():
         views, subscriptions = [random_view(rng, sides, size) for _ in range(view_count)], []
         most = rng.choice([1, 4, 16]) if size < 1e6 else 1
         while views:
-            subscriptions.append([views.pop() for _ in range(min(rng.randint(1, most), len(views)))])
+            count = min(rng.randint(1, most), len(views))
+            subscriptions.append([views.pop() for _ in range(count)])
         expect_pace("128x128x80", blocks, subscriptions)
+
+
+def test_large_views_on_one_core():
+    """With no helper threads, assembling them takes the workers' time too."""
+    whole = [(solid([(0, 60), (0, 220), (0, 85)]), "xyz")]
+    expect_pace("60x220x85", BLOCKS, [whole] * 4, cores={min(os.sched_getaffinity(0))})
+
+
+def test_viewer_of_one_cell_beside_a_crowd():
+    """It doesn't wait for the others' turns, and nor does a frame from one of them."""
+    crowd = [columns(0, 1, 1)] + [columns(8 * i, 8, 1024) for i in range(126)]
+    with broker("1024x1024x1"), Audience(crowd) as audience:
+        simulation, waiting = Simulation(ROWS), Viewer(ADDRESS)
+        audience.set_watching(True)
+        waiting.ready(1000)
+        while min(audience.counts) < 3:
+            simulation.take_step()
+            waiting.subscribe(columns(1016, 8, 1024))
+        assert audience.counts[0] > 3 * min(audience.counts[1:]) and simulation.step > 12
 
 
 def test_planes_of_workers_that_compute():
@@ -166,4 +191,4 @@ def test_planes_of_workers_that_compute():
 
 
 if __name__ == "__main__":
-    run_tests(globals())
+    run_tests(globals(), are_timed=True)
