@@ -35,7 +35,7 @@ And these follow from the design:
 - What a worker published stays after it disconnects. Another may take over its block in the same run, and if both report a step, the first report counts. A report is taken whole or not at all, so a step is given up if only some of the heir's cells were reported for it before.
 - The latest complete step can still be viewed after its workers have left, until a new run begins. Nothing is saved across a restart.
 - A subscribed viewer needs its cells even while it isn't ready for a step.
-- A viewer whose views take up to 8 MiB together, as a plane's usually do, doesn't wait behind viewers with larger ones.
+- A viewer whose views take up to 8 MiB together, as a plane's usually do, doesn't wait behind viewers with larger ones, beyond the rests that all viewers share.
 - A viewer whose steps are cheap goes ahead of dearer ones that are waiting their turn, and a viewer that's waiting keeps its place if it changes its views.
 - A viewer that closes its sending side is disconnected.
 - When memory is short, the oldest open steps come first, and the log says what's lost. Later steps are given up to make room for them, and so is a step whose frame doesn't fit, even the run's last. If that's the oldest, it loses just that frame's cells, and the viewers that need them miss it. The worker goes on, even if its frame is too large to hold, unless it pauses for seconds in the middle of a frame while memory is over half full. A viewer is disconnected if there's no memory to assemble its views, which takes about three copies of them.

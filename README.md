@@ -29,7 +29,7 @@ Both use python/slices.py, a small client that needs only Python. Its `Worker` a
 | `--fields NAME:N,…` | 1 to 64 fields, and each one's bytes per cell, up to 1,024. A name is 1 to 32 of a-z, 0-9 and `_`, and no two are the same |
 | `--cell-size N` | In place of `--fields`, the bytes per cell of the one field, `value`, up to 1,024. The default is 8, for a double |
 | `--open-steps N` | How many steps to hold while they wait for a slower worker. The default is 16. At the limit, the oldest half and the newest stay, and the log says so once in each run. A worker that's fewer than half this many of the others' steps late, so up to 7 by default, loses none of its own steps to the limit, whatever its gaps. One that's later may lose some, or all |
-| `STET_MEMORY=8G`, in the environment | The memory limit, which is otherwise the machine's. Steps are taken in until it's 70% full, and connections until it's 75% full. For workers that keep in step, allow seven times a step's cells, 50 KB for each connection and three copies of the views. Add one and a half steps for each step that a worker may lag. The steps that a worker skips take memory as lag does, since they stay open until it reports a later one. Count each report as 128 more bytes of cells, even an empty one, and each part as 160 |
+| `STET_MEMORY=8G`, in the environment | The memory limit, which is otherwise the machine's. Steps are taken in until it's 70% full, and connections until it's 75% full. For workers that keep in step, allow seven times a step's cells, 50 KB for each connection and three copies of the views, and at least eight times the views in all. Count the borders that workers send as cells. Add one and a half steps for each step that a worker may lag. The steps that a worker skips take memory as lag does, since they stay open until it reports a later one. Count each report as 128 more bytes of cells, even an empty one, and each part as 160 |
 
 Each worker and viewer takes a file descriptor, so raise `ulimit -Hn` for many thousands. On four cores, one worker publishes about 1 GB a second, and a step of 14,400 small blocks takes 0.2 s. A view takes a pass over each part that overlaps it, up to the first that has all of a block's share. With 1,024 parts of 1 MB on the same cells, that's about a second for each view, which other viewers may wait for, though no worker does.
 

@@ -145,6 +145,13 @@ pub fn Timeline.make_way_for(edit self, step: u64?, shortfall: Int) -> u64? {
   claim if result is some(lost) and step is some(favored) { lost > favored }
   claim if result is none and step is none { @open.is_empty() }
 
+  // An open step only goes without help if there's no later one, or they wouldn't be enough.
+  claim every at, waiting in @open {
+    if result is none and waiting.step == step {
+      at == @open.size - 1 or size_of(@open[at + 1..]) < shortfall
+    }
+  }
+
   first = if step is none { 0 } else { 1 + try @open.find_where(waiting => waiting.step == step) }
   if step is not none and size_of(@open[first..]) < shortfall { return none }
   at = try next_to_go(@open[first..], shortfall)
