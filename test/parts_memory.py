@@ -2,6 +2,7 @@
 """Runs the built broker short of memory, with reports in many parts."""
 import select
 import struct
+import time
 
 from harness import ADDRESS, broker, resident_size, row, run_tests
 from slices import FieldViewer, FieldWorker, Refused
@@ -37,6 +38,27 @@ def test_no_shortage_costs_a_worker():
             for worker in workers:
                 worker.finish()
             FieldWorker(ADDRESS, 2, row(0, width)).finish()
+
+
+def expect_pauses_to_be_allowed(worker_count, width, part_count, unsent_size):
+    """Steps take nearly half of the memory, and then the frames of the oldest all stop short."""
+    with broker(f"120000x{worker_count + 2}x1", "--open-steps", "64", STET_MEMORY="100M"):
+        ahead, *workers = [FieldWorker(ADDRESS, 1, row(y, 120_000)) for y in range(worker_count + 1)]
+        for step in range(43):
+            ahead.socket.sendall(frame(step, row_in_parts(0, 120_000, 1)))
+        ahead.needs()
+
+        frames = [frame(0, row_in_parts(1 + y, width, part_count)) for y in range(worker_count)]
+        for worker, each in zip(workers, frames):
+            worker.socket.sendall(each[:-unsent_size])
+        time.sleep(4)
+        for worker, each in zip(workers, frames):
+            worker.socket.sendall(each[-unsent_size:])
+            worker.needs()
+
+
+def test_workers_that_pause_inside_a_frame():
+    expect_pauses_to_be_allowed(150, 12_000, 1, 1)
 
 
 def is_shown_in_a_crowd(worker_count, width, part_count, memory):
