@@ -215,6 +215,10 @@ fn Worker.publish(edit self, edit connection: Connection, header: Header) {
       and @last_step == frame.step
   }
 
+  // The listener's own reads end a connection that pauses while memory is half full.
+  claim never uses Connection.read_exact
+  claim never uses Connection.read_some
+
   // Every report takes memory, so unless there's room for it, only the oldest step may keep it.
   claim before Hub.report(_, _) { make_room called }
   claim if succeeds {

@@ -58,7 +58,9 @@ def expect_pauses_to_be_allowed(worker_count, width, part_count, unsent_size):
 
 
 def test_workers_that_pause_inside_a_frame():
-    expect_pauses_to_be_allowed(150, 12_000, 1, 1)
+    """Frames are small or large, and stop in their cells or in a later part's head."""
+    for case in [(150, 12_000, 1, 1), (200, 7000, 1, 1), (150, 12_000, 1000, 120)]:
+        expect_pauses_to_be_allowed(*case)
 
 
 def is_shown_in_a_crowd(worker_count, width, part_count, memory):
