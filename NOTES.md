@@ -38,7 +38,7 @@ And these follow from the design:
 - A viewer whose views take up to 8 MiB together, as a plane's usually do, doesn't wait behind viewers with larger ones, beyond the rests that all viewers share.
 - A viewer whose steps are cheap goes ahead of dearer ones that are waiting their turn, and a viewer that's waiting keeps its place if it changes its views.
 - A viewer that closes its sending side is disconnected.
-- When memory is short, the oldest open steps come first, and the log says what's lost. Later steps are given up to make room for them, and so is a step whose frame doesn't fit, even the run's last. If that's the oldest, it loses just that frame's cells, and the viewers that need them miss it. The worker goes on, even if its frame is too large to hold, unless it pauses for seconds in the middle of a frame while memory is over half full. A viewer is disconnected if there's no memory to assemble its views, which takes about three copies of them.
+- When memory is short, the oldest open steps come first, and the log says what's lost. Later steps are given up to make room for them, and so is a step whose frame doesn't fit, even the run's last. If that's the oldest, it loses just that frame's cells, and the viewers that need them miss it. The worker goes on, even if its frame is too large to hold, or it pauses in the middle of one. A viewer is disconnected if there's no memory to assemble its views, which takes about three copies of them.
 - Open steps make way for a new connection, of a worker or a viewer, newest first and down to the oldest. If there's still no room, it's greeted and then gets error 5, whatever it was going to send. The latest complete step and frames that are arriving don't make way.
 - An empty report takes memory too, and is treated like any other in a shortage. Later steps make way newest first, but one that has only empty reports is passed over if an earlier one with cells would have to go anyway.
 - When memory is short, a frame's parts are kept or dropped together, and a bad part is refused either way. Later steps make way once a frame's first part is found good, and stay given up if the frame is then refused or cut off.

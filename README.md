@@ -95,7 +95,7 @@ Waiting:
   - full_memory.py: empty and tiny reports that fill the memory cost the newest steps, and no worker. A crowd that comes once it's full is accepted or refused, and costs no worker either.
   - python_client.py: a Python viewer gets the steps that it asked for as its views change, a worker may change the lists that it's given, fields go by name, and the demos run.
   - parts.py: 64 workers send just three planes, or a field just once for ten viewers, a frame of 1 GiB in 1,024 parts works, and no worker waits for views of overlapping parts.
-  - parts_memory.py: a shortage costs steps and not workers, however many parts there are, a few parts fit where a whole block does, and a bad part is still refused.
+  - parts_memory.py: a shortage costs steps and not workers, however many parts there are, a worker may pause inside a frame, a few parts fit where a whole block does, and a bad part is still refused.
 - slow/real_pace.py times a worker beside 1,024 views that are hard to compare. It needs an optimized build, and is run by hand.
 
 ## What's checked at run time

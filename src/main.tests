@@ -648,6 +648,23 @@ test "half a frame is never shown, and another worker can take over the step" {
   })
 }
 
+test "a worker may pause inside a large frame for under a minute" {
+  with_broker("100x100x10", () => {
+    (box, cells) = (layout([0, 100, 1, 0, 100, 1, 0, 10, 1]), List.filled(100_000, u8(7)))
+    (bytes, at) = (publish(0, box, cells), each(52, 30_000, 99_000))
+    _ = send("viewer", subscribe(line()) + ready(10))
+    _ = send("worker", join([0, 100, 0, 100, 0, 10]) + bytes[..at])
+    wait(55s)
+    expect send("worker", bytes[at..] + publish(1, box, cells)[..at]) == []
+    expect receive("viewer") == [views(0, [7, 7, 7, 7])]
+
+    if each(true, false) { close("worker") } else { wait(61s) }
+    wait(1s)
+    expect send("heir", join([0, 100, 0, 100, 0, 10])).first() == ok()
+    expect receive("viewer") == []
+  })
+}
+
 test "a damaged frame harms only its own connection" (at: u8, byte: u8, is_worker: Bool) {
   with_broker(() => {
     var bytes = if is_worker {

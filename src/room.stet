@@ -5,8 +5,8 @@ import runtime
 // What a connection takes before it has read anything.
 pub const connection_size = 20 << 10
 
-// A connection's buffer grows to fit a frame of up to this size, and stays that large.
-pub const max_buffered_size = 64 << 10
+// A frame of up to this size is cropped at once, and needs no room kept for that.
+const max_small_size = 64 << 10
 
 // How full the memory may be once each is taken in. The runtime stops connections some way beyond
 // these. Connections may go further, so that a few can come without costing a step.
@@ -41,18 +41,18 @@ pub type Ledger {
   claim every id in @holds.keys() { id <= @last_id }
 
 // A connection's hold on memory, which is released however the connection ends.
-pub unique type Hold { id: Int, pub readonly size: Int } cleanup Room.release(id)
+pub unique type Hold { id: Int } cleanup Room.release(id)
 
 pub fn Ledger.hold(edit self, size: Int) -> Hold {
   @last_id += 1
   @holds[@last_id] = size
   @total_size += size
-  Hold { id: @last_id, size }
+  Hold { id: @last_id }
 }
 
 pub fn Ledger.hold_frame(edit self, size: Int) -> Hold {
   hold = @hold(while_arriving(size))
-  if size > max_buffered_size { @large_frames[hold.id] = size }
+  if size > max_small_size { @large_frames[hold.id] = size }
   hold
 }
 
@@ -93,7 +93,7 @@ pub fn shortfall(newcomer: Newcomer, size: Int) -> Int {
   used + size - limit / 100 * newcomer.max_percent
 }
 
-// What `Connection.read_exact` takes to read a frame.
+// What a frame takes as it's read, with some to spare for what the allocator rounds up.
 fn while_arriving(frame_size: Int) -> Int { frame_size * 3 / 2 }
 
 test "a frame needs room for all that's held, and to crop the largest frame" {

@@ -21,7 +21,6 @@ const usual_part_count = 16
 unique type Worker {
   ownership: Ownership,
   dialect: Dialect,
-  buffer: Hold,  // for the connection's buffer
   last_step: u64? = none,
   is_short_of_memory: Bool = false,
   // the last list's digest, since keeping the list would cost up to 72 KB for each worker
@@ -53,7 +52,6 @@ pub fn serve(edit connection: Connection, dialect: Dialect, join_header: Header)
   var worker = Worker {
     ownership: Hub.join(join.run, join.block),
     dialect,
-    buffer: Room.hold(0),
     rests_until: Clock.monotonic(),
   }
 
@@ -231,7 +229,8 @@ fn Worker.publish(edit self, edit connection: Connection, header: Header) {
       or (Worker.find_room never called and last make_room(step, _) returned false and step == lost)
   }
 
-  start = connection.read_exact(min(header.body_size, @dialect.publish_head_size()))
+  start =
+    frames.read_patiently(edit connection, min(header.body_size, @dialect.publish_head_size()))
   wire.Publish { step, first } = wire.parse_publish(start, @dialect)
   if @last_step is some(last) and step <= last { fail Refusal.old_step }
 
@@ -280,8 +279,8 @@ fn Worker.read_parts(
   edit holds: List<Hold>,
 ) -> List<Part>? {
   // Each head is followed by its own cells, and the parts stay in the order that they came.
-  claim before Worker.read_cells(_, _, head) {
-    if Worker.read_cells.calls.size == 0 {
+  claim before read_cells(_, head) {
+    if read_cells.calls.size == 0 {
       head == first
     } else {
       last frames.read_next_part returned some(next) and head == next
@@ -291,8 +290,8 @@ fn Worker.read_parts(
   claim if succeeds and result is some(whole) {
     last frames.read_next_part returned none
       and frames.read_next_part.calls.size == whole.size
-      and Worker.read_cells.calls.size == whole.size
-      and every i, part in whole { Worker.read_cells.calls[i].result == part }
+      and read_cells.calls.size == whole.size
+      and every i, part in whole { read_cells.calls[i].result == part }
   }
 
   claim if succeeds and result is none { Worker.find_room returned false }
@@ -301,8 +300,8 @@ fn Worker.read_parts(
   sent.reserve_exact(places)
   loop {
     invariant frames.read_next_part.calls.size == sent.size
-    invariant Worker.read_cells.calls.size == sent.size
-    invariant every i, part in sent { Worker.read_cells.calls[i].result == part }
+    invariant read_cells.calls.size == sent.size
+    invariant every i, part in sent { read_cells.calls[i].result == part }
 
     if sent.size == places {
       more = min(4 * places, head.most_parts()) - places
@@ -313,7 +312,7 @@ fn Worker.read_parts(
       places += more
     }
 
-    sent.push(@read_cells(edit connection, head))
+    sent.push(read_cells(edit connection, head))
     head = frames.read_next_part(edit connection, head, @dialect) else return sent
   }
 
@@ -321,18 +320,17 @@ fn Worker.read_parts(
   none
 }
 
-fn Worker.read_cells(edit self, edit connection: Connection, head: PartHead) -> Part {
-  claim Connection.read_exact.calls.size <= 1
+fn read_cells(edit connection: Connection, head: PartHead) -> Part {
+  claim frames.read_patiently.calls.size <= 1
   claim if succeeds {
     result.field == head.selection.field
       and result.patch.layout == head.selection.layout
-      and last Connection.read_exact returned bytes
+      and last frames.read_patiently returned bytes
       and result.patch.bytes == bytes
   }
 
-  if @buffer.size < head.size <= room.max_buffered_size { @buffer = Room.hold(head.size) }
   Selection { field, layout } = head.selection
-  bytes = connection.read_exact(head.size)
+  bytes = frames.read_patiently(edit connection, head.size)
   Part { field, patch: Patch { layout, cell_size: field.cell_size, bytes } }
 }
 

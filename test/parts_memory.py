@@ -43,7 +43,8 @@ def test_no_shortage_costs_a_worker():
 def expect_pauses_to_be_allowed(worker_count, width, part_count, unsent_size):
     """Steps take nearly half of the memory, and then the frames of the oldest all stop short."""
     with broker(f"120000x{worker_count + 2}x1", "--open-steps", "64", STET_MEMORY="100M"):
-        ahead, *workers = [FieldWorker(ADDRESS, 1, row(y, 120_000)) for y in range(worker_count + 1)]
+        ahead = FieldWorker(ADDRESS, 1, row(0, 120_000))
+        workers = [FieldWorker(ADDRESS, 1, row(1 + y, 120_000)) for y in range(worker_count)]
         for step in range(43):
             ahead.socket.sendall(frame(step, row_in_parts(0, 120_000, 1)))
         ahead.needs()
