@@ -72,7 +72,7 @@ Waiting:
 - Each change of subscriptions, and each newly completed step, raises a counter that waiting connections watch.
 
 ### Where the proofs stop
-- **Nothing about pace is proved,** or that anything happens soon, or at all. Workers and viewers share a core. What a viewer's turn costs, and that its rest is long enough, are only tested.
+- **Nothing about pace is proved,** or that anything happens soon, or at all. Workers and viewers share a core. What a viewer's turn costs, that the rest after it is long enough, and that the workers' reports are noticed, are only tested.
 - **It isn't proved that a connection survives.** The proofs say nothing about one that panics, or that's ended for want of memory. They take the runtime's word for how much memory is in use. How much a report or a connection is judged to need, and whether that fits, is only tested. [REVIEWS.md](REVIEWS.md) has cases of lost viewers.
 - They start from a parsed frame or part, whose field has been looked up, and end at the values that a frame is written from. A view's cells are followed all the way to the connection.
 - The broker's shared state and its connections are proved separately. So no one proof follows a cell from socket to socket, or says that a viewer's steps arrive in order. That the rules on open steps are given the right settings and reports is partly only tested.

@@ -165,17 +165,22 @@ def test_large_views_on_one_core():
     expect_pace("60x220x85", BLOCKS, [whole] * 4, cores={min(os.sched_getaffinity(0))})
 
 
-def test_viewer_of_one_cell_beside_a_crowd():
+def test_viewer_of_one_cell_beside_a_crowd(step_count=80):
     """It doesn't wait for the others' turns, and nor does a frame from one of them."""
     crowd = [columns(0, 1, 1)] + [columns(8 * i, 8, 1024) for i in range(126)]
     with broker("1024x1024x1"), Audience(crowd) as audience:
         simulation, waiting = Simulation(ROWS), Viewer(ADDRESS)
         audience.set_watching(True)
         waiting.ready(1000)
-        while min(audience.counts) < 3:
+        start, time_subscribing = time.monotonic(), 0
+        for _ in range(step_count):
             simulation.take_step()
+            before = time.monotonic()
             waiting.subscribe(columns(1016, 8, 1024))
-        assert audience.counts[0] > 3 * min(audience.counts[1:]) and simulation.step > 12
+            time_subscribing += time.monotonic() - before
+
+        assert audience.counts[0] > step_count / 2, audience.counts[0]
+        assert time_subscribing < (time.monotonic() - start) / 2, time_subscribing
 
 
 def test_planes_of_workers_that_compute():
@@ -187,7 +192,7 @@ def test_planes_of_workers_that_compute():
             time.sleep(0.1)
             simulation.take_step()
         audience.wait_for(29, 2)
-        assert list(audience.counts) == [30] * 20
+        assert list(audience.counts) == [30] * 20, list(audience.counts)
 
 
 if __name__ == "__main__":
