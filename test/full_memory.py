@@ -2,22 +2,15 @@
 """Fills the built broker's memory with steps. That may cost steps, and never an accepted worker."""
 import itertools
 import random
-import socket
-import struct
 
+from frames import NO_ROOM, Connection, filled, report
 from harness import ADDRESS, broker, row, run_tests, solid, watch_columns
-from slices import Refused, Viewer, Worker, cell_count
+from slices import Refused, Viewer, Worker
 
 
-def frame(step, region=None):
-    if not region:
-        return struct.pack("<cIQ", b"P", 8, step)
-    size, spans = 8 * cell_count(region), itertools.chain(*region)
-    return struct.pack("<cIQ9i3s", b"P", 47 + size, step, *spans, b"xyz") + bytes(size)
-
-
-def report(worker, steps, region=None):
-    worker.socket.sendall(b"".join(frame(step, region) for step in steps))
+def send_reports(worker, steps, region=None):
+    cells = filled(region) if region else b""
+    worker.socket.sendall(b"".join(report(step, cells) for step in steps))
 
 
 def test_empty_reports_while_one_worker_lags():
@@ -27,7 +20,7 @@ def test_empty_reports_while_one_worker_lags():
         viewer.ready(1000)
         lagging, *others = [Worker(ADDRESS, 1, row(y, 4)) for y in range(1000)]
         for worker in others:
-            report(worker, range(1000))
+            send_reports(worker, range(1000))
         for worker in others:
             assert worker.needs() == []
 
@@ -60,12 +53,12 @@ def test_reports_that_are_mostly_overhead(worker_count=250):
             lagging, *others = [Worker(ADDRESS, 1, row(y, 2000)) for y in range(worker_count)]
             for first in range(0, 1000, batch_size):
                 for y, worker in enumerate(others, 1):
-                    report(worker, range(first, first + batch_size), region_for(y))
+                    send_reports(worker, range(first, first + batch_size), region_for(y))
                 for worker in others:
                     worker.needs()
 
             for step in range(50):
-                report(lagging, [step], first_row)
+                send_reports(lagging, [step], first_row)
                 assert viewer.receive()[1] == step, (kind, batch_size)
 
 
@@ -73,7 +66,7 @@ def join_and_report(rows, width, steps):
     workers = {y: Worker(ADDRESS, 1, row(y, width)) for y in rows}
     for step in steps:
         for y, worker in workers.items():
-            report(worker, [step], solid(row(y, width)))
+            send_reports(worker, [step], solid(row(y, width)))
             worker.needs()
     return list(workers.values())
 
@@ -93,7 +86,7 @@ def admitted(connect, count):
         try:
             clients.append(connect(i))
         except Refused as refusal:
-            assert refusal.code == 5
+            assert refusal.code == NO_ROOM
     return clients
 
 
@@ -109,7 +102,7 @@ def watch_a_cell(_):
 
 def fill_with_open_steps(rng):
     worker, width = Worker(ADDRESS, 1, row(0, 1_000_000)), rng.randint(5000, 100_000)
-    report(worker, range(5_000_000 // width), solid(row(0, width)))
+    send_reports(worker, range(5_000_000 // width), solid(row(0, width)))
     worker.needs()
     return [worker], lambda: None
 
@@ -118,10 +111,10 @@ def fill_with_the_latest_step(rng):
     """The worker of all but the first rows then leaves, so that others may join."""
     workers = [Worker(ADDRESS, 1, row(y, 1_000_000)) for y in range(20)]
     for y, worker in enumerate(workers):
-        report(worker, [0], solid(row(y, rng.randint(130_000, 150_000))))
+        send_reports(worker, [0], solid(row(y, rng.randint(130_000, 150_000))))
         worker.needs()
     other = Worker(ADDRESS, 1, [(0, 1_000_000), (20, 1000), (0, 1)])
-    report(other, [0])
+    send_reports(other, [0])
     other.finish()
     return workers, lambda: None
 
@@ -129,10 +122,10 @@ def fill_with_the_latest_step(rng):
 def fill_with_a_frame(rng):
     """The frame has all but its last byte, and then needs memory to be cropped."""
     worker, width = Worker(ADDRESS, 1, row(0, 1_000_000)), rng.randint(100_000, 900_000)
-    report(worker, range(100), solid(row(0, (900_000 - width) // 40 + 1)))
+    send_reports(worker, range(100), solid(row(0, (900_000 - width) // 40 + 1)))
     worker.needs()
     bordered = [(-1, width, 1), (0, 1, 1), (0, 1, 1)]
-    worker.socket.sendall(frame(100, bordered)[:-1])
+    worker.socket.sendall(report(100, filled(bordered))[:-1])
     return [worker], lambda: worker.socket.sendall(b"\0")
 
 
@@ -151,10 +144,10 @@ def test_no_latecomer_costs_a_worker(late_count=950):
             if are_workers:
                 width = rng.choice([1, 1000, 8000])
                 for y, worker in enumerate(late, 20):
-                    report(worker, range(2000, 2004), solid(row(y, width)))
+                    send_reports(worker, range(2000, 2004), solid(row(y, width)))
                 workers += late
             for worker in workers:
-                report(worker, [2004])
+                send_reports(worker, [2004])
                 worker.needs()
 
 
@@ -163,7 +156,7 @@ def test_no_refusal_while_freed_memory_still_counts():
     with broker("1x750x1", "--open-steps", "1024", STET_MEMORY="40M"):
         early = [Worker(ADDRESS, 1, row(y, 1)) for y in range(200)]
         for y, worker in enumerate(early):
-            report(worker, range(1000), solid(row(y, 1)))
+            send_reports(worker, range(1000), solid(row(y, 1)))
         for worker in early:
             worker.needs()
         for worker in early + join_and_report(range(200, 750), 1, [0]):
@@ -175,10 +168,9 @@ def test_crowd_that_stays_after_it_is_refused():
     with broker("1000000x1020x1", STET_MEMORY="40M"):
         workers, _ = fill_with_the_latest_step(random.Random(1))
         viewers = watch_columns(63, 20)
-        host, port = ADDRESS.split(":")
-        crowd = [socket.create_connection((host, int(port))) for _ in range(930)]
-        errors = [each.makefile("rb").read(31)[25::5] for each in crowd[300:]]
-        assert errors == [b"E\5"] * len(errors)
+        crowd = [Connection() for _ in range(930)]
+        for each in crowd[300:]:  # There's room for some of the first.
+            assert each.receive()[0] == b"G" and each.receive_error_code() == NO_ROOM
         viewers.pop().subscribe([])
         for worker in workers:
             while len(worker.needs()) != 16 * len(viewers):

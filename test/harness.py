@@ -1,6 +1,7 @@
 """What the scripts share. It also lets them import python/slices.py."""
 import contextlib
 import fcntl
+import itertools
 import os
 import pathlib
 import resource
@@ -14,6 +15,14 @@ sys.path.insert(0, str(PYTHON))
 from slices import Viewer
 
 ADDRESS = f"127.0.0.1:{os.environ['PORT']}"
+
+# A grid of a real reservoir's size, and 64 blocks that divide it 4 by 8 by 2.
+RESERVOIR_SIDES = (60, 220, 85)
+RESERVOIR_GRID = "x".join(map(str, RESERVOIR_SIDES))
+RESERVOIR_BLOCKS = list(itertools.product(*(
+    [(side * i // count, side * (i + 1) // count - side * i // count) for i in range(count)]
+    for side, count in zip(RESERVOIR_SIDES, (4, 8, 2))
+)))
 
 
 @contextlib.contextmanager

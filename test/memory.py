@@ -2,9 +2,9 @@
 """Runs the built broker short of memory, and measures what its connections take."""
 import random
 import select
-import struct
 import time
 
+from frames import Connection, join, layout, report
 from harness import ADDRESS, broker, columns, resident_size, row, run_tests, solid, watch_columns
 from slices import Refused, Viewer, Worker
 
@@ -42,8 +42,7 @@ def publish_in_a_crowd(widths, step_count, memory):
         workers = [Worker(ADDRESS, 1, row(y, side)) for y in range(len(widths))]
         for step in range(step_count):
             for y, (worker, width) in enumerate(zip(workers, widths)):
-                spans = [number for span in solid(row(y, width)) for number in span]
-                head = struct.pack("<cIQ9I3s", b"P", 47 + 8 * width, step, *spans, b"xyz")
+                head = report(step, layout(solid(row(y, width))), unsent_size=8 * width)
                 worker.socket.sendall(head)
             for worker, width in zip(workers, widths):
                 worker.socket.sendall(bytes(8 * width))
@@ -151,15 +150,15 @@ def test_views_cost_nothing_for_each_worker(worker_count=1000):
 
 def test_needs_for_workers_with_a_backlog(worker_count=1000):
     """Nor does it grow if a worker's needs are sent while its frames are waiting to be read."""
-    backlog = b"".join(struct.pack("<cIQ", b"P", 8, step) for step in range(100))
+    backlog = b"".join(report(step) for step in range(100))
     with broker(f"1024x{worker_count}x1") as process:
         at_start = resident_size(process)
         viewers = watch_columns(64, worker_count)
-        sockets = [Viewer(ADDRESS).socket for _ in range(worker_count)]
-        for y, each in enumerate(sockets):
-            each.sendall(struct.pack("<cIQ6I", b"J", 32, 1, 0, 1024, y, 1, 0, 1) + backlog)
-        for each in sockets:
-            assert each.makefile("rb").read(6) == b"O\0\0\0\0N"
+        workers = [Connection.greeted() for _ in range(worker_count)]
+        for y, worker in enumerate(workers):
+            worker.send(join(row(y, 1024)), backlog)
+        for worker in workers:
+            assert worker.receive() == (b"O", b"") and worker.receive_header()[0] == b"N"
         size = (resident_size(process) - at_start - FIXED_GROWTH) / worker_count
         assert size < 30_000, size
 

@@ -3,9 +3,9 @@
 import contextlib
 import random
 import socket
-import struct
 import time
 
+from frames import Connection, frame, join, spans
 from harness import ADDRESS, broker, row, run_tests
 from slices import Viewer, Worker
 
@@ -104,13 +104,15 @@ def test_needs_come_as_the_rest_ends(worker_count=1000):
         viewer.subscribe([([(x, 1, 1), (y, 1, 1), (0, 1, 1)], "xyz")])
 
     def acknowledge_cell(x):
-        assert incoming.read(41) == struct.pack("<cI9I", b"N", 36, x, 1, 1, 0, 1, 1, 0, 1, 1)
-        workers[0].socket.sendall(b"A\0\0\0\0")
+        assert worker.receive() == (b"N", spans([(x, 1, 1), (0, 1, 1), (0, 1, 1)]))
+        worker.send(frame(b"A"))
         return time.monotonic()
 
     with broker(f"8x{worker_count}x1"):
-        workers = [Worker(ADDRESS, 1, row(y, 8)) for y in range(worker_count)]
-        incoming = workers[0].socket.makefile("rb")
+        worker = Connection.greeted()
+        worker.send(join(row(0, 8)), frame(b"A"))
+        assert [worker.receive(), worker.receive()] == [(b"O", b""), (b"N", b"")]
+        other_workers = [Worker(ADDRESS, 1, row(y, 8)) for y in range(1, worker_count)]
         *others, viewer = [Viewer(ADDRESS) for _ in range(50)]
         for other in others:
             watch_cell(other, 0, worker_count - 1)

@@ -1,19 +1,16 @@
 #!/usr/bin/env python3
 """Runs the built broker with several fields, and with reports in many parts."""
-import itertools
 import random
 import select
 import time
 from array import array
 
-from harness import ADDRESS, broker, run_tests, solid
+from harness import (
+    ADDRESS, RESERVOIR_BLOCKS, RESERVOIR_GRID, RESERVOIR_SIDES, broker, run_tests, solid,
+)
 from slices import FieldViewer, FieldWorker, Refused
 
-SIDES, FIELDS = (60, 220, 85), ["pressure", "water", "oil", "gas"]
-BLOCKS = list(itertools.product(*(
-    [(side * i // count, side * (i + 1) // count - side * i // count) for i in range(count)]
-    for side, count in zip(SIDES, (4, 8, 2))
-)))
+FIELDS = ["pressure", "water", "oil", "gas"]
 
 
 def cells(field, region):
@@ -25,7 +22,7 @@ def cells(field, region):
 
 def send_needs():
     """64 workers send each entry as one part of step 0. Returns how many bytes of cells went."""
-    workers = [FieldWorker(ADDRESS, 1, block) for block in BLOCKS]
+    workers = [FieldWorker(ADDRESS, 1, block) for block in RESERVOIR_BLOCKS]
     assert len(workers) == 64
     sent_size = 0
     for worker in workers:
@@ -38,9 +35,9 @@ def send_needs():
 
 def test_three_planes_of_one_field():
     """64 workers send just their needs, and the viewer can't tell them from one that sends all."""
-    x, y, z = whole = [(0, side) for side in SIDES]
+    x, y, z = whole = [(0, side) for side in RESERVOIR_SIDES]
     planes = [solid([x, y, (40, 1)]), solid([(30, 1), y, z]), solid([x, (110, 1), z])]
-    with broker("60x220x85", "--fields", ",".join(f"{field}:8" for field in FIELDS)):
+    with broker(RESERVOIR_GRID, "--fields", ",".join(f"{field}:8" for field in FIELDS)):
         viewer = FieldViewer(ADDRESS)
         viewer.subscribe([("pressure", plane, "xyz") for plane in planes])
         viewer.ready(2)
@@ -56,8 +53,8 @@ def test_three_planes_of_one_field():
 
 def test_ten_viewers_zoomed_in():
     """Each is a little closer than the last, and the workers send the field just once."""
-    boxes = [solid([(i, side - 2 * i) for side in SIDES]) for i in range(10)]
-    with broker("60x220x85", "--fields", "pressure:8"):
+    boxes = [solid([(i, side - 2 * i) for side in RESERVOIR_SIDES]) for i in range(10)]
+    with broker(RESERVOIR_GRID, "--fields", "pressure:8"):
         viewers = [FieldViewer(ADDRESS) for _ in boxes]
         for viewer, box in zip(viewers, boxes):
             viewer.subscribe([("pressure", box, "xyz")])

@@ -1,26 +1,11 @@
 #!/usr/bin/env python3
 """Runs the built broker short of memory, with reports in many parts."""
 import select
-import struct
 import time
 
-from harness import ADDRESS, broker, resident_size, row, run_tests
+from frames import part_head, report, row_in_parts
+from harness import ADDRESS, broker, resident_size, row, run_tests, solid
 from slices import FieldViewer, FieldWorker, Refused
-
-
-def part_head(first, count, y, field=0):
-    return struct.pack("<B9I3s", field, first, count, 1, y, 1, 1, 0, 1, 1, b"xyz")
-
-
-def row_in_parts(y, width, part_count, byte=0):
-    """The parts of a row whose cells take 8 bytes."""
-    count = width // part_count
-    cells = bytes([byte]) * (8 * count)
-    return b"".join(part_head(i * count, count, y) + cells for i in range(part_count))
-
-
-def frame(step, parts, unsent_size=0):
-    return struct.pack("<cIQ", b"P", 8 + len(parts) + unsent_size, step) + parts
 
 
 def test_no_shortage_costs_a_worker():
@@ -32,7 +17,7 @@ def test_no_shortage_costs_a_worker():
             reports = [row_in_parts(y, width, part_count) for y in range(worker_count)]
             for step in range(4):
                 for worker, parts in zip(workers, reports):
-                    worker.socket.sendall(frame(step, parts)[:-1])
+                    worker.socket.sendall(report(step, parts)[:-1])
                 for worker in workers:
                     worker.socket.sendall(b"\0")
             for worker in workers:
@@ -46,10 +31,10 @@ def expect_pauses_to_be_allowed(worker_count, width, part_count, unsent_size):
         ahead = FieldWorker(ADDRESS, 1, row(0, 120_000))
         workers = [FieldWorker(ADDRESS, 1, row(1 + y, 120_000)) for y in range(worker_count)]
         for step in range(43):
-            ahead.socket.sendall(frame(step, row_in_parts(0, 120_000, 1)))
+            ahead.socket.sendall(report(step, row_in_parts(0, 120_000, 1)))
         ahead.needs()
 
-        frames = [frame(0, row_in_parts(1 + y, width, part_count)) for y in range(worker_count)]
+        frames = [report(0, row_in_parts(1 + y, width, part_count)) for y in range(worker_count)]
         for worker, each in zip(workers, frames):
             worker.socket.sendall(each[:-unsent_size])
         time.sleep(4)
@@ -72,7 +57,7 @@ def is_shown_in_a_crowd(worker_count, width, part_count, memory):
         viewer.ready()
         workers = [FieldWorker(ADDRESS, 1, row(y, width)) for y in range(worker_count)]
         for y, worker in enumerate(workers):
-            worker.socket.sendall(frame(0, row_in_parts(y, width, part_count))[:-1])
+            worker.socket.sendall(report(0, row_in_parts(y, width, part_count))[:-1])
         for worker in workers:
             worker.socket.sendall(b"\0")
         for worker in workers:
@@ -98,7 +83,7 @@ def steps_seen_with_a_lag(height, width, part_count, step_count=50):
                 step = now if y < height // 2 else now - 10
                 if step >= 0:
                     worker = FieldWorker(ADDRESS, 1, row(y, width))
-                    worker.socket.sendall(frame(step, row_in_parts(y, width, part_count, step)))
+                    worker.socket.sendall(report(step, row_in_parts(y, width, part_count, step)))
                     worker.finish()  # This fixes the order in which the broker takes the frames.
 
         steps = []
@@ -133,12 +118,12 @@ def test_bad_parts_in_a_frame_that_does_not_fit():
     with broker(f"{width}x4x1", STET_MEMORY="20M"):
         for y, (part_count, ending, code) in enumerate([
             (1000, b"", None),
-            (1000, part_head(0, 1, 0, field=1) + bytes(8), 8),
+            (1000, part_head(1, solid(row(0, 1))) + bytes(8), 8),
             (1000, b"\0", 1),
             (1025, b"", 1),
         ]):
             worker = FieldWorker(ADDRESS, 1, row(y, width))
-            worker.socket.sendall(frame(0, row_in_parts(y, width, part_count) + ending))
+            worker.socket.sendall(report(0, row_in_parts(y, width, part_count) + ending))
             assert refusal_code(worker) == code
 
 
@@ -150,12 +135,13 @@ def test_frame_that_is_too_long_takes_no_room():
         viewer.ready()
         good, bad = (FieldWorker(ADDRESS, 1, row(y, 1_000_000)) for y in range(2))
         bad.publish(0)
-        large = part_head(0, 1_000_000, 1, field=1)
-        bad.socket.sendall(frame(1, large, unsent_size=40 + 2 * 1_024_000_000) + bytes(20_000_000))
+        large = part_head(1, solid(row(1, 1_000_000)))
+        head = report(1, large, unsent_size=len(large) + 2 * 1_024_000_000)
+        bad.socket.sendall(head + bytes(20_000_000))
 
         # With that frame's room taken, there would be none for this one.
         parts = row_in_parts(0, 1_000_000, 1, 7) * 50
-        good.socket.sendall(frame(0, parts))
+        good.socket.sendall(report(0, parts))
         assert viewer.receive() == (1, 0, [bytes([7]) * 8])
         bad.socket.sendall(bytes(1_004_000_000) + large)
         assert refusal_code(bad) == 7
@@ -166,9 +152,9 @@ def test_connections_keep_to_their_allowance(worker_count=1000):
     with broker(f"1024x{worker_count + 1}x1") as process:
         at_start = resident_size(process)
         workers = [FieldWorker(ADDRESS, 1, row(y, 1024)) for y in range(worker_count)]
-        report = frame(0, row_in_parts(worker_count, 1024, 1024))
+        borders = report(0, row_in_parts(worker_count, 1024, 1024))
         for worker in workers:
-            worker.socket.sendall(report)
+            worker.socket.sendall(borders)
             worker.needs()
         size = (resident_size(process) - at_start) / worker_count
         assert size < 50_000, size

@@ -1,23 +1,23 @@
 #!/usr/bin/env python3
 """Times the built broker's workers beside viewers that take every step they can get."""
 import contextlib
-import itertools
 import multiprocessing
 import os
 import random
 import selectors
-import struct
 import time
 
-from harness import ADDRESS, broker, columns, row, run_tests, solid
-from parts import BLOCKS
-from slices import Viewer, Worker, cell_count
+from frames import Connection, filled, frame, join, report
+from harness import (
+    ADDRESS, RESERVOIR_BLOCKS, RESERVOIR_GRID, broker, columns, row, run_tests, solid,
+)
+from slices import Viewer
 
 ROWS = [row(y, 1024) for y in range(1024)]
 
 
 def scattered(first, count):
-    """Views that each have a few cells of every one of BLOCKS."""
+    """Views that each have a few cells of every one of RESERVOIR_BLOCKS."""
     return [
         ([(i % 4, 8, 7), (i // 4 % 8, 8, 27), (i // 32 % 8, 8, 10)], "xyz")
         for i in range(first, first + count)
@@ -26,22 +26,19 @@ def scattered(first, count):
 
 class Simulation:
     def __init__(self, blocks):
-        self.workers, self.step = [Worker(ADDRESS, 1, block) for block in blocks], -1
-        self.reports = [
-            struct.pack("<9I3s", *itertools.chain(*solid(block)), b"xyz")
-            + bytes(8 * cell_count(solid(block)))
-            for block in blocks
-        ]
+        self.workers, self.step = [Connection.greeted() for _ in blocks], -1
+        self.cells = [filled(solid(block)) for block in blocks]
+        for worker, block in zip(self.workers, blocks):
+            worker.send(join(block))
+            worker.wait_for_ok()
 
     def take_step(self):
         """All workers send their report and a look, and then all wait for the answer."""
         self.step += 1
-        for worker, report in zip(self.workers, self.reports):
-            head = struct.pack("<cIQ", b"P", 8 + len(report), self.step)
-            worker.socket.sendall(head + report + b"L\0\0\0\0")
+        for worker, cells in zip(self.workers, self.cells):
+            worker.send(report(self.step, cells), frame(b"L"))
         for worker in self.workers:
-            while worker._receive()[0] != b"O":
-                worker._send(b"A")
+            worker.wait_for_ok()
 
     def time_per_step(self, seconds):
         start, first_step = time.monotonic(), self.step
@@ -132,7 +129,8 @@ def test_viewers_of_columns():
 
 def test_viewers_of_scattered_cells():
     for count in [16, 1]:
-        expect_pace("60x220x85", BLOCKS, [scattered(i, count) for i in range(0, 1024, count)])
+        subscriptions = [scattered(i, count) for i in range(0, 1024, count)]
+        expect_pace(RESERVOIR_GRID, RESERVOIR_BLOCKS, subscriptions)
 
 
 def random_view(rng, sides, size):
@@ -162,7 +160,8 @@ def test_any_viewers_leave_half_the_pace():
 def test_large_views_on_one_core():
     """With no helper threads, assembling them takes the workers' time too."""
     whole = [(solid([(0, 60), (0, 220), (0, 85)]), "xyz")]
-    expect_pace("60x220x85", BLOCKS, [whole] * 4, cores={min(os.sched_getaffinity(0))})
+    one_core = {min(os.sched_getaffinity(0))}
+    expect_pace(RESERVOIR_GRID, RESERVOIR_BLOCKS, [whole] * 4, cores=one_core)
 
 
 def test_viewer_of_one_cell_beside_a_crowd(step_count=80):
@@ -185,8 +184,8 @@ def test_viewer_of_one_cell_beside_a_crowd(step_count=80):
 
 def test_planes_of_workers_that_compute():
     planes = [[(solid([(0, 60), (y, 1), (0, 85)]), "xyz")] for y in range(0, 220, 11)]
-    with broker("60x220x85"), Audience(planes) as audience:
-        simulation = Simulation(BLOCKS)
+    with broker(RESERVOIR_GRID), Audience(planes) as audience:
+        simulation = Simulation(RESERVOIR_BLOCKS)
         audience.set_watching(True)
         for _ in range(30):
             time.sleep(0.1)
