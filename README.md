@@ -91,11 +91,12 @@ Waiting:
   - pace.py: workers join promptly, and keep their pace beside idle or restless viewers. Frames, looks and planes don't wait for views of the whole grid, and views that are hard to compare take a bounded multiple of the time that identical ones do.
   - watching.py: workers keep half their pace beside viewers of any size that take every step they can. Each viewer gets several steps and the last, and light ones get every step.
   - needs.py: a Python worker that looks once a step gets its current needs, and a list comes as its rest ends.
-  - memory.py: a shortage costs steps and not workers, some steps still get through, and a worker's connection doesn't grow with the views.
-  - full_memory.py: empty and tiny reports that fill the memory cost the newest steps, and no worker. A crowd that comes once it's full is accepted or refused, and costs no worker either.
+  - memory_for_steps.py: some steps still get through a shortage, whether cells, parts or empty reports fill the memory, and a few parts fit where a whole block does.
+  - memory_for_frames.py: a shortage costs steps and not workers, a worker may pause inside a frame, and a bad part is still refused.
+  - memory_for_newcomers.py: a crowd that comes once memory is full is accepted or refused, and costs no worker.
+  - memory_per_worker.py: a worker's connection doesn't grow with the views or its parts.
   - python_client.py: a Python viewer gets the steps that it asked for as its views change, a worker may change the lists that it's given, fields go by name, and the demos run.
   - parts.py: 64 workers send just three planes, or a field just once for ten viewers, a frame of 1 GiB in 1,024 parts works, and no worker waits for views of overlapping parts.
-  - parts_memory.py: a shortage costs steps and not workers, however many parts there are, a worker may pause inside a frame, a few parts fit where a whole block does, and a bad part is still refused.
 - slow/real_pace.py times a worker beside 1,024 views that are hard to compare. It needs an optimized build, and is run by hand.
 
 ## What's checked at run time

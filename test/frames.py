@@ -35,6 +35,12 @@ def filled(region, byte=0):
     return layout(region) + bytes([byte]) * (8 * cell_count(region))
 
 
+def send_reports(worker, steps, region=None):
+    """Sends them all at once. They're empty if there's no region."""
+    cells = filled(region) if region else b""
+    worker.socket.sendall(b"".join(report(step, cells) for step in steps))
+
+
 def part_head(field, region):
     return bytes([field]) + layout(region)
 

@@ -12,7 +12,7 @@ import time
 
 PYTHON = pathlib.Path(__file__).resolve().parent.parent / "python"
 sys.path.insert(0, str(PYTHON))
-from slices import Viewer
+from slices import Refused, Viewer
 
 ADDRESS = f"127.0.0.1:{os.environ['PORT']}"
 
@@ -67,6 +67,14 @@ def watch_columns(viewer_count, height, first=0):
     for i, viewer in enumerate(viewers):
         viewer.subscribe(columns(first + 16 * i, 16, height))
     return viewers
+
+
+def refusal_code(worker):
+    """Finishes, and returns the code of the error that the broker sent, if any."""
+    try:
+        worker.finish()
+    except Refused as refusal:
+        return refusal.code
 
 
 def run_tests(names, are_timed=False):
