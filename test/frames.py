@@ -26,6 +26,14 @@ def join(block, run=1):
     return frame(b"J", struct.pack("<Q6I", run, *block[0], *block[1], *block[2]))
 
 
+def subscribe(views):
+    return frame(b"S", b"".join(layout(*view) for view in views))
+
+
+def ready(step_count):
+    return frame(b"R", struct.pack("<I", step_count))
+
+
 def report(step, parts=b"", unsent_size=0):
     return frame(b"P", struct.pack("<Q", step) + parts, unsent_size)
 

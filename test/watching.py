@@ -1,5 +1,6 @@
 #!/usr/bin/env python3
 """Times the built broker's workers beside viewers that take every step they can get."""
+import concurrent.futures
 import contextlib
 import multiprocessing
 import os
@@ -7,13 +8,14 @@ import random
 import selectors
 import time
 
-from frames import Connection, filled, frame, join, report
+from frames import Connection, filled, frame, join, ready, report, subscribe
 from harness import (
     ADDRESS, RESERVOIR_BLOCKS, RESERVOIR_GRID, broker, columns, row, run_tests, solid,
 )
 from slices import Viewer
 
 ROWS = [row(y, 1024) for y in range(1024)]
+COLUMNS = [columns(8 * i, 8, 1024) for i in range(128)]  # for viewers that each cross all of ROWS
 
 
 def scattered(first, count):
@@ -27,10 +29,14 @@ def scattered(first, count):
 class Simulation:
     def __init__(self, blocks):
         self.workers, self.step = [Connection.greeted() for _ in blocks], -1
-        self.cells = [filled(solid(block)) for block in blocks]
+        self.blocks = blocks
+        self.fill_cells(0)
         for worker, block in zip(self.workers, blocks):
             worker.send(join(block))
             worker.wait_for_ok()
+
+    def fill_cells(self, byte):
+        self.cells = [filled(solid(block), byte) for block in self.blocks]
 
     def take_step(self):
         """All workers send their report and a look, and then all wait for the answer."""
@@ -124,7 +130,7 @@ def expect_pace(grid, blocks, subscriptions, cores=None):
 
 
 def test_viewers_of_columns():
-    expect_pace("1024x1024x1", ROWS, [columns(8 * i, 8, 1024) for i in range(128)])
+    expect_pace("1024x1024x1", ROWS, COLUMNS)
 
 
 def test_viewers_of_scattered_cells():
@@ -166,7 +172,7 @@ def test_large_views_on_one_core():
 
 def test_viewer_of_one_cell_beside_a_crowd(step_count=80):
     """It doesn't wait for the others' turns, and nor does a frame from one of them."""
-    crowd = [columns(0, 1, 1)] + [columns(8 * i, 8, 1024) for i in range(126)]
+    crowd = [columns(0, 1, 1)] + COLUMNS[:126]
     with broker("1024x1024x1"), Audience(crowd) as audience:
         simulation, waiting = Simulation(ROWS), Viewer(ADDRESS)
         audience.set_watching(True)
@@ -175,11 +181,97 @@ def test_viewer_of_one_cell_beside_a_crowd(step_count=80):
         for _ in range(step_count):
             simulation.take_step()
             before = time.monotonic()
-            waiting.subscribe(columns(1016, 8, 1024))
+            waiting.subscribe(COLUMNS[127])
             time_subscribing += time.monotonic() - before
 
         assert audience.counts[0] > step_count / 2, audience.counts[0]
         assert time_subscribing < (time.monotonic() - start) / 2, time_subscribing
+
+
+def test_waiting_viewer_keeps_its_place_as_it_moves():
+    """It moves more often than its turn comes, so it would starve if that cost it its place."""
+    with broker("1024x1024x1"), Audience(COLUMNS[:127]) as audience:
+        simulation, mover = Simulation(ROWS), Connection.greeted()
+        audience.set_watching(True)
+        mover.send(ready(1000))
+        step_count, deadline = 0, time.monotonic() + 10
+        while step_count < 3:
+            assert time.monotonic() < deadline, step_count
+            simulation.take_step()
+            mover.send(subscribe(COLUMNS[simulation.step % 2]))
+            while (kind := mover.receive()[0]) != b"O":
+                assert kind == b"V", kind
+                step_count += 1
+
+
+def test_shutdown_while_viewers_wait_their_turn():
+    with broker("1024x1024x1") as process:
+        simulation, viewers = Simulation(ROWS), [Viewer(ADDRESS) for _ in range(127)]
+        for viewer, views in zip(viewers, COLUMNS):
+            viewer.subscribe(views)
+            viewer.ready(1000)
+        simulation.time_per_step(1)
+        process.terminate()
+        assert process.wait(5) == 0
+
+
+def test_views_that_take_several_turns_to_send():
+    """Steps complete between the turns, and each view is still all of its own step."""
+    whole, last_step = solid([(0, 200), (0, 200), (0, 50)]), None
+
+    def watch_until_the_last_step():
+        viewer = Viewer(ADDRESS)
+        viewer.subscribe([(whole, "zyx")])
+        while True:
+            viewer.ready()
+            _, step, [view] = viewer.receive()
+            assert bytes(view) == bytes([step % 256]) * 16_000_000, step
+            if step == last_step:
+                return
+
+    def take_step():
+        simulation.fill_cells((simulation.step + 1) % 256)
+        simulation.take_step()
+
+    with concurrent.futures.ThreadPoolExecutor(4) as pool, broker("200x200x50"):
+        simulation = Simulation([[(0, 200), (0, 200), (z, 5)] for z in range(0, 50, 5)])
+        viewers = [pool.submit(watch_until_the_last_step) for _ in range(4)]
+        end = time.monotonic() + 3
+        while time.monotonic() < end:
+            take_step()
+        last_step = simulation.step + 1
+        take_step()
+        for viewer in viewers:
+            viewer.result(10)
+
+
+def test_viewers_rest_while_a_large_frame_arrives():
+    """No report ends meanwhile, and that mustn't pass for a lull. A small frame doesn't count."""
+    def time_for_views_during_frame(width):
+        late.send(report(simulation.step + 1, filled(solid(row(1024, width))))[:-1])
+        time.sleep(0.2)
+        start = time.monotonic()
+        for viewer in viewers:
+            viewer.ready()
+        for viewer in viewers:
+            viewer.receive()
+        duration = time.monotonic() - start
+        late.send(b"\0")
+        simulation.take_step()
+        return duration
+
+    with broker("10000x1025x1"):
+        simulation, late = Simulation([row(y, 10_000) for y in range(1024)]), Connection.greeted()
+        viewers = [Viewer(ADDRESS) for _ in COLUMNS]
+        for viewer, views in zip(viewers, COLUMNS):
+            viewer.subscribe(views)
+        late.send(join(row(1024, 10_000)), report(0, filled(solid(row(1024, 10_000)))))
+        simulation.take_step()
+
+        # These are frames of 64 KiB, and of one more cell. Resting takes four fifths of the time.
+        times = [time_for_views_during_frame(width) for width in [8192, 8193] * 4]
+        small, large = times[0::2], times[1::2]
+        assert min(large) > 2 * min(small), times
 
 
 def test_planes_of_workers_that_compute():
