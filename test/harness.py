@@ -26,13 +26,20 @@ RESERVOIR_BLOCKS = list(itertools.product(*(
 
 
 @contextlib.contextmanager
-def broker(grid, *settings, cores=None, **environment):
-    command = [os.environ["PROGRAM"], "--listen", ADDRESS, "--grid", grid, *settings]
+def broker(grid, *settings, cores=None, max_files=None, log=None, **environment):
+    """Runs the broker, and expects it to shut down cleanly. `log` is a file for its log."""
+    def set_limits():
+        if cores:
+            os.sched_setaffinity(0, cores)
+        if max_files:
+            resource.setrlimit(resource.RLIMIT_NOFILE, (max_files, max_files))
+
     process = subprocess.Popen(
-        command,
+        [os.environ["PROGRAM"], "--listen", ADDRESS, "--grid", grid, *settings],
         stdout=subprocess.PIPE,
+        stderr=log,
         env={**os.environ, **environment},
-        preexec_fn=cores and (lambda: os.sched_setaffinity(0, cores)),
+        preexec_fn=set_limits,
     )
     try:
         assert process.stdout.readline().startswith(b"listening")

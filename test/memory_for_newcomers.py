@@ -2,8 +2,10 @@
 """Connects to the built broker once it's full. That may cost steps, and no accepted worker."""
 import itertools
 import random
+import re
+import tempfile
 
-from frames import NO_ROOM, Connection, filled, report, send_reports
+from frames import NO_ROOM, Connection, filled, ready, report, send_reports
 from harness import ADDRESS, broker, row, run_tests, solid, watch_columns
 from slices import Refused, Viewer, Worker
 
@@ -23,6 +25,24 @@ def test_workers_that_join_once_memory_is_full():
         late = join_and_report(range(500, 2300), 1000, range(16))
         for worker in early + late:
             worker.finish()
+
+
+def test_log_says_what_a_shortage_costs():
+    with tempfile.TemporaryFile("w+") as log:
+        with broker("100000x1001x1", "--open-steps", "1024", log=log, STET_MEMORY="40M"):
+            workers = [Worker(ADDRESS, 1, row(y, 100_000)) for y in range(2)]
+            for y, step_count in enumerate([100, 2]):
+                for step in range(step_count):
+                    send_reports(workers[y], [step], solid(row(y, 100_000)))
+                    workers[y].needs()
+            workers += [Worker(ADDRESS, 1, row(y, 100_000)) for y in range(2, 902)]
+
+        log.seek(0)
+        lines = re.sub(r"step \d+", "step N", log.read()).splitlines()
+    assert lines.count("short of memory, so a block's cells are dropped from step N") == 1, lines
+    assert "short of memory, so step N is given up" in lines
+    assert "short of memory, so step N makes way for step N" in lines
+    assert "short of memory, so step N makes way for a connection" in lines
 
 
 def admitted(connect, count):
@@ -121,6 +141,15 @@ def test_crowd_that_stays_after_it_is_refused():
         for worker in workers:
             while len(worker.needs()) != 16 * len(viewers):
                 pass
+
+
+def test_connections_that_file_descriptors_allow():
+    with broker("2x2x2", max_files=1024):
+        clients = []
+        for _ in range(704):
+            clients.append(Connection.greeted())
+            clients[-1].send(ready(0))
+        assert Connection().receive_error_code() == NO_ROOM
 
 
 if __name__ == "__main__":
