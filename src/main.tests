@@ -1,59 +1,17 @@
 // These tests run the real main on a simulated network and clock.
 import tasks
 import server/scenarios { checkpoint, close, send_sigterm, wait, write_bytes }
-import ./client {
+import ./scenes/client {
   acknowledge, needs, frame, join, layout, numbers, ok, publish, ready, receive, subscribe, views,
   look, refusal_code, send,
+}
+import ./scenes/setup {
+  box, join_both, line, line_at, plain, publish_both, publish_half, with_broker,
 }
 
 with scenarios
 
-// Most tests use a grid of 4 by 3 by 2 cells of one byte, in two halves.
-const whole: List<Int> = [0, 4, 0, 3, 0, 2]
-const left: List<Int> = [0, 2, 0, 3, 0, 2]
-const right: List<Int> = [2, 2, 0, 3, 0, 2]
-
-fn with_broker(grid: Str = "4x3x2", open_steps: Int? = none, scenario: fn()) {
-  var settings: List<Text> = ["--listen", "127.0.0.1:8090", "--grid", grid, "--cell-size", "1"]
-  if open_steps is some(limit) { settings.append(["--open-steps", "{limit}"]) }
-  scenarios.run(main, settings: settings, scenario)
-}
-
-// The cell (x, y, z) holds 24 * step + 12 * z + 4 * y + x, wrapped to a byte, and a border's copies
-// all hold 255.
-fn publish_half(half: [Int], step: Int) -> List<u8> {
-  var cells = List<u8>()
-  for z in 0..2 {
-    for y in 0..3 {
-      for x in half[0] - 1..half[0] + 3 {
-        cells.push(
-          if half[0] <= x < half[0] + 2 { u8.wrap(24 * step + 12 * z + 4 * y + x) } else { 255 }
-        )
-      }
-    }
-  }
-
-  publish(step, layout([half[0] - 1, 4, 1, 0, 3, 1, 0, 2, 1]), cells)
-}
-
-fn publish_both(step: Int) {
-  _ = send("left", publish_half(left, step))
-  _ = send("right", publish_half(right, step))
-}
-
-fn join_both(run: Int = 1) {
-  expect send("left", join(left, run)).first() == ok()
-  expect send("right", join(right, run)).first() == ok()
-}
-
-// The line along x where y and z are 0, which crosses both halves.
-fn line() -> List<u8> { layout([0, 4, 1, 0, 1, 1, 0, 1, 1]) }
-
-fn cell_at(x: Int, y: Int) -> List<u8> { layout([x, 1, 1, y, 1, 1, 0, 1, 1]) }
-
-fn line_at(step: Int, run: Int = 1) -> client.Frame {
-  views(step, List.filled_by(4, x => u8.wrap(24 * step + x)), run)
-}
+fn cell_at(x: Int, y: Int) -> List<u8> { layout(box(x, 1, y)) }
 
 test "every client is greeted with the grid's size" {
   with_broker(() => {
@@ -89,8 +47,8 @@ test "a setting that's out of range is refused, and not adjusted" {
 
 test "a block belongs to one worker until it disconnects" {
   with_broker(() => {
-    expect send("left", join(left)) == [ok(), needs([])]
-    expect send("right", join(right)) == [ok(), needs([])]
+    expect send("left", join(plain.left)) == [ok(), needs([])]
+    expect send("right", join(plain.right)) == [ok(), needs([])]
     wait(2h)
     expect refusal_code("corner", join([1, 1, 2, 1, 1, 1])) == 3
     close("left")
@@ -111,11 +69,11 @@ test "of workers that claim a cell at once, exactly one gets it" {
 
 test "a new run waits until the old one's workers have left" {
   with_broker(() => {
-    expect send("old", join(left, run: 1)) == [ok(), needs([])]
-    expect refusal_code("early", join(right, run: 2)) == 4
+    expect send("old", join(plain.left, run: 1)) == [ok(), needs([])]
+    expect refusal_code("early", join(plain.right, run: 2)) == 4
     close("old")
     wait(1s)
-    expect send("new", join(right, run: 2)) == [ok(), needs([])]
+    expect send("new", join(plain.right, run: 2)) == [ok(), needs([])]
   })
 }
 
@@ -127,14 +85,15 @@ test "a bad join is refused" {
     expect refusal_code("short", join([0, 4, 0, 3, 0])) == 1
     expect refusal_code("huge", concat(["J", numbers([-1])])) == 1
     expect refusal_code("unknown", frame('?', [])) == 1
-    expect refusal_code("twice", join(left) + join(right)) == 1
+    expect refusal_code("twice", join(plain.left) + join(plain.right)) == 1
   })
 }
 
 test "a worker's steps have to increase" {
   with_broker(() => {
     cell = layout([0, 1, 1, 0, 1, 1, 0, 1, 1])
-    expect send("worker", join(whole) + publish(0, cell, [7]) + publish(10)) == [ok(), needs([])]
+    expect send("worker", join(plain.whole) + publish(0, cell, [7]) + publish(10))
+      == [ok(), needs([])]
     expect refusal_code("worker", publish(each(9, 10))) == 6
   })
 }
@@ -154,7 +113,7 @@ test "a bad publish is refused" {
       (publish(0, layout([0, 1 << 20, 1, 0, 1 << 20, 1, 0, 1 << 20, 1])), 7),
     ]
     for i, (bytes, code) in cases {
-      expect refusal_code("worker-{i}", join(whole) + bytes) == code
+      expect refusal_code("worker-{i}", join(plain.whole) + bytes) == code
     }
   })
 }
@@ -175,24 +134,30 @@ test "a step goes out once its slowest worker has reported it, even if another h
   with_broker(() => {
     _ = send("viewer", subscribe(line()) + ready(10))
     join_both()
-    _ = send("left", publish_half(left, 0) + publish_half(left, 1) + publish_half(left, 2))
+    _ = send(
+      "left",
+      publish_half(plain.left, 0) + publish_half(plain.left, 1) + publish_half(plain.left, 2),
+    )
     close("left")
     expect receive("viewer") == []
-    _ = send("right", publish_half(right, 0) + publish_half(right, 1) + publish_half(right, 2))
+    _ = send(
+      "right",
+      publish_half(plain.right, 0) + publish_half(plain.right, 1) + publish_half(plain.right, 2),
+    )
     expect receive("viewer") == [line_at(0), line_at(1), line_at(2)]
   })
 }
 
 test "a lagging worker completes the oldest open steps and the newest, as many as were set" {
-  setting = each<Int?>(2, 3, 17, none)
-  with_broker(open_steps: setting, () => {
+  (setting, limit) =
+    each(("--open-steps 2", 2), ("--open-steps 3", 3), ("--open-steps 17", 17), ("", 16))
+  with_broker("{plain.flags} {setting}", () => {
     _ = send("viewer", subscribe(line()) + ready(100))
     join_both()
     steps = List.filled_by(20, step => step)
-    _ = send("left", steps.flat_map(step => publish_half(left, step)))
-    _ = send("right", steps.flat_map(step => publish_half(right, step)))
+    _ = send("left", steps.flat_map(step => publish_half(plain.left, step)))
+    _ = send("right", steps.flat_map(step => publish_half(plain.right, step)))
 
-    limit = setting else 16
     kept = steps.first_items(limit / 2) + steps.last_items(limit - limit / 2)
     expect receive("viewer") == kept.map(step => line_at(step))
   })
@@ -203,43 +168,43 @@ test "a step that a worker went past is given up, even if its heir reports it" {
     _ = send("viewer", subscribe(line()) + ready(10))
     join_both()
     publish_both(0)
-    _ = send("left", publish_half(left, 1))
-    _ = send("right", publish_half(right, 2))
+    _ = send("left", publish_half(plain.left, 1))
+    _ = send("right", publish_half(plain.right, 2))
     close("right")
     wait(1s)
-    expect send("heir", join(right) + publish_half(right, 1)).first() == ok()
+    expect send("heir", join(plain.right) + publish_half(plain.right, 1)).first() == ok()
     expect receive("viewer") == [line_at(0)]
 
-    _ = send("left", publish_half(left, 2))
+    _ = send("left", publish_half(plain.left, 2))
     expect receive("viewer") == [line_at(2)]
   })
 }
 
 test "a step that every owner reported goes out, however its heirs divide a block" {
-  heirs = each<List<List<Int>>>([left], [[0, 1, 0, 3, 0, 2], [1, 1, 0, 3, 0, 2]])
+  heirs = each<List<List<Int>>>([plain.left], [[0, 1, 0, 3, 0, 2], [1, 1, 0, 3, 0, 2]])
   first_step = each(0, 1)
   with_broker(() => {
     _ = send("viewer", subscribe(line()) + ready(10))
     join_both()
-    _ = send("left", publish_half(left, 0))
+    _ = send("left", publish_half(plain.left, 0))
     close("left")
     wait(1s)
     for i, block in heirs {
       expect send("heir-{i}", join(block) + publish(first_step)).first() == ok()
     }
 
-    _ = send("right", publish_half(right, 0))
+    _ = send("right", publish_half(plain.right, 0))
     expect receive("viewer") == [line_at(0)]
   })
 }
 
 test "a step that a worker went past leaves its place to a later one" {
-  with_broker(open_steps: 2, () => {
+  with_broker("{plain.flags} --open-steps 2", () => {
     _ = send("viewer", subscribe(line()) + ready(10))
     join_both()
-    _ = send("left", publish_half(left, 0))
-    _ = send("right", publish_half(right, 1) + publish_half(right, 2))
-    _ = send("left", publish_half(left, 1) + publish_half(left, 2))
+    _ = send("left", publish_half(plain.left, 0))
+    _ = send("right", publish_half(plain.right, 1) + publish_half(plain.right, 2))
+    _ = send("left", publish_half(plain.left, 1) + publish_half(plain.left, 2))
     expect receive("viewer") == [line_at(1), line_at(2)]
   })
 }
@@ -260,7 +225,7 @@ test "a viewer that isn't ready skips to the latest step" {
 }
 
 test "a viewer that stops reading holds up nobody, and then sees only whole steps" {
-  with_broker("100x100x10", () => {
+  with_broker("--grid 100x100x10 --cell-size 1", () => {
     everything = layout([0, 100, 1, 0, 100, 1, 0, 10, 1])
     _ = send("stalled", subscribe(everything) + ready(100))
     _ = send("quick", subscribe(line()) + ready(100))
@@ -275,7 +240,7 @@ test "a viewer that stops reading holds up nobody, and then sees only whole step
 }
 
 test "a stalled viewer doesn't hold up other large views, and is dropped after a minute" {
-  with_broker("100x100x10", () => {
+  with_broker("--grid 100x100x10 --cell-size 1", () => {
     box = [0, 100, 1, 0, 100, 1, 0, 10, 1]
     cells = List.filled(100_000, u8(7))
     _ = send("stalled", subscribe(layout(box)) + ready(100))
@@ -298,7 +263,7 @@ test "workers and viewers that act at once never see steps mixed or out of order
         return send(name, subscribe(line()) + ready(10)) + receive(name)
       }
 
-      half = if i == 0 { left } else { right }
+      half = if i == 0 { plain.left } else { plain.right }
       send(name, join(half) + [0, 1, 2, 3].flat_map(step => publish_half(half, step)))
     }))
 
@@ -326,14 +291,14 @@ test "a new run starts afresh, with nothing of the old one" {
     _ = send("viewer", subscribe(line()) + ready(10))
     join_both()
     publish_both(1)
-    _ = send("left", publish_half(left, 2))
+    _ = send("left", publish_half(plain.left, 2))
     close("left")
     close("right")
     expect receive("viewer") == [line_at(1)]
 
     join_both(run: 2)
     publish_both(1)
-    _ = send("right", publish_half(right, 2))
+    _ = send("right", publish_half(plain.right, 2))
     expect receive("viewer") == [line_at(1, run: 2)]
   })
 }
@@ -342,7 +307,7 @@ test "a run's number that comes back after another run starts afresh" {
   with_broker(() => {
     _ = send("viewer", subscribe(line()) + ready(10))
     for (run, step) in [(1, 5), (2, 3), (1, 0)] {
-      join_both(run)
+      join_both(run: run)
       publish_both(step)
       close("left")
       close("right")
@@ -376,7 +341,7 @@ test "the latest step can be viewed after its workers have left, until a new run
     wait(2h)
     expect send("late", subscribe(line()) + ready(1)) == [ok(), line_at(1)]
 
-    expect send("left", join(left, run: 2)).first() == ok()
+    expect send("left", join(plain.left, run: 2)).first() == ok()
     expect send("too-late", subscribe(line()) + ready(1)) == [ok()]
   })
 }
@@ -384,8 +349,8 @@ test "the latest step can be viewed after its workers have left, until a new run
 test "a worker is told its needs as viewers come, change and go" {
   with_broker(() => {
     _ = send("early", subscribe(line()))
-    expect send("left", join(left)) == [ok(), needs([0, 2, 1, 0, 1, 1, 0, 1, 1])]
-    expect send("right", join(right)) == [ok(), needs([2, 2, 1, 0, 1, 1, 0, 1, 1])]
+    expect send("left", join(plain.left)) == [ok(), needs([0, 2, 1, 0, 1, 1, 0, 1, 1])]
+    expect send("right", join(plain.right)) == [ok(), needs([2, 2, 1, 0, 1, 1, 0, 1, 1])]
     expect send("left", acknowledge()) + send("right", acknowledge()) == []
 
     _ = send("late", subscribe(layout([3, 1, 1, 0, 2, 2, 0, 2, 1])))
@@ -402,7 +367,7 @@ test "a worker is told its needs as viewers come, change and go" {
 
 test "needs don't pile up for a worker that hasn't acknowledged the last ones" {
   with_broker(() => {
-    expect send("worker", join(whole)) == [ok(), needs([])]
+    expect send("worker", join(plain.whole)) == [ok(), needs([])]
     for x in 0..4 {
       _ = send("viewer", subscribe(layout([x, 1, 1, 0, 3, 1, 0, 2, 1])))
     }
@@ -414,7 +379,7 @@ test "needs don't pile up for a worker that hasn't acknowledged the last ones" {
 }
 
 test "a worker that never acknowledges is sent nothing more, and its steps are still taken in" {
-  with_broker("1000x1x1", () => {
+  with_broker("--grid 1000x1x1 --cell-size 1", () => {
     expect send("worker", join([0, 1000, 0, 1, 0, 1])) == [ok(), needs([])]
     for x in 0..1000 {
       expect send("viewer", subscribe(cell_at(x, 0)) + ready(1)) == [ok()]
@@ -429,7 +394,7 @@ test "a worker that never acknowledges is sent nothing more, and its steps are s
 
 test "a look is answered after the current needs, and doesn't wait for a change" {
   with_broker(() => {
-    expect send("worker", join(whole) + acknowledge()) == [ok(), needs([])]
+    expect send("worker", join(plain.whole) + acknowledge()) == [ok(), needs([])]
     expect send("worker", look()) == [ok()]
 
     for x in 0..3 { _ = send("viewer", subscribe(cell_at(x, 0))) }
@@ -441,7 +406,7 @@ test "a look is answered after the current needs, and doesn't wait for a change"
 
 test "needs don't pile up for a worker that looks and never reads" {
   with_broker(() => {
-    expect send("worker", join(whole)) == [ok(), needs([])]
+    expect send("worker", join(plain.whole)) == [ok(), needs([])]
     for x in 0..4 {
       _ = send("viewer", subscribe(cell_at(x, 0)) + ready(1))
       expect send("worker", look() + publish(x, cell_at(x, 0), [7])) == []
@@ -457,12 +422,12 @@ test "a bad look is refused" {
   with_broker(() => {
     expect refusal_code("stranger", look()) == 1
     expect refusal_code("viewer", subscribe(line()) + look()) == 1
-    expect refusal_code("worker", join(whole) + frame('L', acknowledge())) == 1
+    expect refusal_code("worker", join(plain.whole) + frame('L', acknowledge())) == 1
   })
 }
 
 test "needs that change while a worker's connection rests are sent once it has" {
-  with_broker("300x20x1", () => {
+  with_broker("--grid 300x20x1 --cell-size 1", () => {
     for y in 0..20 {
       _ = send("worker-{y}", join([0, 300, y, 1, 0, 1]) + acknowledge())
     }
@@ -492,7 +457,7 @@ test "a worker ends up with the right needs when it joins as viewers come, chang
     (first, _, _, _) = simulate(
       only: [],
       () => tasks.all(
-        () => send("worker", join(whole) + acknowledge()),
+        () => send("worker", join(plain.whole) + acknowledge()),
         () => close("leaving"),
         () => send("changing", subscribe(layout(cells[2]))),
         () => send("coming", subscribe(layout(cells[3]))),
@@ -509,7 +474,7 @@ test "a worker ends up with the right needs when it joins as viewers come, chang
 
 test "workers that look while viewers move are answered, and their next look has the last moves" {
   with_broker(() => {
-    var solvers = [("left", left), ("right", right)].map(((name, half)) => {
+    var solvers = [("left", plain.left), ("right", plain.right)].map(((name, half)) => {
       client.Solver { name, unread: copy send(name, join(half))[1..] }
     })
 
@@ -563,7 +528,7 @@ test "a viewer may have 16 views, and all viewers together 1,024" {
 }
 
 test "a bad subscription is refused" {
-  with_broker("1000x1000x2000", () => {
+  with_broker("--grid 1000x1000x2000 --cell-size 1", () => {
     half = layout([0, 1000, 1, 0, 1000, 1, 0, 1000, 1])
     cases = [
       (subscribe(layout([0, 501, 2, 0, 1, 1, 0, 1, 1])), 2),
@@ -574,7 +539,7 @@ test "a bad subscription is refused" {
       (subscribe(List.filled(17, line()).flatten()), 1),
       (frame('R', [1]), 1),
       (subscribe(line()) + publish(0), 1),
-      (join(whole) + subscribe(line()), 1),
+      (join(plain.whole) + subscribe(line()), 1),
     ]
     for i, (bytes, code) in cases { expect refusal_code("client-{i}", bytes) == code }
   })
@@ -584,7 +549,7 @@ test "runs, steps and counts of steps use all of their bits" {
   with_broker(() => {
     run = -1
     _ = send("viewer", subscribe(line()) + ready(each(1 << 16, 1 << 31)))
-    _ = send("worker", join(whole, run))
+    _ = send("worker", join(plain.whole, run))
     for step in [1 << 32, Int.max_value(), Int.min_value(), -1] {
       expect send("worker", publish(step, line(), [1, 2, 3, 4])) == []
       expect receive("viewer") == [views(step, [1, 2, 3, 4], run)]
@@ -595,7 +560,7 @@ test "runs, steps and counts of steps use all of their bits" {
 }
 
 test "blocks, views and borders may reach their limits, and no further" {
-  with_broker("1000000x1x1", () => {
+  with_broker("--grid 1000000x1x1 --cell-size 1", () => {
     ends = [0, 2, 999_999, 0, 1, 1, 0, 1, 1]
     _ = send("viewer", subscribe(layout(ends)) + ready(1))
     expect send("worker", join([0, 1_000_000, 0, 1, 0, 1])) == [ok(), needs(ends)]
@@ -629,7 +594,7 @@ test "clients may be silent for days, once they have sent a frame" {
 test "a frame may arrive a byte at a time" {
   with_broker(() => {
     _ = send("viewer", subscribe(line()) + ready(1))
-    for byte in join(whole) + publish(0, line(), [0, 1, 2, 3]) { _ = send("worker", [byte]) }
+    for byte in join(plain.whole) + publish(0, line(), [0, 1, 2, 3]) { _ = send("worker", [byte]) }
     expect receive("viewer") == [line_at(0)]
   })
 }
@@ -638,18 +603,18 @@ test "half a frame is never shown, and another worker can take over the step" {
   with_broker(() => {
     _ = send("viewer", subscribe(line()) + ready(10))
     join_both()
-    _ = send("left", publish_half(left, 0))
-    _ = send("right", publish_half(right, 0)[..60])
+    _ = send("left", publish_half(plain.left, 0))
+    _ = send("right", publish_half(plain.right, 0)[..60])
     if each(true, false) { close("right") } else { wait(61s) }
     expect receive("viewer") == []
 
-    expect send("heir", join(right) + publish_half(right, 0)).first() == ok()
+    expect send("heir", join(plain.right) + publish_half(plain.right, 0)).first() == ok()
     expect receive("viewer") == [line_at(0)]
   })
 }
 
 test "a worker may pause inside a large frame for under a minute" {
-  with_broker("100x100x10", () => {
+  with_broker("--grid 100x100x10 --cell-size 1", () => {
     (box, cells) = (layout([0, 100, 1, 0, 100, 1, 0, 10, 1]), List.filled(100_000, u8(7)))
     (bytes, at) = (publish(0, box, cells), each(52, 30_000, 99_000))
     _ = send("viewer", subscribe(line()) + ready(10))
@@ -668,7 +633,7 @@ test "a worker may pause inside a large frame for under a minute" {
 test "a damaged frame harms only its own connection" (at: u8, byte: u8, is_worker: Bool) {
   with_broker(() => {
     var bytes = if is_worker {
-      join(right) + acknowledge() + look() + publish_half(right, 0)
+      join(plain.right) + acknowledge() + look() + publish_half(plain.right, 0)
     } else {
       subscribe(line() + line()) + ready(1)
     }
@@ -686,7 +651,7 @@ test "a damaged frame harms only its own connection" (at: u8, byte: u8, is_worke
 
 test "a shutdown doesn't wait for an idle client" {
   with_broker(() => {
-    expect send("worker", join(whole)) == [ok(), needs([])]
+    expect send("worker", join(plain.whole)) == [ok(), needs([])]
     expect send("viewer", subscribe(line()) + ready(1)) == [ok()]
     since = checkpoint()
     send_sigterm()

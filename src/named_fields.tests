@@ -1,83 +1,19 @@
 // Scenes with several fields, on the real main.
 import tasks
 import server/scenarios { checkpoint, close, send_sigterm, wait, write_bytes }
-import ./client {
+import ./scenes/client {
   Frame, acknowledge, ask_for_fields, frame, join, layout, needs, numbers, of_field, ok, publish,
   ready, receive, refusal_code, send, subscribe, views,
 }
-import ./main
-import ./model
+import ./scenes/setup {
+  begin, both_fields, box, join_as, join_both, named, pressure, report, true_part, u16s, watch,
+  water, with_broker,
+}
 
 with scenarios
 
-const pressure: u8 = 0
-const water: u8 = 1
-const left: List<Int> = [0, 2, 0, 2, 0, 1]
-const right: List<Int> = [2, 2, 0, 2, 0, 1]
-const whole: List<Int> = [0, 4, 0, 2, 0, 1]
-
-fn with_broker(flags: Str = "--grid 4x2x1 --fields pressure:2,water:1", scenario: fn()) {
-  settings: List<Text> = "--listen 127.0.0.1:8090 {flags}".words().map(word => copy word)
-  scenarios.run(main.main, settings: settings, scenario)
-}
-
-// `width` cells from `x` on, in `height` rows from `y` on.
-fn box(x: Int, width: Int, y: Int, height: Int = 1) -> List<Int> {
-  [x, width, 1, y, height, 1, 0, 1, 1]
-}
-
-fn u16s(values: [Int]) -> List<u8> { values.flat_map(value => u16(value).le_bytes().list()) }
-
-// Begins a connection with `F`, and returns what follows its answer.
-fn begin(name: Str, bytes: [u8]) -> List<Frame> {
-  frames = send(name, concat([ask_for_fields(), bytes]))
-  expect frames.first()?.letter == 'F'
-  copy frames[1..]
-}
-
-fn watch(name: Str, selections: [u8], step_count: Int = 10) {
-  expect begin(name, subscribe(selections) + ready(step_count)) == [ok()]
-}
-
-fn join_as(name: Str, block: [Int]) {
-  expect begin(name, join(block) + acknowledge()).first() == ok()
-}
-
-fn join_both() {
-  join_as("left", left)
-  join_as("right", right)
-}
-
-// At the cell (x, y), pressure is the u16 1000 + 10y + x, and water is the byte 10y + x.
-fn true_part(field: u8, spans: [Int]) -> List<u8> {
-  values = model.cells_of(model.layout_of(spans)).map(cell => 10 * cell.y + cell.x)
-  of_field(field, spans)
-    + if field == pressure {
-      u16s(values.map(value => 1000 + value))
-    } else {
-      values.map(value => u8(value))
-    }
-}
-
-fn both_fields(block: [Int]) -> List<u8> {
-  spans = box(block[0], block[1], block[2], block[3])
-  true_part(pressure, spans) + true_part(water, spans)
-}
-
-// Sends a step, which mustn't be refused.
-fn report(name: Str, step: Int, parts: [u8]) {
-  expect send(name, publish(step, parts)).all(frame => frame.letter == 'N')
-}
-
-// Looks, and returns the entries of the last list that comes.
-fn look(name: Str) -> List<(u8, List<Int>)> {
-  var solver = client.Solver { name }
-  solver.look()
-  client.needs_entries(solver.lists.last() else panic("no new list"))
-}
-
 test "the greeting gives the first field's size" {
-  with_broker(() => {
+  with_broker(named.flags, () => {
     expect write_bytes("client", [], 1s).bytes() == frame('G', numbers([1, 4, 2, 1, 2]))
   })
 }
@@ -96,18 +32,18 @@ test "a client that asks is told the fields, in the setting's form" {
 test "the fields can only be asked for in an empty first frame" {
   bytes = each(
     ask_for_fields() + ask_for_fields(),
-    join(left) + ask_for_fields(),
-    ask_for_fields() + join(left) + ask_for_fields(),
+    join(named.left) + ask_for_fields(),
+    ask_for_fields() + join(named.left) + ask_for_fields(),
     ready(1) + ask_for_fields(),
     ask_for_fields() + subscribe([]) + ask_for_fields(),
     ask_for_fields() + publish(0),
     frame('F', ready(1)),
   )
-  with_broker(() => { expect refusal_code("client", bytes) == 1 })
+  with_broker(named.flags, () => { expect refusal_code("client", bytes) == 1 })
 }
 
 test "a client that has asked for the fields may be silent for days, and delays no shutdown" {
-  with_broker(() => {
+  with_broker(named.flags, () => {
     expect begin("viewer", []) + begin("silent", []) == []
     wait(72h, jumps: 10)
     expect send("viewer", subscribe(of_field(water, box(0, 4, 0)))) == [ok()]
@@ -120,7 +56,7 @@ test "a client that has asked for the fields may be silent for days, and delays 
 }
 
 test "a viewer may have 16 views, each of a field that exists" {
-  with_broker(() => {
+  with_broker(named.flags, () => {
     row = of_field(water, box(0, 4, 0))
     watch("viewer", row.repeat(16))
     cases = [
@@ -148,10 +84,10 @@ test "a view's size is counted at its own field's" {
 }
 
 test "a worker that never asks for the fields deals in the first alone" {
-  with_broker(() => {
+  with_broker(named.flags, () => {
     watch("pressure", of_field(pressure, box(1, 2, 0)))
     watch("water", of_field(water, box(0, 4, 1)))
-    expect send("worker", join(whole)) == [ok(), needs(box(1, 2, 0))]
+    expect send("worker", join(named.whole)) == [ok(), needs(box(1, 2, 0))]
     _ = send("worker", publish(0, layout(box(0, 4, 0, 2)), u16s([1, 2, 3, 4, 5, 6, 7, 8])))
     expect receive("pressure") == [views(0, u16s([2, 3]))]
     expect receive("water") == []
@@ -159,10 +95,10 @@ test "a worker that never asks for the fields deals in the first alone" {
 }
 
 test "workers send just their needs, and a viewer misses only a step that lacks one of its values" {
-  with_broker(() => {
-    join_both()
+  with_broker(named.flags, () => {
+    var west = join_as("left", named.left), east = join_as("right", named.right)
     watch("first", of_field(water, box(0, 4, 1)) + of_field(pressure, box(1, 2, 0, 2), "yxz"), 1)
-    lists = [look("left"), look("right")]
+    lists = [west.entries(), east.entries()]
     expect lists[0] == [(water, box(0, 2, 1)), (pressure, box(1, 1, 0, 2))]
     for i, name in ["left", "right"] {
       report(name, 0, lists[i].flat_map(((field, spans)) => true_part(field, spans)))
@@ -173,19 +109,19 @@ test "workers send just their needs, and a viewer misses only a step that lacks 
 
     watch("second", of_field(pressure, box(1, 2, 0)), 0)
     report("left", 1, true_part(pressure, box(0, 2, 0, 2)))
-    report("right", 1, both_fields(right))
+    report("right", 1, both_fields(named.right))
     expect send("second", ready(1)) == [views(1, u16s([1001, 1002]))]
     expect send("first", ready(1)) == []
 
-    report("left", 2, both_fields(left))
-    report("right", 2, both_fields(right))
+    report("left", 2, both_fields(named.left))
+    report("right", 2, both_fields(named.right))
     expect receive("first") == [views(2, cells)]
   })
 }
 
 test "a view may draw on several parts, and where they overlap the earliest counts" {
-  with_broker(() => {
-    join_as("worker", whole)
+  with_broker(named.flags, () => {
+    _ = join_as("worker", named.whole)
     watch("viewer", of_field(water, box(0, 4, 0)))
     spaced = of_field(water, [0, 2, 2, 0, 1, 1, 0, 1, 1]) + [1, 2]
     solid = of_field(water, box(1, 4, 0)) + [5, 6, 7, 8]
@@ -199,11 +135,12 @@ test "a view may draw on several parts, and where they overlap the earliest coun
 }
 
 test "neither a border nor another field stands in for a value, and a move between fields is told" {
-  with_broker(() => {
-    join_both()
+  with_broker(named.flags, () => {
+    _ = join_as("left", named.left)
+    var east = join_as("right", named.right)
     watch("near", of_field(water, box(1, 1, 0)))
     watch("far", of_field(water, box(2, 1, 0)))
-    expect look("right") == [(water, box(2, 1, 0))]
+    expect east.entries() == [(water, box(2, 1, 0))]
     report("left", 0, true_part(water, box(0, 3, 0, 2)))
     report("right", 0, true_part(pressure, box(2, 2, 0, 2)))
     expect receive("near") == [views(0, [1])]
@@ -211,20 +148,20 @@ test "neither a border nor another field stands in for a value, and a move betwe
 
     expect send("far", subscribe(of_field(pressure, box(2, 1, 0))))
       == [ok(), views(0, u16s([1002]))]
-    expect look("right") == [(pressure, box(2, 1, 0))]
+    expect east.entries() == [(pressure, box(2, 1, 0))]
   })
 }
 
 test "clients that ask for the fields share a run with those that don't" {
-  with_broker(() => {
+  with_broker(named.flags, () => {
     watch("new", of_field(water, box(0, 4, 1)))
-    expect send("left", join(left) + acknowledge() + client.look()) == [ok(), needs([]), ok()]
-    join_as("right", right)
+    expect send("left", join(named.left) + acknowledge() + client.look()) == [ok(), needs([]), ok()]
+    _ = join_as("right", named.right)
     expect send("old", subscribe(layout(box(0, 4, 0))) + ready(1)) == [ok()]
     expect receive("left") == [needs(box(0, 2, 0))]
 
     report("left", 0, layout(box(0, 2, 0, 2)) + u16s([1000, 1001, 1010, 1011]))
-    report("right", 0, both_fields(right))
+    report("right", 0, both_fields(named.right))
     expect receive("old") == [views(0, u16s([1000, 1001, 1002, 1003]))]
     expect receive("new") == []
   })
@@ -242,17 +179,17 @@ test "nothing of a refused frame counts, even its good parts" {
     (of_field(water, box(0, 1, 0), "xxz") + [99], 1),
     (of_field(water, box(0, 1 << 15, 0, 1 << 15)), 7),
   )
-  with_broker(() => {
+  with_broker(named.flags, () => {
     watch("viewer", of_field(water, box(0, 4, 0)))
-    join_both()
-    report("right", 0, both_fields(right))
+    join_both(named)
+    report("right", 0, both_fields(named.right))
     good = of_field(water, box(0, 2, 0, 2)) + [99, 99, 99, 99]
     expect refusal_code("left", publish(0, good + rest)) == code
     close("left")
     expect receive("viewer") == []
 
-    join_as("heir", left)
-    report("heir", 0, both_fields(left))
+    _ = join_as("heir", named.left)
+    report("heir", 0, both_fields(named.left))
     expect receive("viewer") == [views(0, [0, 1, 2, 3])]
   })
 }
@@ -260,7 +197,7 @@ test "nothing of a refused frame counts, even its good parts" {
 test "a frame may have 1,024 parts or none, and without F only one" {
   with_broker("--grid 1024x2x1 --fields first:1,water:1", () => {
     watch("viewer", of_field(water, box(0, 1024, 0)))
-    join_as("worker", [0, 1024, 0, 2, 0, 1])
+    _ = join_as("worker", [0, 1024, 0, 2, 0, 1])
     report("worker", 0, [])
     expect receive("viewer") == []
     report(
@@ -273,7 +210,7 @@ test "a frame may have 1,024 parts or none, and without F only one" {
     close("worker")
     wait(1s)
     cell = layout(box(0, 1, 0)) + [7]
-    expect refusal_code("old", join(whole) + publish(2, cell + cell)) == 1
+    expect refusal_code("old", join(named.whole) + publish(2, cell + cell)) == 1
   })
 }
 
@@ -297,7 +234,7 @@ test "a list of 1,024 needs over 64 fields can be answered entry by entry" {
 }
 
 test "clients that act at once never see a step with another's parts, or out of order" {
-  with_broker(() => {
+  with_broker(named.flags, () => {
     seen = simulate(only: [], () => tasks.map_index(4, i => {
       name = "client-{i}"
       if i >= 2 {
@@ -308,7 +245,7 @@ test "clients that act at once never see a step with another's parts, or out of 
       // Each cell is a part, and all of its bytes are 10 * step + field.
       begin(
         name,
-        join([left, right][i]) + [0, 1, 2].flat_map(step => {
+        join([named.left, named.right][i]) + [0, 1, 2].flat_map(step => {
           publish(step, [2 * i, 2 * i + 1].flat_map(x => concat([
             of_field(water, box(x, 1, 0)),
             [u8(10 * step + 1)],
@@ -327,9 +264,9 @@ test "clients that act at once never see a step with another's parts, or out of 
 }
 
 test "parts may arrive a byte at a time, and show nothing until their frame is whole" {
-  with_broker(() => {
+  with_broker(named.flags, () => {
     watch("viewer", of_field(pressure, box(0, 1, 0)))
-    for byte in ask_for_fields() + join(whole) + publish(0, both_fields(whole)) {
+    for byte in ask_for_fields() + join(named.whole) + publish(0, both_fields(named.whole)) {
       expect receive("viewer") == []
       _ = send("worker", [byte])
     }
@@ -343,10 +280,10 @@ test "a damaged frame with fields harms only its own connection" (
   byte: u8,
   is_worker: Bool,
 ) {
-  with_broker(() => {
+  with_broker(named.flags, () => {
     var bytes = ask_for_fields()
       + if is_worker {
-        join(whole) + publish(0, both_fields(whole) + true_part(water, box(0, 2, 0)))
+        join(named.whole) + publish(0, both_fields(named.whole) + true_part(water, box(0, 2, 0)))
       } else {
         subscribe(of_field(water, box(0, 4, 0)) + of_field(pressure, box(0, 4, 1))) + ready(1)
       }
@@ -356,7 +293,9 @@ test "a damaged frame with fields harms only its own connection" (
     close("vandal")
 
     watch("viewer", of_field(water, box(0, 4, 1)), 0)
-    expect begin("worker", join(whole, run: 1000) + publish(1, both_fields(whole))).first() == ok()
+    expect begin("worker", join(named.whole, run: 1000) + publish(1, both_fields(named.whole)))
+        .first()
+      == ok()
     expect send("viewer", ready(1)) == [views(1, [10, 11, 12, 13], run: 1000)]
   })
 }

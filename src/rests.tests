@@ -1,17 +1,16 @@
 // An exchange in a scene takes some 150 ms, so these have crowds that make the rest far longer.
 import server/scenarios { wait, write_bytes_until }
-import ./client { Frame, Solver, acknowledge, join, layout, needs, ok, send, subscribe }
-import ./main
+import ./scenes/client { Frame, Solver, acknowledge, join, layout, needs, ok, send, subscribe }
+import ./scenes/setup { box, with_broker }
 
 with scenarios
 
-fn cell(x: Int, y: Int = 0) -> List<Int> { [x, 1, 1, y, 1, 1, 0, 1, 1] }
+fn cell(x: Int, y: Int = 0) -> List<Int> { box(x, 1, y) }
 
 // Each worker owns a row, and "worker" has the first. All views but one are of the last row, and
 // that one is left for "viewer". The scenario is given the rest that PROTOCOL.md promises.
 fn with_crowd(worker_count: Int, view_count: Int, scenario: fn(Duration)) {
-  settings: List<Text> = ["--listen", "127.0.0.1:8090", "--grid", "100x{worker_count}x1"]
-  scenarios.run(main.main, settings: settings, () => {
+  with_broker("--grid 100x{worker_count}x1", () => {
     expect send("worker", join([0, 100, 0, 1, 0, 1]) + acknowledge()) == [ok(), needs([])]
     for y in 1..worker_count {
       expect send("worker-{y}", join([0, 100, y, 1, 0, 1])) == [ok(), needs([])]

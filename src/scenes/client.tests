@@ -98,3 +98,9 @@ pub fn Solver.look(edit self) {
     @unread.append(send(@name, acknowledge()))
   }
 }
+
+// Looks, and returns the entries of the last list that has come. The worker began with `F`.
+pub fn Solver.entries(edit self) -> List<(u8, List<Int>)> {
+  @look()
+  needs_entries(@lists.last() else panic("no list"))
+}

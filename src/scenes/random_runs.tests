@@ -3,10 +3,10 @@
 import random
 import server/scenarios { close, wait }
 import ./client { ok, receive, refusal_code, send }
-import ./main
-import ./model { block_of, is_in, layout_of }
-import ./patch { Layout, Order }
+import ../model { block_of, is_in, layout_of }
+import ../patch { Layout, Order }
 import ./plain_broker { Place, PlainBroker, View, needs_of }
+import ./setup { with_broker }
 
 with scenarios
 
@@ -264,9 +264,7 @@ fn compare_with_plain_broker(seed: u64, field_flags: Str, cell_sizes: [Int]) {
     cell_sizes,
   }
 
-  flags = "--listen 127.0.0.1:8090 --grid 4x3x2 {field_flags} --open-steps {max_open}"
-  settings: List<Text> = flags.words().map(word => copy word)
-  scenarios.run(main.main, settings: settings, () => {
+  with_broker("--grid 4x3x2 {field_flags} --open-steps {max_open}", () => {
     for at in 0..2 {
       viewer = crowd.new_viewer()
       crowd.viewers.push(viewer)

@@ -1,8 +1,8 @@
 // A slow, plain broker that keeps each cell by itself. It follows PROTOCOL.md and NOTES.md, and
 // calls none of the real one's functions.
-import ./grid { Block }
-import ./model { Cell, cells_of, is_in, layout_of }
-import ./patch { Layout }
+import ../grid { Block }
+import ../model { Cell, cells_of, is_in, layout_of }
+import ../patch { Layout }
 
 // One field of one cell.
 pub data Place { field: u8, cell: Cell }
