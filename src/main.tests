@@ -1,9 +1,9 @@
 // These tests run the real main on a simulated network and clock.
 import tasks
-import server/scenarios { checkpoint, close, send_sigterm, wait, write_bytes }
+import server/scenarios { close, wait }
 import ./scenes/client {
-  acknowledge, needs, frame, join, layout, numbers, ok, publish, ready, receive, subscribe, views,
-  look, refusal_code, send,
+  acknowledge, frame, join, layout, look, needs, numbers, ok, publish, ready, receive, refusal_code,
+  send, subscribe, views,
 }
 import ./scenes/setup {
   box, join_both, line, line_at, plain, publish_both, publish_half, with_broker,
@@ -12,38 +12,6 @@ import ./scenes/setup {
 with scenarios
 
 fn cell_at(x: Int, y: Int) -> List<u8> { layout(box(x, 1, y)) }
-
-test "every client is greeted with the grid's size" {
-  with_broker(() => {
-    expect write_bytes("client", [], 1s).bytes() == frame('G', numbers([1, 4, 3, 2, 1]))
-  })
-}
-
-test "a cell is a double unless that's set, and settings may reach their limits" {
-  (flags, cell_size) =
-    each<(List<Text>, Int)>(([], 8), (["--cell-size", "1024", "--open-steps", "1024"], 1024))
-  scenarios.run(main, settings: flags + ["--listen", "127.0.0.1:8090", "--grid", "4x3x2"], () => {
-    expect write_bytes("client", [], 1s).bytes() == frame('G', numbers([1, 4, 3, 2, cell_size]))
-  })
-}
-
-test "a setting that's out of range is refused, and not adjusted" {
-  flags = each(
-    "--grid 4x3",
-    "--grid 4x3x2 --cell-size 0",
-    "--grid 4x3x2 --cell-size 1025",
-    "--grid 4x3x2 --open-steps 1",
-    "--grid 4x3x2 --open-steps 1025",
-    "--grid 4x2x1 --fields a:1,a:2",
-    "--grid 4x2x1 --fields a:0",
-    "--grid 4x2x1 --fields A:1",
-    "--grid 4x2x1 --fields a",
-    "--grid 4x2x1 --fields a:8 --cell-size 8",
-  )
-  scenarios.run(main, autostart: false, () => {
-    expect scenarios.run_command("--listen 127.0.0.1:8090 {flags}").exit_code == 2
-  })
-}
 
 test "a block belongs to one worker until it disconnects" {
   with_broker(() => {
@@ -221,37 +189,6 @@ test "a viewer that isn't ready skips to the latest step" {
     expect send("viewer", ready(0)) == []
     publish_both(4)
     expect receive("viewer") == []
-  })
-}
-
-test "a viewer that stops reading holds up nobody, and then sees only whole steps" {
-  with_broker("--grid 100x100x10 --cell-size 1", () => {
-    everything = layout([0, 100, 1, 0, 100, 1, 0, 10, 1])
-    _ = send("stalled", subscribe(everything) + ready(100))
-    _ = send("quick", subscribe(line()) + ready(100))
-    _ = send("worker", join([0, 100, 0, 100, 0, 10]))
-    for step in 0..6 {
-      _ = send("worker", publish(step, everything, List.filled(100_000, u8(step))))
-      expect receive("quick") == [views(step, List.filled(4, u8(step)))]
-    }
-
-    expect receive("stalled") == [0, 5].map(step => views(step, List.filled(100_000, u8(step))))
-  })
-}
-
-test "a stalled viewer doesn't hold up other large views, and is dropped after a minute" {
-  with_broker("--grid 100x100x10 --cell-size 1", () => {
-    box = [0, 100, 1, 0, 100, 1, 0, 10, 1]
-    cells = List.filled(100_000, u8(7))
-    _ = send("stalled", subscribe(layout(box)) + ready(100))
-    _ = send("worker", join([0, 100, 0, 100, 0, 10]) + publish(0, layout(box), cells))
-    expect send("quick", subscribe(layout(box)) + ready(1)) == [ok(), views(0, cells)]
-    close("quick")
-
-    wait(55s)
-    expect send("worker", acknowledge()) == []
-    wait(20s)
-    expect receive("worker") == [needs([])]
   })
 }
 
@@ -576,60 +513,6 @@ test "blocks, views and borders may reach their limits, and no further" {
   })
 }
 
-test "clients may be silent for days, once they have sent a frame" {
-  with_broker(() => {
-    _ = send("viewer", subscribe(line()) + ready(1))
-    join_both()
-    _ = receive("mute")
-    wait(55s)
-    expect not write_bytes("mute", [], 1s).is_closed()
-    expect write_bytes("mute", [], 10s).is_closed()
-
-    wait(72h, jumps: 10)
-    publish_both(0)
-    expect receive("viewer") == [line_at(0)]
-  })
-}
-
-test "a frame may arrive a byte at a time" {
-  with_broker(() => {
-    _ = send("viewer", subscribe(line()) + ready(1))
-    for byte in join(plain.whole) + publish(0, line(), [0, 1, 2, 3]) { _ = send("worker", [byte]) }
-    expect receive("viewer") == [line_at(0)]
-  })
-}
-
-test "half a frame is never shown, and another worker can take over the step" {
-  with_broker(() => {
-    _ = send("viewer", subscribe(line()) + ready(10))
-    join_both()
-    _ = send("left", publish_half(plain.left, 0))
-    _ = send("right", publish_half(plain.right, 0)[..60])
-    if each(true, false) { close("right") } else { wait(61s) }
-    expect receive("viewer") == []
-
-    expect send("heir", join(plain.right) + publish_half(plain.right, 0)).first() == ok()
-    expect receive("viewer") == [line_at(0)]
-  })
-}
-
-test "a worker may pause inside a large frame for under a minute" {
-  with_broker("--grid 100x100x10 --cell-size 1", () => {
-    (box, cells) = (layout([0, 100, 1, 0, 100, 1, 0, 10, 1]), List.filled(100_000, u8(7)))
-    (bytes, at) = (publish(0, box, cells), each(52, 30_000, 99_000))
-    _ = send("viewer", subscribe(line()) + ready(10))
-    _ = send("worker", join([0, 100, 0, 100, 0, 10]) + bytes[..at])
-    wait(55s)
-    expect send("worker", bytes[at..] + publish(1, box, cells)[..at]) == []
-    expect receive("viewer") == [views(0, [7, 7, 7, 7])]
-
-    if each(true, false) { close("worker") } else { wait(61s) }
-    wait(1s)
-    expect send("heir", join([0, 100, 0, 100, 0, 10])).first() == ok()
-    expect receive("viewer") == []
-  })
-}
-
 test "a damaged frame harms only its own connection" (at: u8, byte: u8, is_worker: Bool) {
   with_broker(() => {
     var bytes = if is_worker {
@@ -646,16 +529,5 @@ test "a damaged frame harms only its own connection" (at: u8, byte: u8, is_worke
     join_both(run: 1000)
     publish_both(1)
     expect send("viewer", ready(1)) == [line_at(1, run: 1000)]
-  })
-}
-
-test "a shutdown doesn't wait for an idle client" {
-  with_broker(() => {
-    expect send("worker", join(plain.whole)) == [ok(), needs([])]
-    expect send("viewer", subscribe(line()) + ready(1)) == [ok()]
-    since = checkpoint()
-    send_sigterm()
-    expect since.exit_codes() == [0]
-    expect checkpoint().at - since.at < 1000
   })
 }

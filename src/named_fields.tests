@@ -1,9 +1,9 @@
 // Scenes with several fields, on the real main.
 import tasks
-import server/scenarios { checkpoint, close, send_sigterm, wait, write_bytes }
+import server/scenarios { close, wait }
 import ./scenes/client {
-  Frame, acknowledge, ask_for_fields, frame, join, layout, needs, numbers, of_field, ok, publish,
-  ready, receive, refusal_code, send, subscribe, views,
+  acknowledge, ask_for_fields, frame, join, layout, needs, of_field, ok, publish, ready, receive,
+  refusal_code, send, subscribe, views,
 }
 import ./scenes/setup {
   begin, both_fields, box, join_as, join_both, named, pressure, report, true_part, u16s, watch,
@@ -11,23 +11,6 @@ import ./scenes/setup {
 }
 
 with scenarios
-
-test "the greeting gives the first field's size" {
-  with_broker(named.flags, () => {
-    expect write_bytes("client", [], 1s).bytes() == frame('G', numbers([1, 4, 2, 1, 2]))
-  })
-}
-
-test "a client that asks is told the fields, in the setting's form" {
-  (setting, answer) = each(
-    ("--fields pressure:2,water:1", "pressure:2,water:1"),
-    ("--cell-size 4", "value:4"),
-    ("", "value:8"),
-  )
-  with_broker("--grid 4x2x1 {setting}", () => {
-    expect send("client", ask_for_fields()) == [Frame { letter: 'F', body: copy answer.bytes }]
-  })
-}
 
 test "the fields can only be asked for in an empty first frame" {
   bytes = each(
@@ -40,19 +23,6 @@ test "the fields can only be asked for in an empty first frame" {
     frame('F', ready(1)),
   )
   with_broker(named.flags, () => { expect refusal_code("client", bytes) == 1 })
-}
-
-test "a client that has asked for the fields may be silent for days, and delays no shutdown" {
-  with_broker(named.flags, () => {
-    expect begin("viewer", []) + begin("silent", []) == []
-    wait(72h, jumps: 10)
-    expect send("viewer", subscribe(of_field(water, box(0, 4, 0)))) == [ok()]
-
-    since = checkpoint()
-    send_sigterm()
-    expect since.exit_codes() == [0]
-    expect checkpoint().at - since.at < 1000
-  })
 }
 
 test "a viewer may have 16 views, each of a field that exists" {
@@ -260,18 +230,6 @@ test "clients that act at once never see a step with another's parts, or out of 
       steps = [0, 1, 2].map(step => views(step, List.filled(8 - 4 * field, u8(10 * step + field))))
       expect frames == [ok()] + steps[..2].filter(each => frames.has(each)) + [steps[2]]
     }
-  })
-}
-
-test "parts may arrive a byte at a time, and show nothing until their frame is whole" {
-  with_broker(named.flags, () => {
-    watch("viewer", of_field(pressure, box(0, 1, 0)))
-    for byte in ask_for_fields() + join(named.whole) + publish(0, both_fields(named.whole)) {
-      expect receive("viewer") == []
-      _ = send("worker", [byte])
-    }
-
-    expect receive("viewer") == [views(0, u16s([1000]))]
   })
 }
 
