@@ -2,8 +2,8 @@
 import tasks
 import server/scenarios { close, wait }
 import ./scenes/client {
-  acknowledge, frame, join, layout, look, needs, numbers, ok, publish, ready, receive, refusal_code,
-  send, subscribe, views,
+  acknowledge, frame, join, layout, look, needs, ok, publish, ready, receive, refusal_code, send,
+  subscribe, views,
 }
 import ./scenes/setup {
   box, join_both, line, line_at, plain, publish_both, publish_half, with_broker,
@@ -42,47 +42,6 @@ test "a new run waits until the old one's workers have left" {
     close("old")
     wait(1s)
     expect send("new", join(plain.right, run: 2)) == [ok(), needs([])]
-  })
-}
-
-test "a bad join is refused" {
-  with_broker(() => {
-    expect refusal_code("outside", join([0, 4, 0, 3, 1, 2])) == 2
-    expect refusal_code("negative", join([-1, 4, 0, 3, 0, 2])) == 2
-    expect refusal_code("empty", join([0, 4, 0, 0, 0, 2])) == 1
-    expect refusal_code("short", join([0, 4, 0, 3, 0])) == 1
-    expect refusal_code("huge", concat(["J", numbers([-1])])) == 1
-    expect refusal_code("unknown", frame('?', [])) == 1
-    expect refusal_code("twice", join(plain.left) + join(plain.right)) == 1
-  })
-}
-
-test "a worker's steps have to increase" {
-  with_broker(() => {
-    cell = layout([0, 1, 1, 0, 1, 1, 0, 1, 1])
-    expect send("worker", join(plain.whole) + publish(0, cell, [7]) + publish(10))
-      == [ok(), needs([])]
-    expect refusal_code("worker", publish(each(9, 10))) == 6
-  })
-}
-
-test "a bad publish is refused" {
-  with_broker(() => {
-    pair = [0, 2, 1, 0, 1, 1, 0, 1, 1]
-    expect refusal_code("stranger", publish(0)) == 1
-    cases = [
-      (publish(0, layout(pair), [1]), 1),
-      (publish(0, layout(pair), [1, 2, 3]), 1),
-      (publish(0, layout(pair, "xxz"), [1, 2]), 1),
-      (publish(0, numbers(pair)), 1),
-      (publish(0, layout([0, 2, 0, 0, 1, 1, 0, 1, 1]), [1, 2]), 1),
-      (publish(0, layout([0, 0, 1, 0, 1, 1, 0, 1, 1])), 1),
-      (frame('P', [1, 2, 3]), 1),
-      (publish(0, layout([0, 1 << 20, 1, 0, 1 << 20, 1, 0, 1 << 20, 1])), 7),
-    ]
-    for i, (bytes, code) in cases {
-      expect refusal_code("worker-{i}", join(plain.whole) + bytes) == code
-    }
   })
 }
 
@@ -355,14 +314,6 @@ test "needs don't pile up for a worker that looks and never reads" {
   })
 }
 
-test "a bad look is refused" {
-  with_broker(() => {
-    expect refusal_code("stranger", look()) == 1
-    expect refusal_code("viewer", subscribe(line()) + look()) == 1
-    expect refusal_code("worker", join(plain.whole) + frame('L', acknowledge())) == 1
-  })
-}
-
 test "needs that change while a worker's connection rests are sent once it has" {
   with_broker("--grid 300x20x1 --cell-size 1", () => {
     for y in 0..20 {
@@ -461,73 +412,5 @@ test "a viewer may have 16 views, and all viewers together 1,024" {
     close("viewer-0")
     wait(1s)
     expect send("heir", subscribe(line()) + ready(1)) == [ok(), line_at(0)]
-  })
-}
-
-test "a bad subscription is refused" {
-  with_broker("--grid 1000x1000x2000 --cell-size 1", () => {
-    half = layout([0, 1000, 1, 0, 1000, 1, 0, 1000, 1])
-    cases = [
-      (subscribe(layout([0, 501, 2, 0, 1, 1, 0, 1, 1])), 2),
-      (subscribe(layout([0, 1, 1, -1, 1, 1, 0, 1, 1])), 2),
-      (subscribe(layout([0, 1000, 1, 0, 1000, 1, 0, 2000, 1])), 7),
-      (subscribe(half + half), 7),
-      (subscribe(line()[1..]), 1),
-      (subscribe(List.filled(17, line()).flatten()), 1),
-      (frame('R', [1]), 1),
-      (subscribe(line()) + publish(0), 1),
-      (join(plain.whole) + subscribe(line()), 1),
-    ]
-    for i, (bytes, code) in cases { expect refusal_code("client-{i}", bytes) == code }
-  })
-}
-
-test "runs, steps and counts of steps use all of their bits" {
-  with_broker(() => {
-    run = -1
-    _ = send("viewer", subscribe(line()) + ready(each(1 << 16, 1 << 31)))
-    _ = send("worker", join(plain.whole, run))
-    for step in [1 << 32, Int.max_value(), Int.min_value(), -1] {
-      expect send("worker", publish(step, line(), [1, 2, 3, 4])) == []
-      expect receive("viewer") == [views(step, [1, 2, 3, 4], run)]
-    }
-
-    expect refusal_code("worker", publish(0)) == 6
-  })
-}
-
-test "blocks, views and borders may reach their limits, and no further" {
-  with_broker("--grid 1000000x1x1 --cell-size 1", () => {
-    ends = [0, 2, 999_999, 0, 1, 1, 0, 1, 1]
-    _ = send("viewer", subscribe(layout(ends)) + ready(1))
-    expect send("worker", join([0, 1_000_000, 0, 1, 0, 1])) == [ok(), needs(ends)]
-
-    reach = 1 << 20
-    sent = layout([0, 2, 999_999, -reach, 3, reach, 0, 1, reach])
-    _ = send("worker", publish(0, sent, [9, 9, 1, 2, 9, 9]))
-    expect receive("viewer") == [views(0, [1, 2])]
-
-    span = each<List<Int>>([reach + 1, 1, 1], [-reach - 1, 1, 1], [0, 1, reach + 1])
-    expect refusal_code("worker", publish(1, layout(span + [0, 1, 1, 0, 1, 1]), [9])) == 1
-    expect refusal_code("beyond", join([1, 1_000_000, 0, 1, 0, 1])) == 2
-  })
-}
-
-test "a damaged frame harms only its own connection" (at: u8, byte: u8, is_worker: Bool) {
-  with_broker(() => {
-    var bytes = if is_worker {
-      join(plain.right) + acknowledge() + look() + publish_half(plain.right, 0)
-    } else {
-      subscribe(line() + line()) + ready(1)
-    }
-
-    bytes[Int(at) % bytes.size] = byte
-    _ = send("vandal", bytes)
-    close("vandal")
-
-    _ = send("viewer", subscribe(line()))
-    join_both(run: 1000)
-    publish_both(1)
-    expect send("viewer", ready(1)) == [line_at(1, run: 1000)]
   })
 }

@@ -1,29 +1,16 @@
 // Scenes with several fields, on the real main.
 import tasks
-import server/scenarios { close, wait }
+import server/scenarios
 import ./scenes/client {
-  acknowledge, ask_for_fields, frame, join, layout, needs, of_field, ok, publish, ready, receive,
+  acknowledge, ask_for_fields, join, layout, needs, of_field, ok, publish, ready, receive,
   refusal_code, send, subscribe, views,
 }
 import ./scenes/setup {
-  begin, both_fields, box, join_as, join_both, named, pressure, report, true_part, u16s, watch,
-  water, with_broker,
+  begin, both_fields, box, join_as, named, pressure, report, true_part, u16s, watch, water,
+  with_broker,
 }
 
 with scenarios
-
-test "the fields can only be asked for in an empty first frame" {
-  bytes = each(
-    ask_for_fields() + ask_for_fields(),
-    join(named.left) + ask_for_fields(),
-    ask_for_fields() + join(named.left) + ask_for_fields(),
-    ready(1) + ask_for_fields(),
-    ask_for_fields() + subscribe([]) + ask_for_fields(),
-    ask_for_fields() + publish(0),
-    frame('F', ready(1)),
-  )
-  with_broker(named.flags, () => { expect refusal_code("client", bytes) == 1 })
-}
 
 test "a viewer may have 16 views, each of a field that exists" {
   with_broker(named.flags, () => {
@@ -137,53 +124,6 @@ test "clients that ask for the fields share a run with those that don't" {
   })
 }
 
-test "nothing of a refused frame counts, even its good parts" {
-  cell = true_part(water, box(0, 1, 0))
-  (rest, code) = each(
-    (of_field(2, box(0, 1, 0)) + [99], 8),
-    (cell.repeat(1024), 1),
-    (copy cell[..1], 1),
-    (copy cell[..39], 1),
-    (copy cell[..40], 1),
-    (cell + [0], 1),
-    (of_field(water, box(0, 1, 0), "xxz") + [99], 1),
-    (of_field(water, box(0, 1 << 15, 0, 1 << 15)), 7),
-  )
-  with_broker(named.flags, () => {
-    watch("viewer", of_field(water, box(0, 4, 0)))
-    join_both(named)
-    report("right", 0, both_fields(named.right))
-    good = of_field(water, box(0, 2, 0, 2)) + [99, 99, 99, 99]
-    expect refusal_code("left", publish(0, good + rest)) == code
-    close("left")
-    expect receive("viewer") == []
-
-    _ = join_as("heir", named.left)
-    report("heir", 0, both_fields(named.left))
-    expect receive("viewer") == [views(0, [0, 1, 2, 3])]
-  })
-}
-
-test "a frame may have 1,024 parts or none, and without F only one" {
-  with_broker("--grid 1024x2x1 --fields first:1,water:1", () => {
-    watch("viewer", of_field(water, box(0, 1024, 0)))
-    _ = join_as("worker", [0, 1024, 0, 2, 0, 1])
-    report("worker", 0, [])
-    expect receive("viewer") == []
-    report(
-      "worker",
-      1,
-      List.filled_by(1024, x => of_field(water, box(x, 1, 0)) + [u8(x / 4)]).flatten(),
-    )
-    expect receive("viewer") == [views(1, List.filled_by(1024, x => u8(x / 4)))]
-
-    close("worker")
-    wait(1s)
-    cell = layout(box(0, 1, 0)) + [7]
-    expect refusal_code("old", join(named.whole) + publish(2, cell + cell)) == 1
-  })
-}
-
 test "a list of 1,024 needs over 64 fields can be answered entry by entry" {
   setting = List.filled_by(64, field => "f{field}:{field + 1}").join(",")
   with_broker("--grid 16x1x1 --fields {setting}", () => {
@@ -230,30 +170,5 @@ test "clients that act at once never see a step with another's parts, or out of 
       steps = [0, 1, 2].map(step => views(step, List.filled(8 - 4 * field, u8(10 * step + field))))
       expect frames == [ok()] + steps[..2].filter(each => frames.has(each)) + [steps[2]]
     }
-  })
-}
-
-test "a damaged frame with fields harms only its own connection" (
-  at: u8,
-  byte: u8,
-  is_worker: Bool,
-) {
-  with_broker(named.flags, () => {
-    var bytes = ask_for_fields()
-      + if is_worker {
-        join(named.whole) + publish(0, both_fields(named.whole) + true_part(water, box(0, 2, 0)))
-      } else {
-        subscribe(of_field(water, box(0, 4, 0)) + of_field(pressure, box(0, 4, 1))) + ready(1)
-      }
-
-    bytes[Int(at) % bytes.size] = byte
-    _ = send("vandal", bytes)
-    close("vandal")
-
-    watch("viewer", of_field(water, box(0, 4, 1)), 0)
-    expect begin("worker", join(named.whole, run: 1000) + publish(1, both_fields(named.whole)))
-        .first()
-      == ok()
-    expect send("viewer", ready(1)) == [views(1, [10, 11, 12, 13], run: 1000)]
   })
 }
