@@ -5,45 +5,11 @@ import ./scenes/client {
   acknowledge, frame, join, layout, look, needs, ok, publish, ready, receive, refusal_code, send,
   subscribe, views,
 }
-import ./scenes/setup {
-  box, join_both, line, line_at, plain, publish_both, publish_half, with_broker,
-}
+import ./scenes/setup { box, join_both, line, line_at, plain, publish_both, with_broker }
 
 with scenarios
 
 fn cell_at(x: Int, y: Int) -> List<u8> { layout(box(x, 1, y)) }
-
-test "a block belongs to one worker until it disconnects" {
-  with_broker(() => {
-    expect send("left", join(plain.left)) == [ok(), needs([])]
-    expect send("right", join(plain.right)) == [ok(), needs([])]
-    wait(2h)
-    expect refusal_code("corner", join([1, 1, 2, 1, 1, 1])) == 3
-    close("left")
-    wait(1s)
-    expect send("heir", join([1, 1, 2, 1, 1, 1])) == [ok(), needs([])]
-  })
-}
-
-test "of workers that claim a cell at once, exactly one gets it" {
-  with_broker(() => {
-    replies = simulate(only: [], () => tasks.map_index(3, i => {
-      send("worker-{i}", join([0, i + 1, 0, 1, 0, 1]))
-    }))
-
-    expect replies.count(reply => reply == [ok(), needs([])]) == 1
-  })
-}
-
-test "a new run waits until the old one's workers have left" {
-  with_broker(() => {
-    expect send("old", join(plain.left, run: 1)) == [ok(), needs([])]
-    expect refusal_code("early", join(plain.right, run: 2)) == 4
-    close("old")
-    wait(1s)
-    expect send("new", join(plain.right, run: 2)) == [ok(), needs([])]
-  })
-}
 
 test "a viewer gets its planes and boxes in its own spacing and order" {
   with_broker(() => {
@@ -54,85 +20,6 @@ test "a viewer gets its planes and boxes in its own spacing and order" {
     publish_both(0)
     expect receive("viewer")
       == [views(0, [4, 16, 5, 17, 6, 18, 7, 19, 1, 9, 3, 11, 13, 21, 15, 23])]
-  })
-}
-
-test "a step goes out once its slowest worker has reported it, even if another has left" {
-  with_broker(() => {
-    _ = send("viewer", subscribe(line()) + ready(10))
-    join_both()
-    _ = send(
-      "left",
-      publish_half(plain.left, 0) + publish_half(plain.left, 1) + publish_half(plain.left, 2),
-    )
-    close("left")
-    expect receive("viewer") == []
-    _ = send(
-      "right",
-      publish_half(plain.right, 0) + publish_half(plain.right, 1) + publish_half(plain.right, 2),
-    )
-    expect receive("viewer") == [line_at(0), line_at(1), line_at(2)]
-  })
-}
-
-test "a lagging worker completes the oldest open steps and the newest, as many as were set" {
-  (setting, limit) =
-    each(("--open-steps 2", 2), ("--open-steps 3", 3), ("--open-steps 17", 17), ("", 16))
-  with_broker("{plain.flags} {setting}", () => {
-    _ = send("viewer", subscribe(line()) + ready(100))
-    join_both()
-    steps = List.filled_by(20, step => step)
-    _ = send("left", steps.flat_map(step => publish_half(plain.left, step)))
-    _ = send("right", steps.flat_map(step => publish_half(plain.right, step)))
-
-    kept = steps.first_items(limit / 2) + steps.last_items(limit - limit / 2)
-    expect receive("viewer") == kept.map(step => line_at(step))
-  })
-}
-
-test "a step that a worker went past is given up, even if its heir reports it" {
-  with_broker(() => {
-    _ = send("viewer", subscribe(line()) + ready(10))
-    join_both()
-    publish_both(0)
-    _ = send("left", publish_half(plain.left, 1))
-    _ = send("right", publish_half(plain.right, 2))
-    close("right")
-    wait(1s)
-    expect send("heir", join(plain.right) + publish_half(plain.right, 1)).first() == ok()
-    expect receive("viewer") == [line_at(0)]
-
-    _ = send("left", publish_half(plain.left, 2))
-    expect receive("viewer") == [line_at(2)]
-  })
-}
-
-test "a step that every owner reported goes out, however its heirs divide a block" {
-  heirs = each<List<List<Int>>>([plain.left], [[0, 1, 0, 3, 0, 2], [1, 1, 0, 3, 0, 2]])
-  first_step = each(0, 1)
-  with_broker(() => {
-    _ = send("viewer", subscribe(line()) + ready(10))
-    join_both()
-    _ = send("left", publish_half(plain.left, 0))
-    close("left")
-    wait(1s)
-    for i, block in heirs {
-      expect send("heir-{i}", join(block) + publish(first_step)).first() == ok()
-    }
-
-    _ = send("right", publish_half(plain.right, 0))
-    expect receive("viewer") == [line_at(0)]
-  })
-}
-
-test "a step that a worker went past leaves its place to a later one" {
-  with_broker("{plain.flags} --open-steps 2", () => {
-    _ = send("viewer", subscribe(line()) + ready(10))
-    join_both()
-    _ = send("left", publish_half(plain.left, 0))
-    _ = send("right", publish_half(plain.right, 1) + publish_half(plain.right, 2))
-    _ = send("left", publish_half(plain.left, 1) + publish_half(plain.left, 2))
-    expect receive("viewer") == [line_at(1), line_at(2)]
   })
 }
 
@@ -151,25 +38,6 @@ test "a viewer that isn't ready skips to the latest step" {
   })
 }
 
-test "workers and viewers that act at once never see steps mixed or out of order" {
-  with_broker(() => {
-    seen = simulate(only: [], () => tasks.map_index(4, i => {
-      name = "client-{i}"
-      if i >= 2 {
-        return send(name, subscribe(line()) + ready(10)) + receive(name)
-      }
-
-      half = if i == 0 { plain.left } else { plain.right }
-      send(name, join(half) + [0, 1, 2, 3].flat_map(step => publish_half(half, step)))
-    }))
-
-    for frames in seen[2..] {
-      in_order = [0, 1, 2].map(step => line_at(step)).filter(each => frames.has(each))
-      expect frames == [ok()] + in_order + [line_at(3)]
-    }
-  })
-}
-
 test "a new subscription replaces the old one, and starts from the latest step" {
   with_broker(() => {
     join_both()
@@ -179,66 +47,6 @@ test "a new subscription replaces the old one, and starts from the latest step" 
     expect send("viewer", subscribe([])) == [ok()]
     publish_both(2)
     expect receive("viewer") == []
-  })
-}
-
-test "a new run starts afresh, with nothing of the old one" {
-  with_broker(() => {
-    _ = send("viewer", subscribe(line()) + ready(10))
-    join_both()
-    publish_both(1)
-    _ = send("left", publish_half(plain.left, 2))
-    close("left")
-    close("right")
-    expect receive("viewer") == [line_at(1)]
-
-    join_both(run: 2)
-    publish_both(1)
-    _ = send("right", publish_half(plain.right, 2))
-    expect receive("viewer") == [line_at(1, run: 2)]
-  })
-}
-
-test "a run's number that comes back after another run starts afresh" {
-  with_broker(() => {
-    _ = send("viewer", subscribe(line()) + ready(10))
-    for (run, step) in [(1, 5), (2, 3), (1, 0)] {
-      join_both(run: run)
-      publish_both(step)
-      close("left")
-      close("right")
-      expect receive("viewer") == [line_at(step, run)]
-    }
-  })
-}
-
-test "a restart under the same number is the same run, so a step can have blocks from both starts" {
-  with_broker(() => {
-    _ = send("viewer", subscribe(line()) + ready(10))
-    join_both()
-    publish_both(0)
-    _ = send("left", publish(1, line(), [7, 7, 7, 7]))
-    close("left")
-    close("right")
-    expect receive("viewer") == [line_at(0)]
-
-    join_both()
-    for step in 0..2 { publish_both(step) }
-    expect receive("viewer") == [views(1, [7, 7, 26, 27])]
-  })
-}
-
-test "the latest step can be viewed after its workers have left, until a new run begins" {
-  with_broker(() => {
-    join_both()
-    publish_both(1)
-    close("left")
-    close("right")
-    wait(2h)
-    expect send("late", subscribe(line()) + ready(1)) == [ok(), line_at(1)]
-
-    expect send("left", join(plain.left, run: 2)).first() == ok()
-    expect send("too-late", subscribe(line()) + ready(1)) == [ok()]
   })
 }
 

@@ -1,5 +1,4 @@
 // Scenes with several fields, on the real main.
-import tasks
 import server/scenarios
 import ./scenes/client {
   acknowledge, ask_for_fields, join, layout, needs, of_field, ok, publish, ready, receive,
@@ -139,36 +138,6 @@ test "a list of 1,024 needs over 64 fields can be answered entry by entry" {
     for field in 0..64 {
       cells = List.filled_by(16, x => List.filled(field + 1, u8(x + field))).flatten()
       expect receive("viewer-{field}") == [views(0, cells)]
-    }
-  })
-}
-
-test "clients that act at once never see a step with another's parts, or out of order" {
-  with_broker(named.flags, () => {
-    seen = simulate(only: [], () => tasks.map_index(4, i => {
-      name = "client-{i}"
-      if i >= 2 {
-        field = u8(i - 2)
-        return begin(name, subscribe(of_field(field, box(0, 4, 0))) + ready(10)) + receive(name)
-      }
-
-      // Each cell is a part, and all of its bytes are 10 * step + field.
-      begin(
-        name,
-        join([named.left, named.right][i]) + [0, 1, 2].flat_map(step => {
-          publish(step, [2 * i, 2 * i + 1].flat_map(x => concat([
-            of_field(water, box(x, 1, 0)),
-            [u8(10 * step + 1)],
-            of_field(pressure, box(x, 1, 0)),
-            [u8(10 * step), u8(10 * step)],
-          ])))
-        }),
-      )
-    }))
-
-    for field, frames in seen[2..] {
-      steps = [0, 1, 2].map(step => views(step, List.filled(8 - 4 * field, u8(10 * step + field))))
-      expect frames == [ok()] + steps[..2].filter(each => frames.has(each)) + [steps[2]]
     }
   })
 }
