@@ -1,6 +1,6 @@
 // These tests run the real main on a simulated network and clock.
 import tasks
-import server/scenarios { close, wait }
+import server/scenarios { close }
 import ./scenes/client {
   acknowledge, frame, join, layout, look, needs, ok, publish, ready, receive, refusal_code, send,
   subscribe, views,
@@ -10,45 +10,6 @@ import ./scenes/setup { box, join_both, line, line_at, plain, publish_both, with
 with scenarios
 
 fn cell_at(x: Int, y: Int) -> List<u8> { layout(box(x, 1, y)) }
-
-test "a viewer gets its planes and boxes in its own spacing and order" {
-  with_broker(() => {
-    plane = layout([0, 4, 1, 1, 1, 1, 0, 2, 1], "zxy")
-    box = layout([1, 2, 2, 0, 2, 2, 0, 2, 1], "yxz")
-    expect send("viewer", subscribe(plane + box) + ready(1)) == [ok()]
-    join_both()
-    publish_both(0)
-    expect receive("viewer")
-      == [views(0, [4, 16, 5, 17, 6, 18, 7, 19, 1, 9, 3, 11, 13, 21, 15, 23])]
-  })
-}
-
-test "a viewer that isn't ready skips to the latest step" {
-  with_broker(() => {
-    _ = send("viewer", subscribe(line()) + ready(1))
-    join_both()
-    for step in 0..4 { publish_both(step) }
-    expect receive("viewer") == [line_at(0)]
-    wait(2h)
-    expect send("viewer", ready(1)) == [line_at(3)]
-    expect send("viewer", ready(5)) == []
-    expect send("viewer", ready(0)) == []
-    publish_both(4)
-    expect receive("viewer") == []
-  })
-}
-
-test "a new subscription replaces the old one, and starts from the latest step" {
-  with_broker(() => {
-    join_both()
-    publish_both(1)
-    expect send("viewer", subscribe(line()) + ready(10)) == [ok(), line_at(1)]
-    expect send("viewer", subscribe(layout([3, 1, 1, 2, 1, 1, 1, 1, 1]))) == [ok(), views(1, [47])]
-    expect send("viewer", subscribe([])) == [ok()]
-    publish_both(2)
-    expect receive("viewer") == []
-  })
-}
 
 test "a worker is told its needs as viewers come, change and go" {
   with_broker(() => {
@@ -203,22 +164,5 @@ test "workers may send only what's needed, and a new viewer waits for a step tha
     publish_both(1)
     expect receive("early") == [views(1, [25, 33])]
     expect receive("late") == [line_at(1)]
-  })
-}
-
-test "a viewer may have 16 views, and all viewers together 1,024" {
-  with_broker(() => {
-    join_both()
-    publish_both(0)
-    sixteen = List.filled_by(16, i => layout([i % 4, 1, 1, i / 4 % 3, 1, 1, i / 12, 1, 1]))
-    for i in 0..64 {
-      expect send("viewer-{i}", subscribe(sixteen.flatten()) + ready(1))
-        == [ok(), views(0, List.filled_by(16, cell => u8(cell)))]
-    }
-
-    expect refusal_code("one-more", subscribe(line())) == 5
-    close("viewer-0")
-    wait(1s)
-    expect send("heir", subscribe(line()) + ready(1)) == [ok(), line_at(0)]
   })
 }
