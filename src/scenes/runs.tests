@@ -1,8 +1,13 @@
 // Who owns a block, and what a new run or a restart keeps.
 import tasks
 import server/scenarios { close, wait }
-import ./client { join, needs, ok, publish, ready, receive, refusal_code, send, subscribe, views }
-import ./setup { join_both, line, line_at, plain, publish_both, publish_half, with_broker }
+import ./client {
+  Frame, acknowledge, join, layout, look, needs, ok, publish, ready, receive, refusal_code, send,
+  subscribe, views,
+}
+import ./setup {
+  Setup, box, join_both, line, line_at, plain, publish_both, publish_half, wide, with_broker,
+}
 
 with scenarios
 
@@ -81,6 +86,33 @@ test "a restart under the same number is the same run, so a step can have blocks
     join_both()
     for step in 0..2 { publish_both(step) }
     expect receive("viewer") == [views(1, [7, 7, 26, 27])]
+  })
+}
+
+fn report_and_look(name: Str, spans: [Int], step: Int) {
+  expect send(name, publish(step, layout(spans), List.filled(128, u8(step))) + look()) == [ok()]
+}
+
+test "a restart under the same number can miss steps up to the highest that was reported" {
+  halves = Setup { ..wide, flags: "--grid 8x4x1", has_fields: false }
+  with_broker(halves.flags, () => {
+    expect send("viewer", subscribe(layout(box(0, 8, 0, 4))) + ready(1000)) == [ok()]
+    var seen = List<Frame>()
+    for (first, last_of_right, last_of_left) in [(0, 5, 100), (6, 102, 102)] {
+      join_both(halves)
+      for name in ["left", "right"] { expect send(name, acknowledge()) == [] }
+      for step in first..=last_of_left {
+        report_and_look("left", box(0, 4, 0, 4), step)
+        if step <= last_of_right { report_and_look("right", box(4, 4, 0, 4), step) }
+        seen.append(receive("viewer"))
+      }
+
+      close("left")
+      close("right")
+    }
+
+    steps = List.filled_by(103, step => step).filter(step => step <= 13 or step >= 93)
+    expect seen == steps.map(step => views(step, List.filled(256, u8(step))))
   })
 }
 
