@@ -18,7 +18,8 @@ pub shared port Hub = Broker {
   join,
   leave,
   report,
-  make_way_for,
+  make_way_for_step,
+  make_way_for_connection,
   give_up_unless_oldest,
   serial,
   latest,
@@ -143,10 +144,16 @@ pub fn Broker.report(edit self, take piece: Piece, previous_step: u64?) {
   }
 }
 
-pub fn Broker.make_way_for(edit self, step: u64?, shortfall: Int) -> u64? {
+pub fn Broker.make_way_for_step(edit self, step: u64, shortfall: Int) -> u64? {
   claim identical(self, Broker { ..old self, timeline: @timeline })
 
-  @timeline.make_way_for(step, shortfall)
+  @timeline.make_way_for_step(step, shortfall)
+}
+
+pub fn Broker.make_way_for_connection(edit self, shortfall: Int) -> u64? {
+  claim identical(self, Broker { ..old self, timeline: @timeline })
+
+  @timeline.make_way_for_connection(shortfall)
 }
 
 pub fn Broker.give_up_unless_oldest(edit self, step: u64) -> Bool {

@@ -9,6 +9,7 @@ import ./fields { Fields }
 import ./grid { CellSize }
 import ./pace { Pace }
 import ./piece
+import ./room
 import ./talk
 import ./timeline { OpenStepLimit }
 import ./viewer
@@ -16,7 +17,8 @@ import ./worker
 
 // Each kind of change to the shared state has one way in, and the claims there cover it.
 claim never uses Hub.report except [worker.Worker.publish]
-claim never uses Hub.make_way_for except [worker.make_room, talk.make_room]
+claim never uses Hub.make_way_for_step except [room.make_room]
+claim never uses Hub.make_way_for_connection except [room.make_room]
 claim never uses Hub.give_up_unless_oldest except [worker.Worker.publish]
 claim never uses Hub.subscribe except [viewer.Viewer.subscribe]
 

@@ -1,6 +1,8 @@
-// The memory that connections are about to need, which the cells that are kept have to leave free.
-// Otherwise a worker would wait for memory, and then be disconnected.
+// Finds room for reports and connections, and decides what it costs when memory is short. Without
+// this, a worker would wait for memory, and then be disconnected.
 import runtime
+import tasks
+import ./broker { Hub }
 
 // What a connection takes before it has read anything.
 pub const connection_size = 20 << 10
@@ -8,12 +10,79 @@ pub const connection_size = 20 << 10
 // A frame of up to this size is cropped at once, and needs no room kept for that.
 const max_small_size = 64 << 10
 
+// Tiny reports go on counting as memory in use for up to a second after they're given up.
+const settling_time = 2s
+
 // How full the memory may be once each is taken in. The runtime stops connections some way beyond
 // these. Connections may go further, so that a few can come without costing a step.
-pub table Newcomer | max_percent: Int {
-  report           | 70
-  connection       | 75
-  unserved_client  | 80  // one that's waiting for room, or has been refused
+table Level        | max_percent: Int {
+  reports          | 70
+  connections      | 75
+  unserved_clients | 80  // those that are waiting for room, or have been refused
+}
+
+// What room is made for. A report has its step.
+pub type Newcomer = report(u64) | connection
+
+// Returns whether there's memory for the connections, with a new one. It may wait for some.
+pub fn find_for_connection() -> Bool {
+  claim if result { last shortfall returned missing and missing <= 0 }
+  claim result or last Hub.make_way_for_connection returned none
+
+  if shortfall(:reports, Room.needed_now()) <= 0 { Room.end_shortage() }
+  loop {
+    if make_room(:connection, Room.needed_now()) { return true }
+
+    may_wait = Room.time_in_shortage(Clock.monotonic()) < settling_time and may_linger()
+    if not may_wait or tasks.sleep(10ms) is not :woke { return false }
+  }
+}
+
+// A crowd that isn't being served mustn't take the memory that the workers need.
+pub fn may_linger() -> Bool { shortfall(:unserved_clients, Room.needed_now()) <= 0 }
+
+// Returns whether `size` more bytes fit, once open steps have made way. If none did for a report, a
+// worker that's ahead would take all that came free, and no step would ever be whole.
+pub fn make_room(newcomer: Newcomer, size: Int) -> Bool {
+  claim last shortfall(_, asked) returned missing and asked == size and result == (missing <= 0)
+  claim if not result and newcomer is :connection { last Hub.make_way_for_connection returned none }
+
+  // Steps only make way for this newcomer, and for what it lacks.
+  claim before Hub.make_way_for_step(step, lacking) {
+    newcomer == :report(step) and is_lacking(lacking)
+  }
+
+  claim before Hub.make_way_for_connection(lacking) {
+    newcomer is :connection and is_lacking(lacking)
+  }
+
+  loop {
+    missing = shortfall(if newcomer is :connection { :connections } else { :reports }, size)
+    if missing <= 0 { return true }
+
+    match newcomer {
+      :report(step) => {
+        lost = Hub.make_way_for_step(step, missing) else return false
+        Log.line("short of memory, so step {lost} makes way for step {step}")
+      }
+      :connection => {
+        lost = Hub.make_way_for_connection(missing) else return false
+        Log.line("short of memory, so step {lost} makes way for a connection")
+      }
+    }
+  }
+}
+
+spec fn is_lacking(size: Int) -> Bool {
+  last shortfall returned missing and size == missing and missing > 0
+}
+
+// Returns how many bytes would have to be freed for `size` more to fit, which is 0 or less if they
+// do.
+fn shortfall(level: Level, size: Int) -> Int {
+  limit = runtime.read(:memory_limit) else return 0
+  used = runtime.read(:memory_long_lived) else return 0
+  used + size - limit / 100 * level.max_percent
 }
 
 pub shared port Room = Ledger {
@@ -29,6 +98,7 @@ pub shared port Room = Ledger {
 
 default Room = Ledger {}
 
+// The memory that connections are about to need, which the cells that are kept have to leave free.
 // Both maps have sizes, by the id of their hold.
 pub type Ledger {
   holds: Map<Int, Int> = Map(),
@@ -84,14 +154,6 @@ pub fn Ledger.time_in_shortage(edit self, now: MonotonicTime) -> Duration {
 }
 
 pub fn Ledger.end_shortage(edit self) { @short_since = none }
-
-// Returns how many bytes would have to be freed for `size` more to fit, which is 0 or less if they
-// do.
-pub fn shortfall(newcomer: Newcomer, size: Int) -> Int {
-  limit = runtime.read(:memory_limit) else return 0
-  used = runtime.read(:memory_long_lived) else return 0
-  used + size - limit / 100 * newcomer.max_percent
-}
 
 // What a frame takes as it's read, with some to spare for what the allocator rounds up.
 fn while_arriving(frame_size: Int) -> Int { frame_size * 3 / 2 }

@@ -129,21 +129,21 @@ pub fn Timeline.report(edit self, take piece: Piece, previous_step: u64?) -> Boo
   false
 }
 
-// Gives up a step to free some of the `shortfall` bytes, and returns which. For a piece of `step`,
-// only later steps make way, if it's open and they would be enough. With no `step` it's for a
-// connection, which mustn't be refused on an estimate, so every step makes way in the end.
-pub fn Timeline.make_way_for(edit self, step: u64?, shortfall: Int) -> u64? {
-  claim identical(self, Timeline { ..old self, open: @open })
-  claim every waiting in @open { (old @open).has(waiting) }
-  claim every waiting in old @open { @open.has(waiting) or waiting.step == result }
+// Whether the only change since `before` is that step `lost` has gone, if there is one, and no
+// newer step that holds any cells has stayed.
+spec fn Timeline.has_made_way(self, before: Timeline, lost: u64?) -> Bool {
+  identical(self, Timeline { ..before, open: @open })
+    and (every waiting in @open { before.open.has(waiting) })
+    and (every waiting in before.open { @open.has(waiting) or waiting.step == lost })
+    and (lost is not some(step)
+      or every waiting in @open { waiting.step < step or waiting.cells_size == 0 })
+}
 
-  // No newer step that holds any cells stays.
-  claim if result is some(lost) {
-    every waiting in @open { waiting.step < lost or waiting.cells_size == 0 }
-  }
-
-  claim if result is some(lost) and step is some(favored) { lost > favored }
-  claim if result is none and step is none { @open.is_empty() }
+// Gives up a step to free some of the `shortfall` bytes that a piece of `step` needs, and returns
+// which. Only later steps make way, if `step` is open and they would be enough.
+pub fn Timeline.make_way_for_step(edit self, step: u64, shortfall: Int) -> u64? {
+  claim @has_made_way(old self, result)
+  claim if result is some(lost) { lost > step }
 
   // An open step only goes without help if there's no later one, or they wouldn't be enough.
   claim every at, waiting in @open {
@@ -152,10 +152,20 @@ pub fn Timeline.make_way_for(edit self, step: u64?, shortfall: Int) -> u64? {
     }
   }
 
-  first = if step is none { 0 } else { 1 + try @open.find_where(waiting => waiting.step == step) }
-  if step is not none and size_of(@open[first..]) < shortfall { return none }
+  first = 1 + try @open.find_where(waiting => waiting.step == step)
+  if size_of(@open[first..]) < shortfall { return none }
   at = try next_to_go(@open[first..], shortfall)
   @open.remove(first + at).step
+}
+
+// Gives up a step to free some of the `shortfall` bytes that a connection needs, and returns which.
+// A connection mustn't be refused on an estimate, so every step makes way in the end.
+pub fn Timeline.make_way_for_connection(edit self, shortfall: Int) -> u64? {
+  claim @has_made_way(old self, result)
+  claim if result is none { @open.is_empty() }
+
+  at = try next_to_go(@open, shortfall)
+  @open.remove(at).step
 }
 
 // Returns the place of the newest step. But steps of empty reports free little, so the newest ones

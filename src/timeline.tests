@@ -134,21 +134,21 @@ fn run_with_six_steps() -> Run {
 
 test "later steps make way for an open one, newest first" {
   var run = run_with_six_steps()
-  expect List.filled_by(5, _ => run.timeline.make_way_for(2, 1)) == [6, 5, 4, 3, none]
+  expect List.filled_by(5, _ => run.timeline.make_way_for_step(2, 1)) == [6, 5, 4, 3, none]
 }
 
 test "every open step makes way for a connection, even if they seem too few" {
   var run = run_with_six_steps()
-  expect List.filled_by(7, _ => run.timeline.make_way_for(none, 1)) == [6, 5, 4, 3, 2, 1, none]
+  expect List.filled_by(7, _ => run.timeline.make_way_for_connection(1)) == [6, 5, 4, 3, 2, 1, none]
 
   run = run_with_six_steps()
-  expect List.filled_by(7, _ => run.timeline.make_way_for(none, 1 << 30))
+  expect List.filled_by(7, _ => run.timeline.make_way_for_connection(1 << 30))
     == [5, 4, 2, 1, 6, 3, none]
 }
 
 test "a step of empty reports stays if one with cells has to go anyway" {
   var run = run_with_six_steps()
-  expect List.filled_by(2, _ => run.timeline.make_way_for(2, piece_overhead * 2 + 1)) == [5, 4]
+  expect List.filled_by(2, _ => run.timeline.make_way_for_step(2, piece_overhead * 2 + 1)) == [5, 4]
 
   for step in 1..=6 {
     run.report(1, step)
@@ -170,8 +170,8 @@ test "no step makes way in vain, or for one that isn't open" {
   )
   var run = run_with_six_steps()
   size = later_count * piece_overhead + cells_size
-  expect run.timeline.make_way_for(step, size + 1) is none
-  expect (run.timeline.make_way_for(step, size) is none) == (later_count == 0)
+  expect run.timeline.make_way_for_step(step, size + 1) is none
+  expect (run.timeline.make_way_for_step(step, size) is none) == (later_count == 0)
 }
 
 test "a later step's parts count toward the memory that it could free, however few their cells" {
@@ -179,8 +179,8 @@ test "a later step's parts count toward the memory that it could free, however f
   cell = model.part_of(model.true_patch(model.layout_of([0, 1, 1, 0, 1, 1, 0, 1, 1]), 0, 1))
   run.report(0, 1)
   _ = run.timeline.report(Piece.new(2, block_of([0, 1, 0, 1, 0, 1]), List.filled(1024, cell)), 1)
-  expect run.timeline.make_way_for(1, 200_000) is none
-  expect run.timeline.make_way_for(1, 150_001) == 2
+  expect run.timeline.make_way_for_step(1, 200_000) is none
+  expect run.timeline.make_way_for_step(1, 150_001) == 2
 }
 
 test "a step that lost cells is given up, unless it's the oldest" {

@@ -218,15 +218,19 @@ fn Worker.publish(edit self, edit connection: Connection, header: Header) {
   claim never uses Connection.read_some
 
   // Every report takes memory, so unless there's room for it, only the oldest step may keep it.
-  claim before Hub.report(_, _) { make_room called }
+  claim before Hub.report(_, _) { room.make_room called }
   claim if succeeds {
-    after make_room(step, _) returned false { Hub.give_up_unless_oldest(step) called }
+    after room.make_room(newcomer, _) returned false {
+      any Hub.give_up_unless_oldest(step) returned _ { newcomer == :report(step) }
+    }
   }
 
   // A step is only given up here if this frame found no room.
   claim before Hub.give_up_unless_oldest(lost) {
     (last Worker.find_room(_, asked, _) returned false and asked == lost)
-      or (Worker.find_room never called and last make_room(step, _) returned false and step == lost)
+      or (Worker.find_room never called
+        and last room.make_room(newcomer, _) returned false
+        and newcomer == :report(lost))
   }
 
   start =
@@ -257,7 +261,7 @@ fn Worker.publish(edit self, edit connection: Connection, header: Header) {
       Piece.without_cells(step, @ownership.block)
     }
   } else {
-    @is_short_of_memory = not make_room(step, Room.needed_for(piece_overhead))
+    @is_short_of_memory = not room.make_room(:report(step), Room.needed_for(piece_overhead))
     Piece.without_cells(step, @ownership.block)
   }
 
@@ -345,34 +349,13 @@ fn Worker.keep(self, step: u64, sent: [Part]) -> Piece {
 // Returns whether there's memory for `size` more bytes of a frame. Without it, viewers
 // miss the step and the simulation goes on.
 fn Worker.find_room(edit self, step: u64, size: Int) -> Bool {
-  claim last make_room returned has_room and result == has_room
+  claim last room.make_room returned has_room and result == has_room
 
-  has_room = make_room(step, Room.needed_for(size))
+  has_room = room.make_room(:report(step), Room.needed_for(size))
   if not has_room and not @is_short_of_memory {
     Log.line("short of memory, so a block's cells are dropped from step {step}")
   }
 
   @is_short_of_memory = not has_room
   has_room
-}
-
-// Returns whether there are `size` bytes for a piece of `step`. Later steps make way if that helps.
-// Otherwise a worker that's ahead would take all that came free, and no step would ever be whole.
-fn make_room(step: u64, size: Int) -> Bool {
-  claim last room.shortfall(_, asked) returned missing
-    and asked == size
-    and result == (missing <= 0)
-  claim before Hub.make_way_for(favored, shortfall) {
-    favored == step
-      and last room.shortfall returned missing
-      and shortfall == missing
-      and missing > 0
-  }
-
-  loop {
-    shortfall = room.shortfall(:report, size)
-    if shortfall <= 0 { return true }
-    lost = Hub.make_way_for(step, shortfall) else return false
-    Log.line("short of memory, so step {lost} makes way for step {step}")
-  }
 }
