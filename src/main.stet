@@ -9,22 +9,22 @@ import ./fields { Fields }
 import ./grid { CellSize }
 import ./pace { Pace }
 import ./piece
+import ./reporter
 import ./room
 import ./talk
 import ./timeline { OpenStepLimit }
 import ./viewer
-import ./worker
 
 // Each kind of change to the shared state has one way in, and the claims there cover it.
-claim never uses Hub.report except [worker.Worker.publish]
+claim never uses Hub.report except [reporter.Reporter.publish]
 claim never uses Hub.make_way_for_step except [room.make_room]
 claim never uses Hub.make_way_for_connection except [room.make_room]
-claim never uses Hub.give_up_unless_oldest except [worker.Worker.publish]
+claim never uses Hub.give_up_unless_oldest except [reporter.Reporter.publish]
 claim never uses Hub.subscribe except [viewer.Viewer.subscribe]
 
 // Every piece comes from a worker's frame, so nothing can fill a gap with another step's cells.
-claim never uses piece.Piece.new except [worker.Worker.publish]
-claim never uses piece.Piece.without_cells except [worker.Worker.publish]
+claim never uses piece.Piece.new except [reporter.Reporter.publish]
+claim never uses piece.Piece.without_cells except [reporter.Reporter.publish]
 
 data Options is cli.Cli {
   listen: net.Address,  // where workers and viewers connect

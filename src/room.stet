@@ -3,6 +3,7 @@
 import runtime
 import tasks
 import ./broker { Hub }
+import ./piece { piece_overhead }
 
 // What a connection takes before it has read anything.
 pub const connection_size = 20 << 10
@@ -22,7 +23,38 @@ table Level        | max_percent: Int {
 }
 
 // What room is made for. A report has its step.
-pub type Newcomer = report(u64) | connection
+type Newcomer = report(u64) | connection
+
+// What a worker needs room for: an empty report, or this many more bytes of one with cells.
+pub type Contents = empty | cells(Int)
+
+// Finds room for one worker's reports. It remembers a failure only to keep the log short.
+pub type Finder { has_just_failed: Bool }
+
+pub fn Finder.new() -> Finder { Finder { has_just_failed: false } }
+
+// Returns whether there's memory for the contents. Without it, viewers miss the step and the
+// simulation goes on.
+pub fn Finder.find(edit self, step: u64, contents: Contents) -> Bool {
+  claim make_room.calls.size == 1
+  claim last make_room(newcomer, _) returned has_room
+    and newcomer == :report(step)
+    and result == has_room
+
+  size = if contents is :cells(cells_size) { cells_size } else { piece_overhead }
+  has_room = make_room(:report(step), Room.needed_for(size))
+  if not has_room and not @has_just_failed and contents is :cells(_) {
+    Log.line("short of memory, so a block's cells are dropped from step {step}")
+  }
+
+  @has_just_failed = not has_room
+  has_room
+}
+
+// Call this once a report that found no room has been filed without its cells.
+pub fn give_up(step: u64) {
+  if Hub.give_up_unless_oldest(step) { Log.line("short of memory, so step {step} is given up") }
+}
 
 // Returns whether there's memory for the connections, with a new one. It may wait for some.
 pub fn find_for_connection() -> Bool {
@@ -43,7 +75,7 @@ pub fn may_linger() -> Bool { shortfall(:unserved_clients, Room.needed_now()) <=
 
 // Returns whether `size` more bytes fit, once open steps have made way. If none did for a report, a
 // worker that's ahead would take all that came free, and no step would ever be whole.
-pub fn make_room(newcomer: Newcomer, size: Int) -> Bool {
+fn make_room(newcomer: Newcomer, size: Int) -> Bool {
   claim last shortfall(_, asked) returned missing and asked == size and result == (missing <= 0)
   claim if not result and newcomer is :connection { last Hub.make_way_for_connection returned none }
 

@@ -1,28 +1,20 @@
-// Serves a worker, which owns one block for as long as it's connected.
+// Serves a worker, which owns one block for as long as it's connected. This tells it its needs, and
+// reporter.stet takes in its steps.
 import sha256 { sha256 }
 import tasks
 import server/listener { Connection }
 import server/slots
 import ./broker { Hub, Ownership, demand_changed }
 import ./frames
-import ./pace { Pace }
-import ./parts
-import ./parts { Part, Selection }
-import ./patch { Patch }
-import ./piece { Piece, piece_overhead }
 import ./refusal { Refusal }
-import ./room { Hold, Room }
-import ./wire { Dialect, Header, PartHead }
+import ./reporter { Reporter }
+import ./wire { Dialect, Header }
 import ./work
-
-// A frame doesn't say how many parts it has, so it begins with room for up to this many.
-const usual_part_count = 16
 
 unique type Worker {
   ownership: Ownership,
   dialect: Dialect,
-  last_step: u64? = none,
-  is_short_of_memory: Bool = false,
+  reporter: Reporter,
   // the last list's digest, since keeping the list would cost up to 72 KB for each worker
   told_needs: [u8; 32]? = none,
   has_acknowledged: Bool = true,
@@ -49,11 +41,9 @@ pub fn serve(edit connection: Connection, dialect: Dialect, join_header: Header)
   claim before slots.run_when_free(line) { line == "frames" }
 
   join = wire.parse_join(frames.read_body(edit connection, join_header, wire.join_size))
-  var worker = Worker {
-    ownership: Hub.join(join.run, join.block),
-    dialect,
-    rests_until: Clock.monotonic(),
-  }
+  ownership = Hub.join(join.run, join.block)
+  reporter = Reporter.new(ownership.block, dialect)
+  var worker = Worker { ownership, dialect, reporter, rests_until: Clock.monotonic() }
 
   connection.send(wire.ok_frame())
   loop {
@@ -91,10 +81,7 @@ fn Worker.handle(edit self, edit connection: Connection, header: Header) {
   claim @rests_until == old @rests_until and @demand_version == old @demand_version
 
   match header.kind {
-    :publish => {
-      @publish(edit connection, header)
-      Pace.note_report(Clock.monotonic())
-    }
+    :publish => @reporter.publish(edit connection, header)
     :acknowledge => {
       if header.body_size != 0 or @has_acknowledged { fail Refusal.malformed }
       @has_acknowledged = true
@@ -183,179 +170,4 @@ fn Worker.tell_needs(edit self, edit connection: Connection) {
   connection.flush()  // Otherwise, with frames waiting, the connection would keep a copy.
   @told_needs = digest
   @has_acknowledged = false
-}
-
-fn Worker.publish(edit self, edit connection: Connection, header: Header) {
-  // The piece is filed under the frame's step, along with the step that this worker came from.
-  claim before Hub.report(piece, previous) {
-    previous == old @last_step
-      and (previous is not some(before) or before < piece.step)
-      and last wire.parse_publish returned frame
-      and piece.step == frame.step
-  }
-
-  // It has the frame's own values for the cells that this worker owns, unless there was no room.
-  claim before Hub.report(piece, _) {
-    last wire.parse_publish returned frame
-      and if frame.first is some(selection) {
-        (Worker.find_room returned false and piece.parts.is_empty())
-          or (last Worker.read_parts(_, _, _, head, _) returned some(sent)
-            and head.selection == selection
-            and any Worker.keep(_, _, cropped) returned kept { cropped == sent and piece == kept })
-      } else {
-        piece.parts.is_empty()
-      }
-  }
-
-  claim if succeeds {
-    Hub.report.calls.size == 1
-      and last wire.parse_publish returned frame
-      and @last_step == frame.step
-  }
-
-  // The listener's own reads end a connection that pauses while memory is half full.
-  claim never uses Connection.read_exact
-  claim never uses Connection.read_some
-
-  // Every report takes memory, so unless there's room for it, only the oldest step may keep it.
-  claim before Hub.report(_, _) { room.make_room called }
-  claim if succeeds {
-    after room.make_room(newcomer, _) returned false {
-      any Hub.give_up_unless_oldest(step) returned _ { newcomer == :report(step) }
-    }
-  }
-
-  // A step is only given up here if this frame found no room.
-  claim before Hub.give_up_unless_oldest(lost) {
-    (last Worker.find_room(_, asked, _) returned false and asked == lost)
-      or (Worker.find_room never called
-        and last room.make_room(newcomer, _) returned false
-        and newcomer == :report(lost))
-  }
-
-  start =
-    frames.read_patiently(edit connection, min(header.body_size, @dialect.publish_head_size()))
-  wire.Publish { step, first } = wire.parse_publish(start, @dialect)
-  if @last_step is some(last) and step <= last { fail Refusal.old_step }
-
-  piece = if first is some(selection) {
-    head = wire.first_part(selection, header.body_size - start.size, @dialect)
-    if head.is_frame_too_long() {
-      // No room is made for a frame that's sure to be refused. One of its parts will say why.
-      frames.skip_parts(edit connection, head, @dialect)
-      panic("a frame that's too long has a bad part")
-    }
-
-    size = parts.memory_for(head.size + head.bytes_after, min(head.most_parts(), usual_part_count))
-    if @find_room(step, size) {
-      _arriving = Room.hold_frame(size)
-      var holds = List<Hold>()
-      sent = @read_parts(edit connection, step, head, edit holds)
-      if sent is some(whole) {
-        @keep(step, whole)
-      } else {
-        Piece.without_cells(step, @ownership.block)
-      }
-    } else {
-      frames.skip_parts(edit connection, head, @dialect)
-      Piece.without_cells(step, @ownership.block)
-    }
-  } else {
-    @is_short_of_memory = not room.make_room(:report(step), Room.needed_for(piece_overhead))
-    Piece.without_cells(step, @ownership.block)
-  }
-
-  Hub.report(piece, @last_step)
-  if @is_short_of_memory and Hub.give_up_unless_oldest(step) {
-    Log.line("short of memory, so step {step} is given up")
-  }
-
-  @last_step = step
-}
-
-// There's already room for the frame's cells. Room for more parts than usual is added to `holds` as
-// they come, and if there's none, the whole frame is dropped.
-fn Worker.read_parts(
-  edit self,
-  edit connection: Connection,
-  step: u64,
-  first: PartHead,
-  edit holds: List<Hold>,
-) -> List<Part>? {
-  // Each head is followed by its own cells, and the parts stay in the order that they came.
-  claim before read_cells(_, head) {
-    if read_cells.calls.size == 0 {
-      head == first
-    } else {
-      last frames.read_next_part returned some(next) and head == next
-    }
-  }
-
-  claim if succeeds and result is some(whole) {
-    last frames.read_next_part returned none
-      and frames.read_next_part.calls.size == whole.size
-      and read_cells.calls.size == whole.size
-      and every i, part in whole { read_cells.calls[i].result == part }
-  }
-
-  claim if succeeds and result is none { Worker.find_room returned false }
-
-  var sent = List<Part>(), head = first, places = min(first.most_parts(), usual_part_count)
-  sent.reserve_exact(places)
-  loop {
-    invariant frames.read_next_part.calls.size == sent.size
-    invariant read_cells.calls.size == sent.size
-    invariant every i, part in sent { read_cells.calls[i].result == part }
-
-    if sent.size == places {
-      more = min(4 * places, head.most_parts()) - places
-      size = more * parts.part_overhead
-      if not @find_room(step, size) { break }
-      holds.push(Room.hold(size))
-      sent.reserve_exact(more)
-      places += more
-    }
-
-    sent.push(read_cells(edit connection, head))
-    head = frames.read_next_part(edit connection, head, @dialect) else return sent
-  }
-
-  frames.skip_parts(edit connection, head, @dialect)
-  none
-}
-
-fn read_cells(edit connection: Connection, head: PartHead) -> Part {
-  claim frames.read_patiently.calls.size <= 1
-  claim if succeeds {
-    result.field == head.selection.field
-      and result.patch.layout == head.selection.layout
-      and last frames.read_patiently returned bytes
-      and result.patch.bytes == bytes
-  }
-
-  Selection { field, layout } = head.selection
-  bytes = frames.read_patiently(edit connection, head.size)
-  Part { field, patch: Patch { layout, cell_size: field.cell_size, bytes } }
-}
-
-fn Worker.keep(self, step: u64, sent: [Part]) -> Piece {
-  claim if succeeds { result.step == step and result.block == @ownership.block }
-  claim if succeeds { result.is_cropped_from(sent) }
-
-  block = @ownership.block
-  work.crop_in_turn(parts.memory_of(sent), () => Piece.new(step, block, sent))
-}
-
-// Returns whether there's memory for `size` more bytes of a frame. Without it, viewers
-// miss the step and the simulation goes on.
-fn Worker.find_room(edit self, step: u64, size: Int) -> Bool {
-  claim last room.make_room returned has_room and result == has_room
-
-  has_room = room.make_room(:report(step), Room.needed_for(size))
-  if not has_room and not @is_short_of_memory {
-    Log.line("short of memory, so a block's cells are dropped from step {step}")
-  }
-
-  @is_short_of_memory = not has_room
-  has_room
 }
