@@ -67,7 +67,7 @@ Needs:
 - A look is only answered once the worker's needs have been worked out since the last change of subscriptions, unless it's still in its rest.
 
 Waiting:
-- Where copies wait their turn, workers and viewers never stand in the same line.
+- Where large copies wait for a helper thread, workers and viewers are never in the same queue.
 - A viewer's step is only assembled and sent once its turn has come. No turn comes during the viewers' rest, unless the workers have been quiet for 30 ms.
 - Each change of subscriptions, and each newly completed step, raises a counter that waiting connections watch.
 

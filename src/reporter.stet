@@ -190,5 +190,5 @@ fn Reporter.keep(self, step: u64, sent: [Part]) -> Piece {
   claim if succeeds { result.is_cropped_from(sent) }
 
   block = @block
-  work.crop_in_turn(parts.memory_of(sent), () => Piece.new(step, block, sent))
+  work.queue_crop(parts.memory_of(sent), () => Piece.new(step, block, sent))
 }

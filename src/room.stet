@@ -4,12 +4,10 @@ import runtime
 import tasks
 import ./broker { Hub }
 import ./piece { piece_overhead }
+import ./work
 
 // What a connection takes before it has read anything.
 pub const connection_size = 20 << 10
-
-// A frame of up to this size is cropped at once, and needs no room kept for that.
-const max_small_size = 64 << 10
 
 // Tiny reports go on counting as memory in use for up to a second after they're given up.
 const settling_time = 2s
@@ -154,7 +152,9 @@ pub fn Ledger.hold(edit self, size: Int) -> Hold {
 
 pub fn Ledger.hold_frame(edit self, size: Int) -> Hold {
   hold = @hold(while_arriving(size))
-  if size > max_small_size { @large_frames[hold.id] = size }
+
+  // A small frame is cropped at once, and needs no room kept for that.
+  if not work.is_small(size) { @large_frames[hold.id] = size }
   hold
 }
 
@@ -164,7 +164,7 @@ pub fn Ledger.release(edit self, id: Int) {
 }
 
 // How much has to be free to take in one more frame. Cropping takes two more copies of a frame, but
-// frames take turns at that.
+// frames are cropped one at a time.
 pub fn Ledger.needed_for(self, frame_size: Int) -> Int {
   @total_size + while_arriving(frame_size) + 2 * max(frame_size, @largest_frame())
 }

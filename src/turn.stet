@@ -21,9 +21,8 @@ pub fn line_up(size: Int, last_cost: Duration) -> Ticket {
 
 pub fn Turn.begin(ticket: Ticket) -> Turn { Turn { charged: ticket.cost, started: time_worked() } }
 
-// Says that the turn's work so far was given to a helper thread. A machine with one core has none.
+// Says that the turn's work so far was given to a helper thread.
 pub fn Turn.leave_out_helper(edit self) {
-  if runtime.read(:helpers) == 0 { return }
   @started = max(@started, time_worked() - max_handover_cost)
 }
 

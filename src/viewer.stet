@@ -15,7 +15,7 @@ import ./refusal { Refusal }
 import ./turn { Turn, max_send_size }
 import ./view
 import ./wire { Dialect, Header }
-import ./work
+import ./work { Done }
 
 unique type Viewer {
   subscriber: Subscriber,
@@ -35,8 +35,8 @@ unique type Viewer {
 data Delivery { run: u64, step: u64, views: Frozen<List<Patch>> }
 
 pub fn serve(edit connection: Connection, grid: Grid, dialect: Dialect, first_header: Header) {
-  // It never stands in the workers' line.
-  claim before slots.run_when_free(line) { line != "frames" }
+  // It never waits in the workers' queue.
+  claim before slots.run_when_free(queue) { queue != "frames" }
 
   // No step is assembled or sent out of turn.
   claim never uses Viewer.deliver except [Viewer.try_for_turn]
@@ -136,7 +136,7 @@ fn Viewer.deliver(edit self, edit connection: Connection, edit own: Turn) {
   claim Viewer.assemble_latest.calls.size <= 1
   claim before wire.views_head(run, step, size) {
     size == old @views_size
-      and any Viewer.assemble_latest(_) returned some(sent) {
+      and any Viewer.assemble_latest(_) returned Done { value: some(sent), .. } {
         run == sent.run and step == sent.step
       }
   }
@@ -147,24 +147,23 @@ fn Viewer.deliver(edit self, edit connection: Connection, edit own: Turn) {
     if count == 0 {
       last wire.views_head returned head and bytes == head
     } else {
-      any Viewer.assemble_latest(_) returned some(sent) {
+      any Viewer.assemble_latest(_) returned Done { value: some(sent), .. } {
         count <= sent.views.size and bytes == sent.views[count - 1].bytes
       }
     }
   }
 
   claim if succeeds {
-    every Viewer.assemble_latest(_) returned delivery {
-      send_bytes.calls.size == if delivery is some(sent) { 1 + sent.views.size } else { 0 }
+    every Viewer.assemble_latest(_) returned assembly {
+      send_bytes.calls.size == if assembly.value is some(sent) { 1 + sent.views.size } else { 0 }
     }
   }
 
   // Parts may overlap, so even small views can take a pass for each part of a report.
-  passes = Hub.most_parts()
-  found = work.in_turn(@views_size, passes, () => @assemble_latest())
-  if not work.is_small(@views_size * passes) { own.leave_out_helper() }
+  assembly = work.queue_assembly(@views_size, Hub.most_parts(), () => @assemble_latest())
+  if assembly.used_helper { own.leave_out_helper() }
 
-  delivery = found else return
+  delivery = assembly.value else return
   @steps_wanted -= 1
   send_bytes(edit connection, wire.views_head(delivery.run, delivery.step, @views_size), edit own)
   for at, assembled in delivery.views.value {
@@ -195,13 +194,13 @@ fn send_bytes(edit connection: Connection, bytes: [u8], edit own: Turn) {
 }
 
 // The snapshot is let go before anything is sent, so a stalled viewer holds only its own views.
-fn Viewer.assemble_latest(edit self) -> Delivery? {
+fn Viewer.assemble_latest(edit self) -> Done<Delivery?> {
   // Steps and runs may complete during the work. So the run, the step and the values all come from
   // one look at the broker, and the serial that counts as seen is from before it.
   claim Hub.latest.calls.size <= 1
   claim before Hub.serial() { Hub.latest never called }
   claim last Hub.serial returned serial and @last_serial == serial
-  claim if succeeds and result is some(sent) {
+  claim if succeeds and result.value is some(sent) {
     any Hub.latest() returned some((run, snapshot)) {
       sent.run == run
         and sent.step == snapshot.step
@@ -210,7 +209,7 @@ fn Viewer.assemble_latest(edit self) -> Delivery? {
   }
 
   // A step is only withheld if one of its cells wasn't sent.
-  claim if succeeds and result is none {
+  claim if succeeds and result.value is none {
     Hub.latest returned none
       or any Hub.latest() returned some((_, snapshot)) {
         any each in @views { not view.was_sent(snapshot, each.field, each.layout.region) }
@@ -220,12 +219,13 @@ fn Viewer.assemble_latest(edit self) -> Delivery? {
   claim @views == old @views and @grid == old @grid
 
   @last_serial = Hub.serial()
-  (run, snapshot) = try Hub.latest()
-  views = work.run(@views_size * snapshot.most_parts, () => {
+  (run, snapshot) = Hub.latest() else return Done { value: none, used_helper: false }
+  Done { value: views, used_helper } = work.run(@views_size * snapshot.most_parts, () => {
     view.assemble_all(snapshot, @views).map(patches => Frozen.of(patches))
   })
 
   prove if views is some(patches) { view.are_views(patches, snapshot, @views) }
 
-  Delivery { run, step: snapshot.step, views: try views }
+  patches = views else return Done { value: none, used_helper }
+  Done { value: Delivery { run, step: snapshot.step, views: patches }, used_helper }
 }

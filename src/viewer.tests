@@ -33,7 +33,7 @@ fn Viewer.assemble_during(edit self, interruption: concurrent fn()) -> Delivery?
   (delivery, _) = simulate(
     only: [],
     () => tasks.all(
-      () => @assemble_latest(),
+      () => @assemble_latest().value,
       () => {
         while Hub.latest.calls.is_empty() { _ = tasks.sleep(1ms) }
         interruption()
@@ -58,6 +58,6 @@ test "a view keeps its own run and step, and one that completes meanwhile is sen
   expect is_step(viewer.assemble_during(() => complete(run, step)), 1, 5)
 
   expect viewer.is_due()
-  expect is_step(viewer.assemble_latest(), run, step)
+  expect is_step(viewer.assemble_latest().value, run, step)
   expect not viewer.is_due()
 }

@@ -36,9 +36,9 @@ pub fn serve(edit connection: Connection, dialect: Dialect, join_header: Header)
   // Needs are worked out in one place, and the claims there cover it.
   claim never uses Hub.needs except [Worker.catch_up]
 
-  // It only stands in the workers' own line, and never where viewers wait for each other.
-  claim never uses work.in_turn
-  claim before slots.run_when_free(line) { line == "frames" }
+  // It only waits in the workers' own queue, and never where viewers wait for each other.
+  claim never uses work.queue_assembly
+  claim before slots.run_when_free(queue) { queue == "frames" }
 
   join = wire.parse_join(frames.read_body(edit connection, join_header, wire.join_size))
   ownership = Hub.join(join.run, join.block)
@@ -55,8 +55,8 @@ pub fn serve(edit connection: Connection, dialect: Dialect, join_header: Header)
       worker.handle(edit connection, frames.read_header(edit connection))
     }
 
-    // Frames may have piled up. Taking turns keeps the workers in step, and lets a waiting viewer
-    // take each step before the next replaces it.
+    // Frames may have piled up. Yielding after each keeps the workers in step, and lets a waiting
+    // viewer take each step before the next replaces it.
     _ = tasks.sleep(0s)
   }
 }
