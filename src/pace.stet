@@ -3,16 +3,16 @@
 must only panic explicitly
 
 import tasks
-import ./room { Room }
 
-// Viewers get one part in this many of the time. That's well short of the half that workers can
-// spare, since a turn has costs that can't be measured, such as the caches that it empties.
-const parts = 5
+// A turn and the rest after it last this many times its cost, so viewers get a fifth of the time.
+// That's well short of the half that workers can spare, since a turn has costs that can't be
+// measured, such as the caches that it empties.
+const time_per_cost = 5
 
 // Viewers that have rested may work for this long without a rest, so a light step goes out at once.
 const max_burst = 20ms
 
-// Once no worker has reported for this long, viewers needn't rest.
+// Once no worker has been busy for this long, viewers needn't rest.
 const lull = 30ms
 
 // About what it takes to wait in line and be called.
@@ -30,6 +30,8 @@ pub shared port Pace = Line {
   rest,
   call_next,
   note_report,
+  begin_arrival,
+  end_arrival,
 }
 
 pub type Cost = Duration where it >= 0s
@@ -42,7 +44,8 @@ pub type Line {
   last_id: Int = 0,
   rests_until: MonotonicTime,
   last_report: MonotonicTime,
-  last_cost: Cost = 0s,  // of the last turn that was called
+  arrivals: Set<Int> = Set(),  // the ids of the large reports that are arriving
+  last_cost: Cost = 0s,        // of the last turn that was called
 }
 
 pub fn Line.new(now: MonotonicTime) -> Line { Line { rests_until: now, last_report: now } }
@@ -67,7 +70,7 @@ pub fn Line.line_up(edit self, cost: Cost, now: MonotonicTime) -> Ticket {
     // than two rounds.
     var work = 0s
     for _, other in @waiting { work += min(cost, other.cost) }
-    @waiting[@last_id] = Place { cost, due: now + work * parts * 2 }
+    @waiting[@last_id] = Place { cost, due: now + work * time_per_cost * 2 }
     line_formed.wake_all()
   }
 
@@ -82,20 +85,39 @@ pub fn Line.is_empty(self) -> Bool { @waiting.is_empty() }
 
 // `cost` is negative for a turn that took less than it was charged.
 pub fn Line.charge(edit self, cost: Duration, now: MonotonicTime) {
-  @rests_until = max(@rests_until, now - max_burst * parts) + cost * parts
+  @rests_until = max(@rests_until, now - max_burst * time_per_cost) + cost * time_per_cost
 }
 
 pub fn Line.note_report(edit self, now: MonotonicTime) { @last_report = now }
 
-// How long it is until a turn may come, if the workers report nothing more. They can't during a
-// turn, so a long one mustn't pass for a lull.
+// A large report that's being read or cropped. That's over however its connection ends.
+pub unique type Arrival { id: Int } cleanup Pace.end_arrival(id)
+
+pub fn Line.begin_arrival(edit self) -> Arrival {
+  @last_id += 1
+  @arrivals.add(@last_id)
+  Arrival { id: @last_id }
+}
+
+pub fn Line.end_arrival(edit self, id: Int) { @arrivals.swap_remove(id) }
+
+// Workers are busy as a report ends, and all through a large one, since that may take seconds.
+fn Line.last_busy(self, now: MonotonicTime) -> MonotonicTime {
+  if @arrivals.is_empty() { @last_report } else { now }
+}
+
+// How long it is until a turn may come, if the workers do nothing more. They can't during a turn,
+// so a long one mustn't pass for a lull.
 pub fn Line.rest(self, now: MonotonicTime) -> Duration {
-  min(@rests_until, @last_report + lull + @last_cost) - now
+  min(@rests_until, @last_busy(now) + lull + @last_cost) - now
 }
 
 // Gives the next turn, unless it's too soon.
 pub fn Line.call_next(edit self, now: MonotonicTime) {
-  claim if now < old @rests_until and now < old @last_report + 30ms { identical(self, old self) }
+  claim if now < old @rests_until
+      and (now < old @last_report + 30ms or not (old @arrivals).is_empty()) {
+    identical(self, old self)
+  }
 
   if @rest(now) > 0s { return }
 
@@ -116,9 +138,6 @@ pub fn Line.call_next(edit self, now: MonotonicTime) {
 pub fn call_viewers() {
   while line_formed.wait_until(forever, () => not Pace.is_empty()) {
     if tasks.sleep(max(Pace.rest(Clock.monotonic()), 0s)) is not :woke { return }
-
-    now = Clock.monotonic()
-    if Room.is_large_frame_arriving() { Pace.note_report(now) }  // That may take seconds.
-    Pace.call_next(now)
+    Pace.call_next(Clock.monotonic())
   }
 }

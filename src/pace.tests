@@ -68,3 +68,18 @@ test "viewers that have rested go at once, and one that leaves the line isn't ca
   Pace.call_next(now + 5ms)
   expect Pace.has_come(tickets[21].id) and Pace.is_empty()
 }
+
+test "there's no lull until every large report has arrived" {
+  now = Clock.monotonic() + 1s
+  Pace.charge(1s, now)
+  ticket = Pace.line_up(1ms, now)
+  var arrivals = List.filled_by(2, _ => Pace.begin_arrival())
+  for _ in 0..2 {
+    Pace.call_next(now + 1s)
+    expect not Pace.has_come(ticket.id)
+    _ = arrivals.pop()
+  }
+
+  Pace.call_next(now + 1s)
+  expect Pace.has_come(ticket.id)
+}

@@ -114,7 +114,8 @@ fn Reporter.read_piece(
     return none
   }
 
-  _arriving = Room.hold_frame(size)
+  _hold = Room.hold_frame(size)
+  _arrival = if work.is_small(size) { none } else { Pace.begin_arrival() }
   var holds = List<Hold>()
   sent = try @read_parts(edit connection, step, head, edit holds)
   @keep(step, sent)

@@ -121,7 +121,6 @@ pub shared port Room = Ledger {
   release,
   needed_for,
   needed_now,
-  is_large_frame_arriving,
   end_shortage,
   time_in_shortage,
 }
@@ -172,8 +171,6 @@ pub fn Ledger.needed_for(self, frame_size: Int) -> Int {
 // How much has to be free for what has been taken in. It leaves out the copy of a frame that's
 // kept, which may already count as in use.
 pub fn Ledger.needed_now(self) -> Int { @total_size + @largest_frame() }
-
-pub fn Ledger.is_large_frame_arriving(self) -> Bool { not @large_frames.is_empty() }
 
 fn Ledger.largest_frame(self) -> Int { @large_frames.values().max() else 0 }
 

@@ -9,13 +9,17 @@ pub const max_send_size = 8 << 20
 // Work on a helper thread costs the workers only this much, for handing it over.
 const max_handover_cost = 100us
 
+// About how fast a core copies bytes into a socket, which is 4 GB a second. It only sets the least
+// that a turn is charged beforehand, and `Turn.end` settles up by the time that it really took.
+const bytes_sent_per_micro = 4000
+
 pub type Turn { charged: Duration, started: Duration, sent_size: Int = 0 }
 
 // Asks for a turn to send `size` bytes, or as many as one may. `last_cost` is what the same
 // viewer's last turn took. A turn is charged beforehand, since others may begin while it waits to
 // send.
 pub fn line_up(size: Int, last_cost: Duration) -> Ticket {
-  sending_cost = 1us * (min(size, max_send_size) / 4000)
+  sending_cost = 1us * (min(size, max_send_size) / bytes_sent_per_micro)
   Pace.line_up(max(last_cost, sending_cost), Clock.monotonic())
 }
 
