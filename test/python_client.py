@@ -1,7 +1,8 @@
 #!/usr/bin/env python3
-"""Tries python/slices.py and the demos on the built broker."""
+"""Tries python/slices.py, the demos and README.md's example on the built broker."""
 import collections
 import random
+import re
 import select
 import socket
 import subprocess
@@ -148,6 +149,16 @@ def test_demos():
     assert pressure[0].endswith("pressure, layer 3, step 0\n"), pressure
     assert water[0].endswith("water, layer 3, step 0\n"), water
     assert pressure[1:] != water[1:] == value[1:], (pressure, water, value)
+
+
+def test_example_in_the_readme():
+    """It's run as it's shown, but with this build and on this script's port."""
+    readme = (PYTHON.parent / "README.md").read_text().replace("127.0.0.1:9000", ADDRESS)
+    start, example, output = re.findall(r"```\w+\n(.*?)```", readme, re.DOTALL)[:3]
+    command = re.fullmatch(f"stet build\ntmp/main --listen {ADDRESS} --grid (.*)\n", start)
+    with broker(*command[1].split()):
+        printed = subprocess.check_output(example, shell=True, cwd=PYTHON.parent, text=True)
+    assert printed == output, printed
 
 
 if __name__ == "__main__":
