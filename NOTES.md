@@ -1,6 +1,8 @@
 # Notes
 
 ## Rules that must always hold
+README.md's known limits are the only exceptions.
+
 1. Every value that I'm shown is its owner's, for the field that I asked for and the step that it's labeled with. It never comes from a neighbor's copy, and no cell has two owners. If the owner left it out, I miss that step, and never see a made-up value.
 2. A view never mixes time steps or runs, and within a run my steps never go backward. A run's number that comes back after another run begins a new run.
 3. I get exactly the cells that I asked for, in my axis order, however the grid is divided into blocks and parts.
@@ -15,11 +17,9 @@
 ## Other rules
 Workers:
 - A worker owns every field of its block, and the broker never looks inside a value.
-- A step waits for the whole grid. A worker that stops reporting therefore stops all views, though never another worker.
 - One `P` is a worker's whole report of a step, whichever fields it has. Nothing of a refused frame counts.
 - A `P` is limited to 1 GiB of cells, even when it only answers the needs. A worker whose list adds up to more sends fewer, larger parts.
 - What a worker published stays after it disconnects. Another may take over its block in the same run, and if both report a step, the first report counts. A report is taken whole or not at all, so a step is given up if only some of the heir's cells were reported for it before.
-- A restart under the same number shows nothing until it passes the old latest step.
 
 Viewers:
 - Viewers aren't rationed beyond the limits on views. Anyone who can reach the broker may watch or claim free cells, and viewers can take every connection, hold the whole allowance for views, or slow the workers by resubscribing flat out.
@@ -35,4 +35,3 @@ When memory is short:
 - Open steps make way for a new connection, of a worker or a viewer, down to the oldest. If there's still no room, it's greeted and then gets error 5, whatever it was going to send. The latest complete step and frames that are arriving don't make way.
 - Steps make way newest first, but one that has only empty reports is passed over if an earlier one with cells would have to go anyway.
 - A frame's parts are kept or dropped together, and a bad part is refused either way. Later steps make way once a frame's first part is found good, and stay given up if the frame is then refused or cut off.
-- A viewer is disconnected if there's no memory to assemble its views, which takes about three copies of them.

@@ -95,4 +95,6 @@ To deal in all of them, begin with an empty `F`. The answer is an `F` with each 
 
 If steps have filled the memory, the incomplete ones are given up to make room for a new connection. That can take it two seconds. If it isn't enough, error 5 follows the `G` unasked, so a worker is refused before its `O`. With memory over 80% full, the broker then closes without waiting, so a send may fail before the error is read.
 
-A client may be silent between frames for as long as it likes, once it has sent its first. It's disconnected after 60 s of silence before that or inside a frame, or if it leaves a frame stuck for 60 s by not reading.
+If the broker has no file descriptor for a connection, error 5 comes in place of the `G`. 1,024 file descriptors allow 704 connections.
+
+A client may be silent between frames for as long as it likes, once it has sent its first. It's disconnected after 60 s of silence before that or inside a frame, or if it leaves a frame stuck for 60 s by not reading. That can happen to a slow viewer that gave a large count, even while it's still reading, so it should ask for one step at a time.

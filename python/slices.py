@@ -97,7 +97,7 @@ class Viewer(_Client):
     _steps_owed = 0  # how many steps ready() asked for that receive() hasn't returned
 
     def subscribe(self, views):
-        """Replaces the viewer's views, each of which is a (region, order)."""
+        """Replaces the viewer's views. They have to be a list, and each is a (region, order)."""
         body = b"".join(_layout(*view) for view in views)
         self._subscribe(body, [cell_count(region) * self.cell_size for region, _ in views])
 
@@ -164,7 +164,7 @@ class FieldWorker(Worker, _FieldClient):
 
 class FieldViewer(Viewer, _FieldClient):
     def subscribe(self, views):
-        """Replaces the viewer's views, each of which is a (field, region, order)."""
+        """Replaces the viewer's views. They have to be a list, and each is a (field, region, order)."""
         body = b"".join(self._selection(*view) for view in views)
         sizes = [cell_count(region) * self.fields[field] for field, region, _ in views]
         self._subscribe(body, sizes)
